@@ -1,0 +1,127 @@
+// The ground, as a row of columns that are each a stack of grains, along with the grains that have
+// been blown off it. Other modules can change it only through these methods, so its claims hold
+// whatever they do.
+//
+// Places are in meters. x runs right from the map's left edge, and y runs up from its bottom.
+import shading { Vec2, vec2 }
+import ./soil { Soil, Stress }
+
+pub const column_count = 640
+pub const grain_width_mm = 100
+pub const grain_height_mm = 20
+pub const grain_width: F32 = F32(grain_width_mm) / 1000
+pub const grain_height: F32 = F32(grain_height_mm) / 1000
+pub const map_width: F32 = F32(column_count) * grain_width
+
+pub type Column = Int where 0 <= it < column_count
+
+// A grain that's loose. `seed` sets it apart from the others when it's drawn.
+pub data Grain { soil: Soil, at: Vec2, velocity: Vec2, seed: F32 = 0 }
+
+// Each of `columns` lists its grains from the bottom up, and `original` is how they first lay.
+// `gone` counts the grains of each soil that have left the map.
+pub type Ground {
+  pub readonly original: List<List<Soil>>,
+  pub readonly columns: List<List<Soil>>,
+  pub readonly airborne: List<Grain> = [],
+  pub readonly gone: List<Int>,
+  pub readonly loosened: Int = 0,
+  pub readonly landed: Int = 0,
+}
+  where columns.size == column_count
+    and original.size == column_count
+    and gone.size == Soil.all.size
+  // No grain is ever made, lost or turned into another soil.
+  claim every soil: Soil {
+    grains_of(soil, @columns) + @airborne.count(grain => grain.soil == soil) + @gone[Int(soil)]
+      == grains_of(soil, @original)
+  }
+  // Every grain that was blown loose has landed, is still in the air, or has left the map.
+  claim @loosened == @landed + @airborne.size + @gone.sum()
+
+spec fn grains_of(soil: Soil, columns: [List<Soil>]) -> Int {
+  columns.sum(column => column.count(grain => grain == soil))
+}
+
+pub fn Ground.new(columns: List<List<Soil>>) -> Ground {
+  require columns.size == column_count
+  claim result.columns == columns and result.original == columns and result.loosened == 0
+
+  Ground { original: columns, columns, gone: List.filled(Soil.all.size, 0) }
+}
+
+// The column that's at x, or none if that's off the map.
+pub fn column_at(x: F32) -> Column? { (x / grain_width).floor().to_int(0, column_count - 1) }
+
+pub fn nearest_column(x: F32) -> Column {
+  (x / grain_width).floor().to_int_clamped(0, column_count - 1)
+}
+
+pub fn middle_of(column: Column) -> F32 { (F32(column) + 0.5) * grain_width }
+
+pub fn Ground.height(self, column: Column) -> F32 { F32(@columns[column].size) * grain_height }
+
+// Whether exhaust of this strength can move the grain that's on top of a column.
+pub fn Ground.yields_to(self, column: Column, stress: Stress) -> Bool {
+  @columns[column].last() is some(top) and top.yields_to(stress)
+}
+
+// Blows the top grain off a column, if the exhaust there is stronger than that grain.
+pub fn Ground.scour(edit self, column: Column, stress: Stress, velocity: Vec2, seed: F32 = 0) {
+  spec before = old @columns[column]
+  spec is_overcome = before.last() is some(top) and stress > top.resistance
+  claim if is_overcome {
+    @columns[column] == before[..before.size - 1] and @airborne.size == old @airborne.size + 1
+  } else {
+    identical(self, old self)
+  }
+
+  claim every other in 0..column_count {
+    other == column or @columns[other] == (old @columns)[other]
+  }
+
+  claim @original == old @original and @gone == old @gone
+
+  if not @yields_to(column, stress) { return }
+  at = vec2(middle_of(column), @height(column))
+  soil = @columns[column].pop() else return
+  @airborne.push(Grain { soil, at, velocity, seed })
+  @loosened += 1
+}
+
+// Moves a loose grain.
+pub fn Ground.carry(edit self, index: Size, at: Vec2, velocity: Vec2) {
+  require index < @airborne.size
+  claim identical(self, Ground { ..old self, airborne: @airborne })
+  claim @airborne.size == old @airborne.size
+
+  @airborne[index].at = at
+  @airborne[index].velocity = velocity
+}
+
+// Ends a grain's flight. It lands on the column that it's over, and is counted as gone only if it's
+// over none. The last of the airborne grains takes its index.
+pub fn Ground.land(edit self, index: Size) {
+  require index < @airborne.size
+  spec falling = old @airborne[index]
+  spec below = column_at(falling.at.x)
+  claim every column in 0..column_count {
+    @columns[column]
+      == if below == column {
+        (old @columns)[column] + [falling.soil]
+      } else {
+        (old @columns)[column]
+      }
+  }
+
+  claim @gone.sum() == old @gone.sum() + (if below is none { 1 } else { 0 })
+  claim @airborne.size == old @airborne.size - 1 and @original == old @original
+
+  grain = @airborne.swap_remove(index)
+  if column_at(grain.at.x) is some(column) {
+    @columns[column].push(grain.soil)
+    @landed += 1
+  } else {
+    @gone[Int(grain.soil)] += 1
+  }
+}
