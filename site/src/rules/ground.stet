@@ -61,6 +61,12 @@ pub fn middle_of(column: Column) -> F32 { (F32(column) + 0.5) * grain_width }
 
 pub fn Ground.height(self, column: Column) -> F32 { F32(@columns[column].size) * grain_height }
 
+// How many grains higher the columns on its left and its right are.
+pub fn Ground.steps_beside(self, column: Column) -> (Int, Int) {
+  (left, right) = (max(column - 1, 0), min(column + 1, column_count - 1))
+  (@columns[left].size - @columns[column].size, @columns[right].size - @columns[column].size)
+}
+
 // Whether exhaust of this strength can move the grain that's on top of a column.
 pub fn Ground.yields_to(self, column: Column, stress: Stress) -> Bool {
   @columns[column].last() is some(top) and top.yields_to(stress)

@@ -8,11 +8,11 @@ pub type Stress = Int where 0 <= it <= max_stress
 // The soils are listed as they first lie, from the surface down. `drag` is how readily a loose
 // grain follows the exhaust, so dust carries across the lot while clay drops on the crater's rim.
 pub table Soil | title: Str | resistance: Stress | drag: F32 {
-  dust         | "Dust"     | 14                 | 1.0
-  grit         | "Grit"     | 26                 | 0.7
-  rust         | "Rust"     | 40                 | 0.55
-  ice          | "Ice"      | 56                 | 0.6
-  clay         | "Clay"     | 76                 | 0.45
+  dust         | "Dust"     | 22                 | 1.0
+  grit         | "Grit"     | 31                 | 0.7
+  rust         | "Rust"     | 39                 | 0.55
+  ice          | "Ice"      | 48                 | 0.6
+  clay         | "Clay"     | 60                 | 0.45
   bedrock      | "Bedrock"  | 1000               | 0.0
 }
 

@@ -12,14 +12,15 @@ pub const rows = 64
 pub const cell_size: F32 = 0.5
 
 const nozzle_speed: F32 = 21
-const speed_spread: F32 = 6.5
+const flare: F32 = 0.42
+const speed_spread: F32 = 8
 
 // A cell that moved faster than this would give away more gas in one step than it has.
-const top_speed: F32 = 23
+const top_speed: F32 = 22
 
 // The share of the gas that's lost each second, which stands for what escapes toward the viewer
 // and away.
-const thinning: F32 = 2.4
+const thinning: F32 = 2.1
 
 // A cell with less gas than this is a vacuum, and costs nothing to step.
 const vacuum: F32 = 0.0004
@@ -61,10 +62,14 @@ fn index_at(at: Vec2) -> Int? {
 
 // ## Moving
 
-// Adds gas at a nozzle. It's shared between the nearest cells, so that the jet moves smoothly.
-pub fn Gas.blow(edit self, at: Vec2, direction: Vec2, mass: F32) {
-  added = Cell { mass, momentum: direction * (nozzle_speed * mass) }
-  for_cells_around(at, (index, share) => @cells[index] += added * share)
+// Adds gas across the mouth of a nozzle, whose bell fans it out a little.
+pub fn Gas.blow(edit self, at: Vec2, direction: Vec2, radius: F32, mass: F32) {
+  for across in [F32(-1), -0.5, 0, 0.5, 1] {
+    heading = direction.rotate(shading.direction(across * flare))
+    added = Cell { mass, momentum: heading * (nozzle_speed * mass) } / 5
+    place = at + direction.perpendicular() * (across * radius)
+    for_cells_around(place, (index, share) => @cells[index] += added * share)
+  }
 }
 
 // `seconds` can be at most 1/60, for which `top_speed` was chosen.
@@ -89,7 +94,9 @@ fn Gas.swept(self, along_x: Int, along_y: Int, seconds: F32) -> List<Cell> {
       next = neighbor(index, along_x * way, along_y * way) else continue
       gap = min(@openness[index], @openness[next])
       after[next] += leaving * gap
-      after[index] += leaving.reflected(toward) * (1 - gap)
+      if gap < 1 {
+        after[index] += leaving.reflected(@wall_normal(index)) * (1 - gap)
+      }
     }
   }
 
@@ -113,8 +120,21 @@ fn Cell.outflow(self, toward: Vec2, seconds: F32) -> Cell {
   Cell { mass, momentum: sideways * mass + toward * push }
 }
 
-fn Cell.reflected(self, toward: Vec2) -> Cell {
-  Cell { mass: @mass, momentum: @momentum - toward * (2 * @momentum.dot(toward)) }
+// Which way the wall beside a cell faces. Bouncing off this, and not off the cell's square sides,
+// lets gas slide up a crater's wall as it wouldn't up a staircase.
+fn Gas.wall_normal(self, index: Int) -> Vec2 {
+  var normal = Vec2.zero()
+  for up in -1..=1 {
+    for across in -1..=1 {
+      normal += vec2(F32(across), F32(up)) * @openness[neighbor(index, across, up) else index]
+    }
+  }
+
+  normal.normalize_or_zero()
+}
+
+fn Cell.reflected(self, normal: Vec2) -> Cell {
+  Cell { mass: @mass, momentum: @momentum - normal * (2 * min(@momentum.dot(normal), 0)) }
 }
 
 // ## Reading
@@ -125,10 +145,15 @@ pub fn Gas.at(self, place: Vec2) -> Cell {
   blend
 }
 
-// How hard the gas works on a surface. It both presses on it and drags along it.
+// How hard the gas works on a surface, which it both presses on and drags along. The cells are
+// much larger than grains, so this averages over the nearest few.
 pub fn Gas.stress_on(self, surface: Vec2) -> Stress {
-  cell = @at(surface + vec2(0, cell_size))
-  pascals = cell.mass * (cell.velocity().length_squared() + 70)
+  var pascals: F32 = 0
+  for offset in [vec2(-0.7, 0.7), vec2(0, 0.5), vec2(0.7, 0.7)] {
+    cell = @at(surface + offset)
+    pascals += cell.mass * (cell.velocity().length_squared() * 0.55 + 12)
+  }
+
   pascals.to_int_clamped(0, max_stress)
 }
 

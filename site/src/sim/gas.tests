@@ -7,7 +7,7 @@ fn jet_from(altitude: F32) -> Gas {
   var gas = Gas()
   gas.fit_to(ground.level(List.filled(200, Soil.dust)))
   for _ in 0..60 {
-    gas.blow(vec2(32, 4 + altitude), vec2(0, -1), 0.7)
+    gas.blow(vec2(32, 4 + altitude), vec2(0, -1), 0.9, 1.3)
     gas.step(tick)
   }
 
@@ -44,6 +44,6 @@ test "the gas is all gone soon after the engine stops" {
 
 test "a nozzle that's off the grid adds nothing" {
   var gas = Gas()
-  for at in [vec2(-5, 10), vec2(70, 10), vec2(30, 90)] { gas.blow(at, vec2(0, -1), 1) }
+  for at in [vec2(-5, 10), vec2(70, 10), vec2(30, 90)] { gas.blow(at, vec2(0, -1), 0.9, 1) }
   expect gas.cells.all(cell => cell.mass == 0)
 }

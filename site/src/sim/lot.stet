@@ -1,0 +1,56 @@
+// The lot without its ships: the ground, its boulders, and the exhaust that works on them.
+import random { Rng }
+import ../rules/boulder { Boulder }
+import ../rules/ground { Column, Ground, column_count }
+import ../rules/landing
+import ../rules/soil { Stress }
+import ./erosion
+import ./gas { Gas }
+import ./spray
+import ./terrain
+
+// The length of every step, in seconds.
+pub const tick: F32 = 1.0 / 60
+
+// `stress` is what the exhaust did to each column in the latest step.
+pub type Lot {
+  pub readonly soil: Ground,
+  pub readonly boulders: List<Boulder>,
+  pub readonly stress: List<Stress>,
+  pub exhaust: Gas,
+  rng: Rng,
+} where stress.size == column_count
+
+pub fn Lot.new(seed: u32) -> Lot {
+  var rng = random.new(seed)
+  soil = terrain.layered_ground(edit rng)
+  boulders = terrain.buried_boulders(soil, edit rng)
+  Lot { soil, boulders, stress: List.filled(column_count, 0), exhaust: Gas(), rng }
+}
+
+// The height of whatever a foot would stand on at x, in meters.
+pub fn Lot.surface(self, x: F32) -> F32 {
+  F32(landing.surface_mm(@soil, @boulders, ground.nearest_column(x))) / 1000
+}
+
+// How far the ground at x is below where it first was. It's negative under a blanket of debris.
+pub fn Lot.depth_dug(self, x: F32) -> F32 {
+  column = ground.nearest_column(x)
+  F32(@soil.original[column].size - @soil.columns[column].size) * ground.grain_height
+}
+
+pub fn Lot.step(edit self) {
+  // A column keeps every grain unless the exhaust there is stronger than its top one.
+  claim every column in 0..column_count {
+    spec before = (old @soil).columns[column]
+    spray.is_buried_in(before, @soil.columns[column])
+      or (before.last() is some(top) and @stress[column] > top.resistance)
+  }
+
+  @exhaust.step(tick)
+  @stress = erosion.stresses(@soil, @exhaust)
+  erosion.erode(edit @soil, @stress, @exhaust, edit @rng)
+  spray.fly(edit @soil, @stress, @exhaust, edit @rng, tick)
+  boulder.settle_all(edit @boulders, @soil, tick)
+  @exhaust.fit_to(@soil)
+}

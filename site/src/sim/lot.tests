@@ -1,0 +1,74 @@
+import shading { vec2 }
+import ../rules/soil { Soil }
+
+// Holds a nozzle over the lot at this height above where the ground first was.
+fn blast(edit lot: Lot, x: F32, altitude: F32, seconds: Int) {
+  for _ in 0..seconds * 60 {
+    lot.exhaust.blow(vec2(x, terrain.ground_level + altitude), vec2(0, -1), 0.9, 1.3)
+    lot.step()
+  }
+}
+
+fn leave_to_settle(edit lot: Lot) {
+  for _ in 0..15 * 60 { lot.step() }
+}
+
+// The grains that lie above where the surface first was.
+fn debris_between(lot: Lot, from: Column, to: Column) -> List<Soil> {
+  var debris = List<Soil>()
+  for column in from..to {
+    grains = lot.soil.columns[column]
+    debris.extend(grains[min(lot.soil.original[column].size, grains.size)..])
+  }
+
+  debris
+}
+
+test "exhaust from high up moves nothing" {
+  var lot = Lot(1)
+  blast(edit lot, 32, 18, 3)
+  expect lot.stress.any(stress => stress > 0)
+  expect lot.soil.columns == lot.soil.original
+}
+
+test "hovering strips dust and then grit, and digs deeper the longer it lasts" {
+  var lot = Lot(1)
+  blast(edit lot, 32, 2, 1)
+  expect lot.soil.airborne.size > 100 and lot.soil.airborne.all(grain => grain.soil == :dust)
+  shallow = lot.depth_dug(32)
+
+  blast(edit lot, 32, 2, 7)
+  expect lot.soil.airborne.any(grain => grain.soil == :grit)
+  expect lot.depth_dug(32) > shallow + 0.7 and shallow > 0.1
+}
+
+test "a crater stays, with a blanket of its own soil on both sides and no cliffs" {
+  var lot = Lot(2)
+  blast(edit lot, 32, 2, 8)
+  leave_to_settle(edit lot)
+  expect lot.soil.airborne.is_empty()
+  expect lot.depth_dug(32) > 0.8
+  for debris in [debris_between(lot, 200, 290), debris_between(lot, 350, 440)] {
+    expect debris.size > 200 and debris.has(:grit)
+  }
+
+  for column in 0..640 { expect lot.soil.steps_beside(column).0.abs() <= 5 }
+}
+
+test "grains that are blown over the edge are counted" {
+  var lot = Lot(3)
+  blast(edit lot, 3, 2, 3)
+  leave_to_settle(edit lot)
+  missing =
+    lot.soil.original.sum(grains => grains.size) - lot.soil.columns.sum(grains => grains.size)
+  expect missing > 100 and lot.soil.gone.sum() == missing
+}
+
+test "digging lays a boulder bare" {
+  var lot = Lot(1)
+  rock = lot.boulders.max_by(rock => rock.at.y + rock.radius) else panic("no boulders")
+  blast(edit lot, rock.at.x, 2, 6)
+  expect lot.boulders.any(
+    other => lot.surface(other.at.x) > lot.soil.height(ground.nearest_column(other.at.x)) + 0.1
+  )
+}

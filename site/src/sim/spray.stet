@@ -1,0 +1,73 @@
+// The flight of loose grains. The exhaust carries them, they fall, and they skip and roll along the
+// ground until they find somewhere to rest.
+import random { Rng }
+import shading { vec2 }
+import ../rules/ground { Column, Grain, Ground, column_count }
+import ../rules/soil { Soil, Stress }
+import ./erosion
+import ./gas { Gas }
+
+pub const gravity: F32 = 2
+
+// A grain rolls off a column that's this many grains above a neighbor.
+const rolling_step = 3
+const tumbling_speed: F32 = 1.2
+
+// Moves every loose grain on by one step. This only ever adds to a column.
+pub fn fly(edit soil: Ground, stress: [Stress], exhaust: Gas, edit rng: Rng, seconds: F32) {
+  require stress.size == column_count
+  claim every column in 0..column_count {
+    is_buried_in((old soil).columns[column], soil.columns[column])
+  }
+
+  // Landing moves the last grain into the gap, so this starts from the end.
+  for index in reverse 0..soil.airborne.size {
+    var grain = blown(soil.airborne[index], exhaust, seconds)
+    var is_over = true
+    if ground.column_at(grain.at.x) is some(column) {
+      is_over = meet_ground(edit grain, soil, column, stress[column], exhaust, edit rng)
+    }
+
+    soil.carry(index, grain.at, grain.velocity)
+    if is_over { soil.land(index) }
+  }
+}
+
+// All of a column's earlier grains are still there, at the bottom of it.
+pub spec fn is_buried_in(earlier: [Soil], later: [Soil]) -> Bool {
+  earlier.size <= later.size and later[..earlier.size] == earlier
+}
+
+fn blown(grain: Grain, exhaust: Gas, seconds: F32) -> Grain {
+  wind = exhaust.at(grain.at)
+  grip = min(wind.mass * grain.soil.drag * (0.5 + grain.seed * grain.seed * 4) * seconds, 0.2)
+  velocity = grain.velocity.mix(wind.velocity(), grip) - vec2(0, gravity * seconds)
+  Grain { ..grain, at: grain.at + velocity * seconds, velocity }
+}
+
+// Keeps a grain out of the ground, and returns true if it has come to rest.
+fn meet_ground(
+  edit grain: Grain,
+  soil: Ground,
+  column: Column,
+  stress: Stress,
+  exhaust: Gas,
+  edit rng: Rng,
+) -> Bool {
+  if grain.at.y > soil.height(column) { return false }
+  grain.at.y = soil.height(column)
+  (left, right) = soil.steps_beside(column)
+  if grain.soil.yields_to(stress) {
+    // It can't settle in exhaust that would lift it again, so it skips on.
+    grain.velocity = erosion.launch_velocity(soil, column, stress, exhaust, edit rng)
+  } else if min(left, right) <= -rolling_step {
+    // It drops straight onto the lower column. With any speed across, it could jump a narrow pit
+    // back and forth for ever.
+    grain.at.x = ground.middle_of(if left < right { column - 1 } else { column + 1 })
+    grain.velocity = vec2(0, -tumbling_speed)
+  } else {
+    return true
+  }
+
+  false
+}
