@@ -1,0 +1,175 @@
+// How a saucer flies, and how it stands on its two sprung legs.
+import shading { Vec2, direction, vec2 }
+import ../rules/ground
+import ../rules/landing { Foot, Stance }
+import ./gas { Gas }
+import ./lot { Lot, tick }
+import ./spray { gravity }
+
+// `radius` is half the hull's width, and `exhaust` is the gas that it blows out in a step to hover.
+// `power` is its acceleration at full thrust, and its legs break at `breaking_speed`.
+pub table Model | title: Str | radius: F32 | exhaust: F32 | power: F32 | breaking_speed: F32 {
+  scooter       | "scooter"  | 1.6         | 0.85         | 5.6        | 4.6
+  runabout      | "runabout" | 2.1         | 1.2          | 5.0        | 4.2
+  camper        | "camper"   | 2.5         | 1.55         | 4.6        | 3.8
+  hauler        | "hauler"   | 2.9         | 2.1          | 4.2        | 3.4
+}
+
+// How far a leg can be squeezed, in meters.
+const leg_travel: F32 = 0.55
+const leg_stiffness: F32 = 9
+const hull_stiffness: F32 = 60
+const side_power: F32 = 3.4
+
+// `thrust` runs from 0 to 1, and `steer` from -1, which is left, to 1.
+pub data Command { thrust: F32 = 0, steer: F32 = 0 }
+
+// `angle` is counterclockwise from upright. `strain` is the most that the legs have borne, and they
+// break when it reaches 1.
+pub data Ship {
+  model: Model,
+  at: Vec2,
+  velocity: Vec2 = Vec2.zero(),
+  angle: F32 = 0,
+  spin: F32 = 0,
+  throttle: F32 = 0,
+  strain: F32 = 0,
+}
+
+// The left side and the right, as the sign of x.
+pub const sides: [F32; 2] = [-1, 1]
+
+// ## Its shape
+
+// Where a point of the ship is, given its place from the hull's center when the ship is upright.
+pub fn Ship.place_of(self, point: Vec2) -> Vec2 { @at + point.rotate(direction(@angle)) }
+
+pub fn Ship.nozzle(self) -> Vec2 { @place_of(vec2(0, -0.36 * @model.radius)) }
+
+// How far the hull's center is above its feet, when there's no weight on them.
+pub fn Model.stature(self) -> F32 { 0.3 * @radius + 0.85 }
+
+fn Ship.unloaded_foot(self, side: F32) -> Vec2 {
+  @place_of(vec2(side * 0.74 * @model.radius, -@model.stature()))
+}
+
+// The ground pushes a foot up, as far as its leg can be squeezed.
+pub fn Ship.foot(self, side: F32, lot: Lot) -> Vec2 {
+  free = @unloaded_foot(side)
+  vec2(free.x, lot.surface(free.x).clamp(free.y, free.y + leg_travel))
+}
+
+// How far the nearer foot is from the surface.
+pub fn Ship.clearance(self, lot: Lot) -> F32 {
+  (left, right) = (@foot(-1, lot), @foot(1, lot))
+  max(min(left.y - lot.surface(left.x), right.y - lot.surface(right.x)), 0)
+}
+
+// The points that stand for the hull when it hits something: its rim, its belly and its dome.
+pub fn Ship.outline(self) -> [Vec2; 6] {
+  radius = @model.radius
+  [
+    @place_of(vec2(-radius, 0)),
+    @place_of(vec2(radius, 0)),
+    @place_of(vec2(-0.45, -0.22) * radius),
+    @place_of(vec2(0.45, -0.22) * radius),
+    @place_of(vec2(0, -0.3 * radius)),
+    @place_of(vec2(0, 0.6 * radius)),
+  ]
+}
+
+// The way out of the hull from a point inside it, which is longer the deeper the point is.
+pub fn Ship.way_out(self, point: Vec2) -> Vec2? {
+  if (point - @at).length_squared() > @model.radius * @model.radius { return none }
+  local = (point - @at).rotate(direction(-@angle))
+  half_size = vec2(1, if local.y > 0 { 0.45 } else { 0.28 }) * @model.radius
+  depth = 1 - (local / half_size).length()
+  if depth <= 0 { return none }
+  normal = (local / (half_size * half_size)).normalize() else vec2(0, 1)
+  normal.rotate(direction(@angle)) * (depth * half_size.y)
+}
+
+// ## Its state
+
+pub fn Ship.is_broken(self) -> Bool { @strain >= 1 }
+
+pub fn Ship.is_overturned(self) -> Bool { @angle.cos() < 0.4 }
+
+pub fn Ship.stance(self, lot: Lot) -> Stance {
+  Stance {
+    left: @footing(-1, lot),
+    right: @footing(1, lot),
+    is_still: @throttle < 0.02 and @velocity.length() < 0.3 and @spin.abs() < 0.15,
+  }
+}
+
+fn Ship.footing(self, side: F32, lot: Lot) -> Foot? {
+  if @is_broken() or @is_overturned() { return none }
+  at = @foot(side, lot)
+  height_mm = try (at.y * 1000).round().to_int(0, 1_000_000)
+  Foot { column: try ground.column_at(at.x), height_mm }
+}
+
+// ## Moving
+
+pub fn Ship.step(edit self, command: Command, lot: Lot) {
+  obeyed = if @is_broken() { Command {} } else { command }
+  @throttle += (obeyed.thrust - @throttle) * (9 * tick)
+  @velocity += (direction(@angle).perpendicular() * (@throttle * @model.power) - vec2(0, gravity))
+    * tick
+  if @clearance(lot) > 0.02 and not @is_broken() { @steer(obeyed.steer) }
+  for side in sides { @stand_on_leg(side, lot) }
+  for point in @outline() {
+    @press_on(point, lot.surface(point.x) - point.y, hull_stiffness)
+  }
+
+  @at += @velocity * tick
+  @angle += @spin * tick
+  @stay_over_map()
+}
+
+// Small jets push the ship sideways, lean it into the turn, and slow its drift.
+fn Ship.steer(edit self, steer: F32) {
+  @velocity.x += (steer * side_power - @velocity.x * 0.45) * tick
+  @spin += ((-0.24 * steer - @angle).sin() * 9 - @spin * 5) * tick
+}
+
+fn Ship.stand_on_leg(edit self, side: F32, lot: Lot) {
+  foot = @unloaded_foot(side)
+  squeeze = lot.surface(foot.x) - foot.y
+  if squeeze <= 0 or @is_broken() { return }
+  @strain = max(@strain, -@velocity.y / @model.breaking_speed)
+  @press_on(foot, min(squeeze, leg_travel), leg_stiffness)
+  @press_on(foot, squeeze - leg_travel, hull_stiffness)
+}
+
+// The ground pushes back on a point that has sunk into it, like a damped spring, and grips it.
+fn Ship.press_on(edit self, point: Vec2, depth: F32, stiffness: F32) {
+  if depth <= 0 { return }
+  moving = @velocity + (point - @at).perpendicular() * @spin
+  support = max(min(depth, leg_travel) * stiffness - moving.y * stiffness.sqrt(), 0)
+  grip = (-moving.x * 10).clamp(-support, support)
+  @push(point, vec2(grip, support))
+}
+
+// Accelerates the ship for one step, by a force at this point.
+pub fn Ship.push(edit self, point: Vec2, force: Vec2) {
+  @velocity += force * tick
+  @spin += (point - @at).cross(force) / (0.45 * @model.radius * @model.radius) * tick
+}
+
+fn Ship.stay_over_map(edit self) {
+  inside = @at.x.clamp(@model.radius, ground.map_width - @model.radius)
+  if inside != @at.x { (@at.x, @velocity.x) = (inside, 0) }
+}
+
+// Blows out this step's exhaust, and puts the hull in the way of everyone's.
+pub fn Ship.stir(self, edit exhaust: Gas) {
+  for k in -5..=5 {
+    exhaust.block(@place_of(vec2(F32(k) * 0.15, 0.1) * @model.radius))
+  }
+
+  down = -direction(@angle).perpendicular()
+  mass = @model.exhaust * @throttle * @model.power / gravity
+  exhaust.blow(@nozzle() + down * 0.3, down, 0.36 * @model.radius, mass)
+}
