@@ -1,0 +1,94 @@
+// The ground in cross section. Each pixel shows the soil of the grain that's really there.
+import gpu
+import shading { Rgb, Rgba, Vec2, exp, fract, mix, noise, rgb, sin, smoothstep, srgb, vec2 }
+import ../rules/ground { column_count, grain_height, grain_width }
+import ../rules/soil { Soil }
+import ./stage { Stage, speckle }
+
+const soil_colors: [Rgb; 6] = [
+  srgb(0xd5cbe8),
+  srgb(0xf2b65c),
+  srgb(0xde5a48),
+  srgb(0x4fd2d2),
+  srgb(0x8a55cc),
+  srgb(0x38305a),
+]
+
+pub fn soil_color(soil: Soil) -> Rgb { soil_colors[Int(soil)] }
+
+// A column's grains begin at `first_word`. `top` is its height, smoothed a little.
+data Stack { first_word: u32, count: u32, top: F32 }
+
+// Columns of grains on the GPU, packed eight to a word.
+pub type Strata { stacks: gpu.Buffer<Stack>, words: gpu.Buffer<u32> }
+
+pub fn Strata.new(columns: [List<Soil>]) -> Strata {
+  var stacks = List<Stack>(), words = List<u32>()
+  for column, grains in columns {
+    beside = columns[max(column - 1, 0)].size + columns[min(column + 1, columns.size - 1)].size
+    top = F32(grains.size * 2 + beside) / 4 * grain_height
+    stacks.push(Stack { first_word: u32(words.size), count: u32(grains.size), top })
+    pack(grains, edit words)
+  }
+
+  Strata { stacks: gpu.Buffer.of(stacks), words: gpu.Buffer.of(words) }
+}
+
+fn pack(grains: [Soil], edit words: List<u32>) {
+  var word: u32 = 0
+  for row, soil in grains {
+    word |= u32(Int(soil)) << ((row & 7) * 4)
+    if (row & 7) == 7 { words.push(replace(edit word, 0)) }
+  }
+
+  words.push(word)
+}
+
+fn Strata.stack_at(self, x: F32) -> Stack {
+  @stacks.items()[(x / grain_width).to_int_clamped(0, column_count - 1)]
+}
+
+pub fn Strata.height_at(self, x: F32) -> F32 {
+  left = x - grain_width / 2
+  mix(@stack_at(left).top, @stack_at(left + grain_width).top, fract(left / grain_width))
+}
+
+// The color of the grain at a place, or of the nearest one in its column.
+fn Strata.grain_color(self, at: Vec2) -> Rgb {
+  stack = @stack_at(at.x)
+  row = min(u32((at.y / grain_height).to_int_clamped(0, 100_000)), max(stack.count, 1) - 1)
+  word = @words.items()[stack.first_word +% (row >> 3)]
+  soil_colors[min((word >> ((row & 7) * 4)) & 15, 5)]
+}
+
+// Grains are wide and flat, so each speck of the picture borrows from a neighbor to look like sand.
+fn Strata.sand_color(self, at: Vec2) -> Rgb {
+  speck = at / 0.045
+  (shift, shade) = (speckle(speck), speckle(speck + 500))
+  color = @grain_color(at + vec2((shift - 0.5) * 0.2, (shade - 0.5) * 0.03))
+  color * (0.86 + speckle(speck - 500) * 0.28)
+}
+
+pub fn Strata.color_at(self, at: Vec2, stage: Stage) -> Rgba? {
+  depth = @height_at(at.x) - at.y
+  if depth < -stage.pixel { return none }
+  bedding = noise(vec2(at.x * 0.22, (at.y + noise(at * vec2(0.16, 0.4)) * 0.9) * 6.5))
+  daylight = 0.1 + 0.52 * exp(-depth * 0.42) + 0.5 * exp(-max(depth, 0) * 11)
+  color = @sand_color(at) * (daylight * (0.82 + bedding * 0.36))
+  (color + glitter(at, color, stage.time)).with_alpha(stage.cover(-depth))
+}
+
+fn glitter(at: Vec2, color: Rgb, time: F32) -> Rgb {
+  luck = speckle(at / 0.06 + 77)
+  color * (smoothstep(0.996, 1, luck) * (2.5 + 2.5 * sin(time * 1.5 + luck * 9000)))
+}
+
+// The far wall of a crater, which shows in shadow where the ground has been dug away. It's drawn
+// from the strata as they first lay.
+pub fn Strata.far_wall_at(self, at: Vec2, stage: Stage) -> Rgba? {
+  depth = @height_at(at.x) - at.y
+  if depth < -stage.pixel { return none }
+  gullies = 0.75 + noise(vec2(at.x * 2.6, at.y * 0.7)) * 0.5
+  color = @sand_color(at) * (0.075 * gullies) + rgb(0.012, 0.008, 0.03)
+  color.with_alpha(stage.cover(-depth))
+}
