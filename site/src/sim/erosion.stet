@@ -45,7 +45,7 @@ fn chance_of_lifting(soil: Ground, column: Column, stress: Stress) -> F64 {
   if max(left, right) >= sheltering_step { return 0 }
   excess = F64(stress - top.resistance) / F64(stress)
   exposure = (1 - F64(left + right) * 0.3).clamp(0.1, 2.5)
-  0.36 * excess * exposure
+  0.25 * excess * exposure
 }
 
 // Grains leave the way that the gas is going, and a crater's wall throws them upward.

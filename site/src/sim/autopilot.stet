@@ -1,0 +1,89 @@
+// Flies a ship whenever the player isn't. It has only the controls that the player has.
+import shading { Vec2, sign, vec2 }
+import ./lot { Lot, tick }
+import ./ship { Command, Ship }
+import ./spray { gravity }
+import ./terrain { ground_level }
+
+// A ship at this height passes over the tallest of the parked ones.
+const cruising_height: F32 = ground_level + 7
+const hovering_clearance: F32 = 1.3
+
+// A pilot hovers for `dither` seconds, and cuts the engine at `cut_clearance` meters.
+pub table Temper | dither: F32 | cut_clearance: F32 {
+  careful        | 1.2         | 0.1
+  nervous        | 5.5         | 0.05
+  hasty          | 0           | 1.3
+  reckless       | 0           | 5.5
+}
+
+// A pilot whose ship won't stand climbs away, and tries again a little to one side.
+type Stage = approaching | hovering | sinking | dropping | climbing
+
+pub type Autopilot { temper: Temper, stage: Stage = :approaching, waited: F32 = 0, tries: Int = 0 }
+
+pub fn Autopilot.new(temper: Temper) -> Autopilot { Autopilot { temper } }
+
+// The command that lands the ship near x. `has_landed` is whether its landing counts just now.
+pub fn Autopilot.land(edit self, ship: Ship, x: F32, has_landed: Bool, lot: Lot) -> Command {
+  spot = x + (F32(@tries) * 2.2).sin() * 1.1
+  clearance = ship.clearance(lot)
+  @waited += tick
+  match @stage {
+    :approaching => {
+      is_above = (spot - ship.at.x).abs() < 1.2
+      if is_above and @temper.dither == 0 { @begin(:sinking) }
+      if is_above and clearance < hovering_clearance + 0.5 { @begin(:hovering) }
+      if is_above { hover(ship, spot, clearance) } else { cross_to(ship, spot) }
+    }
+    :hovering => {
+      if @waited >= @temper.dither { @begin(:sinking) }
+      hover(ship, spot, clearance)
+    }
+    :sinking => {
+      if clearance < @temper.cut_clearance or @waited > 15 { @begin(:dropping) }
+      match_velocity(ship, vec2(spot - ship.at.x, -min(0.75 + clearance * 0.45, 3.2)))
+    }
+    :dropping => {
+      if has_landed { @waited = 0 }
+      if @waited > 6 { @begin(:climbing) }
+      Command {}
+    }
+    :climbing => {
+      if @waited > 2 {
+        @tries += 1
+        @begin(:approaching)
+      }
+
+      match_velocity(ship, vec2(0, 2))
+    }
+  }
+}
+
+fn Autopilot.begin(edit self, stage: Stage) { (@stage, @waited) = (stage, 0) }
+
+// Starts the approach afresh, as it has to after the player has moved the ship.
+pub fn Autopilot.start_over(edit self) { @begin(:approaching) }
+
+fn hover(ship: Ship, x: F32, clearance: F32) -> Command {
+  fly_to(ship, vec2(x, ship.at.y - clearance + hovering_clearance))
+}
+
+// A ship that's down among the others climbs before it moves across.
+fn cross_to(ship: Ship, x: F32) -> Command {
+  is_high = ship.at.y > cruising_height - 1.5
+  fly_to(ship, vec2(if is_high { x } else { ship.at.x }, cruising_height))
+}
+
+pub fn fly_to(ship: Ship, goal: Vec2) -> Command {
+  way = goal - ship.at
+  match_velocity(ship, vec2(way.x.clamp(-5.5, 5.5), (way.y * 0.9).clamp(-3.8, 3.8)))
+}
+
+pub fn match_velocity(ship: Ship, wanted: Vec2) -> Command {
+  lacking = wanted - ship.velocity
+  Command {
+    thrust: ((gravity + lacking.y * 3) / ship.model.power).clamp(0, 1),
+    steer: (lacking.x * 0.8 + wanted.x * 0.1).clamp(-1, 1),
+  }
+}
