@@ -36,7 +36,7 @@ task play {
     unspent = min(unspent + F32(now - last_frame) / 1000, 4.25 * tick)
     last_frame = now
     while unspent >= tick {
-      world.step()
+      world.step(:idle)
       unspent -= tick
     }
 

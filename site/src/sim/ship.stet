@@ -173,3 +173,11 @@ pub fn Ship.stir(self, edit exhaust: Gas) {
   mass = @model.exhaust * @throttle * @model.power / gravity
   exhaust.blow(@nozzle() + down * 0.3, down, 0.36 * @model.radius, mass)
 }
+
+// A tow beam holds a wreck for a moment, and then rights it and lifts it away.
+pub fn Ship.hoist(edit self, seconds_held: F32) {
+  @velocity = vec2(0, max(seconds_held - 1.5, 0) * 3.5)
+  @at += @velocity * tick
+  @angle -= @angle.sin() * @velocity.y * (0.3 * tick)
+  (@spin, @throttle) = (0, 0)
+}

@@ -1,13 +1,66 @@
 // Everything that moves, with no drawing.
+import random { Rng }
+import ../rules/ground { column_count }
+import ../rules/landing
 import ./lot { Lot, tick }
+import ./spray
+import ./traffic
+import ./visitor { Input, Visitor }
 
-pub type World { pub readonly lot: Lot, pub readonly steps: Int = 0 }
+// `visitors` are in the order that they came, and `admitted` counts all that ever have.
+pub type World {
+  pub readonly lot: Lot,
+  pub readonly visitors: List<Visitor>,
+  pub readonly steps: Int = 0,
+  admitted: Int,
+  rng: Rng,
+}
 
-pub fn World.new(seed: u32) -> World { World { lot: Lot(seed) } }
+pub fn World.new(seed: u32) -> World {
+  lot = Lot(seed)
+  visitors = traffic.opening_crowd(lot)
+  World { lot, admitted: visitors.size, visitors, rng: random.stream(seed, 1) }
+}
 
 pub fn World.seconds(self) -> F32 { F32(@steps) * tick }
 
-pub fn World.step(edit self) {
+// The ship that the player can fly.
+pub fn World.arriving(self) -> read Visitor {
+  @visitors.last() else panic("a ship is always arriving")
+}
+
+pub fn World.step(edit self, input: Input) {
+  // Nothing but exhaust that's stronger than a column's top grain takes a grain from that column.
+  claim every column in 0..column_count {
+    spec before = (old @lot).soil.columns[column]
+    spray.is_buried_in(before, @lot.soil.columns[column])
+      or (before.last() is some(top) and @lot.stress[column] > top.resistance)
+  }
+
+  // A landing counts only if both feet rest on the ground as this step has left it.
+  claim every guest in @visitors {
+    if guest.landing.counts() {
+      landing.is_standing(guest.ship.stance(@lot), @lot.soil, @lot.boulders)
+    }
+  }
+
   @steps += 1
+  for guest in @visitors { guest.ship.stir(edit @lot.exhaust) }
   @lot.step()
+  traffic.bump(edit @visitors)
+  for edit guest in @visitors { guest.step(input, @lot) }
+  @direct_traffic()
+  for edit guest in @visitors {
+    guest.landing.watch(guest.ship.stance(@lot), @lot.soil, @lot.boulders)
+  }
+}
+
+fn World.direct_traffic(edit self) {
+  if @arriving().phase != :arriving {
+    newcomer = traffic.admit(edit @visitors, @admitted, edit @rng)
+    @visitors.push(newcomer)
+    @admitted += 1
+  }
+
+  @visitors.retain(guest => not guest.is_gone())
 }

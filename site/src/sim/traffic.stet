@@ -1,0 +1,99 @@
+// Keeps the lot crowded. One ship is always arriving, and the earliest leaves to make room.
+import random { Rng }
+import shading { vec2 }
+import ./autopilot { Autopilot, Temper }
+import ./bays { Bay, bay_count, bay_width }
+import ./lot { Lot }
+import ./ship { Model, Ship }
+import ./terrain { between }
+import ./visitor { Visitor, sky_top }
+
+const least_free_bays = 2
+
+// The ships that are there when the lot opens. The last is already coming down among the others.
+pub fn opening_crowd(lot: Lot) -> List<Visitor> {
+  var crowd = List<Visitor>()
+  for (bay, model) in [
+    (5, Model.scooter),
+    (0, Model.runabout),
+    (2, Model.camper),
+    (7, Model.hauler),
+    (4, Model.runabout),
+  ] {
+    crowd.push(Visitor { ..placed(crowd.size, model, bay, 0, lot), phase: :parked })
+  }
+
+  crowd.push(Visitor { ..placed(crowd.size, :runabout, 3, 4.5, lot), pilot: Autopilot(:nervous) })
+  crowd
+}
+
+fn placed(number: Int, model: Model, bay: Bay, altitude: F32, lot: Lot) -> Visitor {
+  x = bays.middle_of(bay)
+  ship = Ship { model, at: vec2(x, lot.surface(x) + model.stature() + altitude) }
+  Visitor { number, ship, bay, pilot: Autopilot(:careful) }
+}
+
+// A bay is free if no ship that's staying reaches far into it.
+fn free_bays(visitors: [Visitor]) -> List<Bay> {
+  var free = List<Bay>()
+  for bay in 0..bay_count {
+    if not visitors.any(other => is_in_the_way(other, bay)) { free.push(bay) }
+  }
+
+  free
+}
+
+fn is_in_the_way(other: Visitor, bay: Bay) -> Bool {
+  gap = (other.ship.at.x - bays.middle_of(bay)).abs() - other.ship.model.radius
+  other.phase == :parked and gap < bay_width / 2 - 0.5
+}
+
+// Returns the next ship to arrive, having sent away enough of the others to leave it a bay.
+pub fn admit(edit visitors: [Visitor], number: Int, edit rng: Rng) -> Visitor {
+  // A bay that's free already is chosen first, so that nobody lands on a ship that's taking off.
+  already_free = free_bays(visitors)
+  for index in 0..visitors.size {
+    if visitors[index].phase == :parked and free_bays(visitors).size <= least_free_bays {
+      visitors[index].begin(:leaving)
+    }
+  }
+
+  bay = rng.choice(already_free) else rng.choice(free_bays(visitors)) else panic("no bay is free")
+  model = rng.choice(Model.all) else panic("there are no models")
+  ship = Ship {
+    model,
+    at: vec2(bays.middle_of(bay) + between(edit rng, -1.5, 1.5), sky_top - 1),
+    velocity: vec2(between(edit rng, -2, 2), -4),
+    throttle: 0.4,
+  }
+
+  Visitor { number, ship, bay, pilot: Autopilot(random_temper(edit rng)) }
+}
+
+fn random_temper(edit rng: Rng) -> Temper {
+  match rng.below(12) {
+    0 => :reckless
+    1..=4 => :hasty
+    5..=7 => :nervous
+    else => :careful
+  }
+}
+
+// Pushes apart any ships that touch.
+pub fn bump(edit visitors: [Visitor]) {
+  for first in 0..visitors.size {
+    for second in 0..visitors.size {
+      if first == second or visitors[first].phase == :towed or visitors[second].phase == :towed {
+        continue
+      }
+
+      for point in visitors[first].ship.outline() {
+        way_out = visitors[second].ship.way_out(point) else continue
+        closing = visitors[second].ship.velocity - visitors[first].ship.velocity
+        force = way_out * 40 + closing * 2
+        visitors[first].ship.push(point, force)
+        visitors[second].ship.push(point, -force)
+      }
+    }
+  }
+}

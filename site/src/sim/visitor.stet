@@ -1,0 +1,96 @@
+// One alien's stay: arriving, being parked, and leaving again.
+import shading { Vec2, vec2 }
+import ../rules/landing { Landing }
+import ./autopilot { Autopilot, Temper }
+import ./bays { Bay }
+import ./lot { Lot, tick }
+import ./ship { Command, Ship }
+
+// Ships come and go at this height, which is above the picture.
+pub const sky_top: F32 = 30
+
+// An arrival is over once its landing has counted for this long, so that its dust can come down.
+const settling_seconds: F32 = 2.5
+
+// The autopilot takes back a ship that the player has left alone for this long.
+const idle_seconds: F32 = 8
+
+// A visitor that the autopilot can't park in this time gives up and leaves.
+const patience_seconds: F32 = 50
+
+// What the player is doing: nothing, holding keys, or leading the ship to a place.
+pub type Input = idle | keys(Command) | toward(Vec2)
+
+pub type Phase = arriving | parked | leaving | towed
+
+// `number` is unique, and also picks the visitor's looks. `waited` is the time that it has spent in
+// this phase, and `player_idle` is none unless the player is flying it.
+pub data Visitor {
+  number: Int,
+  ship: Ship,
+  bay: Bay,
+  pilot: Autopilot,
+  phase: Phase = :arriving,
+  landing: Landing = Landing(),
+  waited: F32 = 0,
+  settled: F32 = 0,
+  player_idle: F32? = none,
+}
+
+pub fn Visitor.begin(edit self, phase: Phase) { (@phase, @waited) = (phase, 0) }
+
+pub fn Visitor.is_flown_by_player(self) -> Bool { @player_idle is not none }
+
+pub fn Visitor.is_gone(self) -> Bool { @phase is :leaving | :towed and @ship.at.y > sky_top + 8 }
+
+pub fn Visitor.step(edit self, input: Input, lot: Lot) {
+  @waited += tick
+  match @phase {
+    :arriving => @arrive(input, lot)
+    :parked => @ship.step(Command {}, lot)
+    :leaving => @leave(lot)
+    :towed => @ship.hoist(@waited)
+  }
+
+  if @phase != :towed and @is_wrecked(lot) { @begin(:towed) }
+}
+
+fn Visitor.is_wrecked(self, lot: Lot) -> Bool {
+  (@ship.is_broken() or @ship.is_overturned())
+    and @ship.velocity.length() < 0.3
+    and @ship.clearance(lot) < 2 * @ship.model.radius
+}
+
+fn Visitor.arrive(edit self, input: Input, lot: Lot) {
+  @notice_player(input)
+  command = match input {
+    :keys(held) => held
+    :toward(goal) => autopilot.fly_to(@ship, vec2(goal.x, min(goal.y, sky_top)))
+    :idle if @is_flown_by_player() => Command {}
+    :idle => @pilot.land(@ship, bays.middle_of(@bay), @landing.counts(), lot)
+  }
+
+  // The engine cuts out at the top of the sky, so the player can't fly out of reach.
+  @ship.step(if @ship.at.y > sky_top { Command { ..command, thrust: 0 } } else { command }, lot)
+  @settled = if @landing.counts() and command.thrust == 0 { @settled + tick } else { 0 }
+  if @settled > settling_seconds {
+    @begin(:parked)
+  } else if @waited > patience_seconds {
+    @begin(:leaving)
+  }
+}
+
+fn Visitor.notice_player(edit self, input: Input) {
+  if input is not :idle {
+    (@player_idle, @waited) = (F32(0), 0)
+    @pilot.start_over()
+  } else if @player_idle is some(seconds) {
+    @player_idle = if seconds < idle_seconds or @landing.counts() { seconds + tick } else { none }
+  }
+}
+
+// A ship that's pinned under another is towed in the end.
+fn Visitor.leave(edit self, lot: Lot) {
+  @ship.step(autopilot.match_velocity(@ship, vec2(0, 1.2 + @waited * 1.5)), lot)
+  if @waited > 20 { @begin(:towed) }
+}

@@ -1,0 +1,81 @@
+import shading { vec2 }
+import ./bays
+import ./ship { Command }
+
+fn run(edit world: World, input: Input, seconds: F32) {
+  for _ in 0..(seconds * 60).round().to_int_clamped() { world.step(input) }
+}
+
+fn numbered(world: World, number: Int) -> Visitor? {
+  world.visitors.first_where(guest => guest.number == number)
+}
+
+test "left alone, ships keep coming and going, and the lot stays crowded" {
+  set_time_limit(2m)
+  var world = World(1)
+  run(edit world, :idle, 5)
+  for _ in 0..60 {
+    run(edit world, :idle, 4)
+    expect world.visitors.count(guest => guest.phase == :arriving) == 1
+    expect 4 <= world.visitors.count(guest => guest.landing.counts()) <= 7
+    for column in 0..column_count { expect world.lot.soil.steps_beside(column).0.abs() <= 5 }
+  }
+
+  expect world.admitted >= 18 and numbered(world, 0) is none
+  expect world.lot.soil.gone.sum() > 0
+}
+
+test "the player can lead a ship to another bay and park it there" {
+  var world = World(1)
+  x = bays.middle_of(1)
+  run(edit world, :toward(vec2(world.arriving().ship.at.x, 15)), 3)
+  run(edit world, :toward(vec2(x, 15)), 6)
+  run(edit world, :toward(vec2(x, 7.6)), 4)
+  run(edit world, :idle, 7)
+  parked = numbered(world, 5) else panic("it has gone")
+  expect parked.phase == :parked and parked.is_flown_by_player()
+  expect (parked.ship.at.x - x).abs() < 0.5 and world.arriving().number == 6
+}
+
+test "a ship that's dropped from high up is wrecked and towed away" {
+  var world = World(1)
+  run(edit world, :keys(Command { thrust: 1 }), 1.5)
+  run(edit world, :idle, 7.5)
+  expect numbered(world, 5)?.phase == :towed
+  run(edit world, :idle, 8)
+  expect numbered(world, 5) is none
+}
+
+test "a ship that's set down on a neighbor doesn't pass through it, or count as landed" {
+  var world = World(1)
+  x = bays.middle_of(2)
+  run(edit world, :toward(vec2(world.arriving().ship.at.x, 14)), 2)
+  run(edit world, :toward(vec2(x, 13)), 5)
+  run(edit world, :toward(vec2(x, 9.5)), 3)
+  run(edit world, :idle, 2)
+  below = numbered(world, 2) else panic("it has gone")
+  expect (world.arriving().ship.at - below.ship.at).length() > 1.4
+  expect not world.arriving().landing.counts()
+}
+
+fn wild_input(edit rng: Rng) -> Input {
+  match rng.below(4) {
+    0 => :idle
+    1 => :keys(Command { thrust: F32(rng.below(2)), steer: F32(rng.between(-1, 1)) })
+    else => :toward(vec2(F32(rng.between(-5, 70)), F32(rng.between(0, 40) / rng.between(1, 4))))
+  }
+}
+
+test "however wildly the player flies, every ship stays in reach and the dust comes down" {
+  set_time_limit(2m)
+  seed = each(0..6)
+  var world = World(u32(seed)), rng = random.new(seed)
+  for _ in 0..30 {
+    run(edit world, wild_input(edit rng), F32(rng.between(1, 4)))
+    expect world.arriving().phase == :arriving
+    expect world.visitors.all(guest => 0 < guest.ship.at.x < 64 and 1 < guest.ship.at.y < 100)
+  }
+
+  run(edit world, :toward(vec2(32, 28)), 45)
+  expect world.lot.soil.airborne.is_empty()
+}
