@@ -64,6 +64,24 @@ test "the first screen shows each layer of soil, the boulders in them, and the p
   expect tab.color_at(css("canvas"), 600, 30).g < 50
 }
 
+test "a saucer is drawn where it is, in its own paint, with its pilot and its feet" {
+  set_time_limit(3m)
+  tab = open_with_gpu()
+  world = World(1)
+  (red, green) = (world.arriving().ship, world.visitors[2].ship)
+  red_hull = seen_at(tab, red.place_of(vec2(0.6, 0.25)))
+  expect red_hull.r > 150 and red_hull.g < 100
+  green_hull = seen_at(tab, green.place_of(vec2(0.6, 0.25)))
+  expect green_hull.g > 130 and green_hull.r < 100
+
+  cheek = seen_at(tab, red.place_of(vec2(-0.25, 0.63)))
+  expect cheek.g > cheek.r + 40 and cheek.g > cheek.b + 40
+  for side in [F32(-1), 1] {
+    expect seen_at(tab, red.foot(side, world.lot) + vec2(0, 0.08)).g > 100
+    expect seen_at(tab, red.foot(side, world.lot) - vec2(0, 0.4)).g < 90
+  }
+}
+
 test "a browser with no GPU is told so" {
   expect open_tab("/").is_visible("This page needs WebGPU.")
 }

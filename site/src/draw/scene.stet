@@ -6,6 +6,7 @@ import shading { Camera2d, Quad, black, transparent, vec2 }
 import ../sim/world { World }
 import ./film
 import ./rocks
+import ./saucer
 import ./sky
 import ./stage { Stage }
 import ./strata { Strata }
@@ -17,11 +18,19 @@ pub fn Scene.new(world: World) -> Scene { Scene { first_strata: Strata(world.lot
 
 pub fn Scene.draw(self, canvas: HTMLCanvasElement, world: World, camera: Camera2d) {
   var frame = Frame.new(canvas)
-  stage = Stage { camera, pixel: camera.size.x / F32(frame.width), time: world.seconds() }
+  stage = Stage {
+    camera,
+    pixel: camera.size.x / F32(frame.width),
+    time: world.seconds(),
+    flame_at: world.arriving().ship.nozzle() - vec2(0, 0.6),
+    throttle: world.arriving().ship.throttle,
+  }
+
   picture = frame.render_to_texture(frame.width, frame.height, transparent, (edit pass) => {
     pass.camera = camera
     pass.fill(pixel => sky.color_at(pixel.position_2d(), stage))
     @draw_ground(edit pass, world, stage)
+    saucer.draw(edit pass, world, stage)
   })
 
   film.develop(frame, picture)
