@@ -17,6 +17,21 @@ fn open_with_gpu() -> BrowserTab {
   tab
 }
 
+// Lets time pass without drawing, which is slow in a test, and then draws again.
+fn skip(tab: BrowserTab, time: Duration) {
+  tab.set_gpu_drawing(false)
+  wait(time - 50ms)
+  tab.set_gpu_drawing(true)
+  wait(50ms)
+}
+
+// The page's world after it has been left alone for this long. It takes the same steps every time.
+fn world_after(seconds: Int) -> World {
+  var world = World(1)
+  for _ in 0..seconds * 60 + 2 { world.step(:idle) }
+  world
+}
+
 // The color that's drawn for a place in the world.
 fn seen_at(tab: BrowserTab, place: Vec2) -> TestColor {
   frame = Camera {}.frame(F32(window_width) / window_height)
@@ -80,6 +95,32 @@ test "a saucer is drawn where it is, in its own paint, with its pilot and its fe
     expect seen_at(tab, red.foot(side, world.lot) + vec2(0, 0.08)).g > 100
     expect seen_at(tab, red.foot(side, world.lot) - vec2(0, 0.4)).g < 90
   }
+}
+
+test "a hovering ship's flame, its gas, its spray and its crater all show" {
+  set_time_limit(3m)
+  tab = open_with_gpu()
+  world = world_after(6)
+  nozzle = world.arriving().ship.nozzle()
+  floor = vec2(nozzle.x, world.lot.surface(nozzle.x))
+  expect looks_like(seen_at(tab, floor + vec2(0, 0.35)), :grit)
+
+  skip(tab, 6s)
+  flame = seen_at(tab, nozzle - vec2(0, 0.25))
+  expect flame.r > 200 and flame.b > 240
+
+  // Gas glows along the crater's floor on both sides, between the specks that it carries.
+  for side in [F32(-1), 1] {
+    places = List.filled_by(5, k => floor + vec2(side * (1 + F32(k) * 0.15), 0.7))
+    expect places.count(place => seen_at(tab, place).b > 150) >= 3
+  }
+
+  expect not looks_like(seen_at(tab, floor + vec2(0, 0.35)), :grit)
+
+  // The sky has nothing golden in it but flying grit.
+  high_grit = world.lot.soil.airborne.filter(grain => grain.soil == :grit and grain.at.y > 9.5)
+  samples = high_grit[..12].map(grain => seen_at(tab, grain.at))
+  expect samples.count(color => color.r > color.b) >= 8
 }
 
 test "a browser with no GPU is told so" {

@@ -1,6 +1,8 @@
 // The ground in cross section. Each pixel shows the soil of the grain that's really there.
 import gpu
-import shading { Rgb, Rgba, Vec2, exp, fract, mix, noise, rgb, sin, smoothstep, srgb, vec2 }
+import shading {
+  Rgb, Rgba, Vec2, exp, fract, mix, noise, rgb, sin, smoothstep, srgb, transparent, vec2,
+}
 import ../rules/ground { column_count, grain_height, grain_width }
 import ../rules/soil { Soil }
 import ./stage { Stage, speckle }
@@ -69,12 +71,13 @@ fn Strata.sand_color(self, at: Vec2) -> Rgb {
   color * (0.86 + speckle(speck - 500) * 0.28)
 }
 
-pub fn Strata.color_at(self, at: Vec2, stage: Stage) -> Rgba? {
+pub fn Strata.color_at(self, at: Vec2, stage: Stage) -> Rgba {
   depth = @height_at(at.x) - at.y
-  if depth < -stage.pixel { return none }
+  if depth < -stage.pixel { return transparent }
   bedding = noise(vec2(at.x * 0.22, (at.y + noise(at * vec2(0.16, 0.4)) * 0.9) * 6.5))
   daylight = 0.1 + 0.52 * exp(-depth * 0.42) + 0.5 * exp(-max(depth, 0) * 11)
-  color = @sand_color(at) * (daylight * (0.82 + bedding * 0.36))
+  light = stage.flame_light(at) * (0.7 * exp(-max(depth, 0) * 2.5)) + daylight
+  color = @sand_color(at) * light * (0.82 + bedding * 0.36)
   (color + glitter(at, color, stage.time)).with_alpha(stage.cover(-depth))
 }
 
@@ -85,10 +88,11 @@ fn glitter(at: Vec2, color: Rgb, time: F32) -> Rgb {
 
 // The far wall of a crater, which shows in shadow where the ground has been dug away. It's drawn
 // from the strata as they first lay.
-pub fn Strata.far_wall_at(self, at: Vec2, stage: Stage) -> Rgba? {
+pub fn Strata.far_wall_at(self, at: Vec2, stage: Stage) -> Rgba {
   depth = @height_at(at.x) - at.y
-  if depth < -stage.pixel { return none }
+  if depth < -stage.pixel { return transparent }
   gullies = 0.75 + noise(vec2(at.x * 2.6, at.y * 0.7)) * 0.5
-  color = @sand_color(at) * (0.075 * gullies) + rgb(0.012, 0.008, 0.03)
+  light = (stage.flame_light(at) * 0.12 + rgb(0.07, 0.055, 0.11)) * gullies
+  color = @sand_color(at) * light + rgb(0.008, 0.005, 0.022)
   color.with_alpha(stage.cover(-depth))
 }

@@ -45,7 +45,7 @@ fn chance_of_lifting(soil: Ground, column: Column, stress: Stress) -> F64 {
   if max(left, right) >= sheltering_step { return 0 }
   excess = F64(stress - top.resistance) / F64(stress)
   exposure = (1 - F64(left + right) * 0.3).clamp(0.1, 2.5)
-  0.25 * excess * exposure
+  0.29 * excess * exposure
 }
 
 // Grains leave the way that the gas is going, and a crater's wall throws them upward.
@@ -59,6 +59,7 @@ pub fn launch_velocity(
   wind = exhaust.at(surface_of(soil, column) + vec2(0, 0.4)).velocity()
   way: F32 = if wind.x + between(edit rng, -2, 2) < 0 { -1 } else { 1 }
   rise = soil.height(min(column + 4, column_count - 1)) - soil.height(max(column - 4, 0))
-  climb = max(way * rise / (8 * ground.grain_width), 0) + between(edit rng, 0.25, 0.9)
+  climb =
+    max(way * rise / (8 * ground.grain_width), 0) + 0.3 + between(edit rng, 0, 1).powi(2) * 1.7
   vec2(way, climb).normalize_or_zero() * (between(edit rng, 1.0, 3.6) + sqrt(F32(stress)) * 0.3)
 }

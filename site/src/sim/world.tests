@@ -12,15 +12,18 @@ fn numbered(world: World, number: Int) -> Visitor? {
 
 test "left alone, ships keep coming and going, and the lot stays crowded" {
   set_time_limit(2m)
-  var world = World(1)
+  var world = World(1), unsteady = 0
   run(edit world, :idle, 5)
   for _ in 0..60 {
     run(edit world, :idle, 4)
     expect world.visitors.count(guest => guest.phase == :arriving) == 1
-    expect 4 <= world.visitors.count(guest => guest.landing.counts()) <= 7
+    expect 4 <= world.visitors.count(guest => guest.phase == :parked) <= 7
+    unsteady += world.visitors.count(guest => guest.phase == :parked and not guest.landing.counts())
     for column in 0..column_count { expect world.lot.soil.steps_beside(column).0.abs() <= 5 }
   }
 
+  // Now and then the soil is blown from under a parked ship, and it has to find its feet again.
+  expect 0 < unsteady < 30
   expect world.admitted >= 18 and numbered(world, 0) is none
   expect world.lot.soil.gone.sum() > 0
 }
