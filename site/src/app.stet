@@ -2,6 +2,7 @@
 import browser
 import gpu
 import graphics
+import ./controls
 import ./draw/camera { Camera }
 import ./draw/scene { Scene }
 import ./sim/lot { tick }
@@ -24,33 +25,40 @@ task find_gpu {
 }
 
 task play {
-  run while @has_gpu == true and @screen is some(canvas)
+  run while @screen is some(canvas)
 
-  var world = World(1)
-  scene = Scene(world)
+  var world = World(1), camera = Camera(world)
+  scenery = Scene(world)
   var last_frame = await Window.next_frame(), unspent = tick / 4
   loop {
     now = await Window.next_frame()
 
     // Steps are all the same length. A hidden tab gets no frames, so the gap is limited.
-    unspent = min(unspent + F32(now - last_frame) / 1000, 4.25 * tick)
-    last_frame = now
+    gap = F32(now - replace(edit last_frame, now)) / 1000
+    if @has_gpu != true { continue }
+    unspent = min(unspent + gap, 4.25 * tick)
+    graphics.resize_to_display(canvas)
+    aspect = F32(canvas.width) / F32(max(canvas.height, 1))
     while unspent >= tick {
-      world.step(:idle)
+      world.step(controls.input(camera.frame(aspect)))
+      camera.follow(world)
       unspent -= tick
     }
 
-    graphics.resize_to_display(canvas)
-    scene.draw(canvas, world, Camera {}.frame(F32(canvas.width) / F32(max(canvas.height, 1))))
+    scenery.draw(canvas, world, camera.frame(aspect))
   }
 }
 
 view Page() {
-  <main>
+  <main on.keydown={controls.press(event)} on.keyup={controls.release(event)}>
     <canvas
       role="img"
-      aria-label="A parking lot on a dusty moon, cut away to show its colored layers of soil."
+      aria-label="Saucers parking on a dusty moon, which is cut away to show its colored layers of soil."
       on.mount={@screen = element}
+      on.pointerdown={controls.grab(event)}
+      on.pointermove={controls.drag(event)}
+      on.pointerup={controls.let_go()}
+      on.pointercancel={controls.let_go()}
     ></canvas>
     if @has_gpu == false { <p>"This page needs WebGPU."</p> }
   </main>

@@ -2,6 +2,8 @@ import shading { Vec2, vec2 }
 import test_tabs { BrowserTab, TestColor, css, open_blank_tab, open_tab, wait }
 import ./rules/ground
 import ./rules/soil { Soil }
+import ./sim/ship { Command }
+import ./sim/visitor { Input }
 
 with test_tabs
 
@@ -25,16 +27,24 @@ fn skip(tab: BrowserTab, time: Duration) {
   wait(50ms)
 }
 
-// The page's world after it has been left alone for this long. It takes the same steps every time.
-fn world_after(seconds: Int) -> World {
-  var world = World(1)
-  for _ in 0..seconds * 60 + 2 { world.step(:idle) }
-  world
+// A copy of what the page has, which says where to look. Both take the same steps every time.
+data Twin { world: World, camera: Camera }
+
+fn Twin.new() -> Twin {
+  world = World(1)
+  Twin { camera: Camera(world), world }
+}
+
+fn Twin.run(edit self, input: Input, seconds: F32) {
+  for _ in 0..(seconds * 60).round().to_int_clamped() {
+    @world.step(input)
+    @camera.follow(@world)
+  }
 }
 
 // The color that's drawn for a place in the world.
-fn seen_at(tab: BrowserTab, place: Vec2) -> TestColor {
-  frame = Camera {}.frame(F32(window_width) / window_height)
+fn Twin.seen_at(self, tab: BrowserTab, place: Vec2) -> TestColor {
+  frame = @camera.frame(F32(window_width) / window_height)
   uv = (place - frame.top_left) / frame.size
   tab.color_at(css("canvas"), F64(uv.x) * window_width, F64(uv.y) * window_height)
 }
@@ -63,14 +73,15 @@ fn middle_of_layer(world: World, soil: Soil, x: F32) -> Vec2 {
 test "the first screen shows each layer of soil, the boulders in them, and the planet" {
   set_time_limit(3m)
   tab = open_with_gpu()
-  world = World(1)
+  twin = Twin()
+  world = twin.world
   for soil in Soil.all {
-    color = seen_at(tab, middle_of_layer(world, soil, 22.5))
+    color = twin.seen_at(tab, middle_of_layer(world, soil, 22.5))
     expect Soil.all.filter(other => looks_like(color, other)) == [soil]
   }
 
-  for rock in world.lot.boulders.filter(rock => 18 < rock.at.x < 46) {
-    color = seen_at(tab, rock.at)
+  for rock in world.lot.boulders.filter(rock => 17 < rock.at.x < 41) {
+    color = twin.seen_at(tab, rock.at)
     expect color.b > color.r + 10 and (Int(color.r) - color.g).abs() < 12 and 35 < color.g < 110
   }
 
@@ -82,45 +93,95 @@ test "the first screen shows each layer of soil, the boulders in them, and the p
 test "a saucer is drawn where it is, in its own paint, with its pilot and its feet" {
   set_time_limit(3m)
   tab = open_with_gpu()
-  world = World(1)
+  twin = Twin()
+  world = twin.world
   (red, green) = (world.arriving().ship, world.visitors[2].ship)
-  red_hull = seen_at(tab, red.place_of(vec2(0.6, 0.25)))
+  red_hull = twin.seen_at(tab, red.place_of(vec2(0.6, 0.25)))
   expect red_hull.r > 150 and red_hull.g < 100
-  green_hull = seen_at(tab, green.place_of(vec2(0.6, 0.25)))
+  green_hull = twin.seen_at(tab, green.place_of(vec2(0.6, 0.25)))
   expect green_hull.g > 130 and green_hull.r < 100
 
-  cheek = seen_at(tab, red.place_of(vec2(-0.25, 0.63)))
+  cheek = twin.seen_at(tab, red.place_of(vec2(-0.25, 0.63)))
   expect cheek.g > cheek.r + 40 and cheek.g > cheek.b + 40
   for side in [F32(-1), 1] {
-    expect seen_at(tab, red.foot(side, world.lot) + vec2(0, 0.08)).g > 100
-    expect seen_at(tab, red.foot(side, world.lot) - vec2(0, 0.4)).g < 90
+    expect twin.seen_at(tab, red.foot(side, world.lot) + vec2(0, 0.08)).g > 100
+    expect twin.seen_at(tab, red.foot(side, world.lot) - vec2(0, 0.4)).g < 90
   }
 }
 
 test "a hovering ship's flame, its gas, its spray and its crater all show" {
   set_time_limit(3m)
   tab = open_with_gpu()
-  world = world_after(6)
+  var twin = Twin()
+  twin.run(:idle, 6.03)
+  world = twin.world
   nozzle = world.arriving().ship.nozzle()
   floor = vec2(nozzle.x, world.lot.surface(nozzle.x))
-  expect looks_like(seen_at(tab, floor + vec2(0, 0.35)), :grit)
+  expect looks_like(Twin().seen_at(tab, floor + vec2(0, 0.35)), :grit)
 
   skip(tab, 6s)
-  flame = seen_at(tab, nozzle - vec2(0, 0.25))
+  flame = twin.seen_at(tab, nozzle - vec2(0, 0.25))
   expect flame.r > 200 and flame.b > 240
 
   // Gas glows along the crater's floor on both sides, between the specks that it carries.
   for side in [F32(-1), 1] {
     places = List.filled_by(5, k => floor + vec2(side * (1 + F32(k) * 0.15), 0.7))
-    expect places.count(place => seen_at(tab, place).b > 150) >= 3
+    expect places.count(place => twin.seen_at(tab, place).b > 150) >= 3
   }
 
-  expect not looks_like(seen_at(tab, floor + vec2(0, 0.35)), :grit)
+  expect not looks_like(twin.seen_at(tab, floor + vec2(0, 0.35)), :grit)
 
   // The sky has nothing golden in it but flying grit.
-  high_grit = world.lot.soil.airborne.filter(grain => grain.soil == :grit and grain.at.y > 9.5)
-  samples = high_grit[..12].map(grain => seen_at(tab, grain.at))
+  high_grit = world.lot.soil.airborne.filter(
+    grain => grain.soil == :grit and grain.at.y > 9.5 and 17 < grain.at.x < 41
+  )
+  samples = high_grit[..12].map(grain => twin.seen_at(tab, grain.at))
   expect samples.count(color => color.r > color.b) >= 8
+}
+
+fn is_red_hull(color: TestColor) -> Bool { color.r > 150 and color.g < 110 }
+
+test "the arrow keys fly the ship, which is still there after the GPU is lost and found" {
+  set_time_limit(3m)
+  tab = open_with_gpu()
+  var twin = Twin()
+  twin.run(:idle, 0.03)
+  tab.key_down("up")
+  tab.key_down("right")
+  skip(tab, 1500ms)
+  twin.run(:keys(Command { thrust: 1, steer: 1 }), 1.5)
+  ship = twin.world.arriving().ship
+  expect ship.at.x > 31 and ship.at.y > 14
+  expect is_red_hull(twin.seen_at(tab, ship.place_of(vec2(0.8, 0.25))))
+
+  tab.lose_gpu(missing_for: 1s)
+  skip(tab, 2050ms)
+  expect is_red_hull(twin.seen_at(tab, ship.place_of(vec2(0.8, 0.25))))
+}
+
+test "the ship follows a held pointer, and drops when it's let go" {
+  set_time_limit(3m)
+  tab = open_with_gpu()
+  var twin = Twin()
+  twin.run(:idle, 0.03)
+  tab.point_at(css("canvas"), 256, 100)
+  tab.pointer_down()
+  skip(tab, 3s)
+  for _ in 0..180 {
+    frame = twin.camera.frame(F32(window_width) / window_height)
+    twin.run(:toward(frame.top_left + frame.size * vec2(0.4, 0.25)), 1.0 / 60)
+  }
+
+  held = twin.world.arriving().ship
+  expect held.at.x < 25 and held.at.y > 15
+  expect is_red_hull(twin.seen_at(tab, held.place_of(vec2(0.8, 0.25))))
+
+  tab.pointer_up()
+  skip(tab, 3s)
+  twin.run(:idle, 3)
+  dropped = twin.world.arriving().ship
+  expect dropped.at.y < held.at.y - 3
+  expect is_red_hull(twin.seen_at(tab, dropped.place_of(vec2(0.8, 0.25))))
 }
 
 test "a browser with no GPU is told so" {

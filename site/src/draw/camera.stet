@@ -1,14 +1,40 @@
 // Chooses the part of the lot that the window shows.
-import shading { Camera2d, Vec2, vec2 }
+import shading { Camera2d, Vec2, mix, vec2 }
 import ../rules/ground { map_width }
+import ../sim/lot { tick }
 import ../sim/terrain { ground_level }
+import ../sim/world { World }
 
 // The share of the picture's height that's below ground level.
-const ground_share: F32 = 0.28
-const least_width: F32 = 21
+const ground_share: F32 = 0.32
+const least_width: F32 = 17
+const closest_height: F32 = 17
+const farthest_height: F32 = 36
 
 // `x` is the middle of the picture, and `height` is how many meters it would like to show.
-pub data Camera { x: F32 = map_width / 2, height: F32 = 21 }
+pub type Camera { x: F32, height: F32 }
+
+pub fn Camera.new(world: World) -> Camera { ideal_for(world) }
+
+// Call this once for each step. The camera pulls back quickly, and closes in slowly.
+pub fn Camera.follow(edit self, world: World) {
+  ideal = ideal_for(world)
+  @x = mix(@x, ideal.x, 1.1 * tick)
+  @height = mix(@height, ideal.height, (if ideal.height > @height { 2.2 } else { 0.8 }) * tick)
+}
+
+fn ideal_for(world: World) -> Camera {
+  at = subject(world)
+  height = (at.y - ground_level + 5.5) / (1 - ground_share)
+  Camera { x: at.x, height: height.clamp(closest_height, farthest_height) }
+}
+
+// That's the arriving ship, though a wreck is worth a look unless the player is flying.
+fn subject(world: World) -> Vec2 {
+  wreck = world.visitors.first_where(guest => guest.phase == :towed and guest.waited < 3)
+  if wreck is some(guest) and not world.arriving().is_flown_by_player() { return guest.ship.at }
+  world.arriving().ship.at
+}
 
 // What's shown in a window of this width over height. It never reaches past the map's sides. Its
 // size has a negative y, since the world's y runs up.

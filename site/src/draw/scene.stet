@@ -12,16 +12,18 @@ import ./rocks
 import ./saucer
 import ./sky
 import ./stage { Stage }
-import ./strata { Strata }
+import ./strata { Packed, Strata }
 
-// What's kept on the GPU from one frame to the next. It belongs to one World.
-pub type Scene { first_strata: Strata }
+// What's kept from one frame to the next, for one World. None of it is on the GPU, so a browser can
+// take that away and lose nothing.
+pub type Scene { first_soil: Packed }
 
-pub fn Scene.new(world: World) -> Scene { Scene { first_strata: Strata(world.lot.soil.original) } }
+pub fn Scene.new(world: World) -> Scene { Scene { first_soil: Packed(world.lot.soil.original) } }
 
 pub fn Scene.draw(self, canvas: HTMLCanvasElement, world: World, camera: Camera2d) {
   var frame = Frame.new(canvas)
   stage = stage_for(world, camera, frame.width)
+  first_soil = Strata(@first_soil)
   grains = gpu.Buffer.of(world.lot.soil.airborne)
 
   // Dust and gas are soft, so they're drawn at half the size.
@@ -35,7 +37,7 @@ pub fn Scene.draw(self, canvas: HTMLCanvasElement, world: World, camera: Camera2
   picture = frame.render_to_texture(frame.width, frame.height, transparent, (edit pass) => {
     pass.camera = camera
     pass.fill(pixel => sky.color_at(pixel.position_2d(), stage))
-    pass.fill_with_alpha(:alpha, pixel => @first_strata.far_wall_at(pixel.position_2d(), stage))
+    pass.fill_with_alpha(:alpha, pixel => first_soil.far_wall_at(pixel.position_2d(), stage))
     pass.fill_with_alpha(:premultiplied, pixel => haze.sample(pixel.uv))
     plume.draw_flames(edit pass, world.visitors, stage)
     draw_ground(edit pass, world.lot, stage)
@@ -58,7 +60,7 @@ fn stage_for(world: World, camera: Camera2d, pixels_across: Int) -> Stage {
 }
 
 fn draw_ground(edit pass: RenderPass, lot: Lot, stage: Stage) {
-  soil = Strata(lot.soil.columns)
+  soil = Strata(Packed(lot.soil.columns))
   pass.fill_with_alpha(:alpha, pixel => soil.color_at(pixel.position_2d(), stage))
   pass.draw_quads(gpu.Buffer.of(lot.boulders), :alpha, rocks.quad, (pixel, rock) => {
     at = pixel.position_2d()

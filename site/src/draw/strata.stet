@@ -21,10 +21,10 @@ pub fn soil_color(soil: Soil) -> Rgb { soil_colors[Int(soil)] }
 // A column's grains begin at `first_word`. `top` is its height, smoothed a little.
 data Stack { first_word: u32, count: u32, top: F32 }
 
-// Columns of grains on the GPU, packed eight to a word.
-pub type Strata { stacks: gpu.Buffer<Stack>, words: gpu.Buffer<u32> }
+// Columns of grains, packed eight to a word.
+pub type Packed { stacks: List<Stack>, words: List<u32> }
 
-pub fn Strata.new(columns: [List<Soil>]) -> Strata {
+pub fn Packed.new(columns: [List<Soil>]) -> Packed {
   var stacks = List<Stack>(), words = List<u32>()
   for column, grains in columns {
     beside = columns[max(column - 1, 0)].size + columns[min(column + 1, columns.size - 1)].size
@@ -33,7 +33,7 @@ pub fn Strata.new(columns: [List<Soil>]) -> Strata {
     pack(grains, edit words)
   }
 
-  Strata { stacks: gpu.Buffer.of(stacks), words: gpu.Buffer.of(words) }
+  Packed { stacks, words }
 }
 
 fn pack(grains: [Soil], edit words: List<u32>) {
@@ -44,6 +44,13 @@ fn pack(grains: [Soil], edit words: List<u32>) {
   }
 
   words.push(word)
+}
+
+// The same, on the GPU.
+pub type Strata { stacks: gpu.Buffer<Stack>, words: gpu.Buffer<u32> }
+
+pub fn Strata.new(packed: Packed) -> Strata {
+  Strata { stacks: gpu.Buffer.of(packed.stacks), words: gpu.Buffer.of(packed.words) }
 }
 
 fn Strata.stack_at(self, x: F32) -> Stack {

@@ -18,11 +18,16 @@ pub table Temper | dither: F32 | cut_clearance: F32 {
 }
 
 // A pilot whose ship won't stand climbs away, and tries again a little to one side.
-type Stage = approaching | hovering | sinking | dropping | climbing
+type Stage = waiting | approaching | hovering | sinking | dropping | climbing
 
 pub type Autopilot { temper: Temper, stage: Stage = :approaching, waited: F32 = 0, tries: Int = 0 }
 
 pub fn Autopilot.new(temper: Temper) -> Autopilot { Autopilot { temper } }
+
+// Has the pilot hold the ship overhead for a while, in case the player wants to fly it.
+pub fn Autopilot.wait_for_player(edit self) { @begin(:waiting) }
+
+pub fn Autopilot.is_waiting(self) -> Bool { @stage == :waiting }
 
 // The command that lands the ship near x. `has_landed` is whether its landing counts just now.
 pub fn Autopilot.land(edit self, ship: Ship, x: F32, has_landed: Bool, lot: Lot) -> Command {
@@ -30,6 +35,10 @@ pub fn Autopilot.land(edit self, ship: Ship, x: F32, has_landed: Bool, lot: Lot)
   clearance = ship.clearance(lot)
   @waited += tick
   match @stage {
+    :waiting => {
+      if @waited > 10 { @begin(:approaching) }
+      fly_to(ship, vec2(spot, cruising_height + 4))
+    }
     :approaching => {
       is_above = (spot - ship.at.x).abs() < 1.2
       if is_above and @temper.dither == 0 { @begin(:sinking) }

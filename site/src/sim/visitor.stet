@@ -18,7 +18,7 @@ const idle_seconds: F32 = 8
 // A visitor that the autopilot can't park in this time gives up and leaves.
 const patience_seconds: F32 = 50
 
-// What the player is doing: nothing, holding keys, or leading the ship to a place.
+// What the player is doing: nothing, holding keys, or leading the ship's feet to a place.
 pub type Input = idle | keys(Command) | toward(Vec2)
 
 pub type Phase = arriving | parked | leaving | towed
@@ -65,7 +65,7 @@ fn Visitor.arrive(edit self, input: Input, lot: Lot) {
   @notice_player(input)
   command = match input {
     :keys(held) => held
-    :toward(goal) => autopilot.fly_to(@ship, vec2(goal.x, min(goal.y, sky_top)))
+    :toward(goal) => autopilot.fly_to(@ship, goal + vec2(0, @ship.model.stature()))
     :idle if @is_flown_by_player() => Command {}
     :idle => @pilot.land(@ship, bays.middle_of(@bay), @landing.counts(), lot)
   }

@@ -57,7 +57,8 @@ pub fn World.step(edit self, input: Input) {
 
 fn World.direct_traffic(edit self) {
   if @arriving().phase != :arriving {
-    newcomer = traffic.admit(edit @visitors, @admitted, edit @rng)
+    var newcomer = traffic.admit(edit @visitors, @admitted, edit @rng)
+    if @arriving().is_flown_by_player() { newcomer.pilot.wait_for_player() }
     @visitors.push(newcomer)
     @admitted += 1
   }

@@ -33,11 +33,17 @@ test "the player can lead a ship to another bay and park it there" {
   x = bays.middle_of(1)
   run(edit world, :toward(vec2(world.arriving().ship.at.x, 15)), 3)
   run(edit world, :toward(vec2(x, 15)), 6)
-  run(edit world, :toward(vec2(x, 7.6)), 4)
+  run(edit world, :toward(vec2(x, 6.1)), 4)
   run(edit world, :idle, 7)
   parked = numbered(world, 5) else panic("it has gone")
   expect parked.phase == :parked and parked.is_flown_by_player()
   expect (parked.ship.at.x - x).abs() < 0.5 and world.arriving().number == 6
+
+  // The next ship waits up in the sky for the player, and then comes down by itself.
+  run(edit world, :idle, 5)
+  expect world.arriving().pilot.is_waiting() and world.arriving().ship.at.y > 15
+  run(edit world, :idle, 8)
+  expect world.arriving().ship.at.y < 13
 }
 
 test "a ship that's dropped from high up is wrecked and towed away" {
@@ -54,7 +60,7 @@ test "a ship that's set down on a neighbor doesn't pass through it, or count as 
   x = bays.middle_of(2)
   run(edit world, :toward(vec2(world.arriving().ship.at.x, 14)), 2)
   run(edit world, :toward(vec2(x, 13)), 5)
-  run(edit world, :toward(vec2(x, 9.5)), 3)
+  run(edit world, :toward(vec2(x, 8)), 3)
   run(edit world, :idle, 2)
   below = numbered(world, 2) else panic("it has gone")
   expect (world.arriving().ship.at - below.ship.at).length() > 1.4
