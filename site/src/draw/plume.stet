@@ -4,34 +4,23 @@ import graphics { RenderPass }
 import shading {
   Quad, Rgb, Vec2, black, direction, exp, fract, noise, rgb, sin, smoothstep, sqrt, vec2,
 }
-import ../sim/gas { Cell, Gas, cell_size, columns, rows }
+import ../sim/gas { Gas, Sample }
 import ../sim/visitor { Visitor }
 import ./stage { Stage, flame_color }
 
 const thin_color = rgb(0.3, 0.16, 0.9)
 
 pub fn draw_gas(edit pass: RenderPass, exhaust: Gas, stage: Stage) {
-  cells = gpu.Buffer.of(exhaust.cells)
+  mass = gpu.Buffer.of(exhaust.mass)
+  (across, up) = (gpu.Buffer.of(exhaust.momentum_x), gpu.Buffer.of(exhaust.momentum_y))
   pass.fill_with_alpha(:add, pixel => {
     at = pixel.position_2d()
-    glow(cell_at(cells, at), at, stage.time).opaque()
+    glow(gas.sample(mass.items(), across.items(), up.items(), at), at, stage.time).opaque()
   })
 }
 
-fn cell_at(cells: gpu.Buffer<Cell>, at: Vec2) -> Cell {
-  corner = at / cell_size - 0.5
-  x = corner.x.to_int_clamped(0, columns - 2)
-  y = corner.y.to_int_clamped(0, rows - 2)
-  share = (corner - vec2(F32(x), F32(y))).map(shading.saturate)
-  index = y * columns + x
-  lower = cells.items()[index] * (1 - share.x) + cells.items()[index + 1] * share.x
-  upper =
-    cells.items()[index + columns] * (1 - share.x) + cells.items()[index + columns + 1] * share.x
-  lower * (1 - share.y) + upper * share.y
-}
-
-fn glow(cell: Cell, at: Vec2, time: F32) -> Rgb {
-  if cell.mass < 0.004 { return black }
+fn glow(cell: Sample, at: Vec2, time: F32) -> Rgb {
+  if cell.mass < 0.004 or at.y > F32(gas.rows) * gas.cell_size { return black }
   density = cell.mass / (cell.mass + 0.45)
   wisps = streaks(at, cell.velocity(), time)
   thin_color.mix(flame_color, smoothstep(0.05, 0.4, density))

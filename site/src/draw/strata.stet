@@ -37,13 +37,14 @@ pub fn Packed.new(columns: [List<Soil>]) -> Packed {
 }
 
 fn pack(grains: [Soil], edit words: List<u32>) {
-  var word: u32 = 0
-  for row, soil in grains {
-    word |= u32(Int(soil)) << ((row & 7) * 4)
-    if (row & 7) == 7 { words.push(replace(edit word, 0)) }
-  }
+  for first in 0..=grains.size by 8 {
+    var word: u32 = 0
+    for row in reverse first..min(first + 8, grains.size) {
+      word = (word <<% 4) | u32(Int(grains[row]))
+    }
 
-  words.push(word)
+    words.push(word)
+  }
 }
 
 // The same, on the GPU.

@@ -3,7 +3,7 @@
 // The molecules in a cell don't all move alike. Their speeds are spread evenly around the cell's
 // own, and at each step those that reach a side cross it, or bounce back if it's blocked. Nothing
 // more is needed for a jet to fan out in the vacuum, pile up on the ground and run along it.
-import shading { Vec2, saturate, vec2 }
+import shading { Vec2, mix, saturate, vec2 }
 import ../rules/ground { Ground }
 import ../rules/soil { Stress, max_stress }
 
@@ -25,18 +25,28 @@ const thinning: F32 = 2.1
 // A cell with less gas than this is a vacuum, and costs nothing to step.
 const vacuum: F32 = 0.0004
 
-pub data Cell { mass: F32 = 0, momentum: Vec2 = Vec2.zero() }
-pub Cell is vector
+// A number for each cell, in rows from the bottom.
+pub type Field = List<F32> where it.size == columns * rows
 
-// The cells come in rows from the bottom. `openness` is the part of each that isn't solid.
-pub type Gas { pub readonly cells: List<Cell>, openness: List<F32> }
-  where cells.size == columns * rows and openness.size == columns * rows
-
-pub fn Gas.new() -> Gas {
-  Gas { cells: List.filled(columns * rows, Cell {}), openness: List.filled(columns * rows, 1) }
+// The cells are kept as fields and not as records, which a browser would have to make afresh at
+// each step. `openness` is the part of each cell that isn't solid.
+pub type Gas {
+  pub readonly mass: Field,
+  pub readonly momentum_x: Field,
+  pub readonly momentum_y: Field,
+  openness: Field,
 }
 
-pub fn Cell.velocity(self) -> Vec2 { @momentum / max(@mass, vacuum) }
+fn filled(value: F32) -> Field { List.filled(columns * rows, value) }
+
+pub fn Gas.new() -> Gas {
+  Gas { mass: filled(0), momentum_x: filled(0), momentum_y: filled(0), openness: filled(1) }
+}
+
+// The gas at one place.
+pub data Sample { mass: F32, momentum: Vec2 }
+
+pub inline fn Sample.velocity(self) -> Vec2 { @momentum / max(@mass, vacuum) }
 
 // ## What's in the way
 
@@ -66,50 +76,78 @@ fn index_at(at: Vec2) -> Int? {
 pub fn Gas.blow(edit self, at: Vec2, direction: Vec2, radius: F32, mass: F32) {
   for across in [F32(-1), -0.5, 0, 0.5, 1] {
     heading = direction.rotate(shading.direction(across * flare))
-    added = Cell { mass, momentum: heading * (nozzle_speed * mass) } / 5
     place = at + direction.perpendicular() * (across * radius)
-    for_cells_around(place, (index, share) => @cells[index] += added * share)
+    for_cells_around(place, (index, share) => {
+      @add(index, mass * share / 5, heading * (nozzle_speed * mass * share / 5))
+    })
   }
+}
+
+// Visits the four cells nearest to a place, with shares that add up to 1 inside the grid.
+inline fn for_cells_around(place: Vec2, visit: fn(Int, F32)) {
+  corner = place / cell_size - 0.5
+  left = corner.x.floor().to_int_clamped(-2, columns)
+  bottom = corner.y.floor().to_int_clamped(-2, rows)
+  for y in max(bottom, 0)..min(bottom + 2, rows) {
+    for x in max(left, 0)..min(left + 2, columns) {
+      visit(y * columns + x, (1 - (corner.x - F32(x)).abs()) * (1 - (corner.y - F32(y)).abs()))
+    }
+  }
+}
+
+inline fn Gas.add(edit self, index: Int, mass: F32, momentum: Vec2) {
+  @mass[index] += mass
+  @momentum_x[index] += momentum.x
+  @momentum_y[index] += momentum.y
 }
 
 // `seconds` can be at most 1/60, for which `top_speed` was chosen.
 pub fn Gas.step(edit self, seconds: F32) {
-  @cells = @swept(1, 0, seconds)
-  @cells = @swept(0, 1, seconds)
+  @thin_out(seconds)
+  @sweep(1, 0, seconds)
+  @sweep(0, 1, seconds)
 }
 
-// The cells after their gas has moved along one axis. Gas that crosses the grid's edge is gone.
-fn Gas.swept(self, along_x: Int, along_y: Int, seconds: F32) -> List<Cell> {
-  claim result.size == columns * rows
+fn Gas.thin_out(edit self, seconds: F32) {
+  for index in 0..columns * rows {
+    kept = if @mass[index] < vacuum or @openness[index] == 0 { 0 } else { 1 - thinning * seconds }
+    @mass[index] *= kept
+    @momentum_x[index] *= kept
+    @momentum_y[index] *= kept
+  }
+}
 
-  var after = List.filled(columns * rows, Cell {})
-  for index, before in @cells {
-    if before.mass < vacuum or @openness[index] == 0 { continue }
-    cell = before * (1 - thinning / 2 * seconds)
-    after[index] += cell
-    for way in [-1, 1] {
-      toward = vec2(F32(along_x * way), F32(along_y * way))
-      leaving = cell.outflow(toward, seconds)
-      after[index] -= leaving
+// Moves the gas along one axis. Gas that crosses the grid's edge is gone.
+fn Gas.sweep(edit self, along_x: Int, along_y: Int, seconds: F32) {
+  (mass, momentum_x, momentum_y) = (copy @mass, copy @momentum_x, copy @momentum_y)
+  for index in 0..columns * rows {
+    if mass[index] < vacuum { continue }
+    cell = Sample { mass: mass[index], momentum: vec2(momentum_x[index], momentum_y[index]) }
+    for way in -1..=1 by 2 {
+      leaving = cell.outflow(vec2(F32(along_x * way), F32(along_y * way)), seconds)
+      @add(index, -leaving.mass, -leaving.momentum)
       next = neighbor(index, along_x * way, along_y * way) else continue
       gap = min(@openness[index], @openness[next])
-      after[next] += leaving * gap
+      @add(next, leaving.mass * gap, leaving.momentum * gap)
       if gap < 1 {
-        after[index] += leaving.reflected(@wall_normal(index)) * (1 - gap)
+        @bounce(index, leaving.mass * (1 - gap), leaving.momentum * (1 - gap))
       }
     }
   }
-
-  after
 }
 
-fn neighbor(index: Int, across: Int, up: Int) -> Int? {
+fn Gas.bounce(edit self, index: Int, mass: F32, momentum: Vec2) {
+  normal = @wall_normal(index)
+  @add(index, mass, momentum - normal * (2 * min(momentum.dot(normal), 0)))
+}
+
+inline fn neighbor(index: Int, across: Int, up: Int) -> Int? {
   (x, y) = (index % columns + across, index / columns + up)
   if 0 <= x < columns and 0 <= y < rows { y * columns + x } else { none }
 }
 
 // The gas that reaches one side of the cell in this time.
-fn Cell.outflow(self, toward: Vec2, seconds: F32) -> Cell {
+inline fn Sample.outflow(self, toward: Vec2, seconds: F32) -> Sample {
   velocity = @velocity()
   speed = velocity.dot(toward).clamp(-top_speed, top_speed)
   (slowest, fastest) = (max(speed - speed_spread, 0), max(speed + speed_spread, 0))
@@ -117,7 +155,7 @@ fn Cell.outflow(self, toward: Vec2, seconds: F32) -> Cell {
   mass = scale * (fastest * fastest - slowest * slowest) / 2
   push = scale * (fastest * fastest * fastest - slowest * slowest * slowest) / 3
   sideways = velocity - toward * velocity.dot(toward)
-  Cell { mass, momentum: sideways * mass + toward * push }
+  Sample { mass, momentum: sideways * mass + toward * push }
 }
 
 // Which way the wall beside a cell faces. Bouncing off this, and not off the cell's square sides,
@@ -133,16 +171,25 @@ fn Gas.wall_normal(self, index: Int) -> Vec2 {
   normal.normalize_or_zero()
 }
 
-fn Cell.reflected(self, normal: Vec2) -> Cell {
-  Cell { mass: @mass, momentum: @momentum - normal * (2 * min(@momentum.dot(normal), 0)) }
-}
-
 // ## Reading
 
-pub fn Gas.at(self, place: Vec2) -> Cell {
-  var blend = Cell {}
-  for_cells_around(place, (index, share) => blend += @cells[index] * share)
-  blend
+pub inline fn Gas.at(self, place: Vec2) -> Sample { sample(@mass, @momentum_x, @momentum_y, place) }
+
+// Blends the four cells nearest to a place. The shader that draws the gas uses this too.
+pub inline fn sample(mass: [F32], momentum_x: [F32], momentum_y: [F32], place: Vec2) -> Sample {
+  Sample {
+    mass: blend(mass, place),
+    momentum: vec2(blend(momentum_x, place), blend(momentum_y, place)),
+  }
+}
+
+inline fn blend(field: [F32], place: Vec2) -> F32 {
+  (across, up) = (place.x / cell_size - 0.5, place.y / cell_size - 0.5)
+  (x, y) = (across.to_int_clamped(0, columns - 2), up.to_int_clamped(0, rows - 2))
+  (index, right) = (y * columns + x, saturate(across - F32(x)))
+  lower = mix(field[index], field[index + 1], right)
+  upper = mix(field[index + columns], field[index + columns + 1], right)
+  mix(lower, upper, saturate(up - F32(y)))
 }
 
 // How hard the gas works on a surface, which it both presses on and drags along. The cells are
@@ -155,16 +202,4 @@ pub fn Gas.stress_on(self, surface: Vec2) -> Stress {
   }
 
   pascals.to_int_clamped(0, max_stress)
-}
-
-// Visits the four cells nearest to a place, with shares that add up to 1 inside the grid.
-inline fn for_cells_around(place: Vec2, visit: fn(Int, F32)) {
-  corner = place / cell_size - 0.5
-  left = corner.x.floor().to_int_clamped(-2, columns)
-  bottom = corner.y.floor().to_int_clamped(-2, rows)
-  for y in max(bottom, 0)..min(bottom + 2, rows) {
-    for x in max(left, 0)..min(left + 2, columns) {
-      visit(y * columns + x, (1 - (corner.x - F32(x)).abs()) * (1 - (corner.y - F32(y)).abs()))
-    }
-  }
 }

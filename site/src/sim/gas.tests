@@ -25,8 +25,9 @@ test "a jet goes down, and spreads both ways along the ground" {
 
 test "no gas gets into the ground, and no cell has less than none" {
   gas = jet_from(1)
-  expect gas.cells[..8 * columns].all(cell => cell.mass == 0)
-  expect gas.cells.all(cell => cell.mass >= 0 and cell.momentum.is_finite())
+  expect gas.mass[..8 * columns].all(mass => mass == 0)
+  expect gas.mass.all(mass => mass >= 0)
+  expect gas.momentum_x.all(F32.is_finite) and gas.momentum_y.all(F32.is_finite)
 }
 
 test "the stress falls off with altitude and with distance" {
@@ -39,11 +40,11 @@ test "the stress falls off with altitude and with distance" {
 test "the gas is all gone soon after the engine stops" {
   var gas = jet_from(3)
   for _ in 0..240 { gas.step(tick) }
-  expect gas.cells.all(cell => cell.mass == 0)
+  expect gas.mass.all(mass => mass == 0)
 }
 
 test "a nozzle that's off the grid adds nothing" {
   var gas = Gas()
   for at in [vec2(-5, 10), vec2(70, 10), vec2(30, 90)] { gas.blow(at, vec2(0, -1), 0.9, 1) }
-  expect gas.cells.all(cell => cell.mass == 0)
+  expect gas.mass.all(mass => mass == 0)
 }
