@@ -139,6 +139,33 @@ test "a hovering ship's flame, its gas, its spray and its crater all show" {
   expect samples.count(color => color.r > color.b) >= 8
 }
 
+test "a neighbor that's pelted is scuffed, and cries out" {
+  set_time_limit(3m)
+  tab = open_with_gpu()
+  var twin = Twin()
+  expect scuffs_on_camper(tab, twin) == 0 and not is_camper_crying_out(tab, twin)
+
+  skip(tab, 7s)
+  twin.run(:idle, 7.03)
+  expect is_camper_crying_out(tab, twin)
+
+  skip(tab, 5s)
+  twin.run(:idle, 5)
+  expect scuffs_on_camper(tab, twin) >= 2
+}
+
+// The camper's paint is green, and dust and grit both have more red in them than that.
+fn scuffs_on_camper(tab: BrowserTab, twin: Twin) -> Int {
+  camper = twin.world.visitors[2].ship
+  places = List.filled_by(16, k => camper.place_of(vec2(1.2 + F32(k) * 0.05, 0.17)))
+  places.count(place => twin.seen_at(tab, place).r > 120)
+}
+
+fn is_camper_crying_out(tab: BrowserTab, twin: Twin) -> Bool {
+  color = twin.seen_at(tab, twin.world.visitors[2].ship.place_of(vec2(0, 2.25)))
+  color.r > 230 and color.b < 120
+}
+
 fn is_red_hull(color: TestColor) -> Bool { color.r > 150 and color.g < 110 }
 
 test "the arrow keys fly the ship, which is still there after the GPU is lost and found" {

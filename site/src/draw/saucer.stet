@@ -2,14 +2,15 @@
 import gpu
 import graphics { RenderPass }
 import shading {
-  Quad, Rgb, Rgba, Vec2, direction, exp, fract, rgb, sign, sin, smoothstep, sqrt, srgb, transparent,
-  vec2,
+  Quad, Rgb, Rgba, Vec2, direction, exp, fract, rgb, sign, sin, smoothstep, step, sqrt, srgb,
+  transparent, vec2,
 }
 import ../sim/lot { Lot }
 import ../sim/ship { Model }
 import ../sim/visitor { Visitor }
 import ../sim/world { World }
 import ./alien { Alien }
+import ./grime { Grime }
 import ./stage { Stage, flame_color, paint, to_box, to_ellipse, to_line }
 
 const paints: [Rgb; 7] = [
@@ -22,6 +23,7 @@ const paints: [Rgb; 7] = [
   srgb(0xf2ecdf),
 ]
 
+const alarm_color = rgb(4, 0.5, 0.08)
 const steel = rgb(0.36, 0.39, 0.52)
 
 // A dome's radius, as a share of the hull's.
@@ -42,6 +44,8 @@ data Saucer {
   paint: Rgb,
   throttle: F32,
   strain: F32,
+  grime: Grime,
+  alarm: F32,
   alien: Alien,
 }
 
@@ -50,7 +54,7 @@ pub fn draw(edit pass: RenderPass, world: World, stage: Stage) {
   pass.draw_quads(
     gpu.Buffer.of(saucers),
     :premultiplied,
-    saucer => Quad.square(saucer.at, saucer.radius + 0.9),
+    saucer => Quad.square(saucer.at, saucer.radius + 1),
     (pixel, saucer) => saucer.color_at(pixel.position_2d(), stage),
   )
 }
@@ -64,7 +68,7 @@ fn portray(guest: Visitor, world: World) -> Saucer {
     ship.velocity - vec2(0, 1)
   }
 
-  upset = if ship.is_broken() { 1 } else { smoothstep(3.6, 5, -ship.velocity.y) }
+  fright = if ship.is_broken() { 1 } else { smoothstep(4.1, 5, -ship.velocity.y) }
   Saucer {
     model: ship.model,
     at: ship.at,
@@ -75,7 +79,9 @@ fn portray(guest: Visitor, world: World) -> Saucer {
     paint: paints[guest.number.floor_mod(paints.size)],
     throttle: ship.throttle,
     strain: if guest.phase == :parked { 0 } else { ship.strain },
-    alien: Alien(guest.number, watched.normalize_or_zero(), upset),
+    grime: Grime(guest.pelting),
+    alarm: if guest.pelting.is_alarm_ringing() { step(0.4, fract(world.seconds() * 2)) } else { 0 },
+    alien: Alien(guest.number, watched.normalize_or_zero(), max(fright, guest.pelting.annoyance)),
   }
 }
 
@@ -95,6 +101,7 @@ fn Saucer.color_at(self, at: Vec2, stage: Stage) -> Rgba {
   @paint_load(edit color, local, stage)
   @paint_dome(edit color, local, stage)
   @paint_hull(edit color, local, stage)
+  @paint_outcry(edit color, local, stage)
   color
 }
 
@@ -162,6 +169,13 @@ fn Saucer.paint_dome(self, edit color: Rgba, local: Vec2, stage: Stage) {
   paint(edit color, rgb(0.6, 0.9, 1.1), inside * max(rim, glint * 0.85))
 }
 
+// An exclamation mark pops up over an alien who has had enough.
+fn Saucer.paint_outcry(self, edit color: Rgba, local: Vec2, stage: Stage) {
+  at = (local - vec2(0, 0.19 + dome_of(@model))) * @radius - vec2(0, 0.25 + @alarm * 0.06)
+  mark = min(at.length() - 0.08, to_line(at, vec2(0, 0.27), vec2(0, 0.62)) - 0.02 - at.y * 0.14)
+  paint(edit color, alarm_color * 0.6, stage.cover(mark) * smoothstep(0.45, 0.55, @alien.upset))
+}
+
 fn Saucer.paint_hull(self, edit color: Rgba, local: Vec2, stage: Stage) {
   thickness = 0.25 - 0.07 * local.x * local.x
   cover = stage.cover(to_ellipse(local, vec2(1, thickness)) * @radius)
@@ -178,13 +192,14 @@ fn Saucer.paint_hull(self, edit color: Rgba, local: Vec2, stage: Stage) {
   var hull = belly.mix(top, stage.cover(-seam * @radius))
   hull =
     hull.mix(@rim_color(vec2(local.x, seam), stage), stage.cover((seam.abs() - 0.046) * @radius))
-  paint(edit color, hull, cover)
+  paint(edit color, @grime.over(hull, local), cover)
 }
 
-// A string of lamps chases round the rim.
+// A string of lamps chases round the rim, which flashes all over when the alarm rings.
 fn Saucer.rim_color(self, on_rim: Vec2, stage: Stage) -> Rgb {
   around = on_rim.x.clamp(-1, 1).asin() * 3.6 + stage.time * 0.35
   lamp = vec2((fract(around) - 0.5) * 0.27, on_rim.y).length() - 0.028
   chase = 0.5 + 0.5 * sin(around.floor() * 1.3 - stage.time * 3 + @alien.rhythm)
-  (steel * 0.12).mix(rgb(1, 0.8, 0.4) * (0.7 + chase * 2.6), stage.cover(lamp * @radius))
+  calm = (steel * 0.12).mix(rgb(1, 0.8, 0.4) * (0.7 + chase * 2.6), stage.cover(lamp * @radius))
+  calm + alarm_color * @alarm
 }

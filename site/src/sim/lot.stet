@@ -6,6 +6,8 @@ import ../rules/landing
 import ../rules/soil { Stress }
 import ./erosion
 import ./gas { Gas }
+import ./pelting { Hit }
+import ./ship { Ship }
 import ./spray
 import ./terrain
 
@@ -53,4 +55,10 @@ pub fn Lot.step(edit self) {
   spray.fly(edit @soil, @stress, @exhaust, edit @rng, tick)
   boulder.settle_all(edit @boulders, @soil, tick)
   @exhaust.fit_to(@soil)
+}
+
+pub fn Lot.pelt(edit self, ship: Ship) -> List<Hit> {
+  claim @soil.columns == (old @soil).columns and @stress == old @stress
+
+  spray.deflect(edit @soil, ship, tick)
 }

@@ -6,6 +6,8 @@ import ../rules/ground { Column, Grain, Ground, column_count }
 import ../rules/soil { Soil, Stress }
 import ./erosion
 import ./gas { Gas }
+import ./pelting { Hit }
+import ./ship { Ship }
 
 pub const gravity: F32 = 2
 
@@ -70,4 +72,28 @@ fn meet_ground(
   }
 
   false
+}
+
+// Bounces back the grains that have just flown into a ship, and returns those that struck it hard.
+// One that's inside already is let through, so that none is trapped between a hull and the ground.
+pub fn deflect(edit soil: Ground, ship: Ship, seconds: F32) -> List<Hit> {
+  claim soil.columns == (old soil).columns
+
+  var hits = List<Hit>()
+  for index in 0..soil.airborne.size {
+    if (soil.airborne[index].at.x - ship.at.x).abs() > ship.model.radius { continue }
+    grain = soil.airborne[index]
+    way_out = ship.way_out(grain.at) else continue
+    came_from = grain.at - grain.velocity * seconds
+    normal = way_out.normalize_or_zero()
+    closing = -grain.velocity.dot(normal)
+    if closing < 0.3 or ship.way_out(came_from) is not none { continue }
+    if closing > 1 {
+      hits.push(Hit { soil: grain.soil, is_on_left: grain.at.x < ship.at.x })
+    }
+
+    soil.carry(index, came_from, grain.velocity + normal * (closing * (1.3 + grain.seed * 0.4)))
+  }
+
+  hits
 }

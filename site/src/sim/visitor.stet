@@ -4,6 +4,7 @@ import ../rules/landing { Landing }
 import ./autopilot { Autopilot, Temper }
 import ./bays { Bay }
 import ./lot { Lot, tick }
+import ./pelting { Pelting }
 import ./ship { Command, Ship }
 
 // Ships come and go at this height, which is above the picture.
@@ -24,7 +25,8 @@ pub type Input = idle | keys(Command) | toward(Vec2)
 pub type Phase = arriving | parked | leaving | towed
 
 // `number` is unique, and also picks the visitor's looks. `waited` is the time that it has spent in
-// this phase, and `player_idle` is none unless the player is flying it.
+// this phase, and `player_idle` is none unless the player is flying it. `neighbor_hits` counts the
+// grains that struck parked ships while it was arriving.
 pub data Visitor {
   number: Int,
   ship: Ship,
@@ -35,6 +37,8 @@ pub data Visitor {
   waited: F32 = 0,
   settled: F32 = 0,
   player_idle: F32? = none,
+  pelting: Pelting = Pelting(),
+  neighbor_hits: Int = 0,
 }
 
 pub fn Visitor.begin(edit self, phase: Phase) { (@phase, @waited) = (phase, 0) }

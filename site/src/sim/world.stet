@@ -47,12 +47,24 @@ pub fn World.step(edit self, input: Input) {
   @steps += 1
   for guest in @visitors { guest.ship.stir(edit @lot.exhaust) }
   @lot.step()
+  @pelt_neighbors()
   traffic.bump(edit @visitors)
   for edit guest in @visitors { guest.step(input, @lot) }
   @direct_traffic()
   for edit guest in @visitors {
     guest.landing.watch(guest.ship.stance(@lot), @lot.soil, @lot.boulders)
   }
+}
+
+fn World.pelt_neighbors(edit self) {
+  var total = 0
+  for edit guest in @visitors {
+    hits = if guest.phase == :parked { @lot.pelt(guest.ship) } else { [] }
+    guest.pelting.endure(hits)
+    total += hits.size
+  }
+
+  @visitors[@visitors.size - 1].neighbor_hits += total
 }
 
 fn World.direct_traffic(edit self) {

@@ -1,6 +1,6 @@
 import shading { vec2 }
 import ./bays
-import ./ship { Command }
+import ./ship { Command, Ship }
 
 fn run(edit world: World, input: Input, seconds: F32) {
   for _ in 0..(seconds * 60).round().to_int_clamped() { world.step(input) }
@@ -26,6 +26,27 @@ test "left alone, ships keep coming and going, and the lot stays crowded" {
   expect 0 < unsteady < 30
   expect world.admitted >= 18 and numbered(world, 0) is none
   expect world.lot.soil.gone.sum() > 0
+}
+
+test "the spray scuffs the neighbors on the sides that face it, and sets off their alarms" {
+  var world = World(1)
+  run(edit world, :idle, 6)
+  (left, right, far) =
+    (world.visitors[2].pelting, world.visitors[4].pelting, world.visitors[3].pelting)
+  expect left.on_right > 3 * left.on_left and right.on_left > 3 * right.on_right
+  expect left.is_alarm_ringing() and right.is_alarm_ringing() and not far.is_alarm_ringing()
+  expect world.arriving().neighbor_hits == world.visitors.sum(guest => guest.pelting.scuffs.sum())
+
+  run(edit world, :toward(vec2(28, 25)), 15)
+  expect world.visitors.all(guest => guest.pelting.annoyance == 0)
+}
+
+test "a grain bounces off a hull and flies on" {
+  var soil = ground.level([:grit])
+  soil.scour(0, 100, vec2(0, 0))
+  soil.carry(0, vec2(10, 5.9), vec2(0, -6))
+  hits = spray.deflect(edit soil, Ship { model: :runabout, at: vec2(10, 5) }, tick)
+  expect hits.size == 1 and soil.airborne[0].velocity.y > 1
 }
 
 test "the player can lead a ship to another bay and park it there" {
