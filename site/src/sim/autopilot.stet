@@ -17,10 +17,11 @@ pub table Temper | dither: F32 | cut_clearance: F32 {
   reckless       | 0           | 5.5
 }
 
-// A pilot whose ship won't stand climbs away, and tries again a little to one side.
+// A pilot whose ship won't stand climbs away, and tries again.
 type Stage = waiting | approaching | hovering | sinking | dropping | climbing
 
-pub type Autopilot { temper: Temper, stage: Stage = :approaching, waited: F32 = 0, tries: Int = 0 }
+// `offset` is how far from the middle of its bay the pilot means to land.
+pub type Autopilot { temper: Temper, stage: Stage = :approaching, waited: F32 = 0, offset: F32 = 0 }
 
 pub fn Autopilot.new(temper: Temper) -> Autopilot { Autopilot { temper } }
 
@@ -31,7 +32,8 @@ pub fn Autopilot.is_waiting(self) -> Bool { @stage == :waiting }
 
 // The command that lands the ship near x. `has_landed` is whether its landing counts just now.
 pub fn Autopilot.land(edit self, ship: Ship, x: F32, has_landed: Bool, lot: Lot) -> Command {
-  spot = x + (F32(@tries) * 2.2).sin() * 1.1
+  if @stage is :approaching | :hovering { @seek_level_ground(ship, x, lot) }
+  spot = x + @offset
   clearance = ship.clearance(lot)
   @waited += tick
   match @stage {
@@ -59,14 +61,18 @@ pub fn Autopilot.land(edit self, ship: Ship, x: F32, has_landed: Bool, lot: Lot)
       Command {}
     }
     :climbing => {
-      if @waited > 2 {
-        @tries += 1
-        @begin(:approaching)
-      }
-
+      if @waited > 2 { @begin(:approaching) }
       match_velocity(ship, vec2(0, 2))
     }
   }
+}
+
+// Earlier landings leave the ground uneven, so the pilot edges toward the best spot near x.
+fn Autopilot.seek_level_ground(edit self, ship: Ship, x: F32, lot: Lot) {
+  offsets = List.filled_by(9, k => F32(k - 4) * 0.45)
+  best =
+    offsets.min_by(offset => ship.model.unevenness_at(x + offset, lot).abs() + offset.abs() * 0.3)
+  @offset += ((best else 0) - @offset) * (1.5 * tick)
 }
 
 fn Autopilot.begin(edit self, stage: Stage) { (@stage, @waited) = (stage, 0) }

@@ -8,7 +8,7 @@ import ./gas { Gas }
 import ./terrain { between }
 
 // A column that's this many grains below a neighbor is out of the wind, so craters have no cliffs.
-const sheltering_step = 5
+const sheltering_step = 4
 
 // The stress on each column's surface.
 pub fn stresses(soil: Ground, exhaust: Gas) -> List<Stress> {

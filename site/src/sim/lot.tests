@@ -52,7 +52,7 @@ test "a crater stays, with a blanket of its own soil on both sides and no cliffs
     expect debris.size > 200 and debris.has(:grit)
   }
 
-  for column in 0..640 { expect lot.soil.steps_beside(column).0.abs() <= 5 }
+  for column in 0..640 { expect lot.soil.steps_beside(column).0.abs() <= 4 }
 }
 
 test "grains that are blown over the edge are counted" {

@@ -17,6 +17,11 @@ pub table Model | title: Str | radius: F32 | exhaust: F32 | power: F32 | breakin
 
 // How far a leg can be squeezed, in meters.
 const leg_travel: F32 = 0.55
+
+// On a slope, one leg lengthens and the other shortens, by up to this share of the hull's radius.
+const leveling_range: F32 = 0.2
+const leveling_speed: F32 = 1.5
+
 const leg_stiffness: F32 = 9
 const hull_stiffness: F32 = 60
 const side_power: F32 = 3.4
@@ -25,7 +30,7 @@ const side_power: F32 = 3.4
 pub data Command { thrust: F32 = 0, steer: F32 = 0 }
 
 // `angle` is counterclockwise from upright. `strain` is the most that the legs have borne, and they
-// break when it reaches 1.
+// break when it reaches 1. `leveling` is how much shorter than usual the right leg is.
 pub data Ship {
   model: Model,
   at: Vec2,
@@ -34,6 +39,7 @@ pub data Ship {
   spin: F32 = 0,
   throttle: F32 = 0,
   strain: F32 = 0,
+  leveling: F32 = 0,
 }
 
 // The left side and the right, as the sign of x.
@@ -49,8 +55,15 @@ pub fn Ship.nozzle(self) -> Vec2 { @place_of(vec2(0, -0.36 * @model.radius)) }
 // How far the hull's center is above its feet, when there's no weight on them.
 pub fn Model.stature(self) -> F32 { 0.3 * @radius + 0.85 }
 
+pub fn Model.half_stance(self) -> F32 { 0.78 * @radius }
+
+// How much higher the right foot would be than the left, if a ship of this model stood at x.
+pub fn Model.unevenness_at(self, x: F32, lot: Lot) -> F32 {
+  lot.surface(x + @half_stance()) - lot.surface(x - @half_stance())
+}
+
 fn Ship.unloaded_foot(self, side: F32) -> Vec2 {
-  @place_of(vec2(side * 0.74 * @model.radius, -@model.stature()))
+  @place_of(vec2(side * @model.half_stance(), side * @leveling - @model.stature()))
 }
 
 // The ground pushes a foot up, as far as its leg can be squeezed.
@@ -118,6 +131,7 @@ pub fn Ship.step(edit self, command: Command, lot: Lot) {
   @velocity += (direction(@angle).perpendicular() * (@throttle * @model.power) - vec2(0, gravity))
     * tick
   if @clearance(lot) > 0.02 and not @is_broken() { @steer(obeyed.steer) }
+  @level_legs(lot)
   for side in sides { @stand_on_leg(side, lot) }
   for point in @outline() {
     @press_on(point, lot.surface(point.x) - point.y, hull_stiffness)
@@ -132,6 +146,12 @@ pub fn Ship.step(edit self, command: Command, lot: Lot) {
 fn Ship.steer(edit self, steer: F32) {
   @velocity.x += (steer * side_power - @velocity.x * 0.45) * tick
   @spin += ((-0.24 * steer - @angle).sin() * 9 - @spin * 5) * tick
+}
+
+fn Ship.level_legs(edit self, lot: Lot) {
+  range = leveling_range * @model.radius
+  wanted = if @clearance(lot) < 3 { @model.unevenness_at(@at.x, lot) / 2 } else { 0 }
+  @leveling += (wanted.clamp(-range, range) - @leveling) * (leveling_speed * tick)
 }
 
 fn Ship.stand_on_leg(edit self, side: F32, lot: Lot) {

@@ -46,6 +46,16 @@ test "a ship that stands on the ground with its engine running hasn't landed" {
   expect ship.clearance(lot) < 0.001
 }
 
+test "on a crater's wall, the legs take up about 14 degrees of the slope" {
+  var lot = Lot(1)
+  var digger = hovering(lot, 1)
+  _ = fly(edit digger, edit lot, Command { thrust: 0.4 }, 4)
+  var ship = Ship { model: :runabout, at: vec2(34.2, lot.surface(35.8) + 1.5) }
+  expect fly(edit ship, edit lot, Command {}, 10)
+  stride = ship.foot(1, lot) - ship.foot(-1, lot)
+  expect 0.22 < stride.y.atan2(stride.x) - ship.angle < 0.3
+}
+
 test "a ship can't be flown off the side of the map" {
   var lot = Lot(1)
   var ship = hovering(lot, 12)

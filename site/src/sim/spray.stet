@@ -12,7 +12,7 @@ import ./ship { Ship }
 pub const gravity: F32 = 2
 
 // A grain rolls off a column that's this many grains above a neighbor.
-const rolling_step = 3
+const rolling_step = 2
 const tumbling_speed: F32 = 1.2
 
 // Moves every loose grain on by one step. This only ever adds to a column.

@@ -14,10 +14,10 @@ const boulder_tries = 44
 table top_of(soil: Soil) -> (F32, F32) {
   :dust    => (0, 0.5)
   :grit    => (0.5, 0.55)
-  :rust    => (1.15, 0.8)
-  :ice     => (2.0, 1.1)
-  :clay    => (2.9, 1.4)
-  :bedrock => (4.6, 2.0)
+  :rust    => (1.05, 0.8)
+  :ice     => (1.65, 1.0)
+  :clay    => (2.45, 1.3)
+  :bedrock => (4.2, 2.0)
 }
 
 pub fn layered_ground(edit rng: Rng) -> Ground {

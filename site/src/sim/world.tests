@@ -19,13 +19,27 @@ test "left alone, ships keep coming and going, and the lot stays crowded" {
     expect world.visitors.count(guest => guest.phase == :arriving) == 1
     expect 4 <= world.visitors.count(guest => guest.phase == :parked) <= 7
     unsteady += world.visitors.count(guest => guest.phase == :parked and not guest.landing.counts())
-    for column in 0..column_count { expect world.lot.soil.steps_beside(column).0.abs() <= 5 }
+    for column in 0..column_count { expect world.lot.soil.steps_beside(column).0.abs() <= 4 }
   }
 
   // Now and then the soil is blown from under a parked ship, and it has to find its feet again.
   expect 0 < unsteady < 30
   expect world.admitted >= 18 and numbered(world, 0) is none
   expect world.lot.soil.gone.sum() > 0
+}
+
+// Slopes once grew so steep that after five minutes most ships toppled over.
+test "ships can still stand on the lot after ten minutes of craters" {
+  set_time_limit(3m)
+  var world = World(1), toppled = Set<Int>()
+  for _ in 0..600 {
+    run(edit world, :idle, 1)
+    for guest in world.visitors {
+      if guest.ship.is_overturned() and not guest.ship.is_broken() { _ = toppled.add(guest.number) }
+    }
+  }
+
+  expect world.admitted > 40 and toppled.size <= 5
 }
 
 test "the spray scuffs the neighbors on the sides that face it, and sets off their alarms" {
