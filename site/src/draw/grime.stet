@@ -20,7 +20,7 @@ pub fn Grime.new(pelting: Pelting) -> Grime {
   }
 }
 
-fn filth(hits: Int) -> F32 { F32(hits) / (F32(hits) + 260) }
+fn filth(hits: Int) -> F32 { F32(hits) / (F32(hits) + 600) }
 
 // `at` is in the hull's radii, from its center.
 pub fn Grime.over(self, clean: Rgb, at: Vec2) -> Rgb {

@@ -3,6 +3,7 @@ import random { Rng }
 import ../rules/ground { column_count }
 import ../rules/landing
 import ./lot { Lot, tick }
+import ./review { Review }
 import ./spray
 import ./traffic
 import ./visitor { Input, Visitor }
@@ -12,7 +13,9 @@ pub type World {
   pub readonly lot: Lot,
   pub readonly visitors: List<Visitor>,
   pub readonly steps: Int = 0,
-  admitted: Int,
+  pub readonly admitted: Int,
+  pub readonly latest_review: Review? = none,
+  pub readonly player_stars: Int = 0,
   rng: Rng,
 }
 
@@ -69,6 +72,7 @@ fn World.pelt_neighbors(edit self) {
 
 fn World.direct_traffic(edit self) {
   if @arriving().phase != :arriving {
+    @note(Review(@arriving()))
     var newcomer = traffic.admit(edit @visitors, @admitted, edit @rng)
     if @arriving().is_flown_by_player() { newcomer.pilot.wait_for_player() }
     @visitors.push(newcomer)
@@ -76,4 +80,9 @@ fn World.direct_traffic(edit self) {
   }
 
   @visitors.retain(guest => not guest.is_gone())
+}
+
+fn World.note(edit self, take review: Review) {
+  if review.is_players { @player_stars += review.stars() }
+  @latest_review = review
 }

@@ -25,7 +25,7 @@ test "left alone, ships keep coming and going, and the lot stays crowded" {
   // Now and then the soil is blown from under a parked ship, and it has to find its feet again.
   expect 0 < unsteady < 30
   expect world.admitted >= 18 and numbered(world, 0) is none
-  expect world.lot.soil.gone.sum() > 0
+  expect world.lot.soil.gone.sum() > 0 and world.player_stars == 0
 }
 
 // Slopes once grew so steep that after five minutes most ships toppled over.
@@ -73,6 +73,7 @@ test "the player can lead a ship to another bay and park it there" {
   parked = numbered(world, 5) else panic("it has gone")
   expect parked.phase == :parked and parked.is_flown_by_player()
   expect (parked.ship.at.x - x).abs() < 0.5 and world.arriving().number == 6
+  expect world.player_stars == 2
 
   // The next ship waits up in the sky for the player, and then comes down by itself.
   run(edit world, :idle, 5)
@@ -86,6 +87,7 @@ test "a ship that's dropped from high up is wrecked and towed away" {
   run(edit world, :keys(Command { thrust: 1 }), 1.5)
   run(edit world, :idle, 7.5)
   expect numbered(world, 5)?.phase == :towed
+  expect world.latest_review?.outcome == :wrecked and world.player_stars == 0
   run(edit world, :idle, 8)
   expect numbered(world, 5) is none
 }

@@ -1,0 +1,74 @@
+// How an arrival went, and the stars that it earns.
+import ./bays
+import ./ship { Model }
+import ./visitor { Visitor }
+
+pub const gentle_strain: F32 = 0.5
+const level_degrees: F32 = 10
+
+const names: [Str; 13] = [
+  "Oolo", "Brix", "Fenn", "Quib", "Mozz", "Zib", "Yara", "Plim", "Gorp", "Tuli", "Vex", "Noodle",
+  "Kesh",
+]
+
+pub fn name_of(guest: Visitor) -> Text {
+  "{names[guest.number.floor_mod(names.size)]}'s {guest.ship.model.title}"
+}
+
+// The neighbors make allowances for a bigger engine.
+pub fn forgiven_hits(model: Model) -> Int { (model.exhaust * 1300).round().to_int_clamped() }
+
+pub type Outcome = parked(Marks) | wrecked | gave_up
+
+// A star is given for sparing the legs, for sparing the neighbors, and for standing level with both
+// feet in one bay.
+pub data Marks { is_gentle: Bool, is_tidy: Bool, is_square: Bool }
+
+pub data Review { name: Text, is_players: Bool, outcome: Outcome }
+
+// Reviews a visitor whose arrival has just ended.
+pub fn Review.new(guest: Visitor) -> Review {
+  outcome: Outcome = match guest.phase {
+    :parked => :parked(marks_for(guest))
+    :towed => :wrecked
+    :arriving | :leaving => :gave_up
+  }
+
+  Review { name: name_of(guest), is_players: guest.is_flown_by_player(), outcome }
+}
+
+fn marks_for(guest: Visitor) -> Marks {
+  ship = guest.ship
+  off_center = ship.at.x - bays.middle_of(bays.nearest(ship.at.x))
+  is_in_bay = off_center.abs() + ship.model.half_stance() <= bays.bay_width / 2
+  Marks {
+    is_gentle: ship.strain <= gentle_strain,
+    is_tidy: guest.neighbor_hits <= forgiven_hits(ship.model),
+    is_square: is_in_bay and ship.angle.cos() >= level_degrees.to_radians().cos(),
+  }
+}
+
+pub fn Review.stars(self) -> Int {
+  :parked(marks) = @outcome else return 0
+  [marks.is_gentle, marks.is_tidy, marks.is_square].count(is_earned => is_earned)
+}
+
+pub fn Review.summary(self) -> Text {
+  match @outcome {
+    :wrecked => "{@name} is wrecked, and has to be towed."
+    :gave_up => "{@name} couldn't find its feet, and has given up."
+    :parked(marks) => "{"★".repeat(@stars())}{"☆".repeat(3 - @stars())} {@name} {remark(marks)}."
+  }
+}
+
+fn remark(marks: Marks) -> Text {
+  var faults = List<Str>()
+  if not marks.is_gentle { faults.push("came down hard") }
+  if not marks.is_tidy { faults.push("sandblasted the neighbors") }
+  if not marks.is_square { faults.push("parked crooked") }
+  match faults {
+    [] => "parked perfectly"
+    [first, second, third] => "{first}, {second} and {third}"
+    else => faults.join(" and ")
+  }
+}
