@@ -1,15 +1,19 @@
-// The page: it steps the world 60 times a second, and draws it on each frame.
+// The page: it steps the game 60 times a second, and draws it on each frame.
 import browser
 import gpu
 import graphics
+import widgets/toasts
 import ./controls
-import ./draw/camera { Camera }
-import ./draw/scene { Scene }
+import ./game { Game }
+import ./hud { Hud }
+import ./readout { Readout }
 import ./sim/lot { tick }
-import ./sim/world { World }
+import ./sim/review { Review }
 
 var screen: HTMLCanvasElement? = none
 var has_gpu: Bool? = none
+var lot_seed: u32 = 1
+var shown: Readout? = none
 
 // A browser may take its GPU away, as after a long sleep, and then have none for a while.
 task find_gpu {
@@ -24,34 +28,60 @@ task find_gpu {
   }
 }
 
+// The game only pauses while there's no GPU, so the craters are still there when it's back.
 task play {
   run while @screen is some(canvas)
+  restart on @lot_seed
 
-  var world = World(1), camera = Camera(world)
-  scenery = Scene(world)
+  var game = Game(@lot_seed)
   var last_frame = await Window.next_frame(), unspent = tick / 4
   loop {
     now = await Window.next_frame()
-
-    // Steps are all the same length. A hidden tab gets no frames, so the gap is limited.
     gap = F32(now - replace(edit last_frame, now)) / 1000
     if @has_gpu != true { continue }
-    unspent = min(unspent + gap, 4.25 * tick)
     graphics.resize_to_display(canvas)
-    aspect = F32(canvas.width) / F32(max(canvas.height, 1))
+    game.aspect = F32(max(canvas.width, 1)) / F32(max(canvas.height, 1))
+
+    // Steps are all the same length. A hidden tab gets no frames, so the gap is limited.
+    unspent = min(unspent + gap, 4.25 * tick)
     while unspent >= tick {
-      world.step(controls.input(camera.frame(aspect)))
-      camera.follow(world)
+      step(edit game)
       unspent -= tick
     }
 
-    scenery.draw(canvas, world, camera.frame(aspect))
+    game.draw(canvas)
+    @shown = Readout(game.world)
   }
 }
 
+fn step(edit game: Game) {
+  admitted = game.world.admitted
+  game.step(controls.input(game.frame()))
+  if game.world.admitted > admitted and game.world.latest_review is some(review) {
+    announce(review)
+  }
+}
+
+fn announce(review: Review) {
+  kind: toasts.Kind = match review.outcome {
+    :parked(_) => if review.is_players { :success } else { :info }
+    :wrecked | :gave_up => :warning
+  }
+
+  toasts.show(review.summary(), kind: kind)
+}
+
+// The button gives up the focus, or the next press of Space for thrust would press it again.
+fn open_new_lot() {
+  @lot_seed = @lot_seed +% u32(1 + Random.below(1_000_000))
+  Window.focus("lot")
+}
+
 view Page() {
-  <main on.keydown={controls.press(event)} on.keyup={controls.release(event)}>
+  <main class="dark" on.keydown={controls.press(event)} on.keyup={controls.release(event)}>
     <canvas
+      id="lot"
+      tabindex="-1"
       role="img"
       aria-label="Saucers parking on a dusty moon, which is cut away to show its colored layers of soil."
       on.mount={@screen = element}
@@ -60,6 +90,11 @@ view Page() {
       on.pointerup={controls.let_go()}
       on.pointercancel={controls.let_go()}
     ></canvas>
-    if @has_gpu == false { <p>"This page needs WebGPU."</p> }
+    if @has_gpu == false {
+      <p class="no-gpu">"This page needs WebGPU."</p>
+    } else if @shown is some(readout) {
+      <Hud readout={readout} on.new_lot={open_new_lot()}/>
+    }
+    <toasts.ToastList/>
   </main>
 }

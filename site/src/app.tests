@@ -4,6 +4,7 @@ import ./rules/ground
 import ./rules/soil { Soil }
 import ./sim/ship { Command }
 import ./sim/visitor { Input }
+import ./sim/world { World }
 
 with test_tabs
 
@@ -27,25 +28,21 @@ fn skip(tab: BrowserTab, time: Duration) {
   wait(50ms)
 }
 
-// A copy of what the page has, which says where to look. Both take the same steps every time.
-data Twin { world: World, camera: Camera }
-
-fn Twin.new() -> Twin {
-  world = World(1)
-  Twin { camera: Camera(world), world }
+// A test keeps a twin of the page's game, which says where to look. Given the same input, the two
+// take the same steps.
+fn opened_twin() -> Game {
+  var twin = Game(1)
+  run(edit twin, :idle, 0.05)
+  twin
 }
 
-fn Twin.run(edit self, input: Input, seconds: F32) {
-  for _ in 0..(seconds * 60).round().to_int_clamped() {
-    @world.step(input)
-    @camera.follow(@world)
-  }
+fn run(edit twin: Game, input: Input, seconds: F32) {
+  for _ in 0..(seconds * 60).round().to_int_clamped() { twin.step(input) }
 }
 
 // The color that's drawn for a place in the world.
-fn Twin.seen_at(self, tab: BrowserTab, place: Vec2) -> TestColor {
-  frame = @camera.frame(F32(window_width) / window_height)
-  uv = (place - frame.top_left) / frame.size
+fn seen_at(tab: BrowserTab, twin: Game, place: Vec2) -> TestColor {
+  uv = (place - twin.frame().top_left) / twin.frame().size
   tab.color_at(css("canvas"), F64(uv.x) * window_width, F64(uv.y) * window_height)
 }
 
@@ -73,15 +70,15 @@ fn middle_of_layer(world: World, soil: Soil, x: F32) -> Vec2 {
 test "the first screen shows each layer of soil, the boulders in them, and the planet" {
   set_time_limit(3m)
   tab = open_with_gpu()
-  twin = Twin()
+  twin = opened_twin()
   world = twin.world
   for soil in Soil.all {
-    color = twin.seen_at(tab, middle_of_layer(world, soil, 22.5))
+    color = seen_at(tab, twin, middle_of_layer(world, soil, 22.5))
     expect Soil.all.filter(other => looks_like(color, other)) == [soil]
   }
 
   for rock in world.lot.boulders.filter(rock => 17 < rock.at.x < 41) {
-    color = twin.seen_at(tab, rock.at)
+    color = seen_at(tab, twin, rock.at)
     expect color.b > color.r + 10 and (Int(color.r) - color.g).abs() < 12 and 35 < color.g < 110
   }
 
@@ -93,76 +90,76 @@ test "the first screen shows each layer of soil, the boulders in them, and the p
 test "a saucer is drawn where it is, in its own paint, with its pilot and its feet" {
   set_time_limit(3m)
   tab = open_with_gpu()
-  twin = Twin()
+  twin = opened_twin()
   world = twin.world
   (red, green) = (world.arriving().ship, world.visitors[2].ship)
-  red_hull = twin.seen_at(tab, red.place_of(vec2(0.6, 0.25)))
+  red_hull = seen_at(tab, twin, red.place_of(vec2(0.6, 0.25)))
   expect red_hull.r > 150 and red_hull.g < 100
-  green_hull = twin.seen_at(tab, green.place_of(vec2(0.6, 0.25)))
+  green_hull = seen_at(tab, twin, green.place_of(vec2(0.6, 0.25)))
   expect green_hull.g > 130 and green_hull.r < 100
 
-  cheek = twin.seen_at(tab, red.place_of(vec2(-0.25, 0.63)))
+  cheek = seen_at(tab, twin, red.place_of(vec2(-0.25, 0.63)))
   expect cheek.g > cheek.r + 40 and cheek.g > cheek.b + 40
   for side in [F32(-1), 1] {
-    expect twin.seen_at(tab, red.foot(side, world.lot) + vec2(0, 0.08)).g > 100
-    expect twin.seen_at(tab, red.foot(side, world.lot) - vec2(0, 0.4)).g < 90
+    expect seen_at(tab, twin, red.foot(side, world.lot) + vec2(0, 0.08)).g > 100
+    expect seen_at(tab, twin, red.foot(side, world.lot) - vec2(0, 0.4)).g < 90
   }
 }
 
 test "a hovering ship's flame, its gas, its spray and its crater all show" {
   set_time_limit(3m)
   tab = open_with_gpu()
-  var twin = Twin()
-  twin.run(:idle, 6.03)
+  var twin = opened_twin()
+  run(edit twin, :idle, 6)
   world = twin.world
   nozzle = world.arriving().ship.nozzle()
   floor = vec2(nozzle.x, world.lot.surface(nozzle.x))
-  expect looks_like(Twin().seen_at(tab, floor + vec2(0, 0.35)), :grit)
+  expect looks_like(seen_at(tab, opened_twin(), floor + vec2(0, 0.35)), :grit)
 
   skip(tab, 6s)
-  flame = twin.seen_at(tab, nozzle - vec2(0, 0.25))
+  flame = seen_at(tab, twin, nozzle - vec2(0, 0.25))
   expect flame.r > 200 and flame.b > 240
 
   // Gas glows along the crater's floor on both sides, between the specks that it carries.
   for side in [F32(-1), 1] {
     places = List.filled_by(5, k => floor + vec2(side * (1 + F32(k) * 0.15), 0.7))
-    expect places.count(place => twin.seen_at(tab, place).b > 150) >= 3
+    expect places.count(place => seen_at(tab, twin, place).b > 150) >= 3
   }
 
-  expect not looks_like(twin.seen_at(tab, floor + vec2(0, 0.35)), :grit)
+  expect not looks_like(seen_at(tab, twin, floor + vec2(0, 0.35)), :grit)
 
   // The sky has nothing golden in it but flying grit.
   high_grit = world.lot.soil.airborne.filter(
     grain => grain.soil == :grit and grain.at.y > 9.5 and 17 < grain.at.x < 41
   )
-  samples = high_grit[..12].map(grain => twin.seen_at(tab, grain.at))
+  samples = high_grit[..12].map(grain => seen_at(tab, twin, grain.at))
   expect samples.count(color => color.r > color.b) >= 8
 }
 
 test "a neighbor that's pelted is scuffed, and cries out" {
   set_time_limit(3m)
   tab = open_with_gpu()
-  var twin = Twin()
+  var twin = opened_twin()
   expect scuffs_on_camper(tab, twin) == 0 and not is_camper_crying_out(tab, twin)
 
   skip(tab, 7s)
-  twin.run(:idle, 7.03)
+  run(edit twin, :idle, 7)
   expect is_camper_crying_out(tab, twin)
 
   skip(tab, 5s)
-  twin.run(:idle, 5)
+  run(edit twin, :idle, 5)
   expect scuffs_on_camper(tab, twin) >= 2
 }
 
 // The camper's paint is green, and dust and grit both have more red in them than that.
-fn scuffs_on_camper(tab: BrowserTab, twin: Twin) -> Int {
+fn scuffs_on_camper(tab: BrowserTab, twin: Game) -> Int {
   camper = twin.world.visitors[2].ship
   places = List.filled_by(16, k => camper.place_of(vec2(1.2 + F32(k) * 0.05, 0.17)))
-  places.count(place => twin.seen_at(tab, place).r > 120)
+  places.count(place => seen_at(tab, twin, place).r > 120)
 }
 
-fn is_camper_crying_out(tab: BrowserTab, twin: Twin) -> Bool {
-  color = twin.seen_at(tab, twin.world.visitors[2].ship.place_of(vec2(0, 2.25)))
+fn is_camper_crying_out(tab: BrowserTab, twin: Game) -> Bool {
+  color = seen_at(tab, twin, twin.world.visitors[2].ship.place_of(vec2(0, 2.25)))
   color.r > 230 and color.b < 120
 }
 
@@ -171,44 +168,70 @@ fn is_red_hull(color: TestColor) -> Bool { color.r > 150 and color.g < 110 }
 test "the arrow keys fly the ship, which is still there after the GPU is lost and found" {
   set_time_limit(3m)
   tab = open_with_gpu()
-  var twin = Twin()
-  twin.run(:idle, 0.03)
+  var twin = opened_twin()
   tab.key_down("up")
   tab.key_down("right")
   skip(tab, 1500ms)
-  twin.run(:keys(Command { thrust: 1, steer: 1 }), 1.5)
+  run(edit twin, :keys(Command { thrust: 1, steer: 1 }), 1.5)
   ship = twin.world.arriving().ship
   expect ship.at.x > 31 and ship.at.y > 14
-  expect is_red_hull(twin.seen_at(tab, ship.place_of(vec2(0.8, 0.25))))
+  expect is_red_hull(seen_at(tab, twin, ship.place_of(vec2(0.8, 0.25))))
 
   tab.lose_gpu(missing_for: 1s)
   skip(tab, 2050ms)
-  expect is_red_hull(twin.seen_at(tab, ship.place_of(vec2(0.8, 0.25))))
+  expect is_red_hull(seen_at(tab, twin, ship.place_of(vec2(0.8, 0.25))))
 }
 
 test "the ship follows a held pointer, and drops when it's let go" {
   set_time_limit(3m)
   tab = open_with_gpu()
-  var twin = Twin()
-  twin.run(:idle, 0.03)
+  var twin = opened_twin()
   tab.point_at(css("canvas"), 256, 100)
   tab.pointer_down()
   skip(tab, 3s)
   for _ in 0..180 {
-    frame = twin.camera.frame(F32(window_width) / window_height)
-    twin.run(:toward(frame.top_left + frame.size * vec2(0.4, 0.25)), 1.0 / 60)
+    frame = twin.frame()
+    run(edit twin, :toward(frame.top_left + frame.size * vec2(0.4, 0.25)), 1.0 / 60)
   }
 
   held = twin.world.arriving().ship
   expect held.at.x < 25 and held.at.y > 15
-  expect is_red_hull(twin.seen_at(tab, held.place_of(vec2(0.8, 0.25))))
+  expect is_red_hull(seen_at(tab, twin, held.place_of(vec2(0.8, 0.25))))
 
   tab.pointer_up()
   skip(tab, 3s)
-  twin.run(:idle, 3)
+  run(edit twin, :idle, 3)
   dropped = twin.world.arriving().ship
   expect dropped.at.y < held.at.y - 3
-  expect is_red_hull(twin.seen_at(tab, dropped.place_of(vec2(0.8, 0.25))))
+  expect is_red_hull(seen_at(tab, twin, dropped.place_of(vec2(0.8, 0.25))))
+}
+
+test "the panels tell how the first landing goes, and a new lot starts afresh" {
+  set_time_limit(3m)
+  tab = open_with_gpu()
+  var twin = opened_twin()
+  skip(tab, 3s)
+  run(edit twin, :idle, 3)
+  expect tab.texts(css("h2 small")) == ["On autopilot"]
+    and tab.has_text(css("h2"), "Zib's runabout")
+  expect tab.texts(css(".gauge dt")) == ["Descent", "Leg strain", "Neighbors hit", "Hole below"]
+  expect tab.texts(css(".gauge dd:not(.bar)"))
+    == Readout(twin.world).gauges.map(gauge => gauge.value)
+  expect tab.texts(css(".stress b")) == ["{twin.world.lot.stress.max() else 0} Pa"]
+  expect tab.count(css(".soil-grit.yielding")) == 1
+
+  skip(tab, 11s)
+  run(edit twin, :idle, 11)
+  dirt = twin.world.lot.soil
+  figures = [dirt.loosened, dirt.landed, dirt.airborne.size, dirt.gone.sum()]
+  expect tab.texts(css(".ledger b")) == figures.map(figure => figure.with_commas())
+  expect tab.is_visible("★★☆ Zib's runabout sandblasted the neighbors.")
+  expect tab.is_visible("5 parked") and tab.is_visible("★ 0")
+
+  tab.click("New lot")
+  wait(100ms)
+  expect tab.texts(css(".ledger")) == ["0 grains blown loose = 0 landed + 0 flying + 0 off the map"]
+  expect tab.count(css(".yielding")) == 0 and tab.is_focused(css("canvas"))
 }
 
 test "a browser with no GPU is told so" {

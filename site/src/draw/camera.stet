@@ -31,7 +31,7 @@ fn ideal_for(world: World) -> Camera {
 
 // That's the arriving ship, though a wreck is worth a look unless the player is flying.
 fn subject(world: World) -> Vec2 {
-  wreck = world.visitors.first_where(guest => guest.phase == :towed and guest.waited < 3)
+  wreck = world.visitors.first_where(guest => guest.phase == :towed and guest.waited < 2.2)
   if wreck is some(guest) and not world.arriving().is_flown_by_player() { return guest.ship.at }
   world.arriving().ship.at
 }

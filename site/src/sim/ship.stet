@@ -196,7 +196,7 @@ pub fn Ship.stir(self, edit exhaust: Gas) {
 
 // A tow beam holds a wreck for a moment, and then rights it and lifts it away.
 pub fn Ship.hoist(edit self, seconds_held: F32) {
-  @velocity = vec2(0, max(seconds_held - 1.5, 0) * 3.5)
+  @velocity = vec2(0, max(seconds_held - 0.6, 0) * 3.5)
   @at += @velocity * tick
   @angle -= @angle.sin() * @velocity.y * (0.3 * tick)
   (@spin, @throttle) = (0, 0)

@@ -8,7 +8,8 @@ import ./ship { Model, Ship }
 import ./terrain { between }
 import ./visitor { Visitor, sky_top }
 
-const least_free_bays = 2
+const spare_bays = 3
+const least_crowd = 4
 
 // The ships that are there when the lot opens. The last is already coming down among the others.
 pub fn opening_crowd(lot: Lot) -> List<Visitor> {
@@ -48,12 +49,18 @@ fn is_in_the_way(other: Visitor, bay: Bay) -> Bool {
   other.phase == :parked and gap < bay_width / 2 - 0.5
 }
 
+// A ship that's parked badly blocks two bays, so the lot can be short of bays with few ships in it.
+fn is_too_full(visitors: [Visitor]) -> Bool {
+  free = free_bays(visitors).size
+  free == 0 or (free < spare_bays and visitors.count(guest => guest.phase == :parked) > least_crowd)
+}
+
 // Returns the next ship to arrive, having sent away enough of the others to leave it a bay.
 pub fn admit(edit visitors: [Visitor], number: Int, edit rng: Rng) -> Visitor {
   // A bay that's free already is chosen first, so that nobody lands on a ship that's taking off.
   already_free = free_bays(visitors)
   for index in 0..visitors.size {
-    if visitors[index].phase == :parked and free_bays(visitors).size <= least_free_bays {
+    if visitors[index].phase == :parked and is_too_full(visitors) {
       visitors[index].begin(:leaving)
     }
   }

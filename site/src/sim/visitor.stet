@@ -19,14 +19,18 @@ const idle_seconds: F32 = 8
 // A visitor that the autopilot can't park in this time gives up and leaves.
 const patience_seconds: F32 = 50
 
+const towing_delay: F32 = 2
+
 // What the player is doing: nothing, holding keys, or leading the ship's feet to a place.
 pub type Input = idle | keys(Command) | toward(Vec2)
 
 pub type Phase = arriving | parked | leaving | towed
 
-// `number` is unique, and also picks the visitor's looks. `waited` is the time that it has spent in
-// this phase, and `player_idle` is none unless the player is flying it. `neighbor_hits` counts the
-// grains that struck parked ships while it was arriving.
+// - `number` is unique, and also picks the visitor's name and looks.
+// - `waited`, `settled` and `stranded` are the seconds that it has spent in this phase, landed and
+//   wrecked.
+// - `player_idle` is the seconds since the player's last input, or none if the autopilot is flying.
+// - `neighbor_hits` counts the grains that its arrival threw at parked ships.
 pub data Visitor {
   number: Int,
   ship: Ship,
@@ -36,6 +40,7 @@ pub data Visitor {
   landing: Landing = Landing(),
   waited: F32 = 0,
   settled: F32 = 0,
+  stranded: F32 = 0,
   player_idle: F32? = none,
   pelting: Pelting = Pelting(),
   neighbor_hits: Int = 0,
@@ -56,13 +61,13 @@ pub fn Visitor.step(edit self, input: Input, lot: Lot) {
     :towed => @ship.hoist(@waited)
   }
 
-  if @phase != :towed and @is_wrecked(lot) { @begin(:towed) }
+  @stranded = if @phase != :towed and @is_wrecked() { @stranded + tick } else { 0 }
+  if @stranded > towing_delay { @begin(:towed) }
 }
 
-fn Visitor.is_wrecked(self, lot: Lot) -> Bool {
-  (@ship.is_broken() or @ship.is_overturned())
-    and @ship.velocity.length() < 0.3
-    and @ship.clearance(lot) < 2 * @ship.model.radius
+// A ship that's knocked over in the air may still right itself, so it has to be lying still.
+fn Visitor.is_wrecked(self) -> Bool {
+  @ship.is_broken() or (@ship.is_overturned() and @ship.velocity.length() < 0.5)
 }
 
 fn Visitor.arrive(edit self, input: Input, lot: Lot) {

@@ -85,7 +85,9 @@ test "the player can lead a ship to another bay and park it there" {
 test "a ship that's dropped from high up is wrecked and towed away" {
   var world = World(1)
   run(edit world, :keys(Command { thrust: 1 }), 1.5)
-  run(edit world, :idle, 7.5)
+  run(edit world, :idle, 7)
+  expect world.arriving().ship.is_broken()
+  run(edit world, :idle, 2)
   expect numbered(world, 5)?.phase == :towed
   expect world.latest_review?.outcome == :wrecked and world.player_stars == 0
   run(edit world, :idle, 8)

@@ -1,0 +1,76 @@
+/* Presses pass through the panels to the picture. */
+header, .ship, footer {
+  position: fixed;
+  color: #ece6ff;
+  font-size: 0.85rem;
+  font-variant-numeric: tabular-nums;
+  text-shadow: 0 1px 4px #0b0a1c;
+  pointer-events: none;
+  user-select: none;
+}
+
+header { inset: 1rem 1.25rem auto; display: flex; justify-content: space-between; align-items: start; gap: 1rem; }
+h1 { margin: 0; font-size: 1.45rem; letter-spacing: 0.01em; }
+.hint { margin: 0.15rem 0 0; color: #bdb2e6; }
+kbd { margin-right: 0.2rem; color: inherit; background: rgb(255 255 255 / 0.1); }
+
+.score { display: flex; align-items: center; gap: 1rem; white-space: nowrap; }
+.stars { color: #ffd46b; font-size: 1.15rem; font-weight: 700; }
+button { pointer-events: auto; background: rgb(255 255 255 / 0.08); }
+
+.ship {
+  inset: 5.25rem auto auto 1.25rem;
+  width: 15.5rem;
+  padding: 0.7rem 0.9rem 0.85rem;
+  border: 1px solid rgb(200 185 255 / 0.14);
+  border-radius: 0.75rem;
+  background: rgb(14 11 36 / 0.55);
+}
+h2 { display: flex; justify-content: space-between; align-items: baseline; margin: 0; font-size: 0.9rem; }
+h2 small { color: #7fe0ff; font-size: 0.75rem; font-weight: 400; }
+dl { display: grid; grid-template-columns: 1fr; gap: 0.4rem 1rem; margin: 0.5rem 0 0; }
+dt, dd { margin: 0; font-size: 0.78rem; }
+dt { color: #bdb2e6; font-weight: 400; }
+.gauge { --level: #6fd8ff; display: grid; grid-template-columns: 1fr auto; }
+.gauge.over { --level: #ff8a4d; }
+.bar { grid-column: 1 / -1; height: 4px; border-radius: 2px; background: rgb(255 255 255 / 0.12); }
+.bar span { display: block; height: 100%; border-radius: inherit; background: var(--level); }
+
+footer {
+  inset: auto 0 0;
+  display: flex;
+  flex-wrap: wrap;
+  justify-content: space-between;
+  align-items: center;
+  gap: 0.3rem 1.5rem;
+  padding: 1.25rem 1.25rem 0.7rem;
+  background: linear-gradient(transparent, rgb(11 10 28 / 0.85) 60%);
+}
+.ledger, .stress { margin: 0; color: #bdb2e6; }
+b { color: white; font-weight: 600; }
+.soils { display: flex; align-items: center; gap: 0.35rem; white-space: nowrap; }
+.stress { width: 8.4em; }
+.soil { padding: 0 0.6em; border: 1px solid var(--soil); border-radius: 1em; color: var(--soil); transition: 0.2s; }
+.soil small { color: inherit; }
+.soil.yielding { color: #140f2e; background: var(--soil); text-shadow: none; }
+.soil-dust { --soil: #d5cbe8; }
+.soil-grit { --soil: #f2b65c; }
+.soil-rust { --soil: #f07562; }
+.soil-ice { --soil: #4fd2d2; }
+.soil-clay { --soil: #b388ee; }
+
+/* A small window has the gauges two abreast. */
+@media (max-width: 700px), (max-height: 520px) {
+  header, .ship, footer { font-size: 0.75rem; }
+  header { inset: 0.7rem 1rem auto; }
+  h1 { font-size: 1.05rem; white-space: nowrap; }
+  .score { gap: 0.6rem; }
+  .ship { inset: 4rem auto auto 1rem; width: 19rem; padding: 0.5rem 0.7rem 0.65rem; }
+  dl { grid-template-columns: 1fr 1fr; }
+  footer { padding-inline: 1rem; }
+}
+
+@media (max-width: 500px) {
+  .standing { display: none; }
+  .ship { inset: 5rem 1rem auto; width: auto; }
+}

@@ -1,0 +1,64 @@
+// The panels that lie over the picture.
+import icons { Icon }
+import ./readout { Gauge, Ledger, Readout }
+import ./rules/soil { Soil, Stress }
+
+pub view Hud(readout: Readout, on.new_lot) {
+  <header>
+    <div>
+      <h1>"Parking on Moon Dust"</h1>
+      <p class="hint">
+        "Press and hold to lead the ship, and let go to cut its engine."
+        <span class="wide-only">" Or fly with " <kbd>"←"</kbd> <kbd>"↑"</kbd> <kbd>"→"</kbd></span>
+      </p>
+    </div>
+    <div class="score">
+      <span class="standing">"{readout.standing} parked"</span>
+      <span class="stars" title="Your stars">"★ {readout.stars}"</span>
+      <button class="small" on.click={on.new_lot()}>
+        <Icon name={icons.refresh_cw}/>"New lot"
+      </button>
+    </div>
+  </header>
+  <section class="ship" aria-label="The arriving ship">
+    <h2>{readout.ship_name} <small>{readout.status}</small></h2>
+    <dl>
+      for gauge in readout.gauges { <Dial gauge={gauge}/> }
+    </dl>
+  </section>
+  <footer>
+    <Soils stress={readout.stress}/>
+    <Grains ledger={readout.ledger}/>
+  </footer>
+}
+
+view Dial(gauge: Gauge) {
+  <div class="gauge" class.over={gauge.is_over}>
+    <dt>{gauge.label}</dt>
+    <dd>{gauge.value}</dd>
+    <dd class="bar" aria-hidden="true">
+      <span style.width="{(gauge.fullness.clamp(0, 1) * 100).to_int_clamped()}%"></span>
+    </dd>
+  </div>
+}
+
+// A soil lights up while the exhaust is strong enough to move it.
+view Soils(stress: Stress) {
+  <div class="soils">
+    <span class="stress">"Exhaust " <b>"{stress} Pa"</b></span>
+    for kind in Soil.all.filter(kind => kind != :bedrock) {
+      <span class="soil soil-{kind.name}" class.yielding={kind.yields_to(stress)}>
+        {kind.title} <small class="wide-only">" {kind.resistance}"</small>
+      </span>
+    }
+  </div>
+}
+
+view Grains(ledger: Ledger) {
+  <p class="ledger">
+    <b>{ledger.loosened.with_commas()}</b> " grains blown loose = "
+    <b>{ledger.landed.with_commas()}</b> " landed + "
+    <b>{ledger.airborne.with_commas()}</b> " flying + "
+    <b>{ledger.gone.with_commas()}</b> " off the map"
+  </p>
+}

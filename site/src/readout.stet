@@ -1,0 +1,78 @@
+// The words and figures that the page shows over the picture.
+import ./rules/soil { Stress }
+import ./sim/review
+import ./sim/visitor { Visitor }
+import ./sim/world { World }
+
+// `fullness` is 1 at the end of the dial, and `is_over` warns that a star or a leg is at risk.
+pub data Gauge { key label: Text, value: Text, fullness: F32, is_over: Bool = false }
+
+// Where the grains are that have been blown loose.
+pub data Ledger { loosened: Int, landed: Int, airborne: Int, gone: Int }
+
+// `stress` is the strongest that the exhaust is anywhere on the ground.
+pub data Readout {
+  ship_name: Text,
+  status: Text,
+  gauges: List<Gauge>,
+  stress: Stress,
+  ledger: Ledger,
+  standing: Int,
+  stars: Int,
+}
+
+pub fn Readout.new(world: World) -> Readout {
+  claim result.ledger.loosened == result.ledger.landed + result.ledger.airborne + result.ledger.gone
+
+  dirt = world.lot.soil
+  Readout {
+    ship_name: review.name_of(world.arriving()),
+    status: status_of(world.arriving()),
+    gauges: gauges_for(world),
+    stress: world.lot.stress.max() else 0,
+    ledger: Ledger {
+      loosened: dirt.loosened,
+      landed: dirt.landed,
+      airborne: dirt.airborne.size,
+      gone: dirt.gone.sum(),
+    },
+    standing: world.visitors.count(guest => guest.landing.counts()),
+    stars: world.player_stars,
+  }
+}
+
+fn status_of(guest: Visitor) -> Str {
+  if guest.ship.is_broken() { return "Legs broken" }
+  if guest.landing.counts() { return "Landed" }
+  if guest.is_flown_by_player() { return "You're flying" }
+  if guest.pilot.is_waiting() { "Waiting for you" } else { "On autopilot" }
+}
+
+fn gauges_for(world: World) -> List<Gauge> {
+  guest = world.arriving()
+  ship = guest.ship
+  descent = max(-ship.velocity.y, 0)
+  depth = max(world.lot.depth_dug(ship.at.x), 0)
+  forgiven = review.forgiven_hits(ship.model)
+  [
+    Gauge {
+      label: "Descent",
+      value: "{descent.to_fixed(1)} m/s",
+      fullness: descent / ship.model.breaking_speed,
+      is_over: descent / ship.model.breaking_speed > review.gentle_strain,
+    },
+    Gauge {
+      label: "Leg strain",
+      value: "{(min(ship.strain, 1) * 100).to_fixed(0)}%",
+      fullness: ship.strain,
+      is_over: ship.strain > review.gentle_strain,
+    },
+    Gauge {
+      label: "Neighbors hit",
+      value: guest.neighbor_hits.with_commas(),
+      fullness: F32(guest.neighbor_hits) / F32(2 * forgiven),
+      is_over: guest.neighbor_hits > forgiven,
+    },
+    Gauge { label: "Hole below", value: "{depth.to_fixed(1)} m", fullness: depth / 4 },
+  ]
+}

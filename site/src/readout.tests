@@ -1,0 +1,25 @@
+import ./sim/ship { Command }
+
+fn gauge_values(world: World) -> List<Text> { Readout(world).gauges.map(gauge => gauge.value) }
+
+test "the gauges follow a ship that's dropped from 4.5 m" {
+  var world = World(1)
+  expect Readout(world).status == "On autopilot"
+
+  // In one second it gains 2 m/s.
+  for _ in 0..60 { world.step(:keys(Command {})) }
+  expect gauge_values(world) == ["2.0 m/s", "0%", "0", "0.0 m"]
+  expect Readout(world).status == "You're flying"
+
+  for _ in 0..90 { world.step(:idle) }
+  expect gauge_values(world)[1] == "100%" and Readout(world).gauges[1].is_over
+  expect Readout(world).status == "Legs broken" and Readout(world).standing == 5
+}
+
+test "the gauges show the hole and the hits of a ship that hovers" {
+  var world = World(1)
+  for _ in 0..480 { world.step(:idle) }
+  [descent, strain, hits, hole] = Readout(world).gauges else panic("there are four gauges")
+  expect hits.is_over and not descent.is_over and not strain.is_over
+  expect 0.3 < hole.fullness < 0.5
+}
