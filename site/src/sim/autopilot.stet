@@ -20,8 +20,15 @@ pub table Temper | dither: F32 | cut_clearance: F32 {
 // A pilot whose ship won't stand climbs away, and tries again.
 type Stage = waiting | approaching | hovering | sinking | dropping | climbing
 
-// `offset` is how far from the middle of its bay the pilot means to land.
-pub type Autopilot { temper: Temper, stage: Stage = :approaching, waited: F32 = 0, offset: F32 = 0 }
+// `offset` is how far from the middle of its bay the pilot means to land, and `failed`
+// has the offsets where the ship wouldn't stand.
+pub type Autopilot {
+  temper: Temper,
+  stage: Stage = :approaching,
+  waited: F32 = 0,
+  offset: F32 = 0,
+  failed: List<F32> = [],
+}
 
 pub fn Autopilot.new(temper: Temper) -> Autopilot { Autopilot { temper } }
 
@@ -57,7 +64,11 @@ pub fn Autopilot.land(edit self, ship: Ship, x: F32, has_landed: Bool, lot: Lot)
     }
     :dropping => {
       if has_landed { @waited = 0 }
-      if @waited > 6 { @begin(:climbing) }
+      if @waited > 6 {
+        @failed.push(@offset)
+        @begin(:climbing)
+      }
+
       Command {}
     }
     :climbing => {
@@ -70,8 +81,11 @@ pub fn Autopilot.land(edit self, ship: Ship, x: F32, has_landed: Bool, lot: Lot)
 // Earlier landings leave the ground uneven, so the pilot edges toward the best spot near x.
 fn Autopilot.seek_level_ground(edit self, ship: Ship, x: F32, lot: Lot) {
   offsets = List.filled_by(9, k => F32(k - 4) * 0.45)
-  best =
-    offsets.min_by(offset => ship.model.unevenness_at(x + offset, lot).abs() + offset.abs() * 0.3)
+  best = offsets.min_by(offset => {
+    failures = @failed.count(other => (other - offset).abs() < 1)
+    ship.model.unevenness_at(x + offset, lot).abs() + offset.abs() * 0.3 + F32(failures) * 2
+  })
+
   @offset += ((best else 0) - @offset) * (1.5 * tick)
 }
 

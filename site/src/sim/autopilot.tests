@@ -34,3 +34,16 @@ test "a reckless pilot breaks the legs" {
   arrival = arrive(:runabout, :reckless)
   expect arrival.ship.is_broken() and not arrival.has_landed
 }
+
+test "a pilot whose landing doesn't count tries again somewhere else" {
+  lot = Lot(1)
+  var pilot = Autopilot(:careful), places = List<F32>()
+  var ship = Ship { model: :runabout, at: vec2(32, 10) }
+  for _ in 0..30 * 60 {
+    was_down = ship.clearance(lot) < 0.01
+    ship.step(pilot.land(ship, 32, false, lot), lot)
+    if was_down and ship.clearance(lot) >= 0.01 { places.push(ship.at.x) }
+  }
+
+  expect places.size == 2 and (places[0] - places[1]).abs() > 0.9
+}

@@ -130,7 +130,8 @@ pub fn Ship.step(edit self, command: Command, lot: Lot) {
   @throttle += (obeyed.thrust - @throttle) * (9 * tick)
   @velocity += (direction(@angle).perpendicular() * (@throttle * @model.power) - vec2(0, gravity))
     * tick
-  if @clearance(lot) > 0.02 and not @is_broken() { @steer(obeyed.steer) }
+  is_flying = @clearance(lot) > 0.02 or @throttle > 0.1
+  if is_flying and not @is_broken() { @steer(obeyed.steer) }
   @level_legs(lot)
   for side in sides { @stand_on_leg(side, lot) }
   for point in @outline() {
