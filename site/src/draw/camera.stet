@@ -31,8 +31,12 @@ fn ideal_for(world: World) -> Camera {
 
 // That's the arriving ship, though a wreck is worth a look unless the player is flying.
 fn subject(world: World) -> Vec2 {
-  wreck = world.visitors.first_where(guest => guest.phase == :towed and guest.waited < 2.2)
-  if wreck is some(guest) and not world.arriving().is_flown_by_player() { return guest.ship.at }
+  if not world.arriving().is_flown_by_player() {
+    for guest in world.visitors {
+      if guest.phase == :towed and guest.waited < 2.2 { return guest.ship.at }
+    }
+  }
+
   world.arriving().ship.at
 }
 

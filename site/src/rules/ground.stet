@@ -15,8 +15,9 @@ pub const map_width: F32 = F32(column_count) * grain_width
 
 pub type Column = Int where 0 <= it < column_count
 
-// A grain that's loose. `seed` sets it apart from the others when it's drawn.
-pub data Grain { soil: Soil, at: Vec2, velocity: Vec2, seed: F32 = 0 }
+// A grain that's loose. `from` is the x that it was blown off, and `seed`, from 0 to 1, sets it
+// apart from the others.
+pub data Grain { soil: Soil, at: Vec2, velocity: Vec2, from: F32, seed: F32 }
 
 // Each of `columns` lists its grains from the bottom up, and `original` is how they first lay.
 // `gone` counts the grains of each soil that have left the map.
@@ -91,7 +92,7 @@ pub fn Ground.scour(edit self, column: Column, stress: Stress, velocity: Vec2, s
   if not @yields_to(column, stress) { return }
   at = vec2(middle_of(column), @height(column))
   soil = @columns[column].pop() else return
-  @airborne.push(Grain { soil, at, velocity, seed })
+  @airborne.push(Grain { soil, at, velocity, from: at.x, seed })
   @loosened += 1
 }
 

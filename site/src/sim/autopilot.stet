@@ -7,6 +7,9 @@ import ./terrain { ground_level }
 
 // A ship at this height passes over the tallest of the parked ones.
 const cruising_height: F32 = ground_level + 7
+
+// From this height, no exhaust stirs the dust.
+const waiting_height: F32 = ground_level + 18
 const hovering_clearance: F32 = 1.3
 
 // A pilot hovers for `dither` seconds, and cuts the engine at `cut_clearance` meters.
@@ -46,7 +49,7 @@ pub fn Autopilot.land(edit self, ship: Ship, x: F32, has_landed: Bool, lot: Lot)
   match @stage {
     :waiting => {
       if @waited > 10 { @begin(:approaching) }
-      fly_to(ship, vec2(spot, cruising_height + 4))
+      fly_to(ship, vec2(spot, waiting_height))
     }
     :approaching => {
       is_above = (spot - ship.at.x).abs() < 1.2

@@ -50,7 +50,10 @@ pub fn Visitor.begin(edit self, phase: Phase) { (@phase, @waited) = (phase, 0) }
 
 pub fn Visitor.is_flown_by_player(self) -> Bool { @player_idle is not none }
 
-pub fn Visitor.is_gone(self) -> Bool { @phase is :leaving | :towed and @ship.at.y > sky_top + 8 }
+// A ship that's out of sight is kept until its spray has come down, so that it takes the blame.
+pub fn Visitor.is_gone(self) -> Bool {
+  @ship.at.y > sky_top + 8 and (@phase == :towed or (@phase == :leaving and @waited > 11))
+}
 
 pub fn Visitor.step(edit self, input: Input, lot: Lot) {
   @waited += tick
@@ -100,6 +103,6 @@ fn Visitor.notice_player(edit self, input: Input) {
 
 // A ship that's pinned under another is towed in the end.
 fn Visitor.leave(edit self, lot: Lot) {
-  @ship.step(autopilot.match_velocity(@ship, vec2(0, 1.2 + @waited * 1.5)), lot)
+  @ship.step(autopilot.match_velocity(@ship, vec2(0, min(1.2 + @waited * 1.5, 7))), lot)
   if @waited > 20 { @begin(:towed) }
 }

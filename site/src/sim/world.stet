@@ -3,6 +3,7 @@ import random { Rng }
 import ../rules/ground { column_count }
 import ../rules/landing
 import ./lot { Lot, tick }
+import ./pelting { Hit }
 import ./review { Review }
 import ./spray
 import ./traffic
@@ -60,14 +61,22 @@ pub fn World.step(edit self, input: Input) {
 }
 
 fn World.pelt_neighbors(edit self) {
-  var total = 0
+  var all_hits = List<Hit>()
   for edit guest in @visitors {
     hits = if guest.phase == :parked { @lot.pelt(guest.ship) } else { [] }
     guest.pelting.endure(hits)
-    total += hits.size
+    all_hits.extend(hits)
   }
 
-  @visitors[@visitors.size - 1].neighbor_hits += total
+  @visitors[@visitors.size - 1].neighbor_hits += all_hits.count(hit => @is_arrival_to_blame(hit))
+}
+
+// A grain that came from nearer to a departing ship was thrown by that one.
+fn World.is_arrival_to_blame(self, hit: Hit) -> Bool {
+  distance = (hit.from - @arriving().ship.at.x).abs()
+  not @visitors.any(
+    guest => guest.phase == :leaving and (hit.from - guest.ship.at.x).abs() < distance
+  )
 }
 
 fn World.direct_traffic(edit self) {

@@ -55,6 +55,15 @@ test "the spray scuffs the neighbors on the sides that face it, and sets off the
   expect world.visitors.all(guest => guest.pelting.annoyance == 0)
 }
 
+test "an arrival isn't blamed for the spray of a ship that's taking off" {
+  var world = World(1)
+  while world.admitted == 6 { world.step(:idle) }
+  scuffs = world.visitors[4].pelting.scuffs.sum()
+  run(edit world, :toward(vec2(world.arriving().ship.at.x, 26)), 10)
+  expect (numbered(world, 4)?.pelting.scuffs.sum() else 0) > scuffs + 100
+  expect world.arriving().neighbor_hits < 20
+}
+
 test "a grain bounces off a hull and flies on" {
   var soil = ground.level([:grit])
   soil.scour(0, 100, vec2(0, 0))
@@ -77,8 +86,8 @@ test "the player can lead a ship to another bay and park it there" {
 
   // The next ship waits up in the sky for the player, and then comes down by itself.
   run(edit world, :idle, 5)
-  expect world.arriving().pilot.is_waiting() and world.arriving().ship.at.y > 15
-  run(edit world, :idle, 8)
+  expect world.arriving().pilot.is_waiting() and world.arriving().ship.at.y > 20
+  run(edit world, :idle, 10)
   expect world.arriving().ship.at.y < 13
 }
 
