@@ -2,6 +2,7 @@ import shading { Vec2, vec2 }
 import test_tabs { BrowserTab, TestColor, css, open_blank_tab, open_tab, wait }
 import ./rules/ground
 import ./rules/soil { Soil }
+import ./sim/bays
 import ./sim/ship { Command }
 import ./sim/visitor { Input }
 import ./sim/world { World }
@@ -204,6 +205,39 @@ test "the ship follows a held pointer, and drops when it's let go" {
   dropped = twin.world.arriving().ship
   expect dropped.at.y < held.at.y - 3
   expect is_red_hull(seen_at(tab, twin, dropped.place_of(vec2(0.8, 0.25))))
+}
+
+test "a wreck is lifted in a beam, and the next ship's bay is marked" {
+  set_time_limit(3m)
+  tab = open_with_gpu()
+  var twin = opened_twin()
+  tab.key_down("down")
+  skip(tab, 3s)
+  run(edit twin, :keys(Command {}), 3)
+  expect tab.is_visible("Legs broken")
+
+  tab.key_up("down")
+  skip(tab, 2500ms)
+  run(edit twin, :idle, 2.5)
+  expect tab.is_visible("Zib's runabout is wrecked, and has to be towed.")
+  wreck = twin.world.visitors[5].ship
+  in_beam = seen_at(tab, twin, wreck.at + vec2(0, 5))
+  expect in_beam.r > Int(seen_at(tab, twin, wreck.at + vec2(-4, 5)).r) + 15
+    and in_beam.r > in_beam.b
+
+  skip(tab, 3s)
+  run(edit twin, :idle, 3)
+  x = bays.middle_of(twin.world.arriving().bay)
+  for side in [F32(-3.5), 3.5] {
+    lamp = seen_at(tab, twin, vec2(x + side, twin.world.lot.surface(x + side) + 0.75))
+    expect lamp.g > 230 and lamp.g > lamp.r
+  }
+
+  arrows = List.filled_by(
+    8,
+    k => seen_at(tab, twin, vec2(x, twin.world.lot.surface(x) + 1.4 + F32(k) * 0.14)),
+  )
+  expect arrows.any(color => color.g > Int(color.b) + 10 and color.g > 130)
 }
 
 test "the panels tell how the first landing goes, and a new lot starts afresh" {

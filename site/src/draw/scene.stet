@@ -7,6 +7,7 @@ import ../sim/lot { Lot }
 import ../sim/world { World }
 import ./debris
 import ./film
+import ./markers
 import ./plume
 import ./rocks
 import ./saucer
@@ -40,9 +41,12 @@ pub fn Scene.draw(self, canvas: HTMLCanvasElement, world: World, camera: Camera2
     pass.fill_with_alpha(:alpha, pixel => first_soil.far_wall_at(pixel.position_2d(), stage))
     pass.fill_with_alpha(:premultiplied, pixel => haze.sample(pixel.uv))
     plume.draw_flames(edit pass, world.visitors, stage)
+    markers.draw_beacon(edit pass, world, stage)
+    markers.draw_stakes(edit pass, world, stage)
     draw_ground(edit pass, world.lot, stage)
-    saucer.draw(edit pass, world, stage)
     debris.draw_specks(edit pass, grains, stage)
+    saucer.draw(edit pass, world, stage)
+    markers.draw_tow_beams(edit pass, world, stage)
   })
 
   film.develop(frame, picture)
