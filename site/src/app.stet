@@ -39,7 +39,7 @@ task play {
     now = await Window.next_frame()
     gap = F32(now - replace(edit last_frame, now)) / 1000
     if @has_gpu != true { continue }
-    graphics.resize_to_display(canvas)
+    graphics.resize_to_display(canvas, most_pixels: 3_000_000)
     game.aspect = F32(max(canvas.width, 1)) / F32(max(canvas.height, 1))
 
     // Steps are all the same length. A hidden tab gets no frames, so the gap is limited.

@@ -68,7 +68,7 @@ fn middle_of_layer(world: World, soil: Soil, x: F32) -> Vec2 {
   vec2(x, F32(top - thickness / 2) * ground.grain_height)
 }
 
-test "the first screen shows each layer of soil, the boulders in them, and the planet" {
+test "the first screen shows each layer of soil, the boulders in them, the planet and the diner" {
   set_time_limit(3m)
   tab = open_with_gpu()
   twin = opened_twin()
@@ -86,6 +86,10 @@ test "the first screen shows each layer of soil, the boulders in them, and the p
   planet = tab.color_at(css("canvas"), 462, 100)
   expect planet.r > 150 and planet.r > planet.b + 30
   expect tab.color_at(css("canvas"), 600, 30).g < 50
+
+  // This is the middle bar of the E in the diner's sign.
+  neon = seen_at(tab, twin, vec2(19.62, 12))
+  expect neon.r > 200 and neon.r > Int(neon.g) + 40
 }
 
 test "a saucer is drawn where it is, in its own paint, with its pilot and its feet" {

@@ -14,10 +14,10 @@ pub fn draw_veil(edit pass: RenderPass, grains: gpu.Buffer<Grain>, stage: Stage)
   pass.draw_quads(
     grains,
     :alpha,
-    grain => Quad.stroke(grain.at - grain.velocity * 0.14, grain.at, 0.3 + grain.seed * 0.4),
+    grain => Quad.stroke(grain.at - grain.velocity * 0.14, grain.at, 0.45 + grain.seed * 0.75),
     (pixel, grain) => {
       thickness = smoothstep(0.5, 0, (pixel.uv - 0.5).length()) * grain.soil.drag
-      lit_color(grain, stage).with_alpha(thickness * 0.045)
+      lit_color(grain, stage).with_alpha(thickness * 0.016)
     },
   )
 }
@@ -40,11 +40,11 @@ pub fn draw_specks(edit pass: RenderPass, grains: gpu.Buffer<Grain>, stage: Stag
 
 // The first speck is where the grain is, and the smaller ones stray from it while it's moving fast.
 fn speck_quad(grain: Grain, speck: F32, stage: Stage) -> Quad {
-  stray = direction(grain.seed * 90 + speck * 2.4) * (speck * 0.035 * grain.velocity.length())
+  stray = direction(grain.seed * 90 + speck * 2.4) * (speck * 0.06 * grain.velocity.length())
   at = grain.at + stray
 
   // A speck that's smaller than a pixel is drawn a pixel wide, but fainter.
-  Quad.stroke(at - grain.velocity * 0.018, at, max(speck_radius(grain, speck), stage.pixel * 0.85))
+  Quad.stroke(at - grain.velocity * 0.014, at, max(speck_radius(grain, speck), stage.pixel * 0.85))
 }
 
 fn speck_radius(grain: Grain, speck: F32) -> F32 {

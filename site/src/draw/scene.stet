@@ -43,8 +43,8 @@ pub fn Scene.draw(self, canvas: HTMLCanvasElement, world: World, camera: Camera2
     plume.draw_flames(edit pass, world.visitors, stage)
     markers.draw_beacon(edit pass, world, stage)
     markers.draw_stakes(edit pass, world, stage)
-    draw_ground(edit pass, world.lot, stage)
     debris.draw_specks(edit pass, grains, stage)
+    draw_ground(edit pass, world.lot, stage)
     saucer.draw(edit pass, world, stage)
     markers.draw_tow_beams(edit pass, world, stage)
   })

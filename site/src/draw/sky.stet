@@ -1,8 +1,14 @@
-// Everything behind the lot: stars, a ringed planet and the far hills.
-import shading { Rgb, Vec2, direction, exp, noise, rgb, saturate, sin, smoothstep, sqrt, vec2 }
+// Everything behind the lot: stars, a ringed planet, the far hills and the diner.
+import shading {
+  Rgb, Vec2, direction, exp, fract, noise, rgb, saturate, sin, smoothstep, sqrt, step, vec2,
+}
 import ../rules/ground { map_width }
 import ../sim/terrain { ground_level }
+import ./diner
 import ./stage { Stage, speckle }
+
+// It stands just behind the nearest hills, and slides by with them.
+const diner_at = vec2(135.6, ground_level + 1.9)
 
 const zenith = rgb(0.004, 0.004, 0.018)
 const horizon = rgb(0.085, 0.035, 0.15)
@@ -11,11 +17,13 @@ pub fn color_at(at: Vec2, stage: Stage) -> Rgb {
   // The sky is so far off that it stays put in the window. Its unit is the window's height.
   height = -stage.camera.size.y
   far = vec2(at.x - stage.center().x, at.y - ground_level) / height
-  var color = space(far, stage.time, stage.pixel / height)
-  planet_at = vec2(min(stage.camera.size.x / height * 0.26, 0.45), 0.42)
-  color = with_planet(color, (far - planet_at) / 0.135, stage.pixel / height / 0.135)
-  for layer in 0..3 { color = with_hills(color, at, F32(layer), stage) }
-  color
+  var color = space(far, stage.time, stage.pixel / height) + passing_traffic(far, stage.time)
+  aspect = stage.camera.size.x / height
+  (planet_at, radius) = (vec2(min(aspect * 0.24, 0.45), 0.39), min(aspect * 0.17, 0.125))
+  color = with_planet(color, (far - planet_at) / radius, stage.pixel / height / radius)
+  color = with_hills(with_hills(color, at, 0, stage), at, 1, stage)
+  color = diner.over(color, vec2(along_layer(at.x, 2, stage), at.y) - diner_at, stage)
+  with_hills(color, at, 2, stage)
 }
 
 fn space(at: Vec2, time: F32, pixel: F32) -> Rgb {
@@ -36,6 +44,16 @@ fn stars(at: Vec2, density: F32, time: F32, pixel: F32) -> Rgb {
   shine = exp(-offset.length_squared() / max(pixel * pixel * 0.8, 0.0000008))
   tint = rgb(0.6, 0.75, 1).mix(rgb(1, 0.8, 0.6), across)
   tint * (shine * luck.powi(5) * (1.6 + 0.5 * sin(time * (1 + up * 2) + across * 40)))
+}
+
+// Far-off ships follow a lane across the sky, each with a short trail.
+fn passing_traffic(at: Vec2, time: F32) -> Rgb {
+  off_lane = at.y - 0.5 - at.x * 0.1 + at.x * at.x * 0.06
+  place = at.x * 3 - time * 0.09
+  behind = 1 - fract(place)
+  trail = smoothstep(0, 0.008, behind) * (exp(-behind * 90) * 1.5 + exp(-behind * 9) * 0.1)
+  rgb(1, 0.6, 0.4)
+    * (trail * exp(-off_lane * off_lane * 700_000) * step(0.45, speckle(vec2(place, 0))))
 }
 
 // `at` is in the planet's radii, from its center.
@@ -63,9 +81,13 @@ fn planet_face(at: Vec2, tilted: Vec2) -> Rgb {
 }
 
 // Layer 0 is the farthest, and slides by the slowest.
+fn along_layer(x: F32, layer: F32, stage: Stage) -> F32 {
+  x - (stage.center().x - map_width / 2) * (0.85 - layer * 0.22) + layer * 57
+}
+
 fn with_hills(behind: Rgb, at: Vec2, layer: F32, stage: Stage) -> Rgb {
   if at.y > ground_level + 7 { return behind }
-  x = at.x - (stage.center().x - map_width / 2) * (0.85 - layer * 0.22) + layer * 57
+  x = along_layer(at.x, layer, stage)
   peaks = 1 - (noise(vec2(x * 0.085, layer + 0.5)) * 2 - 1).abs()
   rough = noise(vec2(x * 0.5, layer)) * 0.14 + noise(vec2(x * 1.7, layer)) * 0.035
   top = ground_level + 1.3 + (peaks * peaks + rough) * (4.2 - layer * 1.55) - layer * 0.2
