@@ -97,6 +97,7 @@ test "a saucer is drawn where it is, in its own paint, with its pilot and its fe
   tab = open_with_gpu()
   twin = opened_twin()
   world = twin.world
+  expect tab.is_visible("5 parked")
   (red, green) = (world.arriving().ship, world.visitors[2].ship)
   red_hull = seen_at(tab, twin, red.place_of(vec2(0.6, 0.25)))
   expect red_hull.r > 150 and red_hull.g < 100
@@ -106,8 +107,8 @@ test "a saucer is drawn where it is, in its own paint, with its pilot and its fe
   cheek = seen_at(tab, twin, red.place_of(vec2(-0.25, 0.63)))
   expect cheek.g > cheek.r + 40 and cheek.g > cheek.b + 40
   for side in [F32(-1), 1] {
-    expect seen_at(tab, twin, red.foot(side, world.lot) + vec2(0, 0.08)).g > 100
-    expect seen_at(tab, twin, red.foot(side, world.lot) - vec2(0, 0.4)).g < 90
+    expect seen_at(tab, twin, red.foot(side, world.lot) + vec2(0, 0.08)).r > 110
+    expect seen_at(tab, twin, red.foot(side, world.lot) + vec2(side * 0.5, 0.08)).r < 100
   }
 }
 
@@ -115,13 +116,13 @@ test "a hovering ship's flame, its gas, its spray and its crater all show" {
   set_time_limit(3m)
   tab = open_with_gpu()
   var twin = opened_twin()
-  run(edit twin, :idle, 6)
+  run(edit twin, :idle, 5)
   world = twin.world
   nozzle = world.arriving().ship.nozzle()
   floor = vec2(nozzle.x, world.lot.surface(nozzle.x))
   expect looks_like(seen_at(tab, opened_twin(), floor + vec2(0, 0.35)), :grit)
 
-  skip(tab, 6s)
+  skip(tab, 5s)
   flame = seen_at(tab, twin, nozzle - vec2(0, 0.25))
   expect flame.r > 200 and flame.b > 240
 
@@ -147,8 +148,8 @@ test "a neighbor that's pelted is scuffed, and cries out" {
   var twin = opened_twin()
   expect scuffs_on_camper(tab, twin) == 0 and not is_camper_crying_out(tab, twin)
 
-  skip(tab, 7s)
-  run(edit twin, :idle, 7)
+  skip(tab, 6s)
+  run(edit twin, :idle, 6)
   expect is_camper_crying_out(tab, twin)
 
   skip(tab, 5s)
@@ -159,7 +160,10 @@ test "a neighbor that's pelted is scuffed, and cries out" {
 // The camper's paint is green, and dust and grit both have more red in them than that.
 fn scuffs_on_camper(tab: BrowserTab, twin: Game) -> Int {
   camper = twin.world.visitors[2].ship
-  places = List.filled_by(16, k => camper.place_of(vec2(1.2 + F32(k) * 0.05, 0.17)))
+  places = List.filled_by(
+    24,
+    k => camper.place_of(vec2(1.1 + F32(k / 2) * 0.07, 0.12 + F32(k % 2) * 0.12)),
+  )
   places.count(place => seen_at(tab, twin, place).r > 120)
 }
 
@@ -176,10 +180,10 @@ test "the arrow keys fly the ship, which is still there after the GPU is lost an
   var twin = opened_twin()
   tab.key_down("up")
   tab.key_down("right")
-  skip(tab, 1500ms)
-  run(edit twin, :keys(Command { thrust: 1, steer: 1 }), 1.5)
+  skip(tab, 2500ms)
+  run(edit twin, :keys(Command { thrust: 1, steer: 1 }), 2.5)
   ship = twin.world.arriving().ship
-  expect ship.at.x > 31 and ship.at.y > 14
+  expect ship.at.x > 35 and ship.at.y > 14
   expect is_red_hull(seen_at(tab, twin, ship.place_of(vec2(0.8, 0.25))))
 
   tab.lose_gpu(missing_for: 1s)
@@ -193,8 +197,8 @@ test "the ship follows a held pointer, and drops when it's let go" {
   var twin = opened_twin()
   tab.point_at(css("canvas"), 256, 100)
   tab.pointer_down()
-  skip(tab, 3s)
-  for _ in 0..180 {
+  skip(tab, 4s)
+  for _ in 0..240 {
     frame = twin.frame()
     run(edit twin, :toward(frame.top_left + frame.size * vec2(0.4, 0.25)), 1.0 / 60)
   }
@@ -215,12 +219,14 @@ test "a wreck is lifted in a beam, and the next ship's bay is marked" {
   set_time_limit(3m)
   tab = open_with_gpu()
   var twin = opened_twin()
-  tab.key_down("down")
-  skip(tab, 3s)
-  run(edit twin, :keys(Command {}), 3)
+  tab.key_down("space")
+  skip(tab, 1500ms)
+  run(edit twin, :keys(Command { thrust: 1 }), 1.5)
+  tab.key_up("space")
+  skip(tab, 4s)
+  run(edit twin, :idle, 4)
   expect tab.is_visible("Legs broken")
 
-  tab.key_up("down")
   skip(tab, 2500ms)
   run(edit twin, :idle, 2.5)
   expect tab.is_visible("Zib's runabout is wrecked, and has to be towed.")
@@ -258,8 +264,8 @@ test "the panels tell how the first landing goes, and a new lot starts afresh" {
   expect tab.texts(css(".stress b")) == ["{twin.world.lot.stress.max() else 0} Pa"]
   expect tab.count(css(".soil-grit.yielding")) == 1
 
-  skip(tab, 11s)
-  run(edit twin, :idle, 11)
+  skip(tab, 10s)
+  run(edit twin, :idle, 10)
   dirt = twin.world.lot.soil
   figures = [dirt.loosened, dirt.landed, dirt.airborne.size, dirt.gone.sum()]
   expect tab.texts(css(".ledger b")) == figures.map(figure => figure.with_commas())
@@ -268,8 +274,9 @@ test "the panels tell how the first landing goes, and a new lot starts afresh" {
 
   tab.click("New lot")
   wait(100ms)
-  expect tab.texts(css(".ledger")) == ["0 grains blown loose = 0 landed + 0 flying + 0 off the map"]
-  expect tab.count(css(".yielding")) == 0 and tab.is_focused(css("canvas"))
+  expect tab.texts(css(".ledger"))
+    == ["Grains blown loose: 1 = 0 landed + 1 flying + 0 off the map"]
+  expect tab.count(css(".soil-clay.yielding")) == 0 and tab.is_focused(css("canvas"))
 }
 
 test "a browser with no GPU is told so" {

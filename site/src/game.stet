@@ -6,11 +6,15 @@ import ./draw/scene { Scene }
 import ./sim/visitor { Input }
 import ./sim/world { World }
 
+// The world takes this many steps before it's shown, so that the first frame has an engine burning.
+const head_start = 60
+
 // `aspect` is the window's width over its height.
 pub type Game { pub readonly world: World, pub aspect: F32 = 1.6, camera: Camera, scene: Scene }
 
 pub fn Game.new(seed: u32) -> Game {
-  world = World(seed)
+  var world = World(seed)
+  for _ in 0..head_start { world.step(:idle) }
   Game { camera: Camera(world), scene: Scene(world), world }
 }
 

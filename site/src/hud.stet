@@ -56,7 +56,7 @@ view Soils(stress: Stress) {
 
 view Grains(ledger: Ledger) {
   <p class="ledger">
-    <b>{ledger.loosened.with_commas()}</b> " grains blown loose = "
+    "Grains blown loose: " <b>{ledger.loosened.with_commas()}</b> " = "
     <b>{ledger.landed.with_commas()}</b> " landed + "
     <b>{ledger.airborne.with_commas()}</b> " flying + "
     <b>{ledger.gone.with_commas()}</b> " off the map"

@@ -7,7 +7,11 @@ import ../sim/world { World }
 
 // The share of the picture's height that's below ground level.
 const ground_share: F32 = 0.32
-const least_width: F32 = 17
+
+// A tall window shows more sky and more rock, so that it isn't too narrow.
+const least_aspect: F32 = 0.95
+const deepest_view: F32 = 14
+
 const closest_height: F32 = 17
 const farthest_height: F32 = 36
 
@@ -43,11 +47,11 @@ fn subject(world: World) -> Vec2 {
 // What's shown in a window of this width over height. It never reaches past the map's sides. Its
 // size has a negative y, since the world's y runs up.
 pub fn Camera.frame(self, aspect: F32) -> Camera2d {
-  width = (@height * aspect).clamp(least_width, map_width)
+  width = min(@height * max(aspect, least_aspect), map_width)
   height = width / aspect
   left = (@x - width / 2).clamp(0, map_width - width)
   Camera2d {
-    top_left: vec2(left, ground_level + height * (1 - ground_share)),
+    top_left: vec2(left, ground_level + height - min(height * ground_share, deepest_view)),
     size: vec2(width, -height),
   }
 }

@@ -26,5 +26,5 @@ fn filth(hits: Int) -> F32 { F32(hits) / (F32(hits) + 600) }
 pub fn Grime.over(self, clean: Rgb, at: Vec2) -> Rgb {
   amount = mix(@left, @right, smoothstep(-0.4, 0.4, at.x)) * (0.55 + at.x.abs() * 0.45)
   blotches = noise(at * vec2(9, 18) + 30) * 0.45 + noise(at * 42) * 0.55
-  clean.mix(@color * (0.6 + at.y * 1.7), smoothstep(0, 0.08, amount * 0.68 - blotches) * 0.92)
+  clean.mix(@color * (0.6 + at.y * 1.7), smoothstep(0, 0.08, amount * 0.78 - blotches) * 0.92)
 }

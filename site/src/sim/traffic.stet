@@ -8,6 +8,9 @@ import ./ship { Model, Ship }
 import ./terrain { between }
 import ./visitor { Visitor, sky_top }
 
+// About how far a ship's weight squeezes its legs.
+const sag: F32 = 0.11
+
 const spare_bays = 3
 const least_crowd = 4
 
@@ -21,7 +24,7 @@ pub fn opening_crowd(lot: Lot) -> List<Visitor> {
     (7, Model.hauler),
     (4, Model.runabout),
   ] {
-    crowd.push(Visitor { ..placed(crowd.size, model, bay, 0, lot), phase: :parked })
+    crowd.push(Visitor { ..placed(crowd.size, model, bay, -sag, lot), phase: :parked })
   }
 
   crowd.push(Visitor { ..placed(crowd.size, :runabout, 3, 4.5, lot), pilot: Autopilot(:nervous) })

@@ -1,0 +1,19 @@
+test "in any window, the picture isn't stretched, stays on the map and has the ground in it" {
+  aspect = each(F32(0.45), 1, 1.6, 2.4, 5)
+  frame =
+    Camera { x: each(F32(0), 30, 64), height: each(closest_height, farthest_height) }.frame(aspect)
+  expect (frame.size.x / -frame.size.y).is_near(aspect, 0.001)
+  expect frame.top_left.x >= 0 and frame.top_left.x + frame.size.x <= 64.001
+  expect frame.top_left.y + frame.size.y < ground_level - 3 and frame.top_left.y > ground_level + 8
+}
+
+test "the camera keeps up with a ship that's flown across the lot" {
+  var world = World(1), camera = Camera(world)
+  for _ in 0..480 {
+    world.step(:toward(vec2(60, 24)))
+    camera.follow(world)
+    frame = camera.frame(0.5)
+    seen = (world.arriving().ship.at - frame.top_left) / frame.size
+    expect 0.05 < seen.x < 0.95 and 0.2 < seen.y < 0.8
+  }
+}
