@@ -3,7 +3,7 @@
 import random { Rng }
 import shading { Vec2, sqrt, vec2 }
 import ../rules/ground { Column, Ground, column_count }
-import ../rules/soil { Stress }
+import ../rules/soil { Soil, Stress }
 import ./gas { Gas }
 import ./terrain { between }
 
@@ -21,14 +21,25 @@ fn surface_of(soil: Ground, column: Column) -> Vec2 {
   vec2(ground.middle_of(column), soil.height(column))
 }
 
+// All of a column's earlier grains are still there, at the bottom of it.
+pub spec fn is_buried_in(earlier: [Soil], later: [Soil]) -> Bool {
+  earlier.size <= later.size and later[..earlier.size] == earlier
+}
+
+// A column has lost nothing, or else just its top grain, to a stress above that grain's resistance.
+pub spec fn is_fairly_worn(earlier: [Soil], later: [Soil], stress: Int) -> Bool {
+  is_overcome = earlier.last() is some(top) and stress > top.resistance
+  is_buried_in(if is_overcome { earlier[..earlier.size - 1] } else { earlier }, later)
+}
+
 // Lifts at most one grain from each column.
 pub fn erode(edit soil: Ground, stress: [Stress], exhaust: Gas, edit rng: Rng) {
   require stress.size == column_count
   claim every column in 0..column_count {
-    if not (old soil).yields_to(column, stress[column]) {
-      soil.columns[column] == (old soil).columns[column]
-    }
+    is_fairly_worn((old soil).columns[column], soil.columns[column], stress[column])
   }
+
+  claim soil.original == (old soil).original
 
   for column in 0..column_count {
     if not soil.yields_to(column, stress[column]) { continue }

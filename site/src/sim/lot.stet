@@ -42,12 +42,11 @@ pub fn Lot.depth_dug(self, x: F32) -> F32 {
 }
 
 pub fn Lot.step(edit self) {
-  // A column keeps every grain unless the exhaust there is stronger than its top one.
   claim every column in 0..column_count {
-    spec before = (old @soil).columns[column]
-    spray.is_buried_in(before, @soil.columns[column])
-      or (before.last() is some(top) and @stress[column] > top.resistance)
+    erosion.is_fairly_worn((old @soil).columns[column], @soil.columns[column], @stress[column])
   }
+
+  claim @soil.original == (old @soil).original
 
   @exhaust.step(tick)
   @stress = erosion.stresses(@soil, @exhaust)
@@ -59,6 +58,7 @@ pub fn Lot.step(edit self) {
 
 pub fn Lot.pelt(edit self, ship: Ship) -> List<Hit> {
   claim @soil.columns == (old @soil).columns and @stress == old @stress
+  claim @soil.original == (old @soil).original
 
   spray.deflect(edit @soil, ship, tick)
 }

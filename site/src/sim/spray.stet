@@ -19,8 +19,10 @@ const tumbling_speed: F32 = 1.2
 pub fn fly(edit soil: Ground, stress: [Stress], exhaust: Gas, edit rng: Rng, seconds: F32) {
   require stress.size == column_count
   claim every column in 0..column_count {
-    is_buried_in((old soil).columns[column], soil.columns[column])
+    erosion.is_buried_in((old soil).columns[column], soil.columns[column])
   }
+
+  claim soil.original == (old soil).original
 
   // Landing moves the last grain into the gap, so this starts from the end.
   for index in reverse 0..soil.airborne.size {
@@ -33,11 +35,6 @@ pub fn fly(edit soil: Ground, stress: [Stress], exhaust: Gas, edit rng: Rng, sec
     soil.carry(index, grain.at, grain.velocity)
     if is_over { soil.land(index) }
   }
-}
-
-// All of a column's earlier grains are still there, at the bottom of it.
-pub spec fn is_buried_in(earlier: [Soil], later: [Soil]) -> Bool {
-  earlier.size <= later.size and later[..earlier.size] == earlier
 }
 
 fn blown(grain: Grain, exhaust: Gas, seconds: F32) -> Grain {
@@ -77,7 +74,7 @@ fn meet_ground(
 // Bounces back the grains that have just flown into a ship, and returns those that struck it hard.
 // One that's inside already is let through, so that none is trapped between a hull and the ground.
 pub fn deflect(edit soil: Ground, ship: Ship, seconds: F32) -> List<Hit> {
-  claim soil.columns == (old soil).columns
+  claim soil.columns == (old soil).columns and soil.original == (old soil).original
 
   var hits = List<Hit>()
   for index in 0..soil.airborne.size {

@@ -56,6 +56,9 @@ pub fn Visitor.is_gone(self) -> Bool {
 }
 
 pub fn Visitor.step(edit self, input: Input, lot: Lot) {
+  // Only a landing that counts gets a ship parked, and so reviewed for stars.
+  claim if @phase == :parked and old @phase != :parked { @landing.counts() }
+
   @waited += tick
   match @phase {
     :arriving => @arrive(input, lot)

@@ -2,10 +2,10 @@
 import random { Rng }
 import ../rules/ground { column_count }
 import ../rules/landing
+import ./erosion
 import ./lot { Lot, tick }
 import ./pelting { Hit }
 import ./review { Review }
-import ./spray
 import ./traffic
 import ./visitor { Input, Visitor }
 
@@ -34,12 +34,18 @@ pub fn World.arriving(self) -> read Visitor {
 }
 
 pub fn World.step(edit self, input: Input) {
-  // Nothing but exhaust that's stronger than a column's top grain takes a grain from that column.
+  // A column loses nothing, unless the exhaust there is stronger than its top grain. Even then, it
+  // loses only that grain.
   claim every column in 0..column_count {
-    spec before = (old @lot).soil.columns[column]
-    spray.is_buried_in(before, @lot.soil.columns[column])
-      or (before.last() is some(top) and @lot.stress[column] > top.resistance)
+    erosion.is_fairly_worn(
+      (old @lot).soil.columns[column],
+      @lot.soil.columns[column],
+      @lot.stress[column],
+    )
   }
+
+  // The ground's own claims count grains against `original`, so that must never change.
+  claim @lot.soil.original == (old @lot).soil.original
 
   // A landing counts only if both feet rest on the ground as this step has left it.
   claim every guest in @visitors {

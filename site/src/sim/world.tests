@@ -1,6 +1,7 @@
 import shading { vec2 }
 import ./bays
 import ./ship { Command, Ship }
+import ./spray
 
 fn run(edit world: World, input: Input, seconds: F32) {
   for _ in 0..(seconds * 60).round().to_int_clamped() { world.step(input) }
