@@ -279,6 +279,20 @@ test "the panels tell how the first landing goes, and a new lot starts afresh" {
   expect tab.count(css(".soil-clay.yielding")) == 0 and tab.is_focused(css("canvas"))
 }
 
+test "a landing that the player makes earns stars, and the next ship waits" {
+  set_time_limit(3m)
+  tab = open_with_gpu()
+  tab.point_at(css("canvas"), 320, 315)
+  tab.pointer_down()
+  skip(tab, 3s)
+  tab.pointer_up()
+  skip(tab, 6s)
+
+  // The exhaust has dug away the ground under the pointer, so the ship had some way to drop.
+  expect tab.is_visible("★★☆ Zib's runabout came down hard.")
+  expect tab.texts(css(".stars")) == ["★ 2"] and tab.is_visible("Waiting for you")
+}
+
 test "a browser with no GPU is told so" {
   expect open_tab("/").is_visible("This page needs WebGPU.")
 }

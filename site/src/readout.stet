@@ -1,6 +1,8 @@
 // The words and figures that the page shows over the picture.
 import ./rules/soil { Stress }
+import ./sim/lot { Lot }
 import ./sim/review
+import ./sim/ship { Ship, sides }
 import ./sim/visitor { Visitor }
 import ./sim/world { World }
 
@@ -27,7 +29,7 @@ pub fn Readout.new(world: World) -> Readout {
   dirt = world.lot.soil
   Readout {
     ship_name: review.name_of(world.arriving()),
-    status: status_of(world.arriving()),
+    status: status_of(world.arriving(), world.lot),
     gauges: gauges_for(world),
     stress: world.lot.stress.max() else 0,
     ledger: Ledger {
@@ -41,11 +43,22 @@ pub fn Readout.new(world: World) -> Readout {
   }
 }
 
-fn status_of(guest: Visitor) -> Str {
+fn status_of(guest: Visitor, lot: Lot) -> Str {
   if guest.ship.is_broken() { return "Legs broken" }
   if guest.landing.counts() { return "Landed" }
-  if guest.is_flown_by_player() { return "You're flying" }
+  if guest.is_flown_by_player() { return advice_for(guest.ship, lot) }
   if guest.pilot.is_waiting() { "Waiting for you" } else { "On autopilot" }
+}
+
+// Tells the player why a ship that's down hasn't landed.
+fn advice_for(ship: Ship, lot: Lot) -> Str {
+  feet_down = sides.count(side => ship.foot(side, lot).y <= lot.surface(ship.foot(side, lot).x))
+  if feet_down > 0 and ship.throttle > 0.1 { return "Cut the engine" }
+  if feet_down < 2 and ship.stance(lot).is_still and ship.clearance(lot) < 1 {
+    return "A foot is up"
+  }
+
+  "You're flying"
 }
 
 fn gauges_for(world: World) -> List<Gauge> {

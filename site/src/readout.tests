@@ -1,3 +1,4 @@
+import shading { vec2 }
 import ./sim/ship { Command }
 
 fn gauge_values(world: World) -> List<Text> { Readout(world).gauges.map(gauge => gauge.value) }
@@ -22,4 +23,12 @@ test "the gauges show the hole and the hits of a ship that hovers" {
   [descent, strain, hits, hole] = Readout(world).gauges else panic("there are four gauges")
   expect hits.is_over and not descent.is_over and not strain.is_over
   expect 0.3 < hole.fullness < 0.5
+}
+
+test "the player is told why a ship that's down hasn't landed" {
+  lot = Lot(1)
+  standing = Ship { model: :runabout, at: vec2(32, lot.surface(32) + 1.35) }
+  expect advice_for(Ship { ..standing, throttle: 0.3 }, lot) == "Cut the engine"
+  expect advice_for(Ship { ..standing, angle: 0.3 }, lot) == "A foot is up"
+  expect advice_for(Ship { ..standing, at: vec2(32, 15), throttle: 0.3 }, lot) == "You're flying"
 }

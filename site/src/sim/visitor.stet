@@ -96,6 +96,9 @@ fn Visitor.arrive(edit self, input: Input, lot: Lot) {
 }
 
 fn Visitor.notice_player(edit self, input: Input) {
+  // The player can't claim the autopilot's landing without lifting off again.
+  if @landing.counts() and not @is_flown_by_player() { return }
+
   if input is not :idle {
     (@player_idle, @waited) = (F32(0), 0)
     @pilot.start_over()

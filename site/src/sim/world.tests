@@ -92,6 +92,26 @@ test "the player can lead a ship to another bay and park it there" {
   expect world.arriving().ship.at.y < 13
 }
 
+test "falling and then braking late earns all three stars, with nothing but the thrust key" {
+  var world = World(1)
+  while world.admitted == 6 and world.steps < 1200 {
+    ship = copy world.arriving().ship
+    clearance = ship.clearance(world.lot)
+    is_too_fast = clearance > 0.05 and -ship.velocity.y > (1.7 + 4 * clearance).sqrt()
+    world.step(:keys(Command { thrust: if is_too_fast { 1 } else { 0 } }))
+  }
+
+  expect world.latest_review?.summary() == "★★★ Zib's runabout parked perfectly."
+  expect world.player_stars == 3
+}
+
+test "touching a key after the autopilot has landed earns nothing" {
+  var world = World(1)
+  while not world.arriving().landing.counts() { world.step(:idle) }
+  run(edit world, :keys(Command {}), 3)
+  expect world.latest_review?.stars() == 2 and world.player_stars == 0
+}
+
 test "a ship that's dropped from high up is wrecked and towed away" {
   var world = World(1)
   run(edit world, :keys(Command { thrust: 1 }), 1.5)
