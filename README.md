@@ -23,8 +23,8 @@ The autopilot takes back a ship that you leave for eight seconds. "New lot" star
 These are proved, for every input:
 
 - **Every grain is accounted for.** For each soil, the grains in the ground, in the air and counted as gone add up to what the lot began with. The grains blown loose are always those that have landed, plus those still flying, plus those that have left the map. When a flight ends, the grain goes on top of the column that it's over, and is counted as gone only if it's over none.
-- **Ground erodes only where the exhaust exceeds its resistance.** In a step of the world, a column loses nothing unless the stress on it is greater than its top grain's resistance, and then it loses only that grain. Nothing else lowers the ground. No stress moves bedrock.
-- **A landing counts only on the surface as it now stands.** After every step, a ship whose landing counts has both feet within 10 mm of the soil or of a boulder, and sunk in neither. A ship that stands like that and keeps still for 45 steps does count. An arriving ship is only ever parked while its landing counts.
+- **Ground erodes only where the exhaust exceeds its resistance.** In a step of the world, a column loses nothing unless the stress on it is greater than its top grain's resistance, and then it loses only that grain. Nothing else takes soil from a column. No stress moves bedrock.
+- **A landing counts only on the surface as it now stands.** After every step, a ship whose landing counts has both feet within 10 mm of the soil or of a boulder, and sunk in neither. A ship that's judged to stand still like that for 45 steps in a row does count. An arriving ship is only ever parked while its landing counts.
 
 The proofs take as given the stress that the gas puts on each column, the places of a ship's feet, and the height of a boulder's top. Working those out is only tested, and so is the rest:
 

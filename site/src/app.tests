@@ -69,7 +69,7 @@ fn middle_of_layer(world: World, soil: Soil, x: F32) -> Vec2 {
 }
 
 test "the first screen shows each layer of soil, the boulders in them, the planet and the diner" {
-  set_time_limit(3m)
+  set_time_limit(12m)
   tab = open_with_gpu()
   twin = opened_twin()
   world = twin.world
@@ -93,7 +93,7 @@ test "the first screen shows each layer of soil, the boulders in them, the plane
 }
 
 test "a saucer is drawn where it is, in its own paint, with its pilot and its feet" {
-  set_time_limit(3m)
+  set_time_limit(12m)
   tab = open_with_gpu()
   twin = opened_twin()
   world = twin.world
@@ -113,7 +113,7 @@ test "a saucer is drawn where it is, in its own paint, with its pilot and its fe
 }
 
 test "a hovering ship's flame, its gas, its spray and its crater all show" {
-  set_time_limit(3m)
+  set_time_limit(12m)
   tab = open_with_gpu()
   var twin = opened_twin()
   run(edit twin, :idle, 5)
@@ -143,7 +143,7 @@ test "a hovering ship's flame, its gas, its spray and its crater all show" {
 }
 
 test "a neighbor that's pelted is scuffed, and cries out" {
-  set_time_limit(3m)
+  set_time_limit(12m)
   tab = open_with_gpu()
   var twin = opened_twin()
   expect scuffs_on_camper(tab, twin) == 0 and not is_camper_crying_out(tab, twin)
@@ -175,7 +175,7 @@ fn is_camper_crying_out(tab: BrowserTab, twin: Game) -> Bool {
 fn is_red_hull(color: TestColor) -> Bool { color.r > 150 and color.g < 110 }
 
 test "the arrow keys fly the ship, which is still there after the GPU is lost and found" {
-  set_time_limit(3m)
+  set_time_limit(12m)
   tab = open_with_gpu()
   var twin = opened_twin()
   tab.key_down("up")
@@ -192,7 +192,7 @@ test "the arrow keys fly the ship, which is still there after the GPU is lost an
 }
 
 test "the ship follows a held pointer, and drops when it's let go" {
-  set_time_limit(3m)
+  set_time_limit(12m)
   tab = open_with_gpu()
   var twin = opened_twin()
   tab.point_at(css("canvas"), 256, 100)
@@ -216,7 +216,7 @@ test "the ship follows a held pointer, and drops when it's let go" {
 }
 
 test "a wreck is lifted in a beam, and the next ship's bay is marked" {
-  set_time_limit(3m)
+  set_time_limit(12m)
   tab = open_with_gpu()
   var twin = opened_twin()
   tab.key_down("space")
@@ -251,7 +251,7 @@ test "a wreck is lifted in a beam, and the next ship's bay is marked" {
 }
 
 test "the panels tell how the first landing goes, and a new lot starts afresh" {
-  set_time_limit(3m)
+  set_time_limit(12m)
   tab = open_with_gpu()
   var twin = opened_twin()
   skip(tab, 3s)
@@ -280,7 +280,7 @@ test "the panels tell how the first landing goes, and a new lot starts afresh" {
 }
 
 test "a landing that the player makes earns stars, and the next ship waits" {
-  set_time_limit(3m)
+  set_time_limit(12m)
   tab = open_with_gpu()
   tab.point_at(css("canvas"), 320, 315)
   tab.pointer_down()

@@ -119,6 +119,7 @@ fn Gas.thin_out(edit self, seconds: F32) {
 
 // Moves the gas along one axis. Gas that crosses the grid's edge is gone.
 fn Gas.sweep(edit self, along_x: Int, along_y: Int, seconds: F32) {
+  // Each cell gives from what it had before the sweep, so that the order makes no difference.
   (mass, momentum_x, momentum_y) = (copy @mass, copy @momentum_x, copy @momentum_y)
   for index in 0..columns * rows {
     if mass[index] < vacuum { continue }

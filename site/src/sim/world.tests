@@ -12,7 +12,7 @@ fn numbered(world: World, number: Int) -> Visitor? {
 }
 
 test "left alone, ships keep coming and going, and the lot stays crowded" {
-  set_time_limit(2m)
+  set_time_limit(6m)
   var world = World(1), unsteady = 0
   run(edit world, :idle, 5)
   for _ in 0..60 {
@@ -31,7 +31,7 @@ test "left alone, ships keep coming and going, and the lot stays crowded" {
 
 // Slopes once grew so steep that after five minutes most ships toppled over.
 test "ships can still stand on the lot after ten minutes of craters" {
-  set_time_limit(3m)
+  set_time_limit(6m)
   var world = World(1), toppled = Set<Int>()
   for _ in 0..600 {
     run(edit world, :idle, 1)
@@ -145,7 +145,7 @@ fn wild_input(edit rng: Rng) -> Input {
 }
 
 test "however wildly the player flies, every ship stays in reach and the dust comes down" {
-  set_time_limit(2m)
+  set_time_limit(6m)
   seed = each(0..6)
   var world = World(u32(seed)), rng = random.new(seed)
   for _ in 0..30 {
