@@ -264,8 +264,8 @@ test "the panels tell how the first landing goes, and a new lot starts afresh" {
   expect tab.texts(css(".stress b")) == ["{twin.world.lot.stress.max() else 0} Pa"]
   expect tab.count(css(".soil-grit.yielding")) == 1
 
-  skip(tab, 10s)
-  run(edit twin, :idle, 10)
+  skip(tab, 11s)
+  run(edit twin, :idle, 11)
   dirt = twin.world.lot.soil
   figures = [dirt.loosened, dirt.landed, dirt.airborne.size, dirt.gone.sum()]
   expect tab.texts(css(".ledger b")) == figures.map(figure => figure.with_commas())
@@ -273,9 +273,9 @@ test "the panels tell how the first landing goes, and a new lot starts afresh" {
   expect tab.is_visible("5 parked") and tab.is_visible("★ 0")
 
   tab.click("New lot")
-  wait(100ms)
+  wait(50ms)
   expect tab.texts(css(".ledger"))
-    == ["Grains blown loose: 1 = 0 landed + 1 flying + 0 off the map"]
+    == ["Grains blown loose: 0 = 0 landed + 0 flying + 0 off the map"]
   expect tab.count(css(".soil-clay.yielding")) == 0 and tab.is_focused(css("canvas"))
 }
 

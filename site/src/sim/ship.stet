@@ -192,7 +192,10 @@ pub fn Ship.stir(self, edit exhaust: Gas) {
 
   down = -direction(@angle).perpendicular()
   mass = @model.exhaust * @throttle * @model.power / gravity
-  exhaust.blow(@nozzle() + down * 0.3, down, 0.36 * @model.radius, mass)
+
+  // The gas starts inside the bell. Any lower, and a ship that's down would blow it into solid
+  // cells.
+  exhaust.blow(@nozzle() - down * 0.15, down, 0.36 * @model.radius, mass)
 }
 
 // A tow beam holds a wreck for a moment, and then rights it and lifts it away.

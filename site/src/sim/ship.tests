@@ -62,3 +62,14 @@ test "a ship can't be flown off the side of the map" {
   _ = fly(edit ship, edit lot, Command { thrust: 0.45, steer: -1 }, 12)
   expect ship.at.x == 2.1
 }
+
+test "a nozzle that's almost on the ground digs right under itself" {
+  var lot = Lot(1)
+  ship = Ship { ..hovering(lot, -0.3), throttle: 0.25 }
+  for _ in 0..120 {
+    ship.stir(edit lot.exhaust)
+    lot.step()
+  }
+
+  expect lot.depth_dug(32) > 0.3
+}
