@@ -1,6 +1,17 @@
 import shading { vec2 }
 import ../rules/soil { Soil }
 
+// A lot of dust with no boulders, whose surface is at these heights to either side of x = 32.
+pub fn terraced(left_mm: Int, right_mm: Int) -> Lot {
+  soil = Ground(
+    List.filled_by(
+      640,
+      column => List.filled((if column < 320 { left_mm } else { right_mm }) / 20, Soil.dust),
+    )
+  )
+  Lot { soil, boulders: [], stress: List.filled(640, 0), exhaust: Gas(), rng: random.new(1) }
+}
+
 // Holds a nozzle over the lot at this height above where the ground first was.
 fn blast(edit lot: Lot, x: F32, altitude: F32, seconds: Int) {
   for _ in 0..seconds * 60 {
