@@ -60,7 +60,11 @@ pub type Landing { pub readonly steady_steps: Int = 0 } where 0 <= steady_steps 
 
 pub fn Landing.new() -> Landing { Landing {} }
 
-pub fn Landing.counts(self) -> Bool { @steady_steps == steps_to_count }
+pub fn Landing.counts(self) -> Bool {
+  claim result == (@steady_steps >= 45)
+
+  @steady_steps == steps_to_count
+}
 
 // Call this after every step. A landing that counts goes on counting while the ship is rocked, but
 // only for as long as both feet stay down.

@@ -28,6 +28,9 @@ pub data Review { name: Text, is_players: Bool, outcome: Outcome }
 
 // Reviews a visitor whose arrival has just ended.
 pub fn Review.new(guest: Visitor) -> Review {
+  claim result.is_players == guest.is_flown_by_player()
+  claim (result.outcome is :parked(_)) == (guest.phase == :parked)
+
   outcome: Outcome = match guest.phase {
     :parked => :parked(marks_for(guest))
     :towed => :wrecked
@@ -49,6 +52,9 @@ fn marks_for(guest: Visitor) -> Marks {
 }
 
 pub fn Review.stars(self) -> Int {
+  claim 0 <= result <= 3
+  claim if @outcome is not :parked(_) { result == 0 }
+
   :parked(marks) = @outcome else return 0
   [marks.is_gentle, marks.is_tidy, marks.is_square].count(is_earned => is_earned)
 }

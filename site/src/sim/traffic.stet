@@ -60,6 +60,13 @@ fn is_too_full(visitors: [Visitor]) -> Bool {
 
 // Returns the next ship to arrive, having sent away enough of the others to leave it a bay.
 pub fn admit(edit visitors: [Visitor], number: Int, edit rng: Rng) -> Visitor {
+  claim result.phase == :arriving and not result.landing.counts()
+  claim every index, guest in old visitors {
+    identical(visitors[index], guest)
+      or (guest.phase == :parked
+        and identical(visitors[index], Visitor { ..guest, phase: :leaving, waited: 0 }))
+  }
+
   // A bay that's free already is chosen first, so that nobody lands on a ship that's taking off.
   already_free = free_bays(visitors)
   for index in 0..visitors.size {
@@ -89,8 +96,17 @@ fn random_temper(edit rng: Rng) -> Temper {
   }
 }
 
+// Both lists have the same visitors, each in the same phase.
+pub spec fn are_same_stays(earlier: [Visitor], later: [Visitor]) -> Bool {
+  earlier.size == later.size and every index in 0..later.size {
+    later[index].number == earlier[index].number and later[index].phase == earlier[index].phase
+  }
+}
+
 // Pushes apart any ships that touch.
 pub fn bump(edit visitors: [Visitor]) {
+  claim are_same_stays(old visitors, visitors)
+
   for first in 0..visitors.size {
     for second in 0..visitors.size {
       if first == second or visitors[first].phase == :towed or visitors[second].phase == :towed {

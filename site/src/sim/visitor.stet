@@ -55,9 +55,31 @@ pub fn Visitor.is_gone(self) -> Bool {
   @ship.at.y > sky_top + 8 and (@phase == :towed or (@phase == :leaving and @waited > 11))
 }
 
+// If its landing counts, its feet are on the surface of this lot.
+pub spec fn Visitor.is_fairly_judged(self, lot: Lot) -> Bool {
+  if @landing.counts() {
+    landing.is_standing(@ship.stance(lot), lot.soil, lot.boulders) and @ship.is_on_its_feet(lot)
+  } else {
+    true
+  }
+}
+
+spec fn Visitor.is_steady(self, lot: Lot) -> Bool {
+  landing.is_standing(@ship.stance(lot), lot.soil, lot.boulders) and @ship.is_at_rest()
+}
+
 pub fn Visitor.step(edit self, input: Input, lot: Lot) {
+  claim @is_fairly_judged(lot)
+
   // Only a landing that counts gets a ship parked, and so reviewed for stars.
   claim if @phase == :parked and old @phase != :parked { @landing.counts() }
+
+  // A landing comes to count after 45 steps in a row that each end with the ship standing at rest.
+  claim if not old @landing.counts() {
+    @landing.steady_steps == if @is_steady(lot) { old @landing.steady_steps + 1 } else { 0 }
+  }
+
+  claim @number == old @number
 
   @waited += tick
   match @phase {
@@ -67,6 +89,9 @@ pub fn Visitor.step(edit self, input: Input, lot: Lot) {
     :towed => @ship.hoist(@waited)
   }
 
+  // The landing is judged after the ship has moved, and before anything is made of it.
+  @landing.watch(@ship.stance(lot), lot.soil, lot.boulders)
+  if @phase == :arriving { @end_arrival_if_due() }
   @stranded = if @phase != :towed and @is_wrecked() { @stranded + tick } else { 0 }
   if @stranded > towing_delay { @begin(:towed) }
 }
@@ -88,7 +113,10 @@ fn Visitor.arrive(edit self, input: Input, lot: Lot) {
   // The engine cuts out at the top of the sky, so the player can't fly out of reach.
   @ship.step(if @ship.at.y > sky_top { Command { ..command, thrust: 0 } } else { command }, lot)
   @settled = if @landing.counts() and command.thrust == 0 { @settled + tick } else { 0 }
-  if @settled > settling_seconds {
+}
+
+fn Visitor.end_arrival_if_due(edit self) {
+  if @landing.counts() and @settled > settling_seconds {
     @begin(:parked)
   } else if @waited > patience_seconds {
     @begin(:leaving)

@@ -1,7 +1,6 @@
 // Everything that moves, with no drawing.
 import random { Rng }
 import ../rules/ground { column_count }
-import ../rules/landing
 import ./erosion
 import ./lot { Lot, tick }
 import ./pelting { Hit }
@@ -19,6 +18,8 @@ pub type World {
   pub readonly player_stars: Int = 0,
   rng: Rng,
 }
+  // A ship is always arriving, so none is reviewed twice.
+  claim @visitors.last() is some(guest) and guest.phase == :arriving
 
 pub fn World.new(seed: u32) -> World {
   lot = Lot(seed)
@@ -48,9 +49,16 @@ pub fn World.step(edit self, input: Input) {
   claim @lot.soil.original == (old @lot).soil.original
 
   // A landing counts only if both feet rest on the ground as this step has left it.
-  claim every guest in @visitors {
-    if guest.landing.counts() {
-      landing.is_standing(guest.ship.stance(@lot), @lot.soil, @lot.boulders)
+  claim every guest in @visitors { guest.is_fairly_judged(@lot) }
+
+  // So must those of a ship that this step parks.
+  claim every guest in @visitors { is_fairly_parked(guest, old @visitors, @lot) }
+
+  // Stars are never taken away. They come three at most, for such a landing of the player's ship.
+  claim 0 <= @player_stars - old @player_stars <= 3
+  claim if @player_stars > old @player_stars {
+    any guest in @visitors {
+      is_landed_by_player(guest, (old self).arriving().number, @lot)
     }
   }
 
@@ -59,14 +67,27 @@ pub fn World.step(edit self, input: Input) {
   @lot.step()
   @pelt_neighbors()
   traffic.bump(edit @visitors)
-  for edit guest in @visitors { guest.step(input, @lot) }
-  @direct_traffic()
-  for edit guest in @visitors {
-    guest.landing.watch(guest.ship.stance(@lot), @lot.soil, @lot.boulders)
-  }
+  @direct_traffic(input)
+}
+
+// If it's parked, then it either was among the `earlier` visitors already, or has just landed.
+spec fn is_fairly_parked(guest: Visitor, earlier: [Visitor], lot: Lot) -> Bool {
+  guest.phase != :parked
+    or has_landed(guest, lot)
+    or any other in earlier { other.number == guest.number and other.phase == :parked }
+}
+
+spec fn is_landed_by_player(guest: Visitor, number: Int, lot: Lot) -> Bool {
+  guest.number == number and guest.is_flown_by_player() and has_landed(guest, lot)
+}
+
+spec fn has_landed(guest: Visitor, lot: Lot) -> Bool {
+  guest.landing.counts() and guest.ship.is_on_its_feet(lot)
 }
 
 fn World.pelt_neighbors(edit self) {
+  claim traffic.are_same_stays(old @visitors, @visitors)
+
   var all_hits = List<Hit>()
   for edit guest in @visitors {
     hits = if guest.phase == :parked { @lot.pelt(guest.ship) } else { [] }
@@ -85,19 +106,33 @@ fn World.is_arrival_to_blame(self, hit: Hit) -> Bool {
   )
 }
 
-fn World.direct_traffic(edit self) {
-  if @arriving().phase != :arriving {
-    @note(Review(@arriving()))
+// Moves every ship, and if that ends the arrival, reviews it and lets in the next.
+fn World.direct_traffic(edit self, input: Input) {
+  // `step` gets its claims about ships from these.
+  claim identical(@lot, old @lot)
+  claim every guest in @visitors { guest.is_fairly_judged(@lot) }
+  claim every guest in @visitors { is_fairly_parked(guest, old @visitors, @lot) }
+  claim 0 <= @player_stars - old @player_stars <= 3
+  claim if @player_stars > old @player_stars {
+    any guest in @visitors {
+      is_landed_by_player(guest, (old self).arriving().number, @lot)
+    }
+  }
+
+  for edit guest in @visitors { guest.step(input, @lot) }
+  latest = @visitors[@visitors.size - 1]
+  if latest.phase != :arriving {
+    review = Review(latest)
     var newcomer = traffic.admit(edit @visitors, @admitted, edit @rng)
-    if @arriving().is_flown_by_player() { newcomer.pilot.wait_for_player() }
+    if review.is_players {
+      @player_stars += review.stars()
+      newcomer.pilot.wait_for_player()
+    }
+
+    @latest_review = review
     @visitors.push(newcomer)
     @admitted += 1
   }
 
   @visitors.retain(guest => not guest.is_gone())
-}
-
-fn World.note(edit self, take review: Review) {
-  if review.is_players { @player_stars += review.stars() }
-  @latest_review = review
 }

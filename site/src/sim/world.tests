@@ -157,3 +157,20 @@ test "however wildly the player flies, every ship stays in reach and the dust co
   run(edit world, :toward(vec2(32, 28)), 45)
   expect world.lot.soil.airborne.is_empty()
 }
+
+test "a ship that's knocked off its feet in the step that would park it isn't parked" {
+  var world = World(1)
+  world.visitors[5].ship.at.y -= 4.3
+  var before = copy world
+  while world.admitted == 6 {
+    before = copy world
+    world.step(:keys(Command {}))
+  }
+
+  expect world.player_stars == 3
+
+  before.visitors[5].ship.at.y += 0.5
+  before.step(:keys(Command {}))
+  expect before.arriving().number == 5 and not before.arriving().landing.counts()
+  expect before.player_stars == 0 and before.latest_review is none
+}
