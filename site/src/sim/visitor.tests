@@ -1,0 +1,133 @@
+import ./lot { terraced }
+
+const flat = terraced(4000, 4000)
+const aloft = Ship { model: :runabout, at: vec2(28.5, 15) }
+const standing = Ship { model: :runabout, at: vec2(28.5, 5.37) }
+const cut: Input = :keys(Command {})
+
+fn arriving(ship: Ship) -> Visitor {
+  Visitor { number: 0, ship, bay: 3, pilot: Autopilot(:careful) }
+}
+
+// Lets time pass while the ship is held where it is, so that only the visitor's clocks move on.
+fn hold(edit guest: Visitor, input: Input, seconds: F32) {
+  held = copy guest.ship
+  for _ in 0..(seconds * 60).round().to_int_clamped() {
+    guest.step(input, flat)
+    guest.ship = held
+  }
+}
+
+// Whether the next step would open the throttle.
+fn would_thrust(take guest: Visitor, input: Input) -> Bool {
+  guest.step(input, flat)
+  guest.ship.throttle > 0
+}
+
+test "the autopilot takes back a ship that's left for eight seconds, and not before" {
+  var guest = arriving(Ship { ..aloft, velocity: vec2(0, -5) })
+  hold(edit guest, cut, 1)
+  hold(edit guest, :idle, 7.9)
+  expect guest.is_flown_by_player() and not would_thrust(guest, :idle)
+  hold(edit guest, :idle, 0.2)
+  expect not guest.is_flown_by_player() and would_thrust(guest, :idle)
+}
+
+test "any input takes the ship over, and starts the eight seconds again" {
+  input = each(cut, Input.toward(vec2(28.5, 12)))
+  var guest = arriving(aloft)
+  for _ in 0..3 {
+    hold(edit guest, input, 0.02)
+    hold(edit guest, :idle, 7.9)
+    expect guest.is_flown_by_player()
+  }
+}
+
+test "a ship that lands just before the eight seconds are up is still the player's" {
+  var guest = arriving(aloft)
+  hold(edit guest, cut, 1)
+  hold(edit guest, :idle, 7)
+  guest.ship = standing
+  hold(edit guest, :idle, 4)
+  expect guest.phase == :parked and guest.is_flown_by_player()
+}
+
+test "a pilot who can't land gives up after 50 seconds, and not before" {
+  var guest = arriving(aloft)
+  hold(edit guest, :idle, 49.9)
+  expect guest.phase == :arriving
+  hold(edit guest, :idle, 0.2)
+  expect guest.phase == :leaving
+}
+
+test "the player has as long as they like, and the pilot's 50 seconds start when they let go" {
+  var guest = arriving(aloft)
+  hold(edit guest, cut, 120)
+  hold(edit guest, :idle, 49.9)
+  expect guest.phase == :arriving
+  hold(edit guest, :idle, 0.2)
+  expect guest.phase == :leaving
+}
+
+test "a ship is parked once its landing has counted for two and a half seconds" {
+  var guest = arriving(standing)
+  hold(edit guest, cut, 0.7)
+  expect not guest.landing.counts()
+  hold(edit guest, cut, 0.05)
+  expect guest.landing.counts()
+  hold(edit guest, cut, 2.4)
+  expect guest.phase == :arriving
+  hold(edit guest, cut, 0.2)
+  expect guest.phase == :parked
+}
+
+test "thrust, or a foot that lifts, starts the two and a half seconds again" {
+  var guest = arriving(standing)
+  hold(edit guest, cut, 3)
+  hold(edit guest, :keys(Command { thrust: 1 }), 0.02)
+  hold(edit guest, cut, 2.4)
+  expect guest.phase == :arriving and guest.landing.counts()
+
+  guest.ship = aloft
+  hold(edit guest, cut, 0.02)
+  guest.ship = standing
+  hold(edit guest, cut, 3.15)
+  expect guest.phase == :arriving
+  hold(edit guest, cut, 0.2)
+  expect guest.phase == :parked
+}
+
+test "a wreck is towed after two seconds, whatever the player does" {
+  broken = Ship { ..aloft, strain: 1 }
+  overturned = Ship { ..aloft, angle: 2 }
+  var guest = Visitor {
+    ..arriving(each(broken, overturned)),
+    phase: each(Phase.arriving, Phase.parked),
+  }
+
+  hold(edit guest, cut, 1.9)
+  expect guest.phase != :towed
+  hold(edit guest, cut, 0.2)
+  expect guest.phase == :towed
+}
+
+test "a ship that's tumbling through the air isn't a wreck yet" {
+  var guest = arriving(Ship { ..aloft, angle: 2, velocity: vec2(0, -1) })
+  hold(edit guest, cut, 5)
+  expect guest.phase == :arriving
+}
+
+test "a ship that can't get away is towed after 20 seconds" {
+  var guest = Visitor { ..arriving(standing), phase: :leaving }
+  hold(edit guest, :idle, 19.9)
+  expect guest.phase == :leaving and not guest.is_gone()
+  hold(edit guest, :idle, 0.2)
+  expect guest.phase == :towed
+}
+
+test "the player flies only the arriving ship, and not above the top of the sky" {
+  thrust: Input = :keys(Command { thrust: 1 })
+  expect would_thrust(arriving(Ship { ..aloft, at: vec2(28.5, 29.9) }), thrust)
+  expect not would_thrust(arriving(Ship { ..aloft, at: vec2(28.5, 30.1) }), thrust)
+  expect not would_thrust(Visitor { ..arriving(standing), phase: :parked }, thrust)
+}
