@@ -60,7 +60,13 @@ pub fn nearest_column(x: F32) -> Column {
 
 pub fn middle_of(column: Column) -> F32 { (F32(column) + 0.5) * grain_width }
 
-pub fn Ground.height(self, column: Column) -> F32 { F32(@columns[column].size) * grain_height }
+pub fn Ground.height(self, column: Column) -> F32 {
+  // It's the surface that a landing is judged by, at 20 mm for each grain.
+  spec grains = @columns[column].size
+  claim if grains <= 10_000 { (F64(result) - F64(grains) * 0.02).abs() <= 0.001 }
+
+  F32(@columns[column].size) * grain_height
+}
 
 // How many grains higher the columns on its left and its right are.
 pub fn Ground.steps_beside(self, column: Column) -> (Int, Int) {
@@ -87,6 +93,12 @@ pub fn Ground.scour(edit self, column: Column, stress: Stress, velocity: Vec2, s
     other == column or @columns[other] == (old @columns)[other]
   }
 
+  // The grain sets off from the top of its own column.
+  claim if is_overcome {
+    @airborne.last() is some(grain)
+      and identical(grain.at, vec2(middle_of(column), (old self).height(column)))
+  }
+
   claim @original == old @original and @gone == old @gone
 
   if not @yields_to(column, stress) { return }
@@ -96,20 +108,74 @@ pub fn Ground.scour(edit self, column: Column, stress: Stress, velocity: Vec2, s
   @loosened += 1
 }
 
-// Moves a loose grain.
-pub fn Ground.carry(edit self, index: Size, at: Vec2, velocity: Vec2) {
-  require index < @airborne.size
-  claim identical(self, Ground { ..old self, airborne: @airborne })
-  claim @airborne.size == old @airborne.size
+// ## Loose grains
+// These four are the only ways to move one, so a grain can't be put just anywhere.
 
-  @airborne[index].at = at
+// Whether a grain is over a column, and has yet to come down to its surface.
+pub fn Ground.is_aloft(self, grain: Grain) -> Bool {
+  column_at(grain.at.x) is some(column) and grain.at.y > @height(column)
+}
+
+// Nothing has changed but the place and the velocity of one loose grain.
+pub spec fn Ground.has_moved(self, earlier: Ground, index: Int, at: Vec2) -> Bool {
+  identical(self, Ground { ..earlier, airborne: @airborne })
+    and @airborne.size == earlier.airborne.size
+    and every other, grain in earlier.airborne {
+      moved = Grain { ..grain, at, velocity: @airborne[other].velocity }
+      identical(@airborne[other], if other == index { moved } else { grain })
+    }
+}
+
+// A grain flies on at this velocity.
+pub fn Ground.carry(edit self, index: Size, velocity: Vec2, seconds: F32) {
+  require index < @airborne.size
+  claim @has_moved(old self, index, (old @airborne[index]).at + velocity * seconds)
+
+  @airborne[index].at += velocity * seconds
   @airborne[index].velocity = velocity
 }
 
-// Ends a grain's flight. It lands on the column that it's over, and is counted as gone only if it's
-// over none. The last of the airborne grains takes its index.
+// A grain that has struck something goes back to where it was, and leaves at this velocity.
+pub fn Ground.rebound(edit self, index: Size, velocity: Vec2, seconds: F32) {
+  require index < @airborne.size
+  spec grain = old @airborne[index]
+  claim @has_moved(old self, index, grain.at - grain.velocity * seconds)
+
+  @airborne[index].at -= @airborne[index].velocity * seconds
+  @airborne[index].velocity = velocity
+}
+
+// A grain that has come down on a column sets off again from its surface.
+pub fn Ground.skip(edit self, index: Size, column: Column, velocity: Vec2) {
+  require index < @airborne.size
+  proved require @has_come_down(@airborne[index], column)
+  claim @has_moved(old self, index, vec2((old @airborne[index]).at.x, @height(column)))
+
+  @airborne[index].at.y = @height(column)
+  @airborne[index].velocity = velocity
+}
+
+// A grain that has come down on a column rolls off it, and drops toward a lower one beside it.
+pub fn Ground.tumble(edit self, index: Size, column: Column, onto: Column, speed: F32) {
+  require index < @airborne.size
+  proved require @has_come_down(@airborne[index], column)
+  proved require (onto - column).abs() == 1 and @columns[onto].size < @columns[column].size
+  claim @has_moved(old self, index, vec2(middle_of(onto), @height(column)))
+
+  @airborne[index].at = vec2(middle_of(onto), @height(column))
+  @airborne[index].velocity = vec2(0, -speed)
+}
+
+spec fn Ground.has_come_down(self, grain: Grain, column: Column) -> Bool {
+  column_at(grain.at.x) == column and not (grain.at.y > @height(column))
+}
+
+// Ends the flight of a grain that has come down or left the map. It lands on the column that it's
+// over, and is counted as gone only if it's over none. The last of the airborne grains takes its
+// index.
 pub fn Ground.land(edit self, index: Size) {
   require index < @airborne.size
+  proved require not @is_aloft(@airborne[index])
   spec falling = old @airborne[index]
   spec below = column_at(falling.at.x)
   claim every column in 0..column_count {

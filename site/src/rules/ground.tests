@@ -1,6 +1,12 @@
 // Level ground, whose columns all have these grains from the bottom up.
 pub fn level(grains: [Soil]) -> Ground { Ground(List.filled(column_count, grains.list())) }
 
+// Blows a column's top grain loose, and sends it to a place at this velocity.
+pub fn throw(edit ground: Ground, column: Column, at: Vec2, velocity: Vec2) {
+  ground.scour(column, 100, velocity)
+  ground.airborne[ground.airborne.size - 1].at = at
+}
+
 const still = vec2(0, 0)
 
 test "exhaust strips the dust, and stops at grit that it can't beat" {
@@ -22,8 +28,7 @@ test "a grain starts from the top of its column" {
 test "a grain lands where it has got to, or is counted as gone past either edge" {
   var ground = level([:rust])
   for column, x in [F32(0.0), 63.99, -0.01, 64.01] {
-    ground.scour(100 + column, 100, still)
-    ground.carry(0, vec2(x, 0), still)
+    throw(edit ground, 100 + column, vec2(x, 0), still)
     ground.land(0)
   }
 

@@ -1,7 +1,7 @@
 // The flight of loose grains. The exhaust carries them, they fall, and they skip and roll along the
 // ground until they find somewhere to rest.
 import random { Rng }
-import shading { vec2 }
+import shading { Vec2, vec2 }
 import ../rules/ground { Column, Grain, Ground, column_count }
 import ../rules/soil { Soil, Stress }
 import ./erosion
@@ -26,49 +26,63 @@ pub fn fly(edit soil: Ground, stress: [Stress], exhaust: Gas, edit rng: Rng, sec
 
   // Landing moves the last grain into the gap, so this starts from the end.
   for index in reverse 0..soil.airborne.size {
-    var grain = blown(soil.airborne[index], exhaust, seconds)
-    var is_over = true
-    if ground.column_at(grain.at.x) is some(column) {
-      is_over = meet_ground(edit grain, soil, column, stress[column], exhaust, edit rng)
-    }
-
-    soil.carry(index, grain.at, grain.velocity)
-    if is_over { soil.land(index) }
+    advance(edit soil, index, stress, exhaust, edit rng, seconds)
   }
 }
 
-fn blown(grain: Grain, exhaust: Gas, seconds: F32) -> Grain {
-  wind = exhaust.at(grain.at)
-  grip = min(wind.mass * grain.soil.drag * (0.5 + grain.seed * grain.seed * 4) * seconds, 0.2)
-  velocity = grain.velocity.mix(wind.velocity(), grip) - vec2(0, gravity * seconds)
-  Grain { ..grain, at: grain.at + velocity * seconds, velocity }
-}
-
-// Keeps a grain out of the ground, and returns true if it has come to rest.
-fn meet_ground(
-  edit grain: Grain,
-  soil: Ground,
-  column: Column,
-  stress: Stress,
+fn advance(
+  edit soil: Ground,
+  index: Size,
+  stress: [Stress],
   exhaust: Gas,
   edit rng: Rng,
-) -> Bool {
-  if grain.at.y > soil.height(column) { return false }
-  grain.at.y = soil.height(column)
+  seconds: F32,
+) {
+  require index < soil.airborne.size and stress.size == column_count
+  claim every column in 0..column_count {
+    erosion.is_buried_in((old soil).columns[column], soil.columns[column])
+  }
+
+  claim soil.original == (old soil).original
+
+  // A grain that this step's flight leaves above the ground is still flying, just where that took
+  // it.
+  spec grain = old soil.airborne[index]
+  spec reached = grain.at + blown_velocity(grain, exhaust, seconds) * seconds
+  claim if (old soil).is_aloft(Grain { ..grain, at: reached }) {
+    soil.has_moved(old soil, index, reached)
+  }
+
+  // No column gains a grain but the one that it has come down on.
+  claim every column in 0..column_count {
+    soil.columns[column] == (old soil).columns[column]
+      or (ground.column_at(reached.x) == column and not (reached.y > (old soil).height(column)))
+  }
+
+  soil.carry(index, blown_velocity(soil.airborne[index], exhaust, seconds), seconds)
+  if soil.is_aloft(soil.airborne[index]) { return }
+  column = ground.column_at(soil.airborne[index].at.x) else return soil.land(index)
   (left, right) = soil.steps_beside(column)
-  if grain.soil.yields_to(stress) {
+  if soil.airborne[index].soil.yields_to(stress[column]) {
     // It can't settle in exhaust that would lift it again, so it skips on.
-    grain.velocity = erosion.launch_velocity(soil, column, stress, exhaust, edit rng)
+    soil.skip(
+      index,
+      column,
+      erosion.launch_velocity(soil, column, stress[column], exhaust, edit rng),
+    )
   } else if min(left, right) <= -rolling_step {
     // It drops straight onto the lower column. With any speed across, it could jump a narrow pit
     // back and forth for ever.
-    grain.at.x = ground.middle_of(if left < right { column - 1 } else { column + 1 })
-    grain.velocity = vec2(0, -tumbling_speed)
+    soil.tumble(index, column, if left < right { column - 1 } else { column + 1 }, tumbling_speed)
   } else {
-    return true
+    soil.land(index)
   }
+}
 
-  false
+fn blown_velocity(grain: Grain, exhaust: Gas, seconds: F32) -> Vec2 {
+  wind = exhaust.at(grain.at)
+  grip = min(wind.mass * grain.soil.drag * (0.5 + grain.seed * grain.seed * 4) * seconds, 0.2)
+  grain.velocity.mix(wind.velocity(), grip) - vec2(0, gravity * seconds)
 }
 
 // Bounces back the grains that have just flown into a ship, and returns those that struck it hard.
@@ -89,7 +103,7 @@ pub fn deflect(edit soil: Ground, ship: Ship, seconds: F32) -> List<Hit> {
       hits.push(Hit { soil: grain.soil, is_on_left: grain.at.x < ship.at.x, from: grain.from })
     }
 
-    soil.carry(index, came_from, grain.velocity + normal * (closing * (1.3 + grain.seed * 0.4)))
+    soil.rebound(index, grain.velocity + normal * (closing * (1.3 + grain.seed * 0.4)), seconds)
   }
 
   hits

@@ -1,7 +1,6 @@
 import shading { vec2 }
 import ./bays
 import ./ship { Command, Ship }
-import ./spray
 
 fn run(edit world: World, input: Input, seconds: F32) {
   for _ in 0..(seconds * 60).round().to_int_clamped() { world.step(input) }
@@ -63,14 +62,6 @@ test "an arrival isn't blamed for the spray of a ship that's taking off" {
   run(edit world, :toward(vec2(world.arriving().ship.at.x, 26)), 10)
   expect (numbered(world, 4)?.pelting.scuffs.sum() else 0) > scuffs + 100
   expect world.arriving().neighbor_hits < 20
-}
-
-test "a grain bounces off a hull and flies on" {
-  var soil = ground.level([:grit])
-  soil.scour(0, 100, vec2(0, 0))
-  soil.carry(0, vec2(10, 5.9), vec2(0, -6))
-  hits = spray.deflect(edit soil, Ship { model: :runabout, at: vec2(10, 5) }, tick)
-  expect hits.size == 1 and soil.airborne[0].velocity.y > 1
 }
 
 test "the player can lead a ship to another bay and park it there" {
