@@ -39,3 +39,23 @@ test "a boulder's top is round" {
   expect (boulder.top_mm(103) else 0) is 2399..=2400
   expect boulder.top_mm(106) is none and boulder.top_mm(94) is none
 }
+
+type Centimeters = Int where 0 <= it <= 6400
+type Radius = Int where 25 <= it <= 80
+
+// The landing's proof takes this height as given.
+test "a boulder's top is on its circle, over just the columns that it covers" (
+  x: Centimeters,
+  radius: Radius,
+) {
+  boulder = Boulder { at: vec2(F32(x) / 100, 3), radius: F32(radius) / 100 }
+  for column in 0..640 {
+    across_mm = (column * 100 + 50 - x * 10).abs()
+    if across_mm > radius * 10 { expect boulder.top_mm(column) is none }
+    if across_mm < radius * 10 {
+      up_mm = (boulder.top_mm(column) else -1) - 3000
+      expect up_mm > 0
+        and (F64(across_mm * across_mm + up_mm * up_mm).sqrt() - F64(radius * 10)).abs() < 1.1
+    }
+  }
+}

@@ -52,13 +52,23 @@ pub fn Ground.new(columns: List<List<Soil>>) -> Ground {
 }
 
 // The column that's at x, or none if that's off the map.
-pub fn column_at(x: F32) -> Column? { (x / grain_width).floor().to_int(0, column_count - 1) }
+pub fn column_at(x: F32) -> Column? {
+  // The map is 64 m wide and a column 0.1 m, and rounding blurs their edges by under a millimeter.
+  claim if 0.001 <= x <= 63.999 { result is not none }
+  claim if result is some(column) { -0.01 <= F64(x) * 10 - F64(column) <= 1.01 }
+
+  (x / grain_width).floor().to_int(0, column_count - 1)
+}
 
 pub fn nearest_column(x: F32) -> Column {
   (x / grain_width).floor().to_int_clamped(0, column_count - 1)
 }
 
-pub fn middle_of(column: Column) -> F32 { (F32(column) + 0.5) * grain_width }
+pub fn middle_of(column: Column) -> F32 {
+  claim column_at(result) == column
+
+  (F32(column) + 0.5) * grain_width
+}
 
 pub fn Ground.height(self, column: Column) -> F32 {
   // It's the surface that a landing is judged by, at 20 mm for each grain.

@@ -16,6 +16,13 @@ pub table Soil | title: Str | resistance: Stress | drag: F32 {
   bedrock      | "Bedrock"  | 1000               | 0.0
 }
 
+// Each soil is harder than those above it, so dust goes first, and then grit.
+claim every upper: Soil {
+  every lower: Soil {
+    Int(upper) >= Int(lower) or upper.resistance < lower.resistance
+  }
+}
+
 // Whether exhaust of this strength can move a grain of this soil.
 pub fn Soil.yields_to(self, stress: Stress) -> Bool {
   claim result == (stress > @resistance)

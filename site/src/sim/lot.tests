@@ -83,3 +83,25 @@ test "digging lays a boulder bare" {
     other => lot.surface(other.at.x) > lot.soil.height(ground.nearest_column(other.at.x)) + 0.1
   )
 }
+
+// The erosion's proof takes the stress as given.
+test "each column's stress comes from the gas at its own surface" {
+  // The nozzle is 2 m above the low side's surface, and 8 m below the high side's.
+  var lot = terraced(2000, 12000)
+  for _ in 0..30 {
+    lot.exhaust.blow(vec2(29, 4), vec2(0, -1), 0.9, 1.3)
+    lot.step()
+  }
+
+  expect lot.stress[290] > Soil.clay.resistance and lot.stress[..100].all(stress => stress == 0)
+  expect lot.stress[320..].all(stress => stress < Soil.dust.resistance)
+  expect lot.soil.columns[320..] == lot.soil.original[320..]
+}
+
+test "with no engine running there's no stress, and nothing moves" (seed: u8) {
+  var lot = Lot(seed)
+  boulders = copy lot.boulders
+  for _ in 0..10 { lot.step() }
+  expect lot.stress.all(stress => stress == 0)
+  expect lot.soil.loosened == 0 and lot.boulders == boulders
+}
