@@ -3,7 +3,7 @@ import browser
 import gpu
 import graphics
 import widgets/toasts
-import ./controls
+import ./controls { Controls }
 import ./game { Game }
 import ./hud { Hud }
 import ./readout { Readout }
@@ -14,6 +14,7 @@ var screen: HTMLCanvasElement? = none
 var has_gpu: Bool? = none
 var lot_seed: u32 = 1
 var shown: Readout? = none
+var controls = Controls()
 
 // A browser may take its GPU away, as after a long sleep, and then have none for a while.
 task find_gpu {
@@ -54,9 +55,17 @@ task play {
   }
 }
 
+// A key that's let go in another window is never reported.
+task let_go_on_blur {
+  loop {
+    await Window.wait_for(["blur"])
+    @controls = Controls()
+  }
+}
+
 fn step(edit game: Game) {
   admitted = game.world.admitted
-  game.step(controls.input(game.frame()))
+  game.step(@controls.input(game.frame()))
   if game.world.admitted > admitted and game.world.latest_review is some(review) {
     announce(review)
   }
@@ -78,17 +87,17 @@ fn open_new_lot() {
 }
 
 view Page() {
-  <main class="dark" on.keydown={controls.press(event)} on.keyup={controls.release(event)}>
+  <main class="dark" on.keydown={@controls.press(event)} on.keyup={@controls.release(event)}>
     <canvas
       id="lot"
       tabindex="-1"
       role="img"
       aria-label="Saucers parking on a dusty moon, which is cut away to show its colored layers of soil."
       on.mount={@screen = element}
-      on.pointerdown={controls.grab(event)}
-      on.pointermove={controls.drag(event)}
-      on.pointerup={controls.let_go()}
-      on.pointercancel={controls.let_go()}
+      on.pointerdown={@controls.grab(event)}
+      on.pointermove={@controls.drag(event)}
+      on.pointerup={@controls.let_go(event)}
+      on.pointercancel={@controls.let_go(event)}
     ></canvas>
     if @has_gpu == false {
       <p class="no-gpu">"This page needs WebGPU."</p>

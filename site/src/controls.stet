@@ -14,48 +14,43 @@ table control_for(code: Str) -> Control? {
   else                           => none
 }
 
-var held_keys = Set<Text>()
+// `pointers` has the mouse or the fingers that are down, by id and in the order that they came.
+// Their places run from (0, 0) to (1, 1) across the window.
+pub type Controls { keys: Set<Text> = Set(), pointers: Map<Int, Vec2> = Map() }
 
-// Where the pointer is held down, from (0, 0) to (1, 1) across the window.
-var held_at: Vec2? = none
+pub fn Controls.new() -> Controls { Controls {} }
 
-pub fn press(event: KeyEvent) {
+pub fn Controls.press(edit self, event: KeyEvent) {
   if control_for(event.code) is none or event.ctrl or event.meta or event.alt { return }
-  _ = @held_keys.add(event.code)
+  _ = @keys.add(event.code)
 }
 
-pub fn release(event: KeyEvent) { _ = @held_keys.swap_remove(event.code) }
+pub fn Controls.release(edit self, event: KeyEvent) { _ = @keys.swap_remove(event.code) }
 
-pub fn grab(event: PointerEvent) {
-  if event.button == 0 { @held_at = place_of(event) }
+pub fn Controls.grab(edit self, event: PointerEvent) {
+  if event.button == 0 { @pointers[event.id] = place_of(event) }
 }
 
-pub fn drag(event: PointerEvent) {
-  if @held_at is not none { @held_at = place_of(event) }
+pub fn Controls.drag(edit self, event: PointerEvent) {
+  if @pointers.has(event.id) { @pointers[event.id] = place_of(event) }
 }
 
-pub fn let_go() { @held_at = none }
+pub fn Controls.let_go(edit self, event: PointerEvent) {
+  @pointers.retain((id, _) => id != event.id)
+}
 
 fn place_of(event: PointerEvent) -> Vec2 {
   vec2(F32(event.x / max(event.width, 1.0)), F32(event.y / max(event.height, 1.0)))
 }
 
-// A key that's let go in another window is never reported.
-task let_go_on_blur {
-  loop {
-    await Window.wait_for(["blur"])
-    @held_keys = Set()
-    let_go()
-  }
+// `frame` is the part of the world that the window shows. The earliest finger leads.
+pub fn Controls.input(self, frame: Camera2d) -> Input {
+  steer = @pressure(:right) - @pressure(:left)
+  if @pressure(:cut) > 0 { return :keys(Command { thrust: 0, steer }) }
+  if @pointers.values().first() is some(at) { return :toward(frame.top_left + at * frame.size) }
+  if @keys.size == 0 { :idle } else { :keys(Command { thrust: @pressure(:thrust), steer }) }
 }
 
-// `frame` is the part of the world that the window shows.
-pub fn input(frame: Camera2d) -> Input {
-  if @held_at is some(at) { return :toward(frame.top_left + at * frame.size) }
-  if @held_keys.size == 0 { return :idle }
-  :keys(Command { thrust: pressure(:thrust), steer: pressure(:right) - pressure(:left) })
-}
-
-fn pressure(control: Control) -> F32 {
-  if @held_keys.any(code => control_for(code) == control) { 1 } else { 0 }
+fn Controls.pressure(self, control: Control) -> F32 {
+  if @keys.any(code => control_for(code) == control) { 1 } else { 0 }
 }
