@@ -1,5 +1,6 @@
-import shading { Vec2, vec2 }
+import shading { Camera2d, Vec2, vec2 }
 import test_tabs { BrowserTab, TestColor, css, open_blank_tab, open_tab, wait }
+import ./readout { Ledger }
 import ./rules/ground
 import ./rules/soil { Soil }
 import ./sim/bays
@@ -215,6 +216,94 @@ test "the ship follows a held pointer, and drops when it's let go" {
   expect is_red_hull(seen_at(tab, twin, dropped.place_of(vec2(0.8, 0.25))))
 }
 
+// These tests only read the panels, so they draw nothing.
+fn open_undrawn() -> BrowserTab {
+  tab = open_with_gpu()
+  tab.set_gpu_drawing(false)
+  tab
+}
+
+// Lets 0.3 s pass, and expects that the page's game had this input. Any other would move the
+// exhaust, and so change the count of grains.
+fn expect_input(tab: BrowserTab, edit twin: Game, input: fn(Camera2d) -> Input) {
+  wait(300ms)
+  for _ in 0..18 { twin.step(input(twin.frame())) }
+  readout = Readout(twin.world)
+  Ledger { loosened, landed, airborne, gone } = readout.ledger
+  expect tab.texts(css("h2 small")) == [readout.status]
+  expect tab.texts(css(".gauge dd:not(.bar)")) == readout.gauges.map(gauge => gauge.value)
+  expect tab.texts(css(".ledger b")) == [loosened, landed, airborne, gone].map(n => n.with_commas())
+}
+
+fn keys(thrust: F32, steer: F32) -> Input { :keys(Command { thrust, steer }) }
+
+fn toward(frame: Camera2d, x: F32, y: F32) -> Input {
+  :toward(frame.top_left + vec2(x / window_width, y / window_height) * frame.size)
+}
+
+test "every key reaches the ship" {
+  set_time_limit(12m)
+  tab = open_undrawn()
+  var twin = opened_twin()
+  for (first, second, input) in [
+    ("s", "down", keys(0, 0)),
+    ("w", "left", keys(1, -1)),
+    ("space", "d", keys(1, 1)),
+    ("w", "down", keys(0, 0)),
+    ("up", "a", keys(1, -1)),
+    ("up", "s", keys(0, 0)),
+    ("w", "right", keys(1, 1)),
+  ] {
+    tab.key_down(first)
+    tab.key_down(second)
+    expect_input(tab, edit twin, _ => input)
+    tab.key_up(first)
+    tab.key_up(second)
+  }
+
+  expect_input(tab, edit twin, _ => :idle)
+}
+
+test "a finger leads the ship until it lifts or is interrupted, whatever a second one does" {
+  set_time_limit(12m)
+  tab = open_undrawn()
+  var twin = opened_twin()
+  tab.finger_down(css("canvas"), 240, 200)
+  expect_input(tab, edit twin, frame => toward(frame, 240, 200))
+  tab.finger_move(css("canvas"), 400, 250)
+  expect_input(tab, edit twin, frame => toward(frame, 400, 250))
+
+  tab.finger_down(css("canvas"), 240, 300, finger: 2)
+  expect_input(tab, edit twin, frame => toward(frame, 400, 250))
+  tab.finger_up(finger: 2)
+  expect_input(tab, edit twin, frame => toward(frame, 400, 250))
+  tab.finger_up()
+  expect_input(tab, edit twin, _ => :idle)
+
+  tab.finger_down(css("canvas"), 240, 200)
+  expect_input(tab, edit twin, frame => toward(frame, 240, 200))
+  tab.cancel_touch()
+  expect_input(tab, edit twin, _ => :idle)
+}
+
+test "a key or a pointer that's held is let go each time that the window loses the focus" {
+  set_time_limit(12m)
+  tab = open_undrawn()
+  var twin = opened_twin()
+  tab.key_down("w")
+  expect_input(tab, edit twin, _ => keys(1, 0))
+  tab.hide()
+  tab.show()
+  expect_input(tab, edit twin, _ => :idle)
+
+  tab.point_at(css("canvas"), 240, 200)
+  tab.pointer_down()
+  expect_input(tab, edit twin, frame => toward(frame, 240, 200))
+  tab.hide()
+  tab.show()
+  expect_input(tab, edit twin, _ => :idle)
+}
+
 test "a wreck is lifted in a beam, and the next ship's bay is marked" {
   set_time_limit(12m)
   tab = open_with_gpu()
@@ -279,7 +368,7 @@ test "the panels tell how the first landing goes, and a new lot starts afresh" {
   expect tab.count(css(".soil-clay.yielding")) == 0 and tab.is_focused(css("canvas"))
 }
 
-test "a landing that the player makes earns stars, and the next ship waits" {
+test "a landing that the player makes earns stars until a new lot, and the next ship waits" {
   set_time_limit(12m)
   tab = open_with_gpu()
   tab.point_at(css("canvas"), 320, 315)
@@ -291,6 +380,10 @@ test "a landing that the player makes earns stars, and the next ship waits" {
   // The exhaust has dug away the ground under the pointer, so the ship had some way to drop.
   expect tab.is_visible("★★☆ Zib's runabout came down hard.")
   expect tab.texts(css(".stars")) == ["★ 2"] and tab.is_visible("Waiting for you")
+
+  tab.click("New lot")
+  wait(50ms)
+  expect tab.texts(css(".stars")) == ["★ 0"]
 }
 
 test "a browser with no GPU is told so" {
