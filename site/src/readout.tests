@@ -32,3 +32,15 @@ test "the player is told why a ship that's down hasn't landed" {
   expect advice_for(Ship { ..standing, angle: 0.3 }, lot) == "A foot is up"
   expect advice_for(Ship { ..standing, at: vec2(32, 15), throttle: 0.3 }, lot) == "You're flying"
 }
+
+test "a ship is counted as parked, and said to have landed, only while its landing counts" {
+  var world = World(1)
+  world.step(:idle)
+  expect Readout(world).standing == 0
+  while not world.arriving().landing.counts() {
+    expect Readout(world).status == "On autopilot"
+    world.step(:idle)
+  }
+
+  expect Readout(world).status == "Landed" and Readout(world).standing == 6
+}

@@ -105,3 +105,14 @@ test "with no engine running there's no stress, and nothing moves" (seed: u8) {
   expect lot.stress.all(stress => stress == 0)
   expect lot.soil.loosened == 0 and lot.boulders == boulders
 }
+
+test "a boulder that's undermined sinks, while those far off stay put" {
+  var lot = Lot(1)
+  before = copy lot.boulders
+  rock = before.max_by(rock => rock.at.y) else panic("no boulders")
+  blast(edit lot, rock.at.x, 2, 6)
+  for index, earlier in before {
+    if earlier == rock { expect lot.boulders[index].at.y < rock.at.y - 0.1 }
+    if (earlier.at.x - rock.at.x).abs() > 12 { expect lot.boulders[index] == earlier }
+  }
+}

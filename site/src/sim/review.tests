@@ -21,6 +21,7 @@ expect said_of(parked(x: 30.3, angle: -0.17, strain: 0.5, hits: 1560)) == said_o
 expect said_of(parked(x: 42.5)) == said_of(parked())
 expect said_of(parked(strain: 0.51)) == "★★☆ Zib's runabout came down hard."
 expect said_of(parked(hits: 1561)) == "★★☆ Zib's runabout sandblasted the neighbors."
+expect said_of(parked(x: 30.4)) == "★★☆ Zib's runabout parked crooked."
 expect said_of(parked(x: 26.5)) == "★★☆ Zib's runabout parked crooked."
 
 expect said_of(parked(angle: -0.18, strain: 0.9))

@@ -58,10 +58,32 @@ test "on a crater's wall, the legs take up about 14 degrees of the slope" {
 }
 
 test "a ship can't be flown off the side of the map" {
+  (steer, limit) = each((F32(-1), F32(2.1)), (F32(1), F32(61.9)))
   var lot = Lot(1)
   var ship = hovering(lot, 12)
-  _ = fly(edit ship, edit lot, Command { thrust: 0.45, steer: -1 }, 12)
-  expect ship.at.x == 2.1
+  _ = fly(edit ship, edit lot, Command { thrust: 0.45, steer }, 12)
+  expect ship.at.x == limit
+}
+
+test "each model's legs break at its own speed" {
+  lot = terraced(4000, 4000)
+  for (model, speed) in [
+    (Model.scooter, 4.6),
+    (Model.runabout, 4.2),
+    (Model.camper, 3.8),
+    (Model.hauler, 3.4),
+  ] {
+    for excess in [F32(-0.1), 0.1] {
+      var ship = Ship {
+        model,
+        at: vec2(32, 4 + model.stature()),
+        velocity: vec2(0, -F32(speed) - excess),
+      }
+
+      for _ in 0..10 { ship.step(Command {}, lot) }
+      expect ship.is_broken() == (excess > 0)
+    }
+  }
 }
 
 test "a nozzle that's almost on the ground digs right under itself" {

@@ -31,15 +31,22 @@ test "left alone, ships keep coming and going, and the lot stays crowded" {
 // Slopes once grew so steep that after five minutes most ships toppled over.
 test "ships can still stand on the lot after ten minutes of craters" {
   set_time_limit(6m)
-  var world = World(1), toppled = Set<Int>()
-  for _ in 0..600 {
+  var world = World(1), toppled = Set<Int>(), late_reviews = List<Review>()
+  for second in 0..600 {
+    admitted = world.admitted
     run(edit world, :idle, 1)
+    if second >= 420 and world.admitted > admitted and world.latest_review is some(review) {
+      late_reviews.push(review)
+    }
+
+    for column in 0..column_count { expect world.lot.soil.steps_beside(column).0.abs() <= 4 }
     for guest in world.visitors {
       if guest.ship.is_overturned() and not guest.ship.is_broken() { _ = toppled.add(guest.number) }
     }
   }
 
   expect world.admitted > 40 and toppled.size <= 5
+  expect 3 * late_reviews.count(review => review.outcome is :parked(_)) >= 2 * late_reviews.size > 0
 }
 
 test "the spray scuffs the neighbors on the sides that face it, and sets off their alarms" {
@@ -96,6 +103,14 @@ test "falling and then braking late earns all three stars, with nothing but the 
   expect world.player_stars == 3
 }
 
+test "a landing's stars are added to those that the player has, once" {
+  var world = World(1)
+  world.player_stars = 4
+  world.visitors[5].ship.at.y -= 4.3
+  run(edit world, :keys(Command {}), 7)
+  expect world.admitted == 7 and world.player_stars == 7
+}
+
 test "touching a key after the autopilot has landed earns nothing" {
   var world = World(1)
   while not world.arriving().landing.counts() { world.step(:idle) }
@@ -143,6 +158,7 @@ test "however wildly the player flies, every ship stays in reach and the dust co
     run(edit world, wild_input(edit rng), F32(rng.between(1, 4)))
     expect world.arriving().phase == :arriving
     expect world.visitors.all(guest => 0 < guest.ship.at.x < 64 and 1 < guest.ship.at.y < 100)
+    for column in 0..column_count { expect world.lot.soil.steps_beside(column).0.abs() <= 4 }
   }
 
   run(edit world, :toward(vec2(32, 28)), 45)
