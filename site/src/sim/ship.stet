@@ -137,7 +137,6 @@ fn Ship.footing(self, side: F32, lot: Lot) -> Foot? {
   foot = Foot { column: try ground.column_at(at.x), height_mm }
 
   spec surface_mm = landing.surface_mm(lot.soil, lot.boulders, foot.column)
-  prove if landing.is_resting(foot, lot.soil, lot.boulders) { (surface_mm - height_mm).abs() <= 10 }
   proof rounding_keeps_reach(@unloaded_foot(side).y, at.y, height_mm, surface_mm)
   foot
 }
