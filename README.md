@@ -11,28 +11,35 @@ It's written in Stet, and needs a browser that has WebGPU.
 
 Leave it alone, and the aliens park by themselves, some better than others. Or take over the arriving ship at any time:
 
-- **Press and hold** to lead it with the pointer or a finger, and let go to cut the engine.
-- **Or use the keys.** ↑, W or Space is thrust, ← and → or A and D steer, and ↓ or S cuts the engine.
+- **Press and hold** to lead it with the pointer or a finger, and let go to cut the engine. Of several fingers, the earliest leads.
+- **Or use the keys.** ↑, W or Space is thrust, ← and → or A and D steer, and ↓ or S cuts the engine, whatever else is held. Leaving the window lets go of everything.
 
 A landing earns a star for sparing the legs, one for sparing the neighbors, and one for standing level with both feet in a bay. Hovering digs and sprays, and dropping breaks legs, so the trick is to fall and then brake late. A wreck is towed away. You can also just dig, through dust, grit, rust, ice and clay, and roll the boulders into the hole.
 
-The autopilot takes back a ship that you leave for eight seconds. "New lot" starts over on fresh ground, with no stars. Nothing is saved.
+A ship is parked, and reviewed, once its landing has counted for two and a half seconds with no thrust. The autopilot takes back a ship that you leave for eight seconds, unless it has landed. A pilot gives up and leaves if it isn't parked 50 seconds after it came, or after you last flew it. "New lot" starts over on fresh ground, with no stars. Nothing is saved.
 
 ## Its rules
 
 These are proved, for every input:
 
-- **Every grain is accounted for.** For each soil, the grains in the ground, in the air and counted as gone add up to what the lot began with. The grains blown loose are always those that have landed, plus those still flying, plus those that have left the map. When a flight ends, the grain goes on top of the column that it's over, and is counted as gone only if it's over none.
-- **Ground erodes only where the exhaust exceeds its resistance.** In a step of the world, a column loses nothing unless the stress on it is greater than its top grain's resistance, and then it loses only that grain. Nothing else takes soil from a column. No stress moves bedrock.
-- **A landing counts only on the surface as it now stands.** After every step, a ship whose landing counts has both feet within 10 mm of the soil or of a boulder, and sunk in neither. A ship that's judged to stand still like that for 45 steps in a row does count. An arriving ship is only ever parked while its landing counts.
+- **Every grain is accounted for.** For each soil, the grains in the ground, in the air and counted as gone add up to what the lot began with. The grains blown loose are always those that have landed, plus those still flying, plus those that have left the map.
+- **A grain lands only when it has come down.** It sets off from the top of its own column, and stays in flight while it's above the soil. Only once it's down can it skip on from there, tumble toward the next column if that's lower, or land on top of the column that it's over. It's counted as gone only if it's past a side of the map.
+- **Ground erodes only where the exhaust exceeds its resistance.** In a step of the world, a column loses nothing unless the stress on it is greater than its top grain's resistance, and then it loses only that grain. Each soil is harder than those that began above it, and no stress moves bedrock.
+- **A landing counts only on the surface as it now stands.** After every step, a ship whose landing counts is unbroken and not overturned, and has both feet within 10 mm of the soil or of a boulder, and sunk in neither. Each leg reaches that surface, and is squeezed by no more than its 55 cm, give or take 12 mm. A landing comes to count after just 45 steps in a row in which the ship is judged to stand like that, with its engine off, and slower than 0.3 m and 0.15 radians a second.
+- **Only such a landing parks a ship, or earns stars.** A ship that a step parks has its feet on the surface as that same step leaves it. Your stars never go down on a lot, and go up by three at most, only for such a landing of the ship that you're flying. The five ships that are there when the lot opens are placed, and don't land.
 
-The proofs take as given the stress that the gas puts on each column, the places of a ship's feet, and the height of a boulder's top. Working those out is only tested, and so is the rest:
+The compiler also refuses any use of the browser's storage.
+
+The proofs stop at four things, which they take as given and which are only tested: the stress that the gas puts on each column, the velocity of a loose grain, where a ship's unloaded legs end, and the height of a boulder's top. The rules about a step are proved of `World.step`, which is the only way to change a world today, so a second way would need them too.
+
+The proofs don't say that anything has to happen. That soil does blow away, that each grain and ship moves once in a step, that a ship whose feet are down is judged to stand, and that it's then parked and given the right stars, are only tested. So is the rest:
 
 - The exhaust goes down, spreads along the ground and stays out of it.
 - Hovering digs a deeper hole, a longer drop strains the legs more, and craters and their blankets stay.
 - The dust all comes down once the engines are clear, and the ground never has a cliff.
 - Ships keep arriving, and can still stand on the lot after ten minutes of craters.
-- The stars, the gauges and the controls.
+- A newcomer's bay is left clear for it, and the handover, giving up and towing each come on time.
+- The gauges and the controls. Tests on the page use every key, the mouse, two fingers, an interrupted touch and a lost focus.
 - The picture. Tests open the page with a GPU, and look for each soil, the boulders, ships and their pilots, flame, gas, spray, a crater, scuffs, the beacon and the tow beam. That GPU is drawn in software, so the frame rate on a real one hasn't been measured.
 
 Some of what's drawn is only for show. A flying grain is drawn as three specks and a puff, the scuffs on a hull hold no grains, and grains pass in front of boulders without hitting them.

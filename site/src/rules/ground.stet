@@ -119,7 +119,7 @@ pub fn Ground.scour(edit self, column: Column, stress: Stress, velocity: Vec2, s
 }
 
 // ## Loose grains
-// These four are the only ways to move one, so a grain can't be put just anywhere.
+// Only `carry`, `rebound`, `skip` and `tumble` move one, so it can't be put just anywhere.
 
 // Whether a grain is over a column, and has yet to come down to its surface.
 pub fn Ground.is_aloft(self, grain: Grain) -> Bool {
