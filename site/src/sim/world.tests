@@ -118,6 +118,14 @@ test "touching a key after the autopilot has landed earns nothing" {
   expect world.latest_review?.stars() == 2 and world.player_stars == 0
 }
 
+test "nor does touching one just after the autopilot has touched down" {
+  var world = World(1)
+  while world.arriving().ship.clearance(world.lot) > 0 { world.step(:idle) }
+  world.step(:keys(Command {}))
+  run(edit world, :idle, 6)
+  expect world.latest_review?.stars() == 2 and world.player_stars == 0
+}
+
 test "a ship that's dropped from high up is wrecked and towed away" {
   var world = World(1)
   run(edit world, :keys(Command { thrust: 1 }), 1.5)
