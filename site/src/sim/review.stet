@@ -28,7 +28,7 @@ pub data Review { name: Text, is_players: Bool, outcome: Outcome }
 
 // Reviews a visitor whose arrival has just ended.
 pub fn Review.new(guest: Visitor) -> Review {
-  claim result.is_players == guest.is_flown_by_player()
+  claim result.is_players == guest.is_players_landing()
   claim (result.outcome is :parked(_)) == (guest.phase == :parked)
 
   outcome: Outcome = match guest.phase {
@@ -37,7 +37,7 @@ pub fn Review.new(guest: Visitor) -> Review {
     :arriving | :leaving => :gave_up
   }
 
-  Review { name: name_of(guest), is_players: guest.is_flown_by_player(), outcome }
+  Review { name: name_of(guest), is_players: guest.is_players_landing(), outcome }
 }
 
 fn marks_for(guest: Visitor) -> Marks {

@@ -50,6 +50,9 @@ pub fn Visitor.begin(edit self, phase: Phase) { (@phase, @waited) = (phase, 0) }
 
 pub fn Visitor.is_flown_by_player(self) -> Bool { @player_idle is not none }
 
+// Whether the way that it comes down is the player's doing.
+pub fn Visitor.is_players_landing(self) -> Bool { @is_flown_by_player() }
+
 // A ship that's out of sight is kept until its spray has come down, so that it takes the blame.
 pub fn Visitor.is_gone(self) -> Bool {
   @ship.at.y > sky_top + 8 and (@phase == :towed or (@phase == :leaving and @waited > 11))
@@ -77,6 +80,14 @@ pub fn Visitor.step(edit self, input: Input, lot: Lot) {
   // A landing comes to count after 45 steps in a row that each end with the ship standing at rest.
   claim if not old @landing.counts() {
     @landing.steady_steps == if @is_steady(lot) { old @landing.steady_steps + 1 } else { 0 }
+  }
+
+  // Only input gives the player a ship, and its landing is theirs only once they've had it in the
+  // air.
+  claim if @is_flown_by_player() and not old @is_flown_by_player() { input is not :idle }
+  spec is_aloft = (old @ship).clearance(lot) > 0.1
+  claim if old @phase == :arriving {
+    @is_players_landing() == (@is_flown_by_player() and (is_aloft or old @is_players_landing()))
   }
 
   claim @number == old @number

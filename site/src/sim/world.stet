@@ -78,7 +78,10 @@ spec fn is_fairly_parked(guest: Visitor, earlier: [Visitor], lot: Lot) -> Bool {
 }
 
 spec fn is_landed_by_player(guest: Visitor, number: Int, lot: Lot) -> Bool {
-  guest.number == number and guest.is_flown_by_player() and has_landed(guest, lot)
+  guest.number == number
+    and guest.is_flown_by_player()
+    and guest.is_players_landing()
+    and has_landed(guest, lot)
 }
 
 spec fn has_landed(guest: Visitor, lot: Lot) -> Bool {
