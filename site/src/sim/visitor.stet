@@ -21,6 +21,9 @@ const patience_seconds: F32 = 50
 
 const towing_delay: F32 = 2
 
+// A ship whose feet are this far up has a landing still to make.
+const aloft_clearance: F32 = 0.1
+
 // What the player is doing: nothing, holding keys, or leading the ship's feet to a place.
 pub type Input = idle | keys(Command) | toward(Vec2)
 
@@ -30,6 +33,7 @@ pub type Phase = arriving | parked | leaving | towed
 // - `waited`, `settled` and `stranded` are the seconds that it has spent in this phase, landed and
 //   wrecked.
 // - `player_idle` is the seconds since the player's last input, or none if the autopilot is flying.
+// - `was_flown_aloft` is whether the ship has been in the air since the player took it over.
 // - `neighbor_hits` counts the grains that its arrival threw at parked ships.
 pub data Visitor {
   number: Int,
@@ -42,6 +46,7 @@ pub data Visitor {
   settled: F32 = 0,
   stranded: F32 = 0,
   player_idle: F32? = none,
+  was_flown_aloft: Bool = false,
   pelting: Pelting = Pelting(),
   neighbor_hits: Int = 0,
 }
@@ -51,7 +56,7 @@ pub fn Visitor.begin(edit self, phase: Phase) { (@phase, @waited) = (phase, 0) }
 pub fn Visitor.is_flown_by_player(self) -> Bool { @player_idle is not none }
 
 // Whether the way that it comes down is the player's doing.
-pub fn Visitor.is_players_landing(self) -> Bool { @is_flown_by_player() }
+pub fn Visitor.is_players_landing(self) -> Bool { @is_flown_by_player() and @was_flown_aloft }
 
 // A ship that's out of sight is kept until its spray has come down, so that it takes the blame.
 pub fn Visitor.is_gone(self) -> Bool {
@@ -113,7 +118,9 @@ fn Visitor.is_wrecked(self) -> Bool {
 }
 
 fn Visitor.arrive(edit self, input: Input, lot: Lot) {
+  is_earned = @is_players_landing() or @ship.clearance(lot) > aloft_clearance
   @notice_player(input)
+  @was_flown_aloft = is_earned and @is_flown_by_player()
   command = match input {
     :keys(held) => held
     :toward(goal) => autopilot.fly_to(@ship, goal + vec2(0, @ship.model.stature()))

@@ -127,11 +127,8 @@ fn World.direct_traffic(edit self, input: Input) {
   if latest.phase != :arriving {
     review = Review(latest)
     var newcomer = traffic.admit(edit @visitors, @admitted, edit @rng)
-    if review.is_players {
-      @player_stars += review.stars()
-      newcomer.pilot.wait_for_player()
-    }
-
+    if review.is_players { @player_stars += review.stars() }
+    if latest.is_flown_by_player() { newcomer.pilot.wait_for_player() }
     @latest_review = review
     @visitors.push(newcomer)
     @admitted += 1
