@@ -69,6 +69,23 @@ test "the player has as long as they like, and the pilot's 50 seconds start when
   expect guest.phase == :leaving
 }
 
+test "the player can take over a ship that the autopilot has landed, and keep it" {
+  var guest = Visitor { ..arriving(standing), pilot: Autopilot(:reckless) }
+  hold(edit guest, :idle, 2)
+  expect guest.landing.counts()
+  hold(edit guest, :keys(Command { thrust: 0.2 }), 60)
+  expect guest.phase == :arriving and guest.is_flown_by_player()
+  hold(edit guest, :idle, 2.6)
+  expect guest.phase == :parked and not guest.is_players_landing()
+}
+
+test "a ship that lands or is wrecked as its 50 seconds run out doesn't give up" {
+  (ship, ending) = each((standing, Phase.parked), (Ship { ..standing, strain: 1 }, Phase.towed))
+  var guest = Visitor { ..arriving(ship), pilot: Autopilot(:reckless), waited: 49 }
+  while guest.phase == :arriving { hold(edit guest, :idle, 0.02) }
+  expect guest.phase == ending
+}
+
 test "a ship is parked once its landing has counted for two and a half seconds" {
   var guest = arriving(standing)
   hold(edit guest, cut, 0.7)
