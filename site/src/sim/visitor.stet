@@ -95,6 +95,15 @@ pub fn Visitor.step(edit self, input: Input, lot: Lot) {
     @is_players_landing() == (@is_flown_by_player() and (is_aloft or old @is_players_landing()))
   }
 
+  // Any input takes an arriving ship over, and none gives up that has landed or is a wreck.
+  claim if old @phase == :arriving and input is not :idle {
+    @is_flown_by_player() and @phase != :leaving
+  }
+
+  claim if old @phase == :arriving and @phase == :leaving {
+    not @landing.counts() and not @ship.is_broken()
+  }
+
   claim @number == old @number
 
   @waited += tick
