@@ -16,7 +16,7 @@ Leave it alone, and the aliens park by themselves, some better than others. Or t
 
 A landing earns a star for sparing the legs, one for sparing the neighbors, and one for standing level with both feet in a bay. Hovering digs and sprays, and dropping breaks legs, so the trick is to fall and then brake late. The stars are yours only if you had the ship while its feet were more than 10 cm up. A wreck is towed away. You can also just dig, through dust, grit, rust, ice and clay, and roll the boulders into the hole.
 
-A ship is parked, and reviewed, once its landing has counted for two and a half seconds with no thrust. The autopilot takes back a ship that you leave for eight seconds, unless it has landed. A pilot gives up and leaves if it isn't parked 50 seconds after it came, or after you last flew it. "New lot" starts over on fresh ground, with no stars. Nothing is saved.
+A ship is parked, and reviewed, once its landing has counted for two and a half seconds with no thrust. The autopilot takes back a ship that you leave for eight seconds, unless it has landed. A pilot gives up and leaves if it hasn't landed or crashed 50 seconds after it came, or after you last flew it. "New lot" starts over on fresh ground, with no stars. Nothing is saved.
 
 ## Its rules
 

@@ -16,7 +16,7 @@ const settling_seconds: F32 = 2.5
 // The autopilot takes back a ship that the player has left alone for this long.
 const idle_seconds: F32 = 8
 
-// A visitor that the autopilot can't park in this time gives up and leaves.
+// A visitor that the autopilot can't land in this time gives up and leaves.
 const patience_seconds: F32 = 50
 
 const towing_delay: F32 = 2
@@ -145,15 +145,12 @@ fn Visitor.arrive(edit self, input: Input, lot: Lot) {
 fn Visitor.end_arrival_if_due(edit self) {
   if @landing.counts() and @settled > settling_seconds {
     @begin(:parked)
-  } else if @waited > patience_seconds {
+  } else if @waited > patience_seconds and not (@landing.counts() or @is_wrecked()) {
     @begin(:leaving)
   }
 }
 
 fn Visitor.notice_player(edit self, input: Input) {
-  // The player can't claim the autopilot's landing without lifting off again.
-  if @landing.counts() and not @is_flown_by_player() { return }
-
   if input is not :idle {
     (@player_idle, @waited) = (F32(0), 0)
     @pilot.start_over()
