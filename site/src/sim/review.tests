@@ -24,6 +24,10 @@ expect said_of(parked(hits: 1561)) == "★★☆ Zib's runabout sandblasted the 
 expect said_of(parked(x: 30.4)) == "★★☆ Zib's runabout parked crooked."
 expect said_of(parked(x: 26.5)) == "★★☆ Zib's runabout parked crooked."
 
+// A lean to the left swings the feet 25 cm to the right.
+expect said_of(parked(x: 30.3, angle: 0.17)) == "★★☆ Zib's runabout parked crooked."
+expect said_of(parked(x: 30.5, angle: -0.17)) == said_of(parked())
+
 expect said_of(parked(angle: -0.18, strain: 0.9))
   == "★☆☆ Zib's runabout came down hard and parked crooked."
 
