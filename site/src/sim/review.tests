@@ -1,6 +1,7 @@
 import shading { vec2 }
 import ./autopilot { Autopilot }
-import ./ship { Ship }
+import ./lot { terraced }
+import ./ship { Ship, sides }
 
 // A runabout in the bay whose middle is at x = 28.5. Its feet are 1.64 m to either side.
 fn parked(x: F32 = 28.5, angle: F32 = 0, strain: F32 = 0.2, hits: Int = 0) -> Visitor {
@@ -37,4 +38,25 @@ expect said_of(parked(angle: 0.5, strain: 0.9, hits: 9000))
 test "a ship that didn't park gets no stars" {
   expect Review(Visitor { ..parked(), phase: :towed }).stars() == 0
   expect Review(Visitor { ..parked(), phase: :leaving }).outcome == :gave_up
+}
+
+type Degrees = Int where -15 <= it <= 15
+type Leveling = Int where -30 <= it <= 30
+
+// The stakes are 7 m apart, from x = 4 to x = 60.
+test "the third star is for a ship that's level, with both feet between the same two stakes" (
+  model: Model,
+  degrees: Degrees,
+  leveling_cm: Leveling,
+) {
+  lot = terraced(0, 0)
+  (angle, leveling) = (F32(degrees).to_radians(), F32(leveling_cm) / 100)
+  for decimeters in 30..610 {
+    ship = Ship { model, at: vec2(F32(decimeters) / 10, 8), angle, leveling }
+    [left, right] = sides.map(side => ship.foot(side, lot).x) else panic("a ship has two feet")
+    is_in_bay =
+      [F32(4), 11, 18, 25, 32, 39, 46, 53].any(stake => stake <= left and right <= stake + 7)
+    marks = marks_for(Visitor { ..parked(), ship })
+    expect marks.is_square == (is_in_bay and degrees.abs() <= 10)
+  }
 }
