@@ -1,6 +1,6 @@
 // How an arrival went, and the stars that it earns.
 import ./bays
-import ./ship { Model }
+import ./ship { Model, sides }
 import ./visitor { Visitor }
 
 pub const gentle_strain: F32 = 0.5
@@ -42,8 +42,8 @@ pub fn Review.new(guest: Visitor) -> Review {
 
 fn marks_for(guest: Visitor) -> Marks {
   ship = guest.ship
-  off_center = ship.at.x - bays.middle_of(bays.nearest(ship.at.x))
-  is_in_bay = off_center.abs() + ship.model.half_stance() <= bays.bay_width / 2
+  middle = bays.middle_of(bays.nearest(ship.at.x))
+  is_in_bay = sides.all(side => (ship.unloaded_foot(side).x - middle).abs() <= bays.bay_width / 2)
   Marks {
     is_gentle: ship.strain <= gentle_strain,
     is_tidy: guest.neighbor_hits <= forgiven_hits(ship.model),

@@ -55,14 +55,14 @@ pub fn Ship.nozzle(self) -> Vec2 { @place_of(vec2(0, -0.36 * @model.radius)) }
 // How far the hull's center is above its feet, when there's no weight on them.
 pub fn Model.stature(self) -> F32 { 0.3 * @radius + 0.85 }
 
-pub fn Model.half_stance(self) -> F32 { 0.78 * @radius }
+fn Model.half_stance(self) -> F32 { 0.78 * @radius }
 
 // How much higher the right foot would be than the left, if a ship of this model stood at x.
 pub fn Model.unevenness_at(self, x: F32, lot: Lot) -> F32 {
   lot.surface(x + @half_stance()) - lot.surface(x - @half_stance())
 }
 
-fn Ship.unloaded_foot(self, side: F32) -> Vec2 {
+pub fn Ship.unloaded_foot(self, side: F32) -> Vec2 {
   @place_of(vec2(side * @model.half_stance(), side * @leveling - @model.stature()))
 }
 
