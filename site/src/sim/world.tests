@@ -71,6 +71,14 @@ test "an arrival isn't blamed for the spray of a ship that's taking off" {
   expect world.arriving().neighbor_hits < 20
 }
 
+test "a ship that waits in the sky isn't blamed for the last arrival's spray" {
+  var world = World(1)
+  run(edit world, :toward(vec2(28.5, 6)), 4)
+  while world.admitted == 6 { world.step(:idle) }
+  run(edit world, :idle, 6)
+  expect world.arriving().pilot.is_waiting() and world.arriving().neighbor_hits == 0
+}
+
 test "the player can lead a ship to another bay and park it there" {
   var world = World(1)
   x = bays.middle_of(1)
