@@ -79,6 +79,25 @@ test "a ship that waits in the sky isn't blamed for the last arrival's spray" {
   expect world.arriving().pilot.is_waiting() and world.arriving().neighbor_hits == 0
 }
 
+test "wherever it hovers high up, an arrival is blamed for none of a takeoff's spray" {
+  above = vec2(F32(each(4, 20, 28, 32, 35, 38, 42, 60)), 28)
+  var world = World(1)
+  world.visitors[4].begin(:leaving)
+  world.visitors[5].ship.at = above
+  run(edit world, :toward(above), 3)
+  expect world.visitors.sum(guest => guest.pelting.scuffs.sum()) > 50
+  expect world.arriving().neighbor_hits == 0
+}
+
+test "an arrival is blamed for all of its own spray, wherever another ship is climbing away" {
+  var world = World(1)
+  world.visitors[0].begin(:leaving)
+  world.visitors[0].ship.at = vec2(F32(each(4, 20, 26, 28, 30, 35, 60)), 28)
+  run(edit world, :idle, 4)
+  scuffs = world.visitors.sum(guest => guest.pelting.scuffs.sum())
+  expect scuffs > 50 and world.arriving().neighbor_hits == scuffs
+}
+
 test "the player can lead a ship to another bay and park it there" {
   var world = World(1)
   x = bays.middle_of(1)
