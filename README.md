@@ -14,7 +14,7 @@ Leave it alone, and the aliens park by themselves, some better than others. Or t
 - **Press and hold** to lead it with the pointer or a finger, and let go to cut the engine. Of several fingers, the earliest leads.
 - **Or use the keys.** ↑, W or Space is thrust, ← and → or A and D steer, and ↓ or S cuts the engine, whatever else is held. Leaving the window lets go of everything.
 
-A landing earns a star for sparing the legs, one for sparing the neighbors, and one for standing level with both feet in a bay. Hovering digs and sprays, and dropping breaks legs, so the trick is to fall and then brake late. The stars are yours only if you had the ship while its feet were more than 10 cm up. A wreck is towed away. You can also just dig, through dust, grit, rust, ice and clay, and roll the boulders into the hole.
+A landing earns a star for sparing the legs, one for sparing the neighbors, and one for standing level with both feet in a bay. Hovering digs and sprays, and dropping breaks legs, so the trick is to fall and then brake late. A grain that hits a neighbor is charged to the engine that bore on it most when it came loose. The stars are yours only if you had the ship while its feet were more than 10 cm up. A wreck is towed away. You can also just dig, through dust, grit, rust, ice and clay, and roll the boulders into the hole.
 
 A ship is parked, and reviewed, once its landing has counted for two and a half seconds with no thrust. The autopilot takes back a ship that you leave for eight seconds, unless it has landed. A pilot gives up and leaves if it hasn't landed or crashed 50 seconds after it came, or after you last flew it. "New lot" starts over on fresh ground, with no stars. Nothing is saved.
 

@@ -15,9 +15,9 @@ pub const map_width: F32 = F32(column_count) * grain_width
 
 pub type Column = Int where 0 <= it < column_count
 
-// A grain that's loose. `from` is the x that it was blown off, and `seed`, from 0 to 1, sets it
-// apart from the others.
-pub data Grain { soil: Soil, at: Vec2, velocity: Vec2, from: F32, seed: F32 }
+// A grain that's loose. `thrower` is the number of the ship that blew it off, and `seed`, from 0 to
+// 1, sets it apart from the others.
+pub data Grain { soil: Soil, at: Vec2, velocity: Vec2, thrower: Int?, seed: F32 }
 
 // Each of `columns` lists its grains from the bottom up, and `original` is how they first lay.
 // `gone` counts the grains of each soil that have left the map.
@@ -90,7 +90,14 @@ pub fn Ground.yields_to(self, column: Column, stress: Stress) -> Bool {
 }
 
 // Blows the top grain off a column, if the exhaust there is stronger than that grain.
-pub fn Ground.scour(edit self, column: Column, stress: Stress, velocity: Vec2, seed: F32 = 0) {
+pub fn Ground.scour(
+  edit self,
+  column: Column,
+  stress: Stress,
+  velocity: Vec2,
+  thrower: Int? = none,
+  seed: F32 = 0,
+) {
   spec before = old @columns[column]
   spec is_overcome = before.last() is some(top) and stress > top.resistance
   claim if is_overcome {
@@ -114,7 +121,7 @@ pub fn Ground.scour(edit self, column: Column, stress: Stress, velocity: Vec2, s
   if not @yields_to(column, stress) { return }
   at = vec2(middle_of(column), @height(column))
   soil = @columns[column].pop() else return
-  @airborne.push(Grain { soil, at, velocity, from: at.x, seed })
+  @airborne.push(Grain { soil, at, velocity, thrower, seed })
   @loosened += 1
 }
 

@@ -10,6 +10,9 @@ import ./terrain { between }
 // A column that's this many grains below a neighbor is out of the wind, so craters have no cliffs.
 const sheltering_step = 4
 
+// `number` is its ship's, and `outflow` is how much gas it's blowing out.
+pub data Engine { number: Int, nozzle: Vec2, outflow: F32 }
+
 // The stress on each column's surface.
 pub fn stresses(soil: Ground, exhaust: Gas) -> List<Stress> {
   claim result.size == column_count
@@ -33,7 +36,7 @@ pub spec fn is_fairly_worn(earlier: [Soil], later: [Soil], stress: Int) -> Bool 
 }
 
 // Lifts at most one grain from each column.
-pub fn erode(edit soil: Ground, stress: [Stress], exhaust: Gas, edit rng: Rng) {
+pub fn erode(edit soil: Ground, stress: [Stress], exhaust: Gas, engines: [Engine], edit rng: Rng) {
   require stress.size == column_count
   claim every column in 0..column_count {
     is_fairly_worn((old soil).columns[column], soil.columns[column], stress[column])
@@ -45,8 +48,14 @@ pub fn erode(edit soil: Ground, stress: [Stress], exhaust: Gas, edit rng: Rng) {
     if not soil.yields_to(column, stress[column]) { continue }
     if not rng.chance(chance_of_lifting(soil, column, stress[column])) { continue }
     velocity = launch_velocity(soil, column, stress[column], exhaust, edit rng)
-    soil.scour(column, stress[column], velocity, seed: F32(rng.float()))
+    thrower = strongest_at(surface_of(soil, column), engines)
+    soil.scour(column, stress[column], velocity, thrower: thrower, seed: F32(rng.float()))
   }
+}
+
+// The gas doesn't know whose it is, so a grain is put down to the engine that bears on it most.
+fn strongest_at(place: Vec2, engines: [Engine]) -> Int? {
+  engines.max_by(engine => engine.outflow / (1 + (engine.nozzle - place).length_squared()))?.number
 }
 
 // A grain goes sooner the more it's overpowered and the more it sticks out.

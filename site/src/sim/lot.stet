@@ -4,7 +4,7 @@ import ../rules/boulder { Boulder }
 import ../rules/ground { Column, Ground, column_count }
 import ../rules/landing
 import ../rules/soil { Stress }
-import ./erosion
+import ./erosion { Engine }
 import ./gas { Gas }
 import ./pelting { Hit }
 import ./ship { Ship }
@@ -41,7 +41,8 @@ pub fn Lot.depth_dug(self, x: F32) -> F32 {
   F32(@soil.original[column].size - @soil.columns[column].size) * ground.grain_height
 }
 
-pub fn Lot.step(edit self) {
+// `engines` only say whom to blame for the spray, since their gas is in `exhaust` already.
+pub fn Lot.step(edit self, engines: [Engine] = []) {
   claim every column in 0..column_count {
     erosion.is_fairly_worn((old @soil).columns[column], @soil.columns[column], @stress[column])
   }
@@ -50,7 +51,7 @@ pub fn Lot.step(edit self) {
 
   @exhaust.step(tick)
   @stress = erosion.stresses(@soil, @exhaust)
-  erosion.erode(edit @soil, @stress, @exhaust, edit @rng)
+  erosion.erode(edit @soil, @stress, @exhaust, engines, edit @rng)
   spray.fly(edit @soil, @stress, @exhaust, edit @rng, tick)
   boulder.settle_all(edit @boulders, @soil, tick)
   @exhaust.fit_to(@soil)

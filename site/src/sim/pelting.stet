@@ -2,8 +2,8 @@
 import ../rules/soil { Soil }
 import ./lot { tick }
 
-// One grain that struck a hull, on its left side or its right. `from` is the x that it came from.
-pub data Hit { soil: Soil, is_on_left: Bool, from: F32 }
+// One grain that struck a hull, on its left side or its right. `thrower` is as in Grain.
+pub data Hit { soil: Soil, is_on_left: Bool, thrower: Int? }
 
 // `scuffs` counts the hits by each soil. `annoyance` runs from 0 to 1, and wears off.
 pub type Pelting {

@@ -252,6 +252,9 @@ fn Ship.stay_over_map(edit self) {
   if inside != @at.x { (@at.x, @velocity.x) = (inside, 0) }
 }
 
+// How much gas it blows out in a step.
+pub fn Ship.outflow(self) -> F32 { @model.exhaust * @throttle * @model.power / gravity }
+
 // Blows out this step's exhaust, and puts the hull in the way of everyone's.
 pub fn Ship.stir(self, edit exhaust: Gas) {
   for k in -5..=5 {
@@ -259,11 +262,10 @@ pub fn Ship.stir(self, edit exhaust: Gas) {
   }
 
   down = -direction(@angle).perpendicular()
-  mass = @model.exhaust * @throttle * @model.power / gravity
 
   // The gas starts inside the bell. Any lower, and a ship that's down would blow it into solid
   // cells.
-  exhaust.blow(@nozzle() - down * 0.15, down, 0.36 * @model.radius, mass)
+  exhaust.blow(@nozzle() - down * 0.15, down, 0.36 * @model.radius, @outflow())
 }
 
 // A tow beam holds a wreck for a moment, and then rights it and lifts it away.

@@ -100,7 +100,11 @@ pub fn deflect(edit soil: Ground, ship: Ship, seconds: F32) -> List<Hit> {
     closing = -grain.velocity.dot(normal)
     if closing < 0.3 or ship.way_out(came_from) is not none { continue }
     if closing > 1 {
-      hits.push(Hit { soil: grain.soil, is_on_left: grain.at.x < ship.at.x, from: grain.from })
+      hits.push(Hit {
+        soil: grain.soil,
+        is_on_left: grain.at.x < ship.at.x,
+        thrower: grain.thrower,
+      })
     }
 
     soil.rebound(index, grain.velocity + normal * (closing * (1.3 + grain.seed * 0.4)), seconds)

@@ -94,7 +94,7 @@ test "a grain bounces off a hull and flies on" {
 test "the exhaust carries dust more readily than clay" {
   var wind = Gas()
   wind.blow(vec2(20, 10), vec2(1, 0), 0.5, 1)
-  grain = Grain { soil: :dust, at: vec2(20, 10), velocity: vec2(0, 0), from: 20, seed: 0.5 }
+  grain = Grain { soil: :dust, at: vec2(20, 10), velocity: vec2(0, 0), thrower: none, seed: 0.5 }
   dust = blown_velocity(grain, wind, tick)
   clay = blown_velocity(Grain { ..grain, soil: :clay }, wind, tick)
   expect clay.x > 0 and dust.x > 2 * clay.x

@@ -3,6 +3,7 @@ import shading { Vec2, vec2 }
 import ../rules/landing { Landing }
 import ./autopilot { Autopilot, Temper }
 import ./bays { Bay }
+import ./erosion { Engine }
 import ./lot { Lot, tick }
 import ./pelting { Pelting }
 import ./ship { Command, Ship }
@@ -58,7 +59,11 @@ pub fn Visitor.is_flown_by_player(self) -> Bool { @player_idle is not none }
 // Whether the way that it comes down is the player's doing.
 pub fn Visitor.is_players_landing(self) -> Bool { @is_flown_by_player() and @was_flown_aloft }
 
-// A ship that's out of sight is kept until its spray has come down, so that it takes the blame.
+pub fn Visitor.engine(self) -> Engine {
+  Engine { number: @number, nozzle: @ship.nozzle(), outflow: @ship.outflow() }
+}
+
+// A ship that's leaving is kept until it has climbed out of even a tall window's picture.
 pub fn Visitor.is_gone(self) -> Bool {
   @ship.at.y > sky_top + 8 and (@phase == :towed or (@phase == :leaving and @waited > 11))
 }

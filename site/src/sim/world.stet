@@ -64,7 +64,7 @@ pub fn World.step(edit self, input: Input) {
 
   @steps += 1
   for guest in @visitors { guest.ship.stir(edit @lot.exhaust) }
-  @lot.step()
+  @lot.step(engines: @visitors.map(Visitor.engine))
   @pelt_neighbors()
   traffic.bump(edit @visitors)
   @direct_traffic(input)
@@ -98,15 +98,8 @@ fn World.pelt_neighbors(edit self) {
     all_hits.extend(hits)
   }
 
-  @visitors[@visitors.size - 1].neighbor_hits += all_hits.count(hit => @is_arrival_to_blame(hit))
-}
-
-// A grain that came from nearer to a departing ship was thrown by that one.
-fn World.is_arrival_to_blame(self, hit: Hit) -> Bool {
-  distance = (hit.from - @arriving().ship.at.x).abs()
-  not @visitors.any(
-    guest => guest.phase == :leaving and (hit.from - guest.ship.at.x).abs() < distance
-  )
+  edit arrival = @visitors[@visitors.size - 1]
+  arrival.neighbor_hits += all_hits.count(hit => hit.thrower == arrival.number)
 }
 
 // Moves every ship, and if that ends the arrival, reviews it and lets in the next.

@@ -68,7 +68,7 @@ test "an arrival isn't blamed for the spray of a ship that's taking off" {
   scuffs = world.visitors[4].pelting.scuffs.sum()
   run(edit world, :toward(vec2(world.arriving().ship.at.x, 26)), 10)
   expect (numbered(world, 4)?.pelting.scuffs.sum() else 0) > scuffs + 100
-  expect world.arriving().neighbor_hits < 20
+  expect world.arriving().neighbor_hits == 0
 }
 
 test "a ship that waits in the sky isn't blamed for the last arrival's spray" {
