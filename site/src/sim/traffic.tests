@@ -1,5 +1,9 @@
+import ./lot { terraced }
+
+const flat = terraced(6500, 6500)
+
 fn parked_at(x: F32, model: Model = :runabout) -> Visitor {
-  ship = Ship { model, at: vec2(x, 5) }
+  ship = Ship { model, at: vec2(x, 6.5 + model.stature()) }
   Visitor { number: 0, ship, bay: 0, pilot: Autopilot(:careful), phase: :parked }
 }
 
@@ -25,6 +29,29 @@ test "a newcomer isn't sent to a bay that a ship is just leaving, if another is 
   var crowd = List.filled_by(7, bay => parked_at(bays.middle_of(bay))), rng = random.new(seed)
   expect admit(edit crowd, 7, edit rng).bay == 7
   expect crowd.count(guest => guest.phase == :leaving) == 2
+}
+
+fn are_touching(first: Ship, second: Ship) -> Bool {
+  first.outline().any(point => second.way_out(point) is not none)
+    or second.outline().any(point => first.way_out(point) is not none)
+}
+
+// Flies everyone for ten seconds, by when the ships that are leaving are above the newcomer.
+fn meets_a_departure(take newcomer: Visitor, crowd: [Visitor]) -> Bool {
+  var leaving = crowd.filter(guest => guest.phase == :leaving)
+  for _ in 0..600 {
+    newcomer.step(:idle, flat)
+    for edit guest in leaving { guest.step(:idle, flat) }
+    if leaving.any(guest => are_touching(guest.ship, newcomer.ship)) { return true }
+  }
+
+  false
+}
+
+test "on a full lot, a newcomer doesn't fly into the ship whose bay it's taking" {
+  var crowd = List.filled_by(8, bay => parked_at(bays.middle_of(bay))), rng = random.new(1)
+  newcomer = admit(edit crowd, 8, edit rng)
+  expect not meets_a_departure(newcomer, crowd)
 }
 
 test "ships that touch push each other apart, unless one is being towed" {
