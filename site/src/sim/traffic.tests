@@ -54,6 +54,26 @@ test "on a full lot, a newcomer doesn't fly into the ship whose bay it's taking"
   expect not meets_a_departure(newcomer, crowd)
 }
 
+test "however the others stand, a newcomer meets none that's leaving, even if it waits" (
+  seed: u16,
+) {
+  var rng = random.new(seed), crowd = List<Visitor>(), edge: F32 = 0
+  loop {
+    model = rng.choice(Model.all) else panic("there are no models")
+    x = edge + between(edit rng, 0.5, 9) + model.radius
+    edge = x + model.radius
+    if edge > 64 { break }
+    crowd.push(parked_at(x, model))
+  }
+
+  rng.shuffle(edit crowd)
+  has_given_up = each(false, true)
+  if has_given_up { crowd[crowd.size - 1].begin(:leaving) }
+  var newcomer = admit(edit crowd, 99, edit rng)
+  if each(false, true) { newcomer.pilot.wait_for_player() }
+  expect not meets_a_departure(newcomer, crowd)
+}
+
 test "ships that touch push each other apart, unless one is being towed" {
   var pair = [parked_at(30), parked_at(33.5)]
   bump(edit pair)
