@@ -21,7 +21,7 @@ pub table Temper | dither: F32 | cut_clearance: F32 {
 }
 
 // A pilot whose ship won't stand climbs away, and tries again.
-type Stage = waiting | approaching | hovering | sinking | dropping | climbing
+type Stage = waiting | giving_way | approaching | hovering | sinking | dropping | climbing
 
 // `offset` is how far from the middle of its bay the pilot means to land, and `failed`
 // has the offsets where the ship wouldn't stand.
@@ -38,6 +38,9 @@ pub fn Autopilot.new(temper: Temper) -> Autopilot { Autopilot { temper } }
 // Has the pilot hold the ship overhead for a while, in case the player wants to fly it.
 pub fn Autopilot.wait_for_player(edit self) { @begin(:waiting) }
 
+// Has the pilot come straight down at first, while a ship that's in its way climbs past.
+pub fn Autopilot.give_way(edit self) { @begin(:giving_way) }
+
 pub fn Autopilot.is_waiting(self) -> Bool { @stage == :waiting }
 
 // The command that lands the ship near x. `has_landed` is whether its landing counts just now.
@@ -49,7 +52,11 @@ pub fn Autopilot.land(edit self, ship: Ship, x: F32, has_landed: Bool, lot: Lot)
   match @stage {
     :waiting => {
       if @waited > 10 { @begin(:approaching) }
-      fly_to(ship, vec2(spot, waiting_height))
+      fly_to(ship, vec2(ship.at.x, waiting_height))
+    }
+    :giving_way => {
+      if @waited > 4.5 { @begin(:approaching) }
+      fly_to(ship, vec2(ship.at.x, cruising_height + 2))
     }
     :approaching => {
       is_above = (spot - ship.at.x).abs() < 1.2

@@ -14,6 +14,9 @@ const sag: F32 = 0.11
 const spare_bays = 3
 const least_crowd = 4
 
+// How far a ship may stray to either side on its way down.
+const straying: F32 = 2.5
+
 // The ships that are there when the lot opens. The last is already coming down among the others.
 pub fn opening_crowd(lot: Lot) -> List<Visitor> {
   var crowd = List<Visitor>()
@@ -67,7 +70,7 @@ pub fn admit(edit visitors: [Visitor], number: Int, edit rng: Rng) -> Visitor {
         and identical(visitors[index], Visitor { ..guest, phase: :leaving, waited: 0 }))
   }
 
-  // A bay that's free already is chosen first, so that nobody lands on a ship that's taking off.
+  // A bay that's free already is chosen first, so that the newcomer seldom has to give way.
   already_free = free_bays(visitors)
   for index in 0..visitors.size {
     if visitors[index].phase == :parked and is_too_full(visitors) {
@@ -77,14 +80,30 @@ pub fn admit(edit visitors: [Visitor], number: Int, edit rng: Rng) -> Visitor {
 
   bay = rng.choice(already_free) else rng.choice(free_bays(visitors)) else panic("no bay is free")
   model = rng.choice(Model.all) else panic("there are no models")
+  lane = clear_lane(visitors, model, bays.middle_of(bay))
   ship = Ship {
     model,
-    at: vec2(bays.middle_of(bay) + between(edit rng, -1.5, 1.5), sky_top - 1),
+    at: vec2(lane + between(edit rng, -1.5, 1.5), sky_top - 1),
     velocity: vec2(between(edit rng, -2, 2), -4),
     throttle: 0.4,
   }
 
-  Visitor { number, ship, bay, pilot: Autopilot(random_temper(edit rng)) }
+  var pilot = Autopilot(random_temper(edit rng))
+  if lane != bays.middle_of(bay) { pilot.give_way() }
+  Visitor { number, ship, bay, pilot }
+}
+
+// The nearest place to x where a ship can come down clear of those that are going up, or failing
+// that, the clearest. The places that it tries include the middle of every bay.
+fn clear_lane(visitors: [Visitor], model: Model, x: F32) -> F32 {
+  rising = visitors.filter(guest => guest.phase == :leaving).map(guest => guest.ship)
+  lanes = List.filled_by(56, k => F32(k) + 4.5)
+  lanes.min_by(lane => (overlap(rising, model, lane), (lane - x).abs()))
+    else panic("there are no lanes")
+}
+
+fn overlap(rising: [Ship], model: Model, lane: F32) -> F32 {
+  rising.sum(ship => max(ship.model.radius + model.radius + straying - (ship.at.x - lane).abs(), 0))
 }
 
 fn random_temper(edit rng: Rng) -> Temper {
