@@ -1,5 +1,5 @@
 import shading { Camera2d, Vec2, vec2 }
-import test_tabs { BrowserTab, TestColor, css, open_blank_tab, open_tab, wait }
+import test_tabs { BrowserTab, TestColor, becomes_true, css, open_blank_tab, open_tab, wait }
 import ./readout { Ledger }
 import ./rules/ground
 import ./rules/soil { Soil }
@@ -384,6 +384,23 @@ test "a landing that the player makes earns stars until a new lot, and the next 
   tab.click("New lot")
   wait(50ms)
   expect tab.texts(css(".stars")) == ["★ 0"]
+}
+
+// Holds something down until the first ship's arrival is over, and for half a second more.
+fn hold_past_first_ship(tab: BrowserTab) {
+  tab.set_frame_rate(20)
+  expect becomes_true(20s, () => not tab.has_text(css("h2"), "Zib's runabout"))
+  wait(500ms)
+}
+
+test "holding the engine cut until a ship is parked doesn't drop the next one" {
+  set_time_limit(12m)
+  tab = open_undrawn()
+  tab.key_down("down")
+  hold_past_first_ship(tab)
+  tab.key_up("down")
+  wait(3s)
+  expect tab.texts(css("h2 small")) == ["Waiting for you"]
 }
 
 test "a browser with no GPU is told so" {
