@@ -403,6 +403,46 @@ test "holding the engine cut until a ship is parked doesn't drop the next one" {
   expect tab.texts(css("h2 small")) == ["Waiting for you"]
 }
 
+type Hold = key | mouse | finger
+
+test "nothing that's still held flies the next ship, until it's pressed again" {
+  set_time_limit(12m)
+  (tab, hold) = (open_undrawn(), each(Hold.key, Hold.mouse, Hold.finger))
+  take_hold(tab, hold)
+  hold_past_first_ship(tab)
+
+  // A key that's held repeats, and a hand moves.
+  match hold {
+    :key => tab.key_repeat("s")
+    :mouse => tab.point_at(css("canvas"), 322, 390)
+    :finger => tab.finger_move(css("canvas"), 322, 390)
+  }
+
+  wait(200ms)
+  expect tab.texts(css("h2 small")) == ["Waiting for you"]
+  match hold {
+    :key => tab.key_up("s")
+    :mouse => tab.pointer_up()
+    :finger => tab.finger_up()
+  }
+
+  take_hold(tab, hold)
+  wait(200ms)
+  expect tab.texts(css("h2 small")) == ["You're flying"]
+}
+
+// A place that's well under the ground leads the ship down, and then asks for no thrust.
+fn take_hold(tab: BrowserTab, hold: Hold) {
+  match hold {
+    :key => tab.key_down("s")
+    :mouse => {
+      tab.point_at(css("canvas"), 320, 390)
+      tab.pointer_down()
+    }
+    :finger => tab.finger_down(css("canvas"), 320, 390)
+  }
+}
+
 test "a browser with no GPU is told so" {
   expect open_tab("/").is_visible("This page needs WebGPU.")
 }
