@@ -12,7 +12,7 @@ It's written in Stet, and needs a browser that has WebGPU.
 Leave it alone, and the aliens park by themselves, some better than others. Or take over the arriving ship at any time:
 
 - **Press and hold** to lead it with the pointer or a finger, and let go to cut the engine. Of several fingers, the earliest leads.
-- **Or use the keys.** ↑, W or Space is thrust, ← and → or A and D steer, and ↓ or S cuts the engine, whatever else is held. Leaving the window lets go of everything.
+- **Or use the keys.** ↑, W or Space is thrust, ← and → or A and D steer, and ↓ or S cuts the engine, whatever else is held. Leaving the window lets go of everything, and so does each new ship's arrival.
 
 A landing earns a star for sparing the legs, one for sparing the neighbors, and one for standing level with both feet in a bay. Hovering digs and sprays, and dropping breaks legs, so the trick is to fall and then brake late. A grain that hits a neighbor is charged to the engine that bore on it most when it came loose. The stars are yours only if you had the ship while its feet were more than 10 cm up. A wreck is towed away. You can also just dig, through dust, grit, rust, ice and clay, and roll the boulders into the hole.
 

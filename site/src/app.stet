@@ -68,6 +68,9 @@ fn step(edit game: Game) {
   game.step(@controls.input(game.frame()))
   if game.world.admitted > admitted and game.world.latest_review is some(review) {
     announce(review)
+
+    // Whatever is still held was meant for the last ship, and could wreck the next.
+    @controls = Controls()
   }
 }
 

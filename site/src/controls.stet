@@ -20,8 +20,10 @@ pub type Controls { keys: Set<Text> = Set(), pointers: Map<Int, Vec2> = Map() }
 
 pub fn Controls.new() -> Controls { Controls {} }
 
+// A repeat isn't a press, or a key that's still held would come back after the page has let go.
 pub fn Controls.press(edit self, event: KeyEvent) {
-  if control_for(event.code) is none or event.ctrl or event.meta or event.alt { return }
+  is_shortcut = event.ctrl or event.meta or event.alt
+  if control_for(event.code) is none or is_shortcut or event.repeat { return }
   _ = @keys.add(event.code)
 }
 
