@@ -98,6 +98,14 @@ test "an arrival is blamed for all of its own spray, wherever another ship is cl
   expect scuffs > 50 and world.arriving().neighbor_hits == scuffs
 }
 
+test "a newcomer isn't blamed for what a towed ship's last gas blows loose" {
+  var world = World(1)
+  run(edit world, :idle, F32(each(2, 4, 6)))
+  (world.visitors[5].ship.strain, world.visitors[5].stranded) = (1, 2)
+  run(edit world, :idle, 2)
+  expect world.arriving().number == 6 and world.arriving().neighbor_hits == 0
+}
+
 test "the player can lead a ship to another bay and park it there" {
   var world = World(1)
   x = bays.middle_of(1)
