@@ -55,7 +55,12 @@ pub fn erode(edit soil: Ground, stress: [Stress], exhaust: Gas, engines: [Engine
 
 // The gas doesn't know whose it is, so a grain is put down to the engine that bears on it most.
 fn strongest_at(place: Vec2, engines: [Engine]) -> Int? {
-  engines.max_by(engine => engine.outflow / (1 + (engine.nozzle - place).length_squared()))?.number
+  engines.max_by(engine => engine.bearing_on(place))?.number
+}
+
+// Gas both spreads and thins as it goes, so a dying engine nearby outweighs a strong one far off.
+fn Engine.bearing_on(self, place: Vec2) -> F32 {
+  @outflow / (1 + (@nozzle - place).length_squared()).powi(2)
 }
 
 // A grain goes sooner the more it's overpowered and the more it sticks out.

@@ -195,7 +195,7 @@ pub spec fn Ship.is_at_rest(self) -> Bool {
 
 pub fn Ship.step(edit self, command: Command, lot: Lot) {
   obeyed = if @is_broken() { Command {} } else { command }
-  @throttle += (obeyed.thrust - @throttle) * (9 * tick)
+  @ease_throttle(obeyed.thrust)
   @velocity += (direction(@angle).perpendicular() * (@throttle * @model.power) - vec2(0, gravity))
     * tick
   is_flying = @clearance(lot) > 0.02 or @throttle > 0.1
@@ -210,6 +210,9 @@ pub fn Ship.step(edit self, command: Command, lot: Lot) {
   @angle += @spin * tick
   @stay_over_map()
 }
+
+// An engine never stops dead, so it's still there to blame for what its last gas blows loose.
+fn Ship.ease_throttle(edit self, thrust: F32) { @throttle += (thrust - @throttle) * (9 * tick) }
 
 // Small jets push the ship sideways, lean it into the turn, and slow its drift.
 fn Ship.steer(edit self, steer: F32) {
@@ -273,5 +276,6 @@ pub fn Ship.hoist(edit self, seconds_held: F32) {
   @velocity = vec2(0, max(seconds_held - 0.6, 0) * 3.5)
   @at += @velocity * tick
   @angle -= @angle.sin() * @velocity.y * (0.3 * tick)
-  (@spin, @throttle) = (0, 0)
+  @spin = 0
+  @ease_throttle(0)
 }
