@@ -17,3 +17,13 @@ test "the camera keeps up with a ship that's flown across the lot" {
     expect 0.05 < seen.x < 0.95 and 0.2 < seen.y < 0.8
   }
 }
+
+test "on a phone that's held sideways, the ship that waits for the player is in the picture" {
+  var world = World(1), camera = Camera(world)
+  for _ in 0..600 {
+    world.step(:toward(vec2(28.5, 23)))
+    camera.follow(world)
+  }
+
+  expect camera.frame(844.0 / 330).top_left.y > world.arriving().ship.at.y + 2
+}
