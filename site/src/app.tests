@@ -443,6 +443,15 @@ fn take_hold(tab: BrowserTab, hold: Hold) {
   }
 }
 
+test "the picture is never wider than the camera is tested for" {
+  tab = open_tab("/")
+  (width, height) = each((844, 330), (1920, 950), (5120, 1300), (1200, 200))
+  tab.resize(width, height)
+  canvas = tab.bounding_box(css("canvas"))
+  expect canvas.height == F64(height)
+    and canvas.width.is_near(min(F64(width), 2.6 * F64(height)), 1)
+}
+
 test "a browser with no GPU is told so" {
   expect open_tab("/").is_visible("This page needs WebGPU.")
 }

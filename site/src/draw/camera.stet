@@ -18,17 +18,16 @@ const farthest_height: F32 = 36
 // `x` is the middle of the picture, and `height` is how many meters it would like to show.
 pub type Camera { x: F32, height: F32 }
 
-pub fn Camera.new(world: World) -> Camera { ideal_for(world) }
+pub fn Camera.new(world: World) -> Camera { ideal_at(subject(world)) }
 
 // Call this once for each step. The camera pulls back quickly, and closes in slowly.
 pub fn Camera.follow(edit self, world: World) {
-  ideal = ideal_for(world)
+  ideal = ideal_at(subject(world))
   @x = mix(@x, ideal.x, 1.1 * tick)
   @height = mix(@height, ideal.height, (if ideal.height > @height { 2.2 } else { 0.8 }) * tick)
 }
 
-fn ideal_for(world: World) -> Camera {
-  at = subject(world)
+fn ideal_at(at: Vec2) -> Camera {
   height = (at.y - ground_level + 5.5) / (1 - ground_share)
   Camera { x: at.x, height: height.clamp(closest_height, farthest_height) }
 }

@@ -27,3 +27,13 @@ test "on a phone that's held sideways, the ship that waits for the player is in 
 
   expect camera.frame(844.0 / 330).top_left.y > world.arriving().ship.at.y + 2
 }
+
+// A ship waits for the player at 24.5 m, and the largest reaches 2.9 m from its center.
+test "in any window, the camera settles with the whole ship in view, up to where it waits" {
+  at = vec2(each(F32(2.9), 30, 61.1), each(F32(4), 8, 14, 20, 24.5))
+  frame = ideal_at(at).frame(each(F32(0.45), 1, 1.6, 2, 2.3, 2.5, 2.6))
+  for corner in [at - 2.89, at + 2.89] {
+    seen = (corner - frame.top_left) / frame.size
+    expect 0 <= seen.x <= 1 and 0 <= seen.y <= 1
+  }
+}
