@@ -9,6 +9,9 @@ canvas {
   inset: 0;
   width: 100%;
   height: 100%;
+  /* Any wider, and the picture couldn't hold both the ground and a ship that's high up. */
+  max-width: 260vh;
+  margin: auto;
   outline: none;
   cursor: crosshair;
   touch-action: none;

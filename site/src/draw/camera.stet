@@ -12,6 +12,9 @@ const ground_share: F32 = 0.32
 const least_aspect: F32 = 0.95
 const deepest_view: F32 = 14
 
+// A wide window runs out of map before it has room for the sky, so it shows as little rock as this.
+const shallowest_view: F32 = 3.1
+
 const closest_height: F32 = 17
 const farthest_height: F32 = 36
 
@@ -49,8 +52,7 @@ pub fn Camera.frame(self, aspect: F32) -> Camera2d {
   width = min(@height * max(aspect, least_aspect), map_width)
   height = width / aspect
   left = (@x - width / 2).clamp(0, map_width - width)
-  Camera2d {
-    top_left: vec2(left, ground_level + height - min(height * ground_share, deepest_view)),
-    size: vec2(width, -height),
-  }
+  least_sky = @height * (1 - ground_share) - 2.5
+  rock = min(min(height * ground_share, deepest_view), max(height - least_sky, shallowest_view))
+  Camera2d { top_left: vec2(left, ground_level + height - rock), size: vec2(width, -height) }
 }
