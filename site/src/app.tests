@@ -452,6 +452,20 @@ test "the picture is never wider than the camera is tested for" {
     and canvas.width.is_near(min(F64(width), 2.6 * F64(height)), 1)
 }
 
+test "on any phone, the panels fit across the window and stay clear of each other" {
+  set_time_limit(12m)
+  tab = open_undrawn()
+  for width in [320, 360, 390, 430, 510, 700] {
+    tab.resize(width, 640)
+    for box in tab.bounding_boxes(css("h1, .stars, button, .ship, .soil, .ledger")) {
+      expect 0 <= box.x and box.x + box.width <= F64(width)
+    }
+
+    hint = tab.bounding_box(css(".hint"))
+    expect hint.y + hint.height <= tab.bounding_box(css(".ship")).y
+  }
+}
+
 test "a browser with no GPU is told so" {
   expect open_tab("/").is_visible("This page needs WebGPU.")
 }
