@@ -65,7 +65,7 @@ b { color: white; font-weight: 600; }
   header { inset: 0.7rem 1rem auto; }
   h1 { font-size: 1.05rem; white-space: nowrap; }
   .score { gap: 0.6rem; }
-  .ship { inset: 4rem auto auto 1rem; width: 19rem; padding: 0.5rem 0.7rem 0.65rem; }
+  .ship { inset: 4.5rem auto auto 1rem; width: 19rem; padding: 0.5rem 0.7rem 0.65rem; }
   dl { grid-template-columns: 1fr 1fr; }
   footer { padding-inline: 1rem; }
 }
@@ -73,4 +73,12 @@ b { color: white; font-weight: 600; }
 @media (max-width: 500px) {
   .standing { display: none; }
   .ship { inset: 5rem 1rem auto; width: auto; }
+}
+
+@media (max-width: 370px) {
+  header { gap: 0.5rem; }
+  h1 { font-size: 0.85rem; }
+  .hint { font-size: 0.65rem; }
+  .soils { flex-wrap: wrap; }
+  .stress { width: 100%; }
 }
