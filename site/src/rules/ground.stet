@@ -193,6 +193,9 @@ spec fn Ground.has_come_down(self, grain: Grain, column: Column) -> Bool {
 pub fn Ground.land(edit self, index: Size) {
   require index < @airborne.size
   proved require not @is_aloft(@airborne[index])
+
+  // Only a bug could lose a grain's place, and that mustn't pass for its leaving the map.
+  require not @airborne[index].at.x.is_nan()
   spec falling = old @airborne[index]
   spec below = column_at(falling.at.x)
   claim every column in 0..column_count {
@@ -205,6 +208,7 @@ pub fn Ground.land(edit self, index: Size) {
   }
 
   claim @gone.sum() == old @gone.sum() + (if below is none { 1 } else { 0 })
+  claim if @gone.sum() > old @gone.sum() { falling.at.x < 0.001 or falling.at.x > 63.999 }
   claim @airborne.size == old @airborne.size - 1 and @original == old @original
 
   grain = @airborne.swap_remove(index)
