@@ -7,6 +7,15 @@ It's written in Stet, and needs a browser that has WebGPU.
     stet run    # serves it at http://127.0.0.1:8080
     stet prove --thorough && stet test --thorough --scripts
 
+## Open questions
+
+The spec doesn't settle these. Each says what happens today, and then the alternative.
+
+- **Should boulders block the exhaust and the spray?** Both pass through them, so the soil behind a bare boulder is blown away too, which is what lets it sink. Solid ones would shelter that soil.
+- **Should hitting things cost a star?** Only the feet strain the legs, and only grains count against the neighbors. A ship can fall from the sky onto a neighbor's roof, and lose neither star. A hard blow to either hull could count too.
+- **How much of a landing must be the player's?** One tap while the feet are more than 10 cm up earns all of its stars, even if the autopilot did the rest. It could have to come before the descent.
+- **Should the sky have a ceiling?** The engine cuts out at 30 m, but a ship under full thrust coasts on out of the picture, for ten seconds or more. It could be braked instead.
+
 ## What you can do
 
 Leave it alone, and the aliens park by themselves, some better than others. Or take over the arriving ship at any time:
@@ -23,14 +32,15 @@ A ship is parked, and reviewed, once its landing has counted for two and a half 
 These are proved, for every input:
 
 - **Every grain is accounted for.** For each soil, the grains in the ground, in the air and counted as gone add up to what the lot began with. The grains blown loose are always those that have landed, plus those still flying, plus those that have left the map.
-- **A grain lands only when it has come down.** It sets off from the top of its own column, and stays in flight while it's above the soil. Only once it's down can it skip on from there, tumble toward the next column if that's lower, or land on top of the column that it's over. It's counted as gone only if it's past a side of the map.
+- **A grain lands only when it has come down.** It sets off from the top of its own column, and stays in flight while it's above the soil. Only once it's down can it skip on from there, tumble toward the next column if that's lower, or land on top of the column that it's over. It's counted as gone only if it's past a side of the map, to within a millimeter. That its place is a number at all is checked each time that a flight ends.
 - **Ground erodes only where the exhaust exceeds its resistance.** In a step of the world, a column loses nothing unless the stress on it is greater than its top grain's resistance, and then it loses only that grain. Each soil is harder than those that began above it, and no stress moves bedrock.
 - **A landing counts only on the surface as it now stands.** After every step, a ship whose landing counts is unbroken and not overturned, and has both feet within 10 mm of the soil or of a boulder, and sunk in neither. Each leg reaches that surface, and is squeezed by no more than its 55 cm, give or take 12 mm. A landing comes to count after just 45 steps in a row in which the ship is judged to stand like that, with its engine off, and slower than 0.3 m and 0.15 radians a second.
-- **Only such a landing parks a ship, or earns stars.** A ship that a step parks has its feet on the surface as that same step leaves it. Your stars never go down on a lot, and go up by three at most, only for such a landing of the ship that you're flying. The five ships that are there when the lot opens are placed, and don't land.
+- **Only such a landing parks a ship, or earns stars.** A ship that a step parks has its feet on the surface as that same step leaves it. Your stars never go down on a lot, and go up by three at most, only for such a landing of a ship that you're flying and have had in the air. The five ships that are there when the lot opens are placed, and don't land.
+- **A ship is yours just when you take it.** Any input hands you the arriving ship, and nothing else does. Its pilot never gives up in a step that has your input, or with a landing that counts, or with broken legs.
 
 The compiler also refuses any use of the browser's storage.
 
-The proofs stop at four things, which they take as given and which are only tested: the stress that the gas puts on each column, the velocity of a loose grain, where a ship's unloaded legs end, and the height of a boulder's top. The rules about a step are proved of `World.step`, which is the only way to change a world today, so a second way would need them too.
+The proofs stop at four things, which they take as given and which are only tested: the stress that the gas puts on each column, the velocity of a loose grain, where a ship's unloaded legs end, and the height of a boulder's top. The rules about a step are proved of `World.step`, which is the only way to change a world today, so a second way would need them too. Those about the 45 steps, and about whose ship it is, are proved of `Visitor.step`.
 
 The proofs don't say that anything has to happen. That soil does blow away, that each grain and ship moves once in a step, that a ship whose feet are down is judged to stand, and that it's then parked and given the right stars, are only tested. So is the rest:
 
@@ -38,8 +48,10 @@ The proofs don't say that anything has to happen. That soil does blow away, that
 - Hovering digs a deeper hole, a longer drop strains the legs more, and craters and their blankets stay.
 - The dust all comes down once the engines are clear, and the ground never has a cliff.
 - Ships keep arriving, and can still stand on the lot after ten minutes of craters.
-- A newcomer's bay is left clear for it, and the handover, giving up and towing each come on time.
+- A newcomer's bay is left clear for it, and it gives way to ships that are taking off. The handover, giving up and towing each come on time.
+- An arrival is charged with its own spray, and not with another ship's.
 - The gauges and the controls. Tests on the page use every key, the mouse, two fingers, an interrupted touch and a lost focus.
+- The panels fit a phone, and the camera keeps a ship in view up to the height where it waits. In a window that's more than 2.6 times as wide as it's high, the picture has a margin at each side.
 - The picture. Tests open the page with a GPU, and look for each soil, the boulders, ships and their pilots, flame, gas, spray, a crater, scuffs, the beacon and the tow beam. That GPU is drawn in software, so the frame rate on a real one hasn't been measured.
 
 Some of what's drawn is only for show. A flying grain is drawn as three specks and a puff, the scuffs on a hull hold no grains, and grains pass in front of boulders without hitting them.
