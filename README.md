@@ -36,11 +36,11 @@ These are proved, for every input:
 - **Ground erodes only where the exhaust exceeds its resistance.** In a step of the world, a column loses nothing unless the stress on it is greater than its top grain's resistance, and then it loses only that grain. Each soil is harder than those that began above it, and no stress moves bedrock.
 - **A landing counts only on the surface as it now stands.** After every step, a ship whose landing counts is unbroken and not overturned, and has both feet within 10 mm of the soil or of a boulder, and sunk in neither. Each leg reaches that surface, and is squeezed by no more than its 55 cm, give or take 12 mm. A landing comes to count after just 45 steps in a row in which the ship is judged to stand like that, with its engine off, and slower than 0.3 m and 0.15 radians a second.
 - **Only such a landing parks a ship, or earns stars.** A ship that a step parks has its feet on the surface as that same step leaves it. Your stars never go down on a lot, and go up by three at most, only for such a landing of a ship that you're flying and have had in the air. The five ships that are there when the lot opens are placed, and don't land.
-- **A ship is yours just when you take it.** Any input hands you the arriving ship, and nothing else does. Its pilot never gives up in a step that has your input, or with a landing that counts, or with broken legs.
+- **You can always take over.** A newcomer starts on autopilot. Any input hands it to you, and no step without input does. Its pilot never gives up in a step that has your input, or with a landing that counts, or with broken legs.
 
 The compiler also refuses any use of the browser's storage.
 
-The proofs stop at four things, which they take as given and which are only tested: the stress that the gas puts on each column, the velocity of a loose grain, where a ship's unloaded legs end, and the height of a boulder's top. The rules about a step are proved of `World.step`, which is the only way to change a world today, so a second way would need them too. Those about the 45 steps, and about whose ship it is, are proved of `Visitor.step`.
+The proofs stop at four things, which they take as given and which are only tested: the stress that the gas puts on each column, the velocity of a loose grain, where a ship's unloaded legs end, and the height of a boulder's top. The rules about a step are proved of `World.step`, which is the only way to change a world today, so a second way would need them too. Those about the 45 steps, and about whose ship it is, are proved of `Visitor.step` and `traffic.admit`.
 
 The proofs don't say that anything has to happen. That soil does blow away, that each grain and ship moves once in a step, that a ship whose feet are down is judged to stand, and that it's then parked and given the right stars, are only tested. So is the rest:
 

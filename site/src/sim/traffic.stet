@@ -64,6 +64,7 @@ fn is_too_full(visitors: [Visitor]) -> Bool {
 // Returns the next ship to arrive, having sent away enough of the others to leave it a bay.
 pub fn admit(edit visitors: [Visitor], number: Int, edit rng: Rng) -> Visitor {
   claim result.phase == :arriving and not result.landing.counts()
+  claim not result.is_flown_by_player()
   claim every index, guest in old visitors {
     identical(visitors[index], guest)
       or (guest.phase == :parked
