@@ -12,6 +12,19 @@ pub fn terraced(left_mm: Int, right_mm: Int) -> Lot {
   Lot { soil, boulders: [], stress: List.filled(640, 0), exhaust: Gas(), rng: random.new(1) }
 }
 
+// The first lot without its boulders, and with a hollow that reaches 6 m to either side of x = 32.
+pub fn hollowed(slope: F32) -> Lot {
+  fresh = Lot(1)
+  soil = Ground(
+    List.filled_by(640, column => {
+      depth = slope * max(6 - F32(column - 320).abs() / 10, 0)
+      grains = fresh.soil.columns[column]
+      List.filled_by(grains.size - (depth * 50).to_int_clamped(), level => grains[level])
+    })
+  )
+  Lot { ..fresh, soil, boulders: [] }
+}
+
 // Holds a nozzle over the lot at this height above where the ground first was.
 fn blast(edit lot: Lot, x: F32, altitude: F32, seconds: Int) {
   for _ in 0..seconds * 60 {

@@ -1,6 +1,8 @@
 import shading { vec2 }
+import ./autopilot { Autopilot }
 import ./bays
-import ./ship { Command, Ship }
+import ./lot { hollowed }
+import ./ship { Command, Model, Ship, sides }
 
 fn run(edit world: World, input: Input, seconds: F32) {
   for _ in 0..(seconds * 60).round().to_int_clamped() { world.step(input) }
@@ -223,4 +225,52 @@ test "a ship that's knocked off its feet in the step that would park it isn't pa
   before.step(:keys(Command {}))
   expect before.arriving().number == 5 and not before.arriving().landing.counts()
   expect before.player_stars == 0 and before.latest_review is none
+}
+
+// ## Leaving
+
+// This keeps the arriving ship away from the middle of the lot.
+const aside: Input = :toward(vec2(5, 22))
+
+// A hollow with ships parked in it, which are numbered from 0 and have had time to settle.
+fn parked_in_hollow(slope: F32, spots: [(Model, F32)]) -> World {
+  var world = World(1)
+  world.lot = hollowed(slope)
+  world.visitors.remove_range(0, 5)
+  world.visitors[0].ship.at = vec2(5, 23)
+  for number, (model, x) in spots {
+    floor = sides.sum(side => world.lot.surface(x + side * 0.78 * model.radius)) / 2
+    leveling = model.unevenness_at(x, world.lot) / 2
+    ship = Ship { model, at: vec2(x, floor + model.stature()), leveling }
+    pilot = Autopilot(:careful)
+    world.visitors.insert(number, Visitor { number, ship, bay: 3, pilot, phase: :parked })
+  }
+
+  run(edit world, aside, 3)
+  world
+}
+
+// Sends the first ship away, and watches the others for twenty seconds.
+fn expect_harmless_departure(edit world: World) {
+  neighbors = world.visitors[1..].filter(guest => guest.phase == :parked)
+  world.visitors[0].begin(:leaving)
+  for _ in 0..20 * 60 {
+    world.step(aside)
+    for before in neighbors {
+      now = numbered(world, before.number) else panic("a neighbor has gone")
+      expect now.ship.at.y - before.ship.at.y <= 1
+      expect now.phase == :parked and not now.ship.is_broken() and not now.ship.is_overturned()
+    }
+  }
+
+  expect numbered(world, 0) is none
+}
+
+test "a scooter that leaves from under a hauler's rim doesn't take the hauler along" {
+  var world = parked_in_hollow(0.29, [(:scooter, 32), (:hauler, 34.95)])
+  apart = world.visitors[1].ship.at - world.visitors[0].ship.at
+  expect apart.x.is_near(2.9, 0.05) and apart.y.is_near(0.9, 0.05)
+  expect_harmless_departure(edit world)
+  hauler = numbered(world, 1) else panic("it has gone")
+  expect hauler.landing.counts() and hauler.ship.angle.abs() < 0.3
 }
