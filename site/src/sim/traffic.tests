@@ -31,7 +31,7 @@ test "a newcomer isn't sent to a bay that a ship is just leaving, if another is 
   expect crowd.count(guest => guest.phase == :leaving) == 2
 }
 
-fn are_touching(first: Ship, second: Ship) -> Bool {
+pub fn are_touching(first: Ship, second: Ship) -> Bool {
   first.outline().any(point => second.way_out(point) is not none)
     or second.outline().any(point => first.way_out(point) is not none)
 }

@@ -232,7 +232,8 @@ test "a ship that's knocked off its feet in the step that would park it isn't pa
 // This keeps the arriving ship away from the middle of the lot.
 const aside: Input = :toward(vec2(5, 22))
 
-// A hollow with ships parked in it, which are numbered from 0 and have had time to settle.
+// A hollow with ships parked in it, which are numbered from 0 and have had time to settle. One
+// that has no room is set down on the other.
 fn parked_in_hollow(slope: F32, spots: [(Model, F32)]) -> World {
   var world = World(1)
   world.lot = hollowed(slope)
@@ -241,12 +242,13 @@ fn parked_in_hollow(slope: F32, spots: [(Model, F32)]) -> World {
   for number, (model, x) in spots {
     floor = sides.sum(side => world.lot.surface(x + side * 0.78 * model.radius)) / 2
     leveling = model.unevenness_at(x, world.lot) / 2
-    ship = Ship { model, at: vec2(x, floor + model.stature()), leveling }
+    var ship = Ship { model, at: vec2(x, floor + model.stature()), leveling }
+    while world.visitors.any(other => traffic.are_touching(other.ship, ship)) { ship.at.y += 0.02 }
     pilot = Autopilot(:careful)
     world.visitors.insert(number, Visitor { number, ship, bay: 3, pilot, phase: :parked })
   }
 
-  run(edit world, aside, 3)
+  run(edit world, aside, 6)
   world
 }
 
@@ -273,4 +275,24 @@ test "a scooter that leaves from under a hauler's rim doesn't take the hauler al
   expect_harmless_departure(edit world)
   hauler = numbered(world, 1) else panic("it has gone")
   expect hauler.landing.counts() and hauler.ship.angle.abs() < 0.3
+}
+
+// How far apart two ships are, as a percentage of the distance at which their rims would just meet.
+type Spacing = Int where 60 <= it <= 105
+type SlopePercent = Int where 0 <= it <= 35
+
+test "however two ships are parked together, one leaves the other standing" (
+  lower: Model,
+  upper: Model,
+  spacing: Spacing,
+  slope: SlopePercent,
+  is_upper_on_left: Bool,
+  does_upper_leave: Bool,
+) {
+  set_time_limit(6m)
+  apart = (lower.radius + upper.radius) * F32(spacing) / 100
+  var spots = [(lower, F32(32)), (upper, if is_upper_on_left { 32 - apart } else { 32 + apart })]
+  if does_upper_leave { spots.reverse() }
+  var world = parked_in_hollow(F32(slope) / 100, spots)
+  expect_harmless_departure(edit world)
 }
