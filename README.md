@@ -27,6 +27,8 @@ A landing earns a star for sparing the legs, one for sparing the neighbors, and 
 
 A ship is parked, and reviewed, once its landing has counted for two and a half seconds with no thrust. The autopilot takes back a ship that you leave for eight seconds, unless it has landed. A pilot gives up and leaves if it hasn't landed or crashed 50 seconds after it came, or after you last flew it. "New lot" starts over on fresh ground, with no stars. Nothing is saved.
 
+A ship that leaves never pushes a parked one. It slips past, or is towed if it's still touching one after five seconds. Its exhaust does still move the soil and the boulders that its neighbors stand on.
+
 ## Its rules
 
 These are proved, for every input:
@@ -49,6 +51,7 @@ The proofs don't say that anything has to happen. That soil does blow away, that
 - The dust all comes down once the engines are clear, and the ground never has a cliff.
 - Ships keep arriving, and can still stand on the lot after ten minutes of craters.
 - A newcomer's bay is left clear for it, and it gives way to ships that are taking off. The handover, giving up and towing each come on time.
+- A ship that leaves doesn't lift a neighbor by more than 1 m, or knock it over, on generated pairs of ships in a hollow.
 - An arrival is charged with its own spray, and not with another ship's.
 - The gauges and the controls. Tests on the page use every key, the mouse, two fingers, an interrupted touch and a lost focus.
 - The panels fit a phone, and the camera keeps a ship in view up to the height where it waits. In a window that's more than 2.6 times as wide as it's high, the picture has a margin at each side.

@@ -17,6 +17,10 @@ const least_crowd = 4
 // How far a ship may stray to either side on its way down.
 const straying: F32 = 2.5
 
+// A ship that takes off has this long to slip past a neighbor's rim, while its exhaust digs away
+// the ground under them both.
+const clearing_seconds: F32 = 5
+
 // The ships that are there when the lot opens. The last is already coming down among the others.
 pub fn opening_crowd(lot: Lot) -> List<Visitor> {
   var crowd = List<Visitor>()
@@ -123,6 +127,24 @@ pub spec fn are_same_stays(earlier: [Visitor], later: [Visitor]) -> Bool {
   }
 }
 
+pub fn are_touching(first: Ship, second: Ship) -> Bool {
+  first.outline().any(point => second.way_out(point) is not none)
+    or second.outline().any(point => first.way_out(point) is not none)
+}
+
+// A ship that's leaving can't move a parked one, so it's towed if it can't slip out from under it.
+pub fn tow_the_pinned(edit visitors: [Visitor]) {
+  for index in 0..visitors.size {
+    if is_pinned(visitors[index], visitors) { visitors[index].begin(:towed) }
+  }
+}
+
+fn is_pinned(guest: Visitor, visitors: [Visitor]) -> Bool {
+  guest.phase == :leaving
+    and guest.waited > clearing_seconds
+    and visitors.any(other => other.phase == :parked and are_touching(guest.ship, other.ship))
+}
+
 // Pushes apart any ships that touch.
 pub fn bump(edit visitors: [Visitor]) {
   claim are_same_stays(old visitors, visitors)
@@ -137,9 +159,13 @@ pub fn bump(edit visitors: [Visitor]) {
         way_out = visitors[second].ship.way_out(point) else continue
         closing = visitors[second].ship.velocity - visitors[first].ship.velocity
         force = way_out * 40 + closing * 2
-        visitors[first].ship.push(point, force)
-        visitors[second].ship.push(point, -force)
+        if can_move(visitors[second], visitors[first]) { visitors[first].ship.push(point, force) }
+        if can_move(visitors[first], visitors[second]) { visitors[second].ship.push(point, -force) }
       }
     }
   }
+}
+
+fn can_move(pusher: Visitor, pushed: Visitor) -> Bool {
+  not (pusher.phase == :leaving and pushed.phase == :parked)
 }

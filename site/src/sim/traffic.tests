@@ -31,11 +31,6 @@ test "a newcomer isn't sent to a bay that a ship is just leaving, if another is 
   expect crowd.count(guest => guest.phase == :leaving) == 2
 }
 
-pub fn are_touching(first: Ship, second: Ship) -> Bool {
-  first.outline().any(point => second.way_out(point) is not none)
-    or second.outline().any(point => first.way_out(point) is not none)
-}
-
 // Flies everyone for ten seconds, by when the ships that are leaving are above the newcomer.
 fn meets_a_departure(take newcomer: Visitor, crowd: [Visitor]) -> Bool {
   var leaving = crowd.filter(guest => guest.phase == :leaving)

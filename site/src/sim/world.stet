@@ -66,6 +66,7 @@ pub fn World.step(edit self, input: Input) {
   for guest in @visitors { guest.ship.stir(edit @lot.exhaust) }
   @lot.step(engines: @visitors.map(Visitor.engine))
   @pelt_neighbors()
+  traffic.tow_the_pinned(edit @visitors)
   traffic.bump(edit @visitors)
   @direct_traffic(input)
 }

@@ -3,6 +3,7 @@ import ./autopilot { Autopilot }
 import ./bays
 import ./lot { hollowed }
 import ./ship { Command, Model, Ship, sides }
+import ./visitor { Phase }
 
 fn run(edit world: World, input: Input, seconds: F32) {
   for _ in 0..(seconds * 60).round().to_int_clamped() { world.step(input) }
@@ -295,4 +296,18 @@ test "however two ships are parked together, one leaves the other standing" (
   if does_upper_leave { spots.reverse() }
   var world = parked_in_hollow(F32(slope) / 100, spots)
   expect_harmless_departure(edit world)
+}
+
+test "a ship that can slip past a neighbor's rim flies away, and one that can't is towed" {
+  (hauler_x, ending) = each((F32(36.1), Phase.leaving), (F32(34.95), Phase.towed))
+  var world = parked_in_hollow(0.29, [(:scooter, 32), (:hauler, hauler_x)]), has_touched = false
+  world.visitors[0].begin(:leaving)
+  while world.visitors[0].waited < 4.9 {
+    world.step(aside)
+    expect world.visitors[0].phase == :leaving
+    if traffic.are_touching(world.visitors[0].ship, world.visitors[1].ship) { has_touched = true }
+  }
+
+  run(edit world, aside, 0.2)
+  expect has_touched and world.visitors[0].phase == ending
 }
