@@ -311,3 +311,51 @@ test "a ship that can slip past a neighbor's rim flies away, and one that can't 
   run(edit world, aside, 0.2)
   expect has_touched and world.visitors[0].phase == ending
 }
+
+// ## Blows
+
+// The first lot, just after its runabout has come straight down on the middle of the camper's roof.
+pub fn struck_roof(speed: F32) -> World {
+  var world = World(1)
+  roof = world.visitors[2].ship.at + vec2(0, 1.5)
+  world.visitors[5].ship = Ship {
+    model: :runabout,
+    at: roof + vec2(0, 0.585),
+    velocity: vec2(0, -speed),
+  }
+
+  run(edit world, :keys(Command {}), 0.5)
+  world
+}
+
+// Sets the arriving ship down gently in its own bay, and returns what's said of it.
+fn park_gently(edit world: World) -> Text? {
+  edit ship = world.visitors[5].ship
+  at = vec2(28.5, world.lot.surface(28.5) + ship.model.stature() + 0.02)
+  ship = Ship { model: ship.model, at, strain: ship.strain }
+  while world.admitted == 6 { world.step(:keys(Command {})) }
+  world.latest_review?.summary()
+}
+
+test "a touch on a neighbor's roof strains the legs a little, and costs no star" {
+  var world = struck_roof(0.7)
+  expect world.arriving().ship.strain.is_near(0.17, 0.01)
+  expect park_gently(edit world) == "★★★ Zib's runabout parked perfectly."
+}
+
+test "a bump on a neighbor's roof costs the star for sparing the neighbors" {
+  (hits, fault) = each((0, "bumped"), (1561, "bumped and sandblasted"))
+  var world = struck_roof(1.5)
+  world.visitors[5].neighbor_hits = hits
+  expect world.arriving().ship.strain.is_near(0.36, 0.01)
+  expect park_gently(edit world) == "★★☆ Zib's runabout {fault} the neighbors."
+  expect world.player_stars == 2
+}
+
+test "a fall onto a neighbor's roof breaks the legs" {
+  var world = struck_roof(8)
+  expect world.arriving().ship.is_broken()
+  run(edit world, :idle, 2)
+  expect numbered(world, 5)?.phase == :towed
+  expect world.latest_review?.outcome == :wrecked and world.player_stars == 0
+}
