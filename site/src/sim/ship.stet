@@ -107,6 +107,23 @@ pub fn Ship.way_out(self, point: Vec2) -> Vec2? {
   normal.rotate(direction(@angle)) * (depth * half_size.y)
 }
 
+// How fast two hulls are closing, square on to the surface where they touch. It's 0 if they're
+// apart, or parting.
+pub fn Ship.blow_speed(self, other: Ship) -> F32 { max(@speed_into(other), other.speed_into(self)) }
+
+fn Ship.speed_into(self, other: Ship) -> F32 {
+  var fastest: F32 = 0
+  for point in @outline() {
+    way_out = other.way_out(point) else continue
+    closing = other.velocity_at(point) - @velocity_at(point)
+    fastest = max(fastest, closing.dot(way_out.normalize_or_zero()))
+  }
+
+  fastest
+}
+
+fn Ship.velocity_at(self, point: Vec2) -> Vec2 { @velocity + (point - @at).perpendicular() * @spin }
+
 // ## Its state
 
 pub fn Ship.is_broken(self) -> Bool { @strain >= 1 }
@@ -238,7 +255,7 @@ fn Ship.stand_on_leg(edit self, side: F32, lot: Lot) {
 // The ground pushes back on a point that has sunk into it, like a damped spring, and grips it.
 fn Ship.press_on(edit self, point: Vec2, depth: F32, stiffness: F32) {
   if depth <= 0 { return }
-  moving = @velocity + (point - @at).perpendicular() * @spin
+  moving = @velocity_at(point)
   support = max(min(depth, leg_travel) * stiffness - moving.y * stiffness.sqrt(), 0)
   grip = (-moving.x * 10).clamp(-support, support)
   @push(point, vec2(grip, support))

@@ -36,6 +36,7 @@ pub type Phase = arriving | parked | leaving | towed
 // - `player_idle` is the seconds since the player's last input, or none if the autopilot is flying.
 // - `was_flown_aloft` is whether the ship has been in the air since the player took it over.
 // - `neighbor_hits` counts the grains that its arrival threw at parked ships.
+// - `has_bumped` is whether its arrival has struck a parked ship hard enough to cost a star.
 pub data Visitor {
   number: Int,
   ship: Ship,
@@ -50,6 +51,7 @@ pub data Visitor {
   was_flown_aloft: Bool = false,
   pelting: Pelting = Pelting(),
   neighbor_hits: Int = 0,
+  has_bumped: Bool = false,
 }
 
 pub fn Visitor.begin(edit self, phase: Phase) { (@phase, @waited) = (phase, 0) }

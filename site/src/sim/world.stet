@@ -62,6 +62,14 @@ pub fn World.step(edit self, input: Input) {
     }
   }
 
+  // An arrival is marked just when it strikes a parked ship at more than 1 m/s. It keeps the mark
+  // until it's reviewed, and then can't have all three stars.
+  spec has_bumped = (old self).arriving().has_bumped or (old self).is_arrival_bumping()
+  claim if @admitted == old @admitted { @arriving().has_bumped == has_bumped }
+  claim if @admitted != old @admitted and has_bumped {
+    @latest_review is some(review) and review.stars() <= 2 and @player_stars - old @player_stars <= 2
+  }
+
   @steps += 1
   for guest in @visitors { guest.ship.stir(edit @lot.exhaust) }
   @lot.step(engines: @visitors.map(Visitor.engine))
@@ -69,6 +77,10 @@ pub fn World.step(edit self, input: Input) {
   traffic.tow_the_pinned(edit @visitors)
   traffic.bump(edit @visitors)
   @direct_traffic(input)
+}
+
+spec fn World.is_arrival_bumping(self) -> Bool {
+  any other in @visitors { other.phase == :parked and @arriving().ship.blow_speed(other.ship) > 1 }
 }
 
 // If it's parked, then it either was among the `earlier` visitors already, or has just landed.
