@@ -12,7 +12,6 @@ It's written in Stet, and needs a browser that has WebGPU.
 The spec doesn't settle these. Each says what happens today, and then the alternative.
 
 - **Should boulders block the exhaust and the spray?** Both pass through them, so the soil behind a bare boulder is blown away too, which is what lets it sink. Solid ones would shelter that soil.
-- **Should hitting things cost a star?** Only the feet strain the legs, and only grains count against the neighbors. A ship can fall from the sky onto a neighbor's roof, and lose neither star. A hard blow to either hull could count too.
 - **How much of a landing must be the player's?** One tap while the feet are more than 10 cm up earns all of its stars, even if the autopilot did the rest. It could have to come before the descent.
 - **Should the sky have a ceiling?** The engine cuts out at 30 m, but a ship under full thrust coasts on out of the picture, for ten seconds or more. It could be braked instead.
 
@@ -24,6 +23,8 @@ Leave it alone, and the aliens park by themselves, some better than others. Or t
 - **Or use the keys.** ↑, W or Space is thrust, ← and → or A and D steer, and ↓ or S cuts the engine, whatever else is held. Leaving the window lets go of everything, and so does each new ship's arrival.
 
 A landing earns a star for sparing the legs, one for sparing the neighbors, and one for standing level with both feet in a bay. Hovering digs and sprays, and dropping breaks legs, so the trick is to fall and then brake late. A grain that hits a neighbor is charged to the engine that bore on it most when it came loose. The stars are yours only if you had the ship while its feet were more than 10 cm up. A wreck is towed away. You can also just dig, through dust, grit, rust, ice and clay, and roll the boulders into the hole.
+
+A blow is the arriving ship's hull meeting a parked ship's, whoever is flying. Its speed is how fast the two are closing where they touch, square on to that surface, and counting any spin. It strains the arriving ship as meeting the ground at that speed would. One of more than 1 m/s costs the star for sparing the neighbors, and fills the bar of the "Neighbors hit" gauge, whose figure counts only grains. Touching a ship that's leaving or being towed is no blow.
 
 A ship is parked, and reviewed, once its landing has counted for two and a half seconds with no thrust. The autopilot takes back a ship that you leave for eight seconds, unless it has landed. A pilot gives up and leaves if it hasn't landed or crashed 50 seconds after it came, or after you last flew it. "New lot" starts over on fresh ground, with no stars. Nothing is saved.
 

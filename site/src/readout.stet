@@ -83,8 +83,9 @@ fn gauges_for(world: World) -> List<Gauge> {
     Gauge {
       label: "Neighbors hit",
       value: guest.neighbor_hits.with_commas(),
-      fullness: F32(guest.neighbor_hits) / F32(2 * forgiven),
-      is_over: guest.neighbor_hits > forgiven,
+      // The warning is the color of the bar, so a bump has to fill it.
+      fullness: if guest.has_bumped { 1 } else { F32(guest.neighbor_hits) / F32(2 * forgiven) },
+      is_over: guest.has_bumped or guest.neighbor_hits > forgiven,
     },
     Gauge { label: "Hole below", value: "{depth.to_fixed(1)} m", fullness: depth / 4 },
   ]

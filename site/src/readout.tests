@@ -1,5 +1,6 @@
 import shading { vec2 }
 import ./sim/ship { Command }
+import ./sim/world { struck_roof }
 
 fn gauge_values(world: World) -> List<Text> { Readout(world).gauges.map(gauge => gauge.value) }
 
@@ -23,6 +24,17 @@ test "the gauges show the hole and the hits of a ship that hovers" {
   [descent, strain, hits, hole] = Readout(world).gauges else panic("there are four gauges")
   expect hits.is_over and not descent.is_over and not strain.is_over
   expect 0.3 < hole.fullness < 0.5
+}
+
+test "the gauges show a blow's strain, and warn of a bump from then on" {
+  (speed, strain, is_bump) = each((F32(0.7), "17%", false), (F32(1.5), "36%", true))
+  var world = struck_roof(speed)
+  for _ in 0..120 {
+    world.step(:toward(vec2(21.5, 15)))
+    hits = Readout(world).gauges[2]
+    expect gauge_values(world)[1] == strain
+    expect hits.is_over == is_bump and (hits.fullness == 1) == is_bump
+  }
 }
 
 test "the player is told why a ship that's down hasn't landed" {

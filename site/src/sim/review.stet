@@ -21,8 +21,8 @@ pub fn forgiven_hits(model: Model) -> Int { (model.exhaust * 1300).round().to_in
 pub type Outcome = parked(Marks) | wrecked | gave_up
 
 // A star is given for sparing the legs, for sparing the neighbors, and for standing level with both
-// feet in one bay.
-pub data Marks { is_gentle: Bool, is_tidy: Bool, is_square: Bool }
+// feet in one bay. `is_tidy` is whether its spray was forgiven.
+pub data Marks { is_gentle: Bool, is_tidy: Bool, has_bumped: Bool, is_square: Bool }
 
 pub data Review { name: Text, is_players: Bool, outcome: Outcome }
 
@@ -30,6 +30,7 @@ pub data Review { name: Text, is_players: Bool, outcome: Outcome }
 pub fn Review.new(guest: Visitor) -> Review {
   claim result.is_players == guest.is_players_landing()
   claim (result.outcome is :parked(_)) == (guest.phase == :parked)
+  claim if result.outcome is :parked(marks) { marks.has_bumped == guest.has_bumped }
 
   outcome: Outcome = match guest.phase {
     :parked => :parked(marks_for(guest))
@@ -47,6 +48,7 @@ fn marks_for(guest: Visitor) -> Marks {
   Marks {
     is_gentle: ship.strain <= gentle_strain,
     is_tidy: guest.neighbor_hits <= forgiven_hits(ship.model),
+    has_bumped: guest.has_bumped,
     is_square: is_in_bay and ship.angle.cos() >= level_degrees.to_radians().cos(),
   }
 }
@@ -55,8 +57,14 @@ pub fn Review.stars(self) -> Int {
   claim 0 <= result <= 3
   claim if @outcome is not :parked(_) { result == 0 }
 
+  // A ship that bumped a neighbor has only the other two stars to earn.
+  claim if @outcome is :parked(earned) and earned.has_bumped {
+    result == Int(earned.is_gentle) + Int(earned.is_square)
+  }
+
   :parked(marks) = @outcome else return 0
-  [marks.is_gentle, marks.is_tidy, marks.is_square].count(is_earned => is_earned)
+  spares_neighbors = marks.is_tidy and not marks.has_bumped
+  [marks.is_gentle, spares_neighbors, marks.is_square].count(is_earned => is_earned)
 }
 
 pub fn Review.summary(self) -> Text {
@@ -67,10 +75,17 @@ pub fn Review.summary(self) -> Text {
   }
 }
 
+table complaint(has_bumped: Bool, is_tidy: Bool) -> Str? {
+  true  | false => "bumped and sandblasted the neighbors"
+  true  | true  => "bumped the neighbors"
+  false | false => "sandblasted the neighbors"
+  false | true  => none
+}
+
 fn remark(marks: Marks) -> Text {
   var faults = List<Str>()
   if not marks.is_gentle { faults.push("came down hard") }
-  if not marks.is_tidy { faults.push("sandblasted the neighbors") }
+  if complaint(marks.has_bumped, marks.is_tidy) is some(fault) { faults.push(fault) }
   if not marks.is_square { faults.push("parked crooked") }
   match faults {
     [] => "parked perfectly"

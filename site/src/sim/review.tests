@@ -35,6 +35,9 @@ expect said_of(parked(angle: -0.18, strain: 0.9))
 expect said_of(parked(angle: 0.5, strain: 0.9, hits: 9000))
   == "☆☆☆ Zib's runabout came down hard, sandblasted the neighbors and parked crooked."
 
+expect said_of(Visitor { ..parked(strain: 0.9), has_bumped: true })
+  == "★☆☆ Zib's runabout came down hard and bumped the neighbors."
+
 test "a ship that didn't park gets no stars" {
   expect Review(Visitor { ..parked(), phase: :towed }).stars() == 0
   expect Review(Visitor { ..parked(), phase: :leaving }).outcome == :gave_up

@@ -247,9 +247,14 @@ fn Ship.stand_on_leg(edit self, side: F32, lot: Lot) {
   foot = @unloaded_foot(side)
   squeeze = lot.surface(foot.x) - foot.y
   if squeeze <= 0 or @is_broken() { return }
-  @strain = max(@strain, -@velocity.y / @model.breaking_speed)
+  @bear_impact(-@velocity.y)
   @press_on(foot, min(squeeze, leg_travel), leg_stiffness)
   @press_on(foot, squeeze - leg_travel, hull_stiffness)
+}
+
+// Meeting the ground strains a ship, and so does meeting another hull.
+pub fn Ship.bear_impact(edit self, speed: F32) {
+  @strain = max(@strain, speed / @model.breaking_speed)
 }
 
 // The ground pushes back on a point that has sunk into it, like a damped spring, and grips it.

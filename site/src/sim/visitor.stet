@@ -25,6 +25,9 @@ const towing_delay: F32 = 2
 // A ship whose feet are this far up has a landing still to make.
 const aloft_clearance: F32 = 0.1
 
+// The neighbors forgive a blow that's no faster than this.
+const forgiven_blow: F32 = 1
+
 // What the player is doing: nothing, holding keys, or leading the ship's feet to a place.
 pub type Input = idle | keys(Command) | toward(Vec2)
 
@@ -60,6 +63,11 @@ pub fn Visitor.is_flown_by_player(self) -> Bool { @player_idle is not none }
 
 // Whether the way that it comes down is the player's doing.
 pub fn Visitor.is_players_landing(self) -> Bool { @is_flown_by_player() and @was_flown_aloft }
+
+pub fn Visitor.take_blow(edit self, speed: F32) {
+  @ship.bear_impact(speed)
+  if speed > forgiven_blow { @has_bumped = true }
+}
 
 pub fn Visitor.engine(self) -> Engine {
   Engine { number: @number, nozzle: @ship.nozzle(), outflow: @ship.outflow() }
@@ -111,7 +119,7 @@ pub fn Visitor.step(edit self, input: Input, lot: Lot) {
     not @landing.counts() and not @ship.is_broken()
   }
 
-  claim @number == old @number
+  claim @number == old @number and @has_bumped == old @has_bumped
 
   @waited += tick
   match @phase {

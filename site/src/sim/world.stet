@@ -67,12 +67,15 @@ pub fn World.step(edit self, input: Input) {
   spec has_bumped = (old self).arriving().has_bumped or (old self).is_arrival_bumping()
   claim if @admitted == old @admitted { @arriving().has_bumped == has_bumped }
   claim if @admitted != old @admitted and has_bumped {
-    @latest_review is some(review) and review.stars() <= 2 and @player_stars - old @player_stars <= 2
+    @latest_review is some(review)
+      and review.stars() <= 2
+      and @player_stars - old @player_stars <= 2
   }
 
   @steps += 1
   for guest in @visitors { guest.ship.stir(edit @lot.exhaust) }
   @lot.step(engines: @visitors.map(Visitor.engine))
+  @strike_neighbors()
   @pelt_neighbors()
   traffic.tow_the_pinned(edit @visitors)
   traffic.bump(edit @visitors)
@@ -80,7 +83,9 @@ pub fn World.step(edit self, input: Input) {
 }
 
 spec fn World.is_arrival_bumping(self) -> Bool {
-  any other in @visitors { other.phase == :parked and @arriving().ship.blow_speed(other.ship) > 1 }
+  any other in @visitors {
+    other.phase == :parked and @arriving().ship.blow_speed(other.ship) > 1
+  }
 }
 
 // If it's parked, then it either was among the `earlier` visitors already, or has just landed.
@@ -99,6 +104,13 @@ spec fn is_landed_by_player(guest: Visitor, number: Int, lot: Lot) -> Bool {
 
 spec fn has_landed(guest: Visitor, lot: Lot) -> Bool {
   guest.landing.counts() and guest.ship.is_on_its_feet(lot)
+}
+
+// This comes before the ships push each other apart, which slows them.
+fn World.strike_neighbors(edit self) {
+  parked = @visitors.filter(guest => guest.phase == :parked).map(guest => guest.ship)
+  edit arrival = @visitors[@visitors.size - 1]
+  for neighbor in parked { arrival.take_blow(arrival.ship.blow_speed(neighbor)) }
 }
 
 fn World.pelt_neighbors(edit self) {

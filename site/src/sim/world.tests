@@ -359,3 +359,24 @@ test "a fall onto a neighbor's roof breaks the legs" {
   expect numbered(world, 5)?.phase == :towed
   expect world.latest_review?.outcome == :wrecked and world.player_stars == 0
 }
+
+test "a blow counts from either side and whoever is flying, but only against a parked ship" {
+  (side, speed) = (each(F32(-1), 1), each(F32(1), 1.01, 3))
+  phase = each(Phase.parked, Phase.leaving, Phase.towed)
+  var world = World(1)
+  world.visitors[2].begin(phase)
+  at = world.visitors[2].ship.at + vec2(side * 4.59, 0)
+  world.visitors[5].ship = Ship { model: :runabout, at, velocity: vec2(-side * speed, 0) }
+  world.step(each(Input.idle, aside))
+  expect world.arriving().has_bumped == (phase == :parked and speed > 1)
+  expect world.arriving().ship.strain.is_near(if phase == :parked { speed / 4.2 } else { 0 }, 0.01)
+}
+
+test "a player who rams the camper and then parks is told so, and the next ship isn't blamed" {
+  var world = World(1)
+  run(edit world, :toward(vec2(28.5, 7)), 3)
+  run(edit world, :toward(vec2(20, 7)), 2)
+  world.visitors[5].neighbor_hits = 0
+  expect (park_gently(edit world) else "").contains("bumped the neighbors")
+  expect not world.arriving().has_bumped
+}
