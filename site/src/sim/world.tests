@@ -380,3 +380,23 @@ test "a player who rams the camper and then parks is told so, and the next ship 
   expect (park_gently(edit world) else "").contains("bumped the neighbors")
   expect not world.arriving().has_bumped
 }
+
+// ## Whose stars they are
+
+// Leaves the arriving ship to its autopilot until its feet are this far up.
+pub fn descend_to(edit world: World, clearance: F32) {
+  while world.arriving().ship.clearance(world.lot) > clearance { world.step(:idle) }
+}
+
+test "a tap 15 cm up earns nothing from five landings, though each next ship waits" {
+  set_time_limit(6m)
+  var world = World(1), landings = 0
+  while landings < 5 {
+    descend_to(edit world, 0.15)
+    admitted = world.admitted
+    world.step(:keys(Command {}))
+    while world.admitted == admitted { world.step(:idle) }
+    expect world.player_stars == 0 and world.arriving().pilot.is_waiting()
+    if world.latest_review?.outcome is some(:parked(_)) { landings += 1 }
+  }
+}
