@@ -15,13 +15,12 @@ pub fn terraced(left_mm: Int, right_mm: Int) -> Lot {
 // The first lot without its boulders, and with a hollow that reaches 6 m to either side of x = 32.
 pub fn hollowed(slope: F32) -> Lot {
   fresh = Lot(1)
-  soil = Ground(
-    List.filled_by(640, column => {
-      depth = slope * max(6 - F32(column - 320).abs() / 10, 0)
-      grains = fresh.soil.columns[column]
-      List.filled_by(grains.size - (depth * 50).to_int_clamped(), level => grains[level])
-    })
-  )
+  soil = Ground(List.filled_by(640, column => {
+    depth = slope * max(6 - F32(column - 320).abs() / 10, 0)
+    grains = fresh.soil.columns[column]
+    List.filled_by(grains.size - (depth * 50).to_int_clamped(), level => grains[level])
+  }))
+
   Lot { ..fresh, soil, boulders: [] }
 }
 

@@ -83,6 +83,12 @@ pub fn Ship.clearance(self, lot: Lot) -> F32 {
   max(min(left.y - lot.surface(left.x), right.y - lot.surface(right.x)), 0)
 }
 
+// Each foot is more than this far above whatever is under it.
+pub spec fn Ship.has_feet_above(self, height: F32, lot: Lot) -> Bool {
+  (left, right) = (@foot(-1, lot), @foot(1, lot))
+  left.y - lot.surface(left.x) > height and right.y - lot.surface(right.x) > height
+}
+
 // The points that stand for the hull when it hits something: its rim, its belly and its dome.
 pub fn Ship.outline(self) -> [Vec2; 6] {
   radius = @model.radius

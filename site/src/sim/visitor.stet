@@ -102,10 +102,10 @@ pub fn Visitor.step(edit self, input: Input, lot: Lot) {
     @landing.steady_steps == if @is_steady(lot) { old @landing.steady_steps + 1 } else { 0 }
   }
 
-  // Only input gives the player a ship, and its landing is theirs only once they've had it in the
-  // air.
+  // Only input gives the player a ship, and its landing is theirs only once they've had it with
+  // both feet more than 1 m up.
   claim if @is_flown_by_player() and not old @is_flown_by_player() { input is not :idle }
-  spec is_aloft = (old @ship).clearance(lot) > 0.1
+  spec is_aloft = (old @ship).has_feet_above(1, lot)
   claim if old @phase == :arriving {
     @is_players_landing() == (@is_flown_by_player() and (is_aloft or old @is_players_landing()))
   }
