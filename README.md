@@ -12,7 +12,6 @@ It's written in Stet, and needs a browser that has WebGPU.
 The spec doesn't settle these. Each says what happens today, and then the alternative.
 
 - **Should boulders block the exhaust and the spray?** Both pass through them, so the soil behind a bare boulder is blown away too, which is what lets it sink. Solid ones would shelter that soil.
-- **How much of a landing must be the player's?** One tap while the feet are more than 10 cm up earns all of its stars, even if the autopilot did the rest. It could have to come before the descent.
 - **Should the sky have a ceiling?** The engine cuts out at 30 m, but a ship under full thrust coasts on out of the picture, for ten seconds or more. It could be braked instead.
 
 ## What you can do
@@ -22,7 +21,7 @@ Leave it alone, and the aliens park by themselves, some better than others. Or t
 - **Press and hold** to lead it with the pointer or a finger, and let go to cut the engine. Of several fingers, the earliest leads.
 - **Or use the keys.** ↑, W or Space is thrust, ← and → or A and D steer, and ↓ or S cuts the engine, whatever else is held. Leaving the window lets go of everything, and so does each new ship's arrival.
 
-A landing earns a star for sparing the legs, one for sparing the neighbors, and one for standing level with both feet in a bay. Hovering digs and sprays, and dropping breaks legs, so the trick is to fall and then brake late. A grain that hits a neighbor is charged to the engine that bore on it most when it came loose. The stars are yours only if you had the ship while its feet were more than 10 cm up. A wreck is towed away. You can also just dig, through dust, grit, rust, ice and clay, and roll the boulders into the hole.
+A landing earns a star for sparing the legs, one for sparing the neighbors, and one for standing level with both feet in a bay. Hovering digs and sprays, and dropping breaks legs, so the trick is to fall and then brake late. A grain that hits a neighbor is charged to the engine that bore on it most when it came loose. The stars are yours only if you had the ship while its feet were more than 1 m above the ground under them. Until then, the panel says "Too low for stars" in place of "You're flying". A wreck is towed away. You can also just dig, through dust, grit, rust, ice and clay, and roll the boulders into the hole.
 
 A blow is the arriving ship's hull meeting a parked ship's, whoever is flying. Its speed is how fast the two are closing where they touch, square on to that surface, and counting any spin. It strains the arriving ship as meeting the ground at that speed would. One of more than 1 m/s costs the star for sparing the neighbors, and fills the bar of the "Neighbors hit" gauge, whose figure counts only grains. Touching a ship that's leaving or being towed is no blow.
 
@@ -38,7 +37,7 @@ These are proved, for every input:
 - **A grain lands only when it has come down.** It sets off from the top of its own column, and stays in flight while it's above the soil. Only once it's down can it skip on from there, tumble toward the next column if that's lower, or land on top of the column that it's over. It's counted as gone only if it's past a side of the map, to within a millimeter. That its place is a number at all is checked each time that a flight ends.
 - **Ground erodes only where the exhaust exceeds its resistance.** In a step of the world, a column loses nothing unless the stress on it is greater than its top grain's resistance, and then it loses only that grain. Each soil is harder than those that began above it, and no stress moves bedrock.
 - **A landing counts only on the surface as it now stands.** After every step, a ship whose landing counts is unbroken and not overturned, and has both feet within 10 mm of the soil or of a boulder, and sunk in neither. Each leg reaches that surface, and is squeezed by no more than its 55 cm, give or take 12 mm. A landing comes to count after just 45 steps in a row in which the ship is judged to stand like that, with its engine off, and slower than 0.3 m and 0.15 radians a second.
-- **Only such a landing parks a ship, or earns stars.** A ship that a step parks has its feet on the surface as that same step leaves it. Your stars never go down on a lot, and go up by three at most, only for such a landing of a ship that you're flying and have had in the air. The five ships that are there when the lot opens are placed, and don't land.
+- **Only such a landing parks a ship, or earns stars.** A ship that a step parks has its feet on the surface as that same step leaves it. Your stars never go down on a lot, and go up by three at most, only for such a landing of a ship that you're flying and have had with both feet more than 1 m up. The five ships that are there when the lot opens are placed, and don't land.
 - **You can always take over.** A newcomer starts on autopilot. Any input hands it to you, and no step without input does. Its pilot never gives up in a step that has your input, or with a landing that counts, or with broken legs.
 
 The compiler also refuses any use of the browser's storage.

@@ -46,19 +46,20 @@ pub fn Readout.new(world: World) -> Readout {
 fn status_of(guest: Visitor, lot: Lot) -> Str {
   if guest.ship.is_broken() { return "Legs broken" }
   if guest.landing.counts() { return "Landed" }
-  if guest.is_flown_by_player() { return advice_for(guest.ship, lot) }
+  if guest.is_players_landing() { return advice_for(guest.ship, lot) else "You're flying" }
+  if guest.is_flown_by_player() { return advice_for(guest.ship, lot) else "Too low for stars" }
   if guest.pilot.is_waiting() { "Waiting for you" } else { "On autopilot" }
 }
 
 // Tells the player why a ship that's down hasn't landed.
-fn advice_for(ship: Ship, lot: Lot) -> Str {
+fn advice_for(ship: Ship, lot: Lot) -> Str? {
   feet_down = sides.count(side => ship.foot(side, lot).y <= lot.surface(ship.foot(side, lot).x))
   if feet_down > 0 and ship.throttle > 0.1 { return "Cut the engine" }
   if feet_down < 2 and ship.stance(lot).is_still and ship.clearance(lot) < 1 {
     return "A foot is up"
   }
 
-  "You're flying"
+  none
 }
 
 fn gauges_for(world: World) -> List<Gauge> {

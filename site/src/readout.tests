@@ -1,6 +1,7 @@
 import shading { vec2 }
+import ./sim/autopilot
 import ./sim/ship { Command }
-import ./sim/world { struck_roof }
+import ./sim/world { descend_to, struck_roof }
 
 fn gauge_values(world: World) -> List<Text> { Readout(world).gauges.map(gauge => gauge.value) }
 
@@ -42,7 +43,51 @@ test "the player is told why a ship that's down hasn't landed" {
   standing = Ship { model: :runabout, at: vec2(32, lot.surface(32) + 1.35) }
   expect advice_for(Ship { ..standing, throttle: 0.3 }, lot) == "Cut the engine"
   expect advice_for(Ship { ..standing, angle: 0.3 }, lot) == "A foot is up"
-  expect advice_for(Ship { ..standing, at: vec2(32, 15), throttle: 0.3 }, lot) == "You're flying"
+  expect advice_for(Ship { ..standing, at: vec2(32, 15), throttle: 0.3 }, lot) is none
+}
+
+test "a player who taps a key 15 cm up is told that it's too low, on each of five ships" {
+  set_time_limit(6m)
+  var world = World(1)
+  for number in 5..10 {
+    descend_to(edit world, 0.15)
+    world.step(:keys(Command {}))
+    expect Readout(world).status == "Too low for stars"
+    while world.arriving().number == number { world.step(:idle) }
+  }
+}
+
+// Lowers the arriving ship at 0.8 m/s, and waits until it's reviewed.
+fn land_by_hand(edit world: World) {
+  while world.arriving().ship.clearance(world.lot) > 0.05 {
+    world.step(:keys(autopilot.match_velocity(world.arriving().ship, vec2(0, -0.8))))
+  }
+
+  while world.admitted == 6 { world.step(:keys(Command {})) }
+}
+
+test "a ship that's taken over at 50 cm becomes the player's as it climbs past 1 m" {
+  var world = World(1), clearance: F32 = 0.5
+  descend_to(edit world, clearance)
+  while clearance < 1.5 {
+    world.step(:keys(autopilot.match_velocity(world.arriving().ship, vec2(0, 0.8))))
+    expect Readout(world).status
+      == if clearance > 1 { "You're flying" } else { "Too low for stars" }
+    clearance = world.arriving().ship.clearance(world.lot)
+  }
+
+  land_by_hand(edit world)
+  expect Readout(world).stars == 2 and world.latest_review?.stars() == 2
+}
+
+// The page shows a lot from its first second on, so its six seconds are the world's seven.
+test "the first ship's stars are the player's if they take it over as it hovers" {
+  var world = World(1)
+  for _ in 0..each(6, 7) * 60 { world.step(:idle) }
+  world.step(:keys(Command {}))
+  expect Readout(world).status == "You're flying"
+  land_by_hand(edit world)
+  expect Readout(world).stars == 2 and world.latest_review?.stars() == 2
 }
 
 test "a ship is counted as parked, and said to have landed, only while its landing counts" {

@@ -22,8 +22,8 @@ const patience_seconds: F32 = 50
 
 const towing_delay: F32 = 2
 
-// A ship whose feet are this far up has a landing still to make.
-const aloft_clearance: F32 = 0.1
+// A ship whose feet are more than this far up has a landing still to make.
+const aloft_clearance: F32 = 1
 
 // The neighbors forgive a blow that's no faster than this.
 const forgiven_blow: F32 = 1
@@ -37,7 +37,7 @@ pub type Phase = arriving | parked | leaving | towed
 // - `waited`, `settled` and `stranded` are the seconds that it has spent in this phase, landed and
 //   wrecked.
 // - `player_idle` is the seconds since the player's last input, or none if the autopilot is flying.
-// - `was_flown_aloft` is whether the ship has been in the air since the player took it over.
+// - `was_flown_aloft` is whether the ship has been aloft since the player took it over.
 // - `neighbor_hits` counts the grains that its arrival threw at parked ships.
 // - `has_bumped` is whether its arrival has struck a parked ship hard enough to cost a star.
 pub data Visitor {

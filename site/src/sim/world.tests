@@ -144,6 +144,7 @@ test "falling and then braking late earns all three stars, with nothing but the 
 test "a landing's stars are added to those that the player has, once" {
   var world = World(1)
   world.player_stars = 4
+  world.step(:keys(Command {}))
   world.visitors[5].ship.at.y -= 4.3
   run(edit world, :keys(Command {}), 7)
   expect world.admitted == 7 and world.player_stars == 7
@@ -213,6 +214,7 @@ test "however wildly the player flies, every ship stays in reach and the dust co
 
 test "a ship that's knocked off its feet in the step that would park it isn't parked" {
   var world = World(1)
+  world.step(:keys(Command {}))
   world.visitors[5].ship.at.y -= 4.3
   var before = copy world
   while world.admitted == 6 {
