@@ -1,3 +1,5 @@
+import ../sim/ship { Command, Ship, sides }
+
 test "in any window, the picture isn't stretched, stays on the map and has the ground in it" {
   aspect = each(F32(0.45), 1, 1.6, 2.4, 5)
   frame =
@@ -36,4 +38,38 @@ test "in any window, the camera settles with the whole ship in view, up to where
     seen = (corner - frame.top_left) / frame.size
     expect 0 <= seen.x <= 1 and 0 <= seen.y <= 1
   }
+}
+
+// These points surround all that's drawn of any model: its feet, its rim, its load and its dome.
+fn extremes_of(ship: Ship) -> List<Vec2> {
+  sides.flat_map(side => [
+    ship.unloaded_foot(side),
+    ship.place_of(vec2(side * ship.model.radius, 0)),
+    ship.place_of(vec2(side * ship.model.radius, 0.9)),
+    ship.place_of(vec2(side * 0.75 * ship.model.radius, 1.55)),
+  ])
+}
+
+fn is_in_view(ship: Ship, frame: Camera2d) -> Bool {
+  extremes_of(ship).all(point => {
+    seen = (point - frame.top_left) / frame.size
+    0 <= seen.x <= 1 and 0 <= seen.y <= 1
+  })
+}
+
+test "a ship stays in the picture, unharmed, through ten seconds of full thrust" {
+  aspect: F32 = each(F32(1200) / 700, 390.0 / 800, 800.0 / 360)
+  steer = each(F32(0), 1)
+  var world = World(1)
+  for _ in 0..each(0, 60) { world.step(:idle) }
+  var camera = Camera(world)
+  for _ in 0..600 {
+    world.step(:keys(Command { thrust: 1, steer }))
+    camera.follow(world)
+    expect is_in_view(world.arriving().ship, camera.frame(aspect))
+  }
+
+  ship = world.arriving().ship
+  expect ship.strain == 0 and ship.at.y >= 24.5
+  expect ship.at.x.is_near(if steer == 0 { 28.5 } else { 61.9 }, 0.5)
 }
