@@ -1,4 +1,6 @@
-import ../sim/ship { Command, Ship, sides }
+import ../sim/ship { Command, Model, Ship, sides }
+import ../sim/visitor { Input }
+import ../sim/world { arriving_alone }
 
 test "in any window, the picture isn't stretched, stays on the map and has the ground in it" {
   aspect = each(F32(0.45), 1, 1.6, 2.4, 5)
@@ -72,4 +74,37 @@ test "a ship stays in the picture, unharmed, through ten seconds of full thrust"
   ship = world.arriving().ship
   expect ship.strain == 0 and ship.at.y >= 24.5
   expect ship.at.x.is_near(if steer == 0 { 28.5 } else { 61.9 }, 0.5)
+}
+
+type Altitude = Int where 5 <= it <= 24
+type Move = climb | climb_left | climb_right | point_overhead | coast
+type Moves = List<Move> where it.size <= 8
+
+table input_for(move: Move) -> Input {
+  :climb          => :keys(Command { thrust: 1 })
+  :climb_left     => :keys(Command { thrust: 1, steer: -1 })
+  :climb_right    => :keys(Command { thrust: 1, steer: 1 })
+  :point_overhead => :toward(vec2(32, 60))
+  :coast          => :keys(Command {})
+}
+
+// Each move lasts a second.
+test "however any ship is flown, it never leaves by the top of any window" (
+  model: Model,
+  altitude: Altitude,
+  moves: Moves,
+) {
+  set_time_limit(6m)
+  var world = arriving_alone(Ship { model, at: vec2(32, F32(altitude)) }), camera = Camera(world)
+  for move in moves + List.filled(8, Move.climb) {
+    for _ in 0..60 {
+      world.step(input_for(move))
+      if world.arriving().number != 5 { return }
+      camera.follow(world)
+      for aspect in [F32(0.45), 1, 1.6, 2, 2.3, 2.6] {
+        top = camera.frame(aspect).top_left.y
+        expect extremes_of(world.arriving().ship).all(point => point.y <= top)
+      }
+    }
+  }
 }

@@ -402,3 +402,14 @@ test "a tap 15 cm up earns nothing from five landings, though each next ship wai
     if world.latest_review?.outcome is some(:parked(_)) { landings += 1 }
   }
 }
+
+// ## The ceiling
+
+// A lot with a hollow down to the bedrock at x = 32, and no ship but this arriving one.
+pub fn arriving_alone(ship: Ship) -> World {
+  var world = World(1)
+  world.lot = hollowed(0.7)
+  world.visitors.remove_range(0, 5)
+  world.visitors[0].ship = ship
+  world
+}
