@@ -12,7 +12,6 @@ It's written in Stet, and needs a browser that has WebGPU.
 The spec doesn't settle these. Each says what happens today, and then the alternative.
 
 - **Should boulders block the exhaust and the spray?** Both pass through them, so the soil behind a bare boulder is blown away too, which is what lets it sink. Solid ones would shelter that soil.
-- **Should the sky have a ceiling?** The engine cuts out at 30 m, but a ship under full thrust coasts on out of the picture, for ten seconds or more. It could be braked instead.
 
 ## What you can do
 
@@ -20,6 +19,8 @@ Leave it alone, and the aliens park by themselves, some better than others. Or t
 
 - **Press and hold** to lead it with the pointer or a finger, and let go to cut the engine. Of several fingers, the earliest leads.
 - **Or use the keys.** ↑, W or Space is thrust, ← and → or A and D steer, and ↓ or S cuts the engine, whatever else is held. Leaving the window lets go of everything, and so does each new ship's arrival.
+
+The arriving ship has a ceiling at 25 m, half a meter above where it waits for you. Its climb is braked as it nears that, with no harm, and it can still be steered there. New ships come in from above it, and the others leave through it.
 
 A landing earns a star for sparing the legs, one for sparing the neighbors, and one for standing level with both feet in a bay. Hovering digs and sprays, and dropping breaks legs, so the trick is to fall and then brake late. A grain that hits a neighbor is charged to the engine that bore on it most when it came loose. The stars are yours only if you had the ship while its feet were more than 1 m above the ground under them. Until then, the panel says "Too low for stars" in place of "You're flying". A wreck is towed away. You can also just dig, through dust, grit, rust, ice and clay, and roll the boulders into the hole.
 
@@ -54,7 +55,7 @@ The proofs don't say that anything has to happen. That soil does blow away, that
 - A ship that leaves doesn't lift a neighbor by more than 1 m, or knock it over, on generated pairs of ships in a hollow.
 - An arrival is charged with its own spray, and not with another ship's.
 - The gauges and the controls. Tests on the page use every key, the mouse, two fingers, an interrupted touch and a lost focus.
-- The panels fit a phone, and the camera keeps a ship in view up to the height where it waits. In a window that's more than 2.6 times as wide as it's high, the picture has a margin at each side.
+- The panels fit a phone, and no climb takes the arriving ship out of the top of the picture. In a window that's more than 2.6 times as wide as it's high, the picture has a margin at each side.
 - The picture. Tests open the page with a GPU, and look for each soil, the boulders, ships and their pilots, flame, gas, spray, a crater, scuffs, the beacon and the tow beam. That GPU is drawn in software, so the frame rate on a real one hasn't been measured.
 
 Some of what's drawn is only for show. A flying grain is drawn as three specks and a puff, the scuffs on a hull hold no grains, and grains pass in front of boulders without hitting them.

@@ -47,7 +47,7 @@ fn extremes_of(ship: Ship) -> List<Vec2> {
   sides.flat_map(side => [
     ship.unloaded_foot(side),
     ship.place_of(vec2(side * ship.model.radius, 0)),
-    ship.place_of(vec2(side * ship.model.radius, 0.9)),
+    ship.place_of(vec2(side * 0.9 * ship.model.radius, 0.9)),
     ship.place_of(vec2(side * 0.75 * ship.model.radius, 1.55)),
   ])
 }

@@ -26,6 +26,10 @@ const leg_stiffness: F32 = 9
 const hull_stiffness: F32 = 60
 const side_power: F32 = 3.4
 
+// Under a ceiling, a ship climbs by at most this share of its headroom in a second. Any faster, and
+// it would outrun the camera in a wide window.
+const headroom_rate: F32 = 0.45
+
 // `thrust` runs from 0 to 1, and `steer` from -1, which is left, to 1.
 pub data Command { thrust: F32 = 0, steer: F32 = 0 }
 
@@ -216,7 +220,7 @@ pub spec fn Ship.is_at_rest(self) -> Bool {
 
 // ## Moving
 
-pub fn Ship.step(edit self, command: Command, lot: Lot) {
+pub fn Ship.step(edit self, command: Command, lot: Lot, ceiling: F32? = none) {
   obeyed = if @is_broken() { Command {} } else { command }
   @ease_throttle(obeyed.thrust)
   @velocity += (direction(@angle).perpendicular() * (@throttle * @model.power) - vec2(0, gravity))
@@ -229,6 +233,7 @@ pub fn Ship.step(edit self, command: Command, lot: Lot) {
     @press_on(point, lot.surface(point.x) - point.y, hull_stiffness)
   }
 
+  if ceiling is some(height) { @brake_under(height) }
   @at += @velocity * tick
   @angle += @spin * tick
   @stay_over_map()
@@ -276,6 +281,11 @@ fn Ship.press_on(edit self, point: Vec2, depth: F32, stiffness: F32) {
 pub fn Ship.push(edit self, point: Vec2, force: Vec2) {
   @velocity += force * tick
   @spin += (point - @at).cross(force) / (0.45 * @model.radius * @model.radius) * tick
+}
+
+// A ship that's above the ceiling, as a newcomer is, keeps sinking toward it.
+fn Ship.brake_under(edit self, ceiling: F32) {
+  @velocity.y = min(@velocity.y, (ceiling - @at.y) * headroom_rate)
 }
 
 fn Ship.stay_over_map(edit self) {

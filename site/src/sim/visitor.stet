@@ -11,6 +11,10 @@ import ./ship { Command, Ship }
 // Ships come and go at this height, which is above the picture.
 pub const sky_top: F32 = 30
 
+// An arriving ship's center can't climb past this. It's just above where a ship waits, and 3 m
+// below the top of the widest window.
+const ceiling: F32 = 25
+
 // An arrival is over once its landing has counted for this long, so that its dust can come down.
 const settling_seconds: F32 = 2.5
 
@@ -152,8 +156,7 @@ fn Visitor.arrive(edit self, input: Input, lot: Lot) {
     :idle => @pilot.land(@ship, bays.middle_of(@bay), @landing.counts(), lot)
   }
 
-  // The engine cuts out at the top of the sky, so the player can't fly out of reach.
-  @ship.step(if @ship.at.y > sky_top { Command { ..command, thrust: 0 } } else { command }, lot)
+  @ship.step(command, lot, ceiling: ceiling)
   @settled = if @landing.counts() and command.thrust == 0 { @settled + tick } else { 0 }
 }
 

@@ -1,9 +1,11 @@
 import ./lot { terraced }
+import ./ship { Model }
 
 const flat = terraced(4000, 4000)
 const aloft = Ship { model: :runabout, at: vec2(28.5, 15) }
 const standing = Ship { model: :runabout, at: vec2(28.5, 5.37) }
 const cut: Input = :keys(Command {})
+const full_thrust: Input = :keys(Command { thrust: 1 })
 
 fn arriving(ship: Ship) -> Visitor {
   Visitor { number: 0, ship, bay: 3, pilot: Autopilot(:careful) }
@@ -142,9 +144,48 @@ test "a ship that can't get away is towed after 20 seconds" {
   expect guest.phase == :towed
 }
 
-test "the player flies only the arriving ship, and not above the top of the sky" {
-  thrust: Input = :keys(Command { thrust: 1 })
-  expect would_thrust(arriving(Ship { ..aloft, at: vec2(28.5, 29.9) }), thrust)
-  expect not would_thrust(arriving(Ship { ..aloft, at: vec2(28.5, 30.1) }), thrust)
-  expect not would_thrust(Visitor { ..arriving(standing), phase: :parked }, thrust)
+test "the player flies only the arriving ship" {
+  expect would_thrust(arriving(aloft), full_thrust)
+  expect not would_thrust(Visitor { ..arriving(standing), phase: :parked }, full_thrust)
+}
+
+test "a climb is braked smoothly, and ends at the ceiling with no bounce and no strain" {
+  model = each(Model.all)
+  var guest = arriving(Ship { model, at: vec2(28.5, each(F32(6), 15, 24)), throttle: 1 })
+  for _ in 0..20 * 60 {
+    before = copy guest.ship
+    guest.step(full_thrust, flat)
+    expect before.at.y <= guest.ship.at.y <= 25
+
+    // It's slowed no harder than its own engine could push it.
+    expect before.velocity.y - guest.ship.velocity.y <= model.power / 60
+  }
+
+  expect guest.ship.at.y > 24.9 and guest.ship.strain == 0
+}
+
+test "a newcomer comes in from above, and full thrust can't keep it there" {
+  var guest = arriving(Ship { model: each(Model.all), at: vec2(28.5, 29), velocity: vec2(0, -4) })
+  for _ in 0..10 * 60 {
+    before = copy guest.ship
+    guest.step(full_thrust, flat)
+    expect guest.ship.at.y <= max(before.at.y, 25)
+    expect (guest.ship.velocity.y - before.velocity.y).abs() < 0.1
+  }
+
+  expect guest.ship.at.y.is_near(25, 0.1)
+}
+
+test "a ship can be steered at the ceiling" {
+  steer = each(F32(-1), 1)
+  var guest = arriving(Ship { ..aloft, at: vec2(28.5, 25), throttle: 1 })
+  for _ in 0..120 { guest.step(:keys(Command { thrust: 1, steer }), flat) }
+  expect (guest.ship.at.x - 28.5) * steer > 5 and guest.ship.at.y == 25
+}
+
+test "a ship that's leaving or towed goes out through the top" {
+  phase = each(Phase.leaving, Phase.towed)
+  var guest = Visitor { ..arriving(standing), phase }
+  for _ in 0..12 * 60 { guest.step(:idle, flat) }
+  expect guest.is_gone() and guest.phase == phase
 }

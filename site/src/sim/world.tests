@@ -413,3 +413,10 @@ pub fn arriving_alone(ship: Ship) -> World {
   world.visitors[0].ship = ship
   world
 }
+
+test "full thrust at the ceiling stirs no dust" {
+  var world = World(1)
+  world.visitors[5].ship = Ship { model: each(Model.all), at: vec2(28.5, 25) }
+  run(edit world, :keys(Command { thrust: 1 }), 15)
+  expect world.lot.soil.loosened == 0
+}
