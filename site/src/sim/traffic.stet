@@ -120,11 +120,34 @@ fn random_temper(edit rng: Rng) -> Temper {
   }
 }
 
-// Both lists have the same visitors, each in the same phase.
+// Both lists have the same visitors, each in the same phase and with the same record of bumps.
 pub spec fn are_same_stays(earlier: [Visitor], later: [Visitor]) -> Bool {
   earlier.size == later.size and every index in 0..later.size {
-    later[index].number == earlier[index].number and later[index].phase == earlier[index].phase
+    later[index].number == earlier[index].number
+      and later[index].phase == earlier[index].phase
+      and later[index].has_bumped == earlier[index].has_bumped
   }
+}
+
+// The ship is striking a parked one at more than 1 m/s.
+pub spec fn is_bumping(ship: Ship, visitors: [Visitor]) -> Bool {
+  any other in visitors { other.phase == :parked and ship.blow_speed(other.ship) > 1 }
+}
+
+// The speed of the hardest blow that a ship is striking on a parked one, or 0 if there's none.
+pub fn hardest_blow(ship: Ship, visitors: [Visitor]) -> F32 {
+  claim (result > 1) == is_bumping(ship, visitors)
+
+  var hardest: F32 = 0
+  for index, other in visitors {
+    invariant hardest >= 0 and (hardest > 1) == is_bumping(ship, visitors[..index])
+
+    if other.phase != :parked { continue }
+    speed = ship.blow_speed(other.ship)
+    if speed > hardest { hardest = speed }
+  }
+
+  hardest
 }
 
 pub fn are_touching(first: Ship, second: Ship) -> Bool {
@@ -134,6 +157,12 @@ pub fn are_touching(first: Ship, second: Ship) -> Bool {
 
 // A ship that's leaving can't move a parked one, so it's towed if it can't slip out from under it.
 pub fn tow_the_pinned(edit visitors: [Visitor]) {
+  claim every index, guest in old visitors {
+    identical(visitors[index], guest)
+      or (guest.phase == :leaving
+        and identical(visitors[index], Visitor { ..guest, phase: :towed, waited: 0 }))
+  }
+
   for index in 0..visitors.size {
     if is_pinned(visitors[index], visitors) { visitors[index].begin(:towed) }
   }

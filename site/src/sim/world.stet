@@ -64,7 +64,8 @@ pub fn World.step(edit self, input: Input) {
 
   // An arrival is marked just when it strikes a parked ship at more than 1 m/s. It keeps the mark
   // until it's reviewed, and then can't have all three stars.
-  spec has_bumped = (old self).arriving().has_bumped or (old self).is_arrival_bumping()
+  spec arrival = (old self).arriving()
+  spec has_bumped = arrival.has_bumped or traffic.is_bumping(arrival.ship, old @visitors)
   claim if @admitted == old @admitted { @arriving().has_bumped == has_bumped }
   claim if @admitted != old @admitted and has_bumped {
     @latest_review is some(review)
@@ -75,17 +76,12 @@ pub fn World.step(edit self, input: Input) {
   @steps += 1
   for guest in @visitors { guest.ship.stir(edit @lot.exhaust) }
   @lot.step(engines: @visitors.map(Visitor.engine))
-  @strike_neighbors()
+  blow = traffic.hardest_blow(@arriving().ship, @visitors)
+  @visitors[@visitors.size - 1].take_blow(blow)
   @pelt_neighbors()
   traffic.tow_the_pinned(edit @visitors)
   traffic.bump(edit @visitors)
   @direct_traffic(input)
-}
-
-spec fn World.is_arrival_bumping(self) -> Bool {
-  any other in @visitors {
-    other.phase == :parked and @arriving().ship.blow_speed(other.ship) > 1
-  }
 }
 
 // If it's parked, then it either was among the `earlier` visitors already, or has just landed.
@@ -104,13 +100,6 @@ spec fn is_landed_by_player(guest: Visitor, number: Int, lot: Lot) -> Bool {
 
 spec fn has_landed(guest: Visitor, lot: Lot) -> Bool {
   guest.landing.counts() and guest.ship.is_on_its_feet(lot)
-}
-
-// This comes before the ships push each other apart, which slows them.
-fn World.strike_neighbors(edit self) {
-  parked = @visitors.filter(guest => guest.phase == :parked).map(guest => guest.ship)
-  edit arrival = @visitors[@visitors.size - 1]
-  for neighbor in parked { arrival.take_blow(arrival.ship.blow_speed(neighbor)) }
 }
 
 fn World.pelt_neighbors(edit self) {
@@ -138,6 +127,14 @@ fn World.direct_traffic(edit self, input: Input) {
     any guest in @visitors {
       is_landed_by_player(guest, (old self).arriving().number, @lot)
     }
+  }
+
+  spec has_bumped = (old self).arriving().has_bumped
+  claim if @admitted == old @admitted { @arriving().has_bumped == has_bumped }
+  claim if @admitted != old @admitted and has_bumped {
+    @latest_review is some(verdict)
+      and verdict.stars() <= 2
+      and @player_stars - old @player_stars <= 2
   }
 
   for edit guest in @visitors { guest.step(input, @lot) }
