@@ -120,13 +120,22 @@ fn random_temper(edit rng: Rng) -> Temper {
   }
 }
 
-// Both lists have the same visitors, each in the same phase and with the same record of bumps.
+// Both lists have the same visitors, which may only have been pelted or pushed.
 pub spec fn are_same_stays(earlier: [Visitor], later: [Visitor]) -> Bool {
-  earlier.size == later.size and every index in 0..later.size {
-    later[index].number == earlier[index].number
-      and later[index].phase == earlier[index].phase
-      and later[index].has_bumped == earlier[index].has_bumped
-  }
+  earlier.size == later.size
+    and every index in 0..later.size { is_same_stay(earlier[index], later[index]) }
+}
+
+spec fn is_same_stay(earlier: Visitor, later: Visitor) -> Bool {
+  later.number == earlier.number
+    and later.phase == earlier.phase
+    and later.has_bumped == earlier.has_bumped
+    and later.is_players_landing() == earlier.is_players_landing()
+    and identical(later.ship, Ship {
+      ..earlier.ship,
+      velocity: later.ship.velocity,
+      spin: later.ship.spin,
+    })
 }
 
 // The ship is striking a parked one at more than 1 m/s.

@@ -73,6 +73,11 @@ pub fn World.step(edit self, input: Input) {
       and @player_stars - old @player_stars <= 2
   }
 
+  // A landing becomes the player's only in a step that begins with both feet more than 1 m up.
+  claim if @arriving().is_players_landing() or @player_stars > old @player_stars {
+    arrival.is_players_landing() or arrival.ship.has_feet_above(1, @lot)
+  }
+
   @steps += 1
   for guest in @visitors { guest.ship.stir(edit @lot.exhaust) }
   @lot.step(engines: @visitors.map(Visitor.engine))
@@ -129,12 +134,16 @@ fn World.direct_traffic(edit self, input: Input) {
     }
   }
 
-  spec has_bumped = (old self).arriving().has_bumped
-  claim if @admitted == old @admitted { @arriving().has_bumped == has_bumped }
-  claim if @admitted != old @admitted and has_bumped {
+  spec arrival = (old self).arriving()
+  claim if @admitted == old @admitted { @arriving().has_bumped == arrival.has_bumped }
+  claim if @admitted != old @admitted and arrival.has_bumped {
     @latest_review is some(verdict)
       and verdict.stars() <= 2
       and @player_stars - old @player_stars <= 2
+  }
+
+  claim if @arriving().is_players_landing() or @player_stars > old @player_stars {
+    arrival.is_players_landing() or arrival.ship.has_feet_above(1, @lot)
   }
 
   for edit guest in @visitors { guest.step(input, @lot) }
