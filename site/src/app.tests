@@ -386,6 +386,35 @@ test "a landing that the player makes earns stars until a new lot, and the next 
   expect tab.texts(css(".stars")) == ["★ 0"]
 }
 
+test "the gauge warns when the ship is steered into the camper" {
+  set_time_limit(12m)
+  tab = open_undrawn()
+  tab.key_down("left")
+  tab.key_down("up")
+  wait(500ms)
+  tab.key_up("up")
+  expect not tab.texts(css(".gauge.over dt")).has("Neighbors hit")
+  wait(1200ms)
+  expect tab.texts(css(".gauge.over dt")).has("Neighbors hit")
+  expect tab.bounding_boxes(css(".bar span"))[2].width == tab.bounding_boxes(css(".bar"))[2].width
+}
+
+test "the panel says that a ship is too low for stars, until it's flown back up" {
+  set_time_limit(12m)
+  tab = open_undrawn()
+  var twin = opened_twin()
+  while twin.world.arriving().ship.clearance(twin.world.lot) > 0.6 {
+    wait(250ms)
+    run(edit twin, :idle, 0.25)
+  }
+
+  tab.key_down("up")
+  wait(100ms)
+  expect tab.texts(css("h2 small")) == ["Too low for stars"]
+  wait(1500ms)
+  expect tab.texts(css("h2 small")) == ["You're flying"]
+}
+
 // Holds something down until the first ship's arrival is over, and for half a second more.
 fn hold_past_first_ship(tab: BrowserTab) {
   tab.set_frame_rate(20)
