@@ -7,12 +7,6 @@ It's written in Stet, and needs a browser that has WebGPU.
     stet run    # serves it at http://127.0.0.1:8080
     stet prove --thorough && stet test --thorough --scripts
 
-## Open questions
-
-The spec doesn't settle these. Each says what happens today, and then the alternative.
-
-- **Should boulders block the exhaust and the spray?** Both pass through them, so the soil behind a bare boulder is blown away too, which is what lets it sink. Solid ones would shelter that soil.
-
 ## What you can do
 
 Leave it alone, and the aliens park by themselves, some better than others. Or take over the arriving ship at any time:
@@ -22,7 +16,7 @@ Leave it alone, and the aliens park by themselves, some better than others. Or t
 
 The arriving ship has a ceiling at 25 m, half a meter above where it waits for you. Its climb is braked as it nears that, with no harm, and it can still be steered there. New ships come in from above it, and the others leave through it.
 
-A landing earns a star for sparing the legs, one for sparing the neighbors, and one for standing level with both feet in a bay. Hovering digs and sprays, and dropping breaks legs, so the trick is to fall and then brake late. A grain that hits a neighbor is charged to the engine that bore on it most when it came loose. The stars are yours only if you had the ship while its feet were more than 1 m above the ground under them. Until then, the panel says "Too low for stars" in place of "You're flying". A wreck is towed away. You can also just dig, through dust, grit, rust, ice and clay, and roll the boulders into the hole.
+A landing earns a star for sparing the legs, one for sparing the neighbors, and one for standing level with both feet in a bay. Hovering digs and sprays, and dropping breaks legs, so the trick is to fall and then brake late. A grain that hits a neighbor is charged to the engine that bore on it most when it came loose. The stars are yours only if you had the ship while its feet were more than 1 m above the ground under them. Until then, the panel says "Too low for stars" in place of "You're flying". A wreck is towed away. You can also just dig, through dust, grit, rust, ice and clay, and roll the boulders into the hole. Exhaust and spray pass through boulders, so the soil behind a bare one is blown away too, which lets it sink.
 
 A blow is the arriving ship's hull meeting a parked ship's, whoever is flying. Its speed is how fast the two are closing where they touch, square on to that surface, and counting any spin. It strains the arriving ship as meeting the ground at that speed would. One of more than 1 m/s costs the star for sparing the neighbors, and fills the bar of the "Neighbors hit" gauge, whose figure counts only grains. Touching a ship that's leaving or being towed is no blow.
 
@@ -39,11 +33,12 @@ These are proved, for every input:
 - **Ground erodes only where the exhaust exceeds its resistance.** In a step of the world, a column loses nothing unless the stress on it is greater than its top grain's resistance, and then it loses only that grain. Each soil is harder than those that began above it, and no stress moves bedrock.
 - **A landing counts only on the surface as it now stands.** After every step, a ship whose landing counts is unbroken and not overturned, and has both feet within 10 mm of the soil or of a boulder, and sunk in neither. Each leg reaches that surface, and is squeezed by no more than its 55 cm, give or take 12 mm. A landing comes to count after just 45 steps in a row in which the ship is judged to stand like that, with its engine off, and slower than 0.3 m and 0.15 radians a second.
 - **Only such a landing parks a ship, or earns stars.** A ship that a step parks has its feet on the surface as that same step leaves it. Your stars never go down on a lot, and go up by three at most, only for such a landing of a ship that you're flying and have had with both feet more than 1 m up. The five ships that are there when the lot opens are placed, and don't land.
+- **A bump costs a star.** An arrival is marked just when it strikes a parked ship at more than 1 m/s. It keeps that mark until it's reviewed, and can then earn only the stars for its legs and its bay.
 - **You can always take over.** A newcomer starts on autopilot. Any input hands it to you, and no step without input does. Its pilot never gives up in a step that has your input, or with a landing that counts, or with broken legs.
 
 The compiler also refuses any use of the browser's storage.
 
-The proofs stop at four things, which they take as given and which are only tested: the stress that the gas puts on each column, the velocity of a loose grain, where a ship's unloaded legs end, and the height of a boulder's top. The rules about a step are proved of `World.step`, which is the only way to change a world today, so a second way would need them too. Those about the 45 steps, and about whose ship it is, are proved of `Visitor.step` and `traffic.admit`.
+The proofs stop at five things, which they take as given and which are only tested: the stress that the gas puts on each column, the velocity of a loose grain, where a ship's unloaded legs end, the height of a boulder's top, and whether two hulls touch and how fast. The rules about a step belong on `World.step`, which is the only way to change a world, so a second way would need them too. Those about the 45 steps, and about taking over, are proved of `Visitor.step` and `traffic.admit`.
 
 The proofs don't say that anything has to happen. That soil does blow away, that each grain and ship moves once in a step, that a ship whose feet are down is judged to stand, and that it's then parked and given the right stars, are only tested. So is the rest:
 
@@ -53,12 +48,14 @@ The proofs don't say that anything has to happen. That soil does blow away, that
 - Ships keep arriving, and can still stand on the lot after ten minutes of craters.
 - A newcomer's bay is left clear for it, and it gives way to ships that are taking off. The handover, giving up and towing each come on time.
 - A ship that leaves doesn't lift a neighbor by more than 1 m, or knock it over, on generated pairs of ships in a hollow.
+- A blow strains the ship as the ground would, and the review and the gauge tell of a bump.
+- The ceiling brakes each model smoothly, with no bounce, strain or spray.
 - An arrival is charged with its own spray, and not with another ship's.
 - The gauges and the controls. Tests on the page use every key, the mouse, two fingers, an interrupted touch and a lost focus.
 - The panels fit a phone, and no climb takes the arriving ship out of the top of the picture. In a window that's more than 2.6 times as wide as it's high, the picture has a margin at each side.
 - The picture. Tests open the page with a GPU, and look for each soil, the boulders, ships and their pilots, flame, gas, spray, a crater, scuffs, the beacon and the tow beam. That GPU is drawn in software, so the frame rate on a real one hasn't been measured.
 
-Some of what's drawn is only for show. A flying grain is drawn as three specks and a puff, the scuffs on a hull hold no grains, and grains pass in front of boulders without hitting them.
+Some of what's drawn is only for show. A flying grain is drawn as three specks and a puff, and the scuffs on a hull hold no grains.
 
 ## The code
 
