@@ -20,9 +20,39 @@ A landing earns a star for sparing the legs, one for sparing the neighbors, and 
 
 A blow is the arriving ship's hull meeting a parked ship's, whoever is flying. Its speed is how fast the two are closing where they touch, square on to that surface, and counting any spin. It strains the arriving ship as meeting the ground at that speed would. One of more than 1 m/s costs the star for sparing the neighbors, and fills the bar of the "Neighbors hit" gauge, whose figure counts only grains. Touching a ship that's leaving or being towed is no blow.
 
-A ship is parked, and reviewed, once its landing has counted for two and a half seconds with no thrust. The autopilot takes back a ship that you leave for eight seconds, unless it has landed. A pilot gives up and leaves if it hasn't landed or crashed 50 seconds after it came, or after you last flew it. "New lot" starts over on fresh ground, with no stars. Nothing is saved.
+A ship is parked, and reviewed, once its landing has counted for two and a half seconds with no thrust. The autopilot takes back a ship that you leave for eight seconds, unless it has landed. A pilot gives up and leaves if it hasn't landed or crashed 50 seconds after it came, or after you last flew it. "New lot" starts over on fresh ground, with no stars. No lot is saved.
 
 A ship that leaves never pushes a parked one. It slips past, or is towed if it's still touching one after five seconds. Its exhaust does still move the soil and the boulders that its neighbors stand on.
+
+## The job
+
+The page opens in free play. "Take the job" makes you the diner's valet, on a fresh copy of the first lot, with its five parked ships and no stars. "Quit" goes back to free play on a new lot, and reloading ends a job too.
+
+A job is five shifts of six ships. Craters, debris and parked ships carry over from one shift to the next, but spare stars don't.
+
+| Shift | Ships, in turn | Quota |
+|-|-|-|
+| 1 | scooter, runabout | 8 |
+| 2 | runabout | 10 |
+| 3 | runabout, camper | 12 |
+| 4 | camper, hauler | 13 |
+| 5 | hauler | 14 |
+
+Every ship comes in from above, and waits ten seconds for you before its autopilot goes on. Each uses one turn, however its arrival ends, and only the stars that are yours count. A panel shows the shift, the ship's turn, the shift's stars against its quota, and the wrecks.
+
+**The marked bay.** On the job, the star for standing level in a bay needs the marked one. A ship that's level with both feet in another has "parked in the wrong bay". While the middle of the marked bay is out of the picture, an arrow at that edge points to it. Free play has no arrow.
+
+**Wrecks.** The third arriving ship to be wrecked ends the job as the tow beam takes it, whoever was flying, and even with the quota met. Giving up is no wreck, and nor is the towing of a parked or leaving ship.
+
+**The card.** When a shift or the job ends, the whole lot stands still behind a card. It gives each review of that shift with the stars that you got, the shift's stars against its quota, and the job's total.
+
+- With the quota met, it offers "Next shift", which goes on from just where the lot stopped, and "Quit".
+- With the quota missed, or a third wreck, it says "You're fired", and why. If it's both, it blames the wrecks.
+- With the fifth quota met, it says "Valet of the month".
+
+Those two endings offer "Try again", which starts a new job, and "Free play", on a new lot. Enter presses a card's first button, unless you've moved to the second with Tab. No flying key presses either, and nor does a finger that was already down. Escape leaves the card up.
+
+**The best.** The highest total that any card has shown is kept in this browser, and shown as "Best 27", in free play too. Nothing else is stored. A card that beats it says "New best!". A tie doesn't, and a total of 0 is never a best. If the storage is refused, or holds what no job could have scored, the page starts with no best and plays as usual. A best that can't be stored lasts until the page is reloaded.
 
 ## Its rules
 
