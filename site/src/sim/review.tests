@@ -38,6 +38,16 @@ expect said_of(parked(angle: 0.5, strain: 0.9, hits: 9000))
 expect said_of(Visitor { ..parked(strain: 0.9), has_bumped: true })
   == "★☆☆ Zib's runabout came down hard and bumped the neighbors."
 
+fn said_on_job(guest: Visitor) -> Text { Review(guest, needs_marked_bay: true).summary() }
+
+expect said_on_job(parked()) == "★★★ Zib's runabout parked perfectly."
+expect said_on_job(parked(x: 42.5)) == "★★☆ Zib's runabout parked in the wrong bay."
+expect said_on_job(parked(x: 32)) == "★★☆ Zib's runabout parked crooked."
+expect said_on_job(parked(x: 42.5, angle: 0.18)) == "★★☆ Zib's runabout parked crooked."
+
+expect said_on_job(parked(x: 21.5, strain: 0.9, hits: 9000))
+  == "☆☆☆ Zib's runabout came down hard, sandblasted the neighbors and parked in the wrong bay."
+
 test "a ship that didn't park gets no stars" {
   expect Review(Visitor { ..parked(), phase: :towed }).stars() == 0
   expect Review(Visitor { ..parked(), phase: :leaving }).outcome == :gave_up
@@ -59,7 +69,12 @@ test "the third star is for a ship that's level, with both feet between the same
     [left, right] = sides.map(side => ship.foot(side, lot).x) else panic("a ship has two feet")
     is_in_bay =
       [F32(4), 11, 18, 25, 32, 39, 46, 53].any(stake => stake <= left and right <= stake + 7)
-    marks = marks_for(Visitor { ..parked(), ship })
-    expect marks.is_square == (is_in_bay and degrees.abs() <= 10)
+    guest = Visitor { ..parked(), ship }
+    anywhere: Parking = if is_in_bay and degrees.abs() <= 10 { :square } else { :crooked }
+    expect marks_for(guest, false).parking == anywhere
+
+    // On the job, those have to be the marked bay's stakes.
+    is_wrong = anywhere == :square and not (25 <= left and right <= 32)
+    expect marks_for(guest, true).parking == if is_wrong { :wrong_bay } else { anywhere }
   }
 }
