@@ -11,6 +11,8 @@ import ./visitor { Visitor, sky_top }
 // About how far a ship's weight squeezes its legs.
 const sag: F32 = 0.11
 
+const settling_steps = 60
+
 const spare_bays = 3
 const least_crowd = 4
 
@@ -23,6 +25,22 @@ const clearing_seconds: F32 = 5
 
 // The ships that are there when the lot opens. The last is already coming down among the others.
 pub fn opening_crowd(lot: Lot) -> List<Visitor> {
+  var crowd = parked_crowd(lot)
+  crowd.push(Visitor { ..placed(crowd.size, :runabout, 3, 4.5, lot), pilot: Autopilot(:nervous) })
+  crowd
+}
+
+// The same parked ships, which have stood for long enough that their landings count.
+pub fn settled_crowd(lot: Lot) -> List<Visitor> {
+  var crowd = parked_crowd(lot)
+  for edit guest in crowd {
+    for _ in 0..settling_steps { guest.step(:idle, lot) }
+  }
+
+  crowd
+}
+
+fn parked_crowd(lot: Lot) -> List<Visitor> {
   var crowd = List<Visitor>()
   for (bay, model) in [
     (5, Model.scooter),
@@ -34,7 +52,6 @@ pub fn opening_crowd(lot: Lot) -> List<Visitor> {
     crowd.push(Visitor { ..placed(crowd.size, model, bay, -sag, lot), phase: :parked })
   }
 
-  crowd.push(Visitor { ..placed(crowd.size, :runabout, 3, 4.5, lot), pilot: Autopilot(:nervous) })
   crowd
 }
 
@@ -65,8 +82,14 @@ fn is_too_full(visitors: [Visitor]) -> Bool {
   free == 0 or (free < spare_bays and visitors.count(guest => guest.phase == :parked) > least_crowd)
 }
 
-// Returns the next ship to arrive, having sent away enough of the others to leave it a bay.
-pub fn admit(edit visitors: [Visitor], number: Int, edit rng: Rng) -> Visitor {
+// Returns the next ship to arrive, having sent away enough of the others to leave it a bay. It may
+// be of any model, unless one is `booked`.
+pub fn admit(
+  edit visitors: [Visitor],
+  number: Int,
+  edit rng: Rng,
+  booked: Model? = none,
+) -> Visitor {
   claim result.phase == :arriving and not result.landing.counts()
   claim not result.is_flown_by_player()
   claim every index, guest in old visitors {
@@ -84,7 +107,7 @@ pub fn admit(edit visitors: [Visitor], number: Int, edit rng: Rng) -> Visitor {
   }
 
   bay = rng.choice(already_free) else rng.choice(free_bays(visitors)) else panic("no bay is free")
-  model = rng.choice(Model.all) else panic("there are no models")
+  model = booked else rng.choice(Model.all) else panic("there are no models")
   lane = clear_lane(visitors, model, bays.middle_of(bay))
   ship = Ship {
     model,

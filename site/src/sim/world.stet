@@ -5,17 +5,24 @@ import ./erosion
 import ./lot { Lot, tick }
 import ./pelting { Hit }
 import ./review { Review }
+import ./shifts
 import ./traffic
 import ./visitor { Input, Visitor }
 
-// `visitors` are in the order that they came, and `admitted` counts all that ever have.
+// The page opens on this lot, and every job is on a fresh copy of it.
+pub const first_seed: u32 = 1
+
+// `visitors` are in the order that they came, and `admitted` counts all that ever have. `reviewed`
+// counts the arrivals that have ended.
 pub type World {
   pub readonly lot: Lot,
   pub readonly visitors: List<Visitor>,
   pub readonly steps: Int = 0,
   pub readonly admitted: Int,
+  pub readonly reviewed: Int = 0,
   pub readonly latest_review: Review? = none,
   pub readonly player_stars: Int = 0,
+  is_job: Bool = false,
   rng: Rng,
 }
   // A ship is always arriving, so none is reviewed twice.
@@ -25,6 +32,17 @@ pub fn World.new(seed: u32) -> World {
   lot = Lot(seed)
   visitors = traffic.opening_crowd(lot)
   World { lot, admitted: visitors.size, visitors, rng: random.stream(seed, 1) }
+}
+
+// On a job, the shifts choose the ships, and each waits for the player and needs its marked bay.
+pub fn World.for_job() -> World {
+  lot = Lot(first_seed)
+  var visitors = traffic.settled_crowd(lot), rng = random.stream(first_seed, 1)
+  number = visitors.size
+  var newcomer = traffic.admit(edit visitors, number, edit rng, booked: shifts.model_after(0))
+  newcomer.pilot.wait_for_player()
+  visitors.push(newcomer)
+  World { lot, admitted: visitors.size, visitors, is_job: true, rng }
 }
 
 pub fn World.seconds(self) -> F32 { F32(@steps) * tick }
@@ -149,10 +167,12 @@ fn World.direct_traffic(edit self, input: Input) {
   for edit guest in @visitors { guest.step(input, @lot) }
   latest = @visitors[@visitors.size - 1]
   if latest.phase != :arriving {
-    review = Review(latest)
-    var newcomer = traffic.admit(edit @visitors, @admitted, edit @rng)
+    review = Review(latest, needs_marked_bay: @is_job)
+    @reviewed += 1
+    booked = if @is_job { shifts.model_after(@reviewed) } else { none }
+    var newcomer = traffic.admit(edit @visitors, @admitted, edit @rng, booked: booked)
     if review.is_players { @player_stars += review.stars() }
-    if latest.is_flown_by_player() { newcomer.pilot.wait_for_player() }
+    if @is_job or latest.is_flown_by_player() { newcomer.pilot.wait_for_player() }
     @latest_review = review
     @visitors.push(newcomer)
     @admitted += 1

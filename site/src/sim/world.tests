@@ -420,3 +420,59 @@ test "full thrust at the ceiling stirs no dust" {
   run(edit world, :keys(Command { thrust: 1 }), 15)
   expect world.lot.soil.loosened == 0
 }
+
+// ## On the job
+
+test "a job opens on the untouched first lot, with five ships parked and a scooter high above" {
+  var world = World.for_job()
+  expect world.lot.soil.columns == World(1).lot.soil.original
+  expect world.arriving().ship.model == :scooter and world.arriving().ship.at.y > 28
+  for _ in 0..9 {
+    parked = world.visitors.filter(guest => guest.phase == :parked and guest.landing.counts())
+    expect parked.map(guest => guest.bay) == [5, 0, 2, 7, 4]
+    expect world.lot.soil.loosened == 0 and world.player_stars == 0
+    expect world.arriving().pilot.is_waiting()
+    run(edit world, :idle, 1)
+  }
+}
+
+test "on a job each ship waits, though nobody flew the last, and then its autopilot goes on" {
+  set_time_limit(6m)
+  var world = World.for_job()
+  for model in [Model.scooter, :runabout, :scooter, :runabout, :scooter, :runabout, :runabout] {
+    guest = copy world.arriving()
+    expect guest.ship.model == model and guest.ship.at.y > 28
+    run(edit world, :idle, 9)
+    expect world.arriving().pilot.is_waiting() and world.arriving().ship.at.y > 23
+    while world.arriving().number == guest.number { world.step(:idle) }
+  }
+
+  expect world.reviewed == 7 and world.player_stars == 0
+}
+
+// Takes the arriving ship over, and puts it just above the ground, this far from its marked bay.
+pub fn set_down(edit world: World, offset: F32) {
+  world.step(:keys(Command {}))
+  edit guest = world.visitors[world.visitors.size - 1]
+  (model, x) = (guest.ship.model, bays.middle_of(guest.bay) + offset)
+  floor = sides.sum(side => world.lot.surface(x + side * 0.78 * model.radius)) / 2
+  leveling = model.unevenness_at(x, world.lot) / 2
+  guest.ship = Ship { model, at: vec2(x, floor + model.stature() + 0.02), leveling }
+}
+
+test "a neat landing in another bay loses a star on the job, and none in free play" {
+  (is_job, x, said) = each(
+    (true, F32(14.5), "★★★ Zib's scooter parked perfectly."),
+    (true, F32(28.5), "★★☆ Zib's scooter parked in the wrong bay."),
+    (true, F32(18), "★★☆ Zib's scooter parked crooked."),
+    (false, F32(28.5), "★★★ Zib's scooter parked perfectly."),
+  )
+
+  // The camper is in the next bay to the marked one.
+  var world = World { ..World.for_job(), is_job }
+  world.visitors[5].bay = 1
+  world.visitors.remove(2)
+  set_down(edit world, x - 14.5)
+  while world.reviewed == 0 { world.step(:idle) }
+  expect world.latest_review?.summary() == said
+}
