@@ -77,6 +77,8 @@ pub fn Review.stars(self) -> Int {
   [marks.is_gentle, spares_neighbors, marks.parking == :square].count(is_earned => is_earned)
 }
 
+pub fn Review.players_stars(self) -> Int { if @is_players { @stars() } else { 0 } }
+
 pub fn Review.summary(self) -> Text {
   match @outcome {
     :wrecked => "{@name} is wrecked, and has to be towed."

@@ -171,7 +171,7 @@ fn World.direct_traffic(edit self, input: Input) {
     @reviewed += 1
     booked = if @is_job { shifts.model_after(@reviewed) } else { none }
     var newcomer = traffic.admit(edit @visitors, @admitted, edit @rng, booked: booked)
-    if review.is_players { @player_stars += review.stars() }
+    @player_stars += review.players_stars()
     if @is_job or latest.is_flown_by_player() { newcomer.pilot.wait_for_player() }
     @latest_review = review
     @visitors.push(newcomer)
