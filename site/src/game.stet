@@ -1,16 +1,23 @@
-// One lot, with the camera that watches it.
+// One lot, with the camera that watches it, and any job that's being worked on it.
 import browser
 import shading { Camera2d }
 import ./draw/camera { Camera }
 import ./draw/scene { Scene }
+import ./sim/job { Job }
 import ./sim/visitor { Input }
 import ./sim/world { World }
 
 // The world takes this many steps before it's shown, so that the first frame has an engine burning.
 const head_start = 60
 
-// `aspect` is the window's width over its height.
-pub type Game { pub readonly world: World, pub aspect: F32 = 1.6, camera: Camera, scene: Scene }
+// `job` is none in free play, and `aspect` is the window's width over its height.
+pub type Game {
+  pub readonly world: World,
+  pub readonly job: Job? = none,
+  pub aspect: F32 = 1.6,
+  camera: Camera,
+  scene: Scene,
+}
 
 pub fn Game.new(seed: u32) -> Game {
   var world = World(seed)
@@ -18,12 +25,30 @@ pub fn Game.new(seed: u32) -> Game {
   Game { camera: Camera(world), scene: Scene(world), world }
 }
 
+pub fn Game.for_job() -> Game {
+  world = World.for_job()
+  Game { camera: Camera(world), scene: Scene(world), world, job: Job() }
+}
+
 // The part of the world that the window shows.
 pub fn Game.frame(self) -> Camera2d { @camera.frame(@aspect) }
 
+// Whether a shift or the job has ended, so that the lot stands still.
+pub fn Game.is_stopped(self) -> Bool { @job is some(job) and job.verdict() is not none }
+
 pub fn Game.step(edit self, input: Input) {
+  if @is_stopped() { return }
+  reviewed = @world.reviewed
   @world.step(input)
   @camera.follow(@world)
+  if @world.reviewed > reviewed and @world.latest_review is some(review) {
+    if edit @job is some(job) { job.record(review) }
+  }
+}
+
+// It does nothing unless a shift has just been done.
+pub fn Game.start_next_shift(edit self) {
+  if edit @job is some(job) { job.start_next_shift() }
 }
 
 pub fn Game.draw(self, canvas: HTMLCanvasElement) { @scene.draw(canvas, @world, @frame()) }

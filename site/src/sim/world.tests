@@ -1,6 +1,7 @@
 import shading { vec2 }
 import ./autopilot { Autopilot }
 import ./bays
+import ./job { Turn }
 import ./lot { hollowed }
 import ./ship { Command, Model, Ship, sides }
 import ./visitor { Phase }
@@ -451,7 +452,7 @@ test "on a job each ship waits, though nobody flew the last, and then its autopi
 }
 
 // Takes the arriving ship over, and puts it just above the ground, this far from its marked bay.
-pub fn set_down(edit world: World, offset: F32) {
+fn set_down(edit world: World, offset: F32) {
   world.step(:keys(Command {}))
   edit guest = world.visitors[world.visitors.size - 1]
   (model, x) = (guest.ship.model, bays.middle_of(guest.bay) + offset)
@@ -475,4 +476,22 @@ test "a neat landing in another bay loses a star on the job, and none in free pl
   set_down(edit world, x - 14.5)
   while world.reviewed == 0 { world.step(:idle) }
   expect world.latest_review?.summary() == said
+}
+
+// Leaves the arriving ship so that, with no more input, its turn goes this way.
+pub fn arrange(edit world: World, turn: Turn) {
+  if turn is :three | :two | :one | :zero | :wreck { set_down(edit world, 0) }
+  edit guest = world.visitors[world.visitors.size - 1]
+  if turn is :two | :one | :zero { guest.ship.strain = 0.9 }
+  if turn is :one | :zero { guest.neighbor_hits = 9000 }
+  if turn == :zero { guest.bay = (guest.bay + 1) % 8 }
+  if turn is :wreck | :autopilot_wreck { guest.ship.strain = 1 }
+  if turn == :give_up { guest.waited = 50 }
+}
+
+// Breaks the legs of the earliest ship that's in this phase, and returns its number.
+pub fn break_one(edit world: World, phase: Phase) -> Int {
+  index = world.visitors.find_where(guest => guest.phase == phase) else panic("there's none")
+  world.visitors[index].ship.strain = 1
+  world.visitors[index].number
 }
