@@ -1,3 +1,4 @@
+import ./sim/bays
 import ./sim/job { Turn, Verdict, earning }
 import ./sim/ship { Command }
 import ./sim/world { arrange, break_one }
@@ -69,4 +70,38 @@ test "free play never stops" {
   var game = Game(1)
   take_turns(edit game, List.filled(7, Turn.wreck))
   expect game.job is none and not game.is_stopped()
+}
+
+// ## A player who has only the keys
+
+// Crosses high up to the marked bay, falls, and brakes late.
+pub fn keys_to_hold(world: World) -> Input {
+  guest = world.arriving()
+  ship = guest.ship
+  clearance = ship.clearance(world.lot)
+  if clearance < 0.2 { return :idle }
+  way = bays.middle_of(guest.bay) - ship.at.x
+  lacking = (way * 0.7).clamp(-6, 6) - ship.velocity.x
+  braking = (ship.model.power - 2) * 1.7
+  room = if way.abs() > 1.5 { ship.at.y - 14 } else { clearance }
+  is_too_fast = room < 0 or -ship.velocity.y > (1 + braking * room).sqrt()
+  :keys(Command {
+    thrust: if is_too_fast { 1 } else { 0 },
+    steer: if clearance < 1 or lacking.abs() < 0.25 { 0 } else if lacking > 0 { 1 } else { -1 },
+  })
+}
+
+test "a job can be won in about five minutes, changing keys 15 times a second" {
+  set_time_limit(6m)
+  var game = Game.for_job()
+  for _ in 0..5 {
+    game.start_next_shift()
+    while not game.is_stopped() {
+      held = keys_to_hold(game.world)
+      for _ in 0..4 { game.step(held) }
+    }
+  }
+
+  expect job_of(game).verdict() == :valet_of_the_month and 240 < game.world.seconds() < 360
+  expect job_of(game).total() == game.world.player_stars
 }
