@@ -19,10 +19,19 @@ canvas {
 
 .no-gpu { position: fixed; inset: 45% 0 auto; text-align: center; }
 
-/* Reviews appear in the sky, clear of the lot. */
+/* Reviews appear in the sky, clear of the lot and of the panels. */
 .toasts { --toasts-inset: 4rem 1.25rem auto auto; }
+main:has(.job) .toasts { --toasts-inset: 9.25rem 1.25rem auto auto; }
 .toast { background: rgb(24 18 56 / 0.88); border-color: rgb(200 185 255 / 0.2); }
 
+@media (max-height: 520px) {
+  main:has(.job) .toasts { --toasts-inset: 7.75rem 1rem auto auto; }
+}
+
 @media (max-width: 700px) {
-  .toasts { --toasts-inset: 12.5rem 1rem auto auto; }
+  .toasts { --toasts-inset: 13rem 1rem auto auto; }
+}
+
+@media (max-width: 560px) {
+  main:has(.job) .toasts { --toasts-inset: 15.5rem 1rem auto auto; }
 }

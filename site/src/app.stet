@@ -9,10 +9,13 @@ import ./hud { Hud }
 import ./readout { Readout }
 import ./sim/lot { tick }
 import ./sim/review { Review }
+import ./sim/world { first_seed }
 
 var screen: HTMLCanvasElement? = none
 var has_gpu: Bool? = none
-var lot_seed: u32 = 1
+var lot_seed = first_seed
+var is_on_job = false
+var jobs_taken = 0
 var shown: Readout? = none
 var controls = Controls()
 
@@ -32,9 +35,9 @@ task find_gpu {
 // The game only pauses while there's no GPU, so the craters are still there when it's back.
 task play {
   run while @screen is some(canvas)
-  restart on @lot_seed
+  restart on @lot_seed, @jobs_taken
 
-  var game = Game(@lot_seed)
+  var game = if @is_on_job { Game.for_job() } else { Game(@lot_seed) }
   var last_frame = await Window.next_frame(), unspent = tick / 4
   loop {
     now = await Window.next_frame()
@@ -51,7 +54,7 @@ task play {
     }
 
     game.draw(canvas)
-    @shown = Readout(game.world)
+    @shown = Readout(game.world, job: game.job)
   }
 }
 
@@ -86,6 +89,14 @@ fn announce(review: Review) {
 // The button gives up the focus, or the next press of Space for thrust would press it again.
 fn open_new_lot() {
   @lot_seed = @lot_seed +% u32(1 + Random.below(1_000_000))
+  @is_on_job = false
+  Window.focus("lot")
+}
+
+fn take_job() {
+  @is_on_job = true
+  @jobs_taken += 1
+  @controls = Controls()
   Window.focus("lot")
 }
 
@@ -105,7 +116,7 @@ view Page() {
     if @has_gpu == false {
       <p class="no-gpu">"This page needs WebGPU."</p>
     } else if @shown is some(readout) {
-      <Hud readout={readout} on.new_lot={open_new_lot()}/>
+      <Hud readout={readout} on.new_lot={open_new_lot()} on.take_job={take_job()}/>
     }
     <toasts.ToastList/>
   </main>

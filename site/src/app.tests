@@ -495,6 +495,65 @@ test "on any phone, the panels fit across the window and stay clear of each othe
   }
 }
 
+test "on any phone, the job's panel fits too, and is clear of the others" {
+  set_time_limit(12m)
+  tab = open_undrawn()
+  start_job(tab, "Take the job")
+  for (width, height) in [(320, 640), (390, 800), (570, 320), (630, 360), (800, 360)] {
+    tab.resize(width, height)
+    boxes = tab.bounding_boxes(css("h1, .score, button, .ship, .job, .ledger"))
+    for index, box in boxes {
+      expect 0 <= box.x and box.x + box.width <= F64(width)
+      expect not boxes[..index].any(other => other.overlaps(box))
+    }
+
+    expect not tab.overflows_horizontally(css(".job"))
+  }
+}
+
 test "a browser with no GPU is told so" {
   expect open_tab("/").is_visible("This page needs WebGPU.")
+}
+
+// ## The job
+
+// Presses a button that starts a job, and waits for its first frame, which takes three steps.
+fn start_job(tab: BrowserTab, button: Str) {
+  tab.set_frame_rate(20)
+  tab.click(button)
+  expect becomes_true(1s, () => tab.texts(css(".job dd")) == ["1", "1 of 6", "0 of 8", "0 of 3"])
+}
+
+fn expect_start_of_job(tab: BrowserTab) {
+  expect tab.texts(css(".job dt")) == ["Shift", "Ship", "Stars", "Wrecks"]
+  expect tab.has_text(css(".ship h2"), "Zib's scooter") and tab.is_visible("Waiting for you")
+  expect tab.is_visible("5 parked") and tab.texts(css(".stars")) == ["★ 0"]
+  expect tab.texts(css(".ledger b")) == ["0", "0", "0", "0"]
+  expect tab.texts(css("button:not(.toast *)")) == ["Quit"] and tab.is_focused(css("canvas"))
+}
+
+fn expect_free_play(tab: BrowserTab) {
+  expect becomes_true(1s, () => tab.count(css(".job")) == 0)
+  expect tab.texts(css("button:not(.toast *)")) == ["Take the job", "New lot"]
+  expect tab.is_visible("On autopilot") and tab.texts(css(".stars")) == ["★ 0"]
+}
+
+test "a job starts afresh after a minute of free play, whatever is held, until it's quit" {
+  set_time_limit(12m)
+  tab = open_undrawn()
+  tab.set_frame_rate(15)
+  expect_free_play(tab)
+  wait(1m)
+  expect tab.texts(css(".ledger b"))[0] != "0"
+  tab.key_down("left")
+  start_job(tab, "Take the job")
+  expect_start_of_job(tab)
+
+  tab.click("Quit")
+  expect_free_play(tab)
+  start_job(tab, "Take the job")
+  expect_start_of_job(tab)
+  tab.reload()
+  wait(200ms)
+  expect_free_play(tab)
 }

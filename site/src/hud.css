@@ -1,5 +1,5 @@
 /* Presses pass through the panels to the picture. */
-header, .ship, footer {
+.top, footer {
   position: fixed;
   color: #ece6ff;
   font-size: 0.85rem;
@@ -9,17 +9,19 @@ header, .ship, footer {
   user-select: none;
 }
 
-header { inset: 1rem 1.25rem auto; display: flex; justify-content: space-between; align-items: start; gap: 1rem; }
+.top { inset: 1rem 1.25rem auto; display: flex; flex-wrap: wrap; justify-content: space-between; align-items: start; gap: 0.8rem; }
+header { display: grid; grid-template: "title score actions" "hint hint hint" / 1fr auto auto; align-items: center; gap: 0 1rem; width: 100%; }
 h1 { margin: 0; font-size: 1.45rem; letter-spacing: 0.01em; }
-.hint { margin: 0.15rem 0 0; color: #bdb2e6; }
+.hint { grid-area: hint; margin: 0.15rem 0 0; color: #bdb2e6; }
 kbd { margin-right: 0.2rem; color: inherit; background: rgb(255 255 255 / 0.1); }
 
-.score { display: flex; align-items: center; gap: 1rem; white-space: nowrap; }
+.score { grid-area: score; justify-self: end; display: flex; align-items: center; gap: 1rem; white-space: nowrap; }
 .stars { color: #ffd46b; font-size: 1.15rem; font-weight: 700; }
-button { pointer-events: auto; background: rgb(255 255 255 / 0.08); }
+.actions { grid-area: actions; justify-self: end; display: flex; gap: 0.4rem; }
+button { pointer-events: auto; background: rgb(255 255 255 / 0.08); white-space: nowrap; }
+.take-job { color: #ffd46b; border-color: rgb(255 212 107 / 0.5); background: rgb(255 212 107 / 0.12); }
 
-.ship {
-  inset: 5.25rem auto auto 1.25rem;
+.ship, .job {
   width: 15.5rem;
   padding: 0.7rem 0.9rem 0.85rem;
   border: 1px solid rgb(200 185 255 / 0.14);
@@ -35,6 +37,12 @@ dt { color: #bdb2e6; font-weight: 400; }
 .gauge.over { --level: #ff8a4d; }
 .bar { grid-column: 1 / -1; height: 4px; border-radius: 2px; background: rgb(255 255 255 / 0.12); }
 .bar span { display: block; height: 100%; border-radius: inherit; background: var(--level); }
+
+.job { padding-block: 0.5rem; }
+.job dl { display: flex; justify-content: space-between; gap: 0.5rem; margin: 0; text-align: center; }
+.job dd { font-size: 0.9rem; font-weight: 600; white-space: nowrap; }
+.met dd { color: #ffd46b; }
+.at-risk dd { color: #ff8a4d; }
 
 footer {
   inset: auto 0 0;
@@ -61,22 +69,33 @@ b { color: white; font-weight: 600; }
 
 /* A small window has the gauges two abreast. */
 @media (max-width: 700px), (max-height: 520px) {
-  header, .ship, footer { font-size: 0.75rem; }
-  header { inset: 0.7rem 1rem auto; }
+  .top, footer { font-size: 0.75rem; }
+  .top { inset: 0.7rem 1rem auto; gap: 0.5rem; }
   h1 { font-size: 1.05rem; white-space: nowrap; }
   .score { gap: 0.6rem; }
-  .ship { inset: 4.5rem auto auto 1rem; width: 19rem; padding: 0.5rem 0.7rem 0.65rem; }
+  .ship { width: 19rem; padding: 0.5rem 0.7rem 0.65rem; }
+  .job { width: 13.5rem; padding: 0.3rem 0.7rem; }
   dl { grid-template-columns: 1fr 1fr; }
   footer { padding-inline: 1rem; }
 }
 
-@media (max-width: 500px) {
+/* In a low window, the hint is just where each of a job's ships waits. */
+@media (max-height: 520px) {
+  .top:has(.job) .hint { visibility: hidden; }
+}
+
+@media (max-width: 620px) {
+  header { grid-template: "title title score" "hint actions actions" / 1fr auto auto; gap: 0.2rem 0.5rem; }
+  h1 { grid-area: title; }
+}
+
+@media (max-width: 560px) {
   .standing { display: none; }
-  .ship { inset: 5rem 1rem auto; width: auto; }
+  .ship, .job { width: 100%; }
 }
 
 @media (max-width: 370px) {
-  header { gap: 0.5rem; }
+  button :global(svg) { display: none; }
   h1 { font-size: 0.85rem; }
   .hint { font-size: 0.65rem; }
   .soils { flex-wrap: wrap; }

@@ -1,35 +1,62 @@
 // The panels that lie over the picture.
 import icons { Icon }
-import ./readout { Gauge, Ledger, Readout }
+import ./readout { Gauge, Ledger, Progress, Readout }
 import ./rules/soil { Soil, Stress }
+import ./sim/job { wreck_limit }
+import ./sim/shifts { ships_per_shift }
 
-pub view Hud(readout: Readout, on.new_lot) {
-  <header>
-    <div>
+pub view Hud(readout: Readout, on.new_lot, on.take_job) {
+  <div class="top">
+    <header>
       <h1>"Parking on Moon Dust"</h1>
+      <div class="score">
+        <span class="standing">"{readout.standing} parked"</span>
+        <span class="stars" title="Your stars">"★ {readout.stars}"</span>
+      </div>
       <p class="hint">
         "Press and hold to lead the ship, and let go to cut its engine."
         <span class="wide-only">" Or fly with " <kbd>"←"</kbd> <kbd>"↑"</kbd> <kbd>"→"</kbd></span>
       </p>
-    </div>
-    <div class="score">
-      <span class="standing">"{readout.standing} parked"</span>
-      <span class="stars" title="Your stars">"★ {readout.stars}"</span>
-      <button class="small" on.click={on.new_lot()}>
-        <Icon name={icons.refresh_cw}/>"New lot"
-      </button>
-    </div>
-  </header>
-  <section class="ship" aria-label="The arriving ship">
-    <h2>{readout.ship_name} <small>{readout.status}</small></h2>
-    <dl>
-      for gauge in readout.gauges { <Dial gauge={gauge}/> }
-    </dl>
-  </section>
+      <div class="actions">
+        if readout.progress is none {
+          <button class="small take-job" on.click={on.take_job()}>
+            <Icon name={icons.key_round}/>"Take the job"
+          </button>
+          <button class="small" on.click={on.new_lot()}>
+            <Icon name={icons.refresh_cw}/>"New lot"
+          </button>
+        } else {
+          <button class="small" on.click={on.new_lot()}><Icon name={icons.log_out}/>"Quit"</button>
+        }
+      </div>
+    </header>
+    <section class="ship" aria-label="The arriving ship">
+      <h2>{readout.ship_name} <small>{readout.status}</small></h2>
+      <dl>
+        for gauge in readout.gauges { <Dial gauge={gauge}/> }
+      </dl>
+    </section>
+    if readout.progress is some(progress) { <JobPanel progress={progress}/> }
+  </div>
   <footer>
     <Soils stress={readout.stress}/>
     <Grains ledger={readout.ledger}/>
   </footer>
+}
+
+view JobPanel(progress: Progress) {
+  <section class="job" aria-label="The job">
+    <dl>
+      <div><dt>"Shift"</dt><dd>"{progress.shift}"</dd></div>
+      <div><dt>"Ship"</dt><dd>"{progress.turn} of {ships_per_shift}"</dd></div>
+      <div class.met={progress.stars >= progress.quota}>
+        <dt>"Stars"</dt><dd>"{progress.stars} of {progress.quota}"</dd>
+      </div>
+      <div class.at-risk={progress.wrecks >= wreck_limit - 1}>
+        <dt>"Wrecks"</dt><dd>"{progress.wrecks} of {wreck_limit}"</dd>
+      </div>
+    </dl>
+  </section>
 }
 
 view Dial(gauge: Gauge) {

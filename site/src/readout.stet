@@ -1,5 +1,6 @@
 // The words and figures that the page shows over the picture.
 import ./rules/soil { Stress }
+import ./sim/job { Job }
 import ./sim/lot { Lot }
 import ./sim/review
 import ./sim/ship { Ship, sides }
@@ -12,6 +13,19 @@ pub data Gauge { key label: Text, value: Text, fullness: F32, is_over: Bool = fa
 // Where the grains are that have been blown loose.
 pub data Ledger { loosened: Int, landed: Int, airborne: Int, gone: Int }
 
+// How far a job has got. Shifts and turns count from 1, and `stars` are this shift's.
+pub data Progress { shift: Int, turn: Int, stars: Int, quota: Int, wrecks: Int }
+
+pub fn Progress.new(job: Job) -> Progress {
+  Progress {
+    shift: Int(job.shift()) + 1,
+    turn: job.turn(),
+    stars: job.shift_stars(),
+    quota: job.shift().quota,
+    wrecks: job.wrecks(),
+  }
+}
+
 // `stress` is the strongest that the exhaust is anywhere on the ground.
 pub data Readout {
   ship_name: Text,
@@ -21,9 +35,10 @@ pub data Readout {
   ledger: Ledger,
   standing: Int,
   stars: Int,
+  progress: Progress?,
 }
 
-pub fn Readout.new(world: World) -> Readout {
+pub fn Readout.new(world: World, job: Job? = none) -> Readout {
   claim result.ledger.loosened == result.ledger.landed + result.ledger.airborne + result.ledger.gone
 
   dirt = world.lot.soil
@@ -40,6 +55,7 @@ pub fn Readout.new(world: World) -> Readout {
     },
     standing: world.visitors.count(guest => guest.landing.counts()),
     stars: world.player_stars,
+    progress: job.map(Progress.new),
   }
 }
 

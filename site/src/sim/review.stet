@@ -77,7 +77,9 @@ pub fn Review.stars(self) -> Int {
   [marks.is_gentle, spares_neighbors, marks.parking == :square].count(is_earned => is_earned)
 }
 
-pub fn Review.players_stars(self) -> Int { if @is_players { @stars() } else { 0 } }
+pub fn Review.players_stars(self) -> Int {
+  if @is_players { @stars() } else { 0 }
+}
 
 pub fn Review.summary(self) -> Text {
   match @outcome {
