@@ -3,10 +3,11 @@ import browser
 import gpu
 import graphics
 import widgets/toasts
+import ./card { CardDialog }
 import ./controls { Controls }
 import ./game { Game }
 import ./hud { Hud }
-import ./readout { Readout }
+import ./readout { Card, Readout, card_for }
 import ./sim/lot { tick }
 import ./sim/review { Review }
 import ./sim/world { first_seed }
@@ -17,6 +18,7 @@ var lot_seed = first_seed
 var is_on_job = false
 var jobs_taken = 0
 var shown: Readout? = none
+var card: Card? = none
 var controls = Controls()
 
 // A browser may take its GPU away, as after a long sleep, and then have none for a while.
@@ -46,6 +48,8 @@ task play {
     graphics.resize_to_display(canvas, most_pixels: 3_000_000)
     game.aspect = F32(max(canvas.width, 1)) / F32(max(canvas.height, 1))
 
+    if @card is none { game.start_next_shift() }
+
     // Steps are all the same length. A hidden tab gets no frames, so the gap is limited.
     unspent = min(unspent + gap, 4.25 * tick)
     while unspent >= tick {
@@ -70,7 +74,8 @@ fn step(edit game: Game) {
   admitted = game.world.admitted
   game.step(@controls.input(game.frame()))
   if game.world.admitted > admitted and game.world.latest_review is some(review) {
-    announce(review)
+    if game.job is some(job) { @card = card_for(job) }
+    if @card is none { announce(review) }
 
     // Whatever is still held was meant for the last ship, and could wreck the next.
     @controls = Controls()
@@ -86,17 +91,22 @@ fn announce(review: Review) {
   toasts.show(review.summary(), kind: kind)
 }
 
-// The button gives up the focus, or the next press of Space for thrust would press it again.
 fn open_new_lot() {
   @lot_seed = @lot_seed +% u32(1 + Random.below(1_000_000))
   @is_on_job = false
-  Window.focus("lot")
+  return_to_lot()
 }
 
 fn take_job() {
   @is_on_job = true
   @jobs_taken += 1
   @controls = Controls()
+  return_to_lot()
+}
+
+// The button gives up the focus, or the next press of Space for thrust would press it again.
+fn return_to_lot() {
+  @card = none
   Window.focus("lot")
 }
 
@@ -118,6 +128,16 @@ view Page() {
     } else if @shown is some(readout) {
       <Hud readout={readout} on.new_lot={open_new_lot()} on.take_job={take_job()}/>
     }
-    <toasts.ToastList/>
+    // A toast would lie over the card, which has its review anyway.
+    if @card is some(card) {
+      <CardDialog
+        card={card}
+        on.next_shift={return_to_lot()}
+        on.try_again={take_job()}
+        on.leave={open_new_lot()}
+      />
+    } else {
+      <toasts.ToastList/>
+    }
   </main>
 }

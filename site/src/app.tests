@@ -520,12 +520,14 @@ test "a browser with no GPU is told so" {
 // Presses a button that starts a job, and waits for its first frame, which takes three steps.
 fn start_job(tab: BrowserTab, button: Str) {
   tab.set_frame_rate(20)
+  wait(100ms)
   tab.click(button)
-  expect becomes_true(1s, () => tab.texts(css(".job dd")) == ["1", "1 of 6", "0 of 8", "0 of 3"])
+  wait(100ms)
 }
 
 fn expect_start_of_job(tab: BrowserTab) {
   expect tab.texts(css(".job dt")) == ["Shift", "Ship", "Stars", "Wrecks"]
+  expect tab.texts(css(".job dd")) == ["1", "1 of 6", "0 of 8", "0 of 3"]
   expect tab.has_text(css(".ship h2"), "Zib's scooter") and tab.is_visible("Waiting for you")
   expect tab.is_visible("5 parked") and tab.texts(css(".stars")) == ["★ 0"]
   expect tab.texts(css(".ledger b")) == ["0", "0", "0", "0"]
@@ -555,5 +557,78 @@ test "a job starts afresh after a minute of free play, whatever is held, until i
   expect_start_of_job(tab)
   tab.reload()
   wait(200ms)
+  expect_free_play(tab)
+}
+
+// ## The card
+
+fn open_job() -> BrowserTab {
+  tab = open_undrawn()
+  start_job(tab, "Take the job")
+  tab
+}
+
+// Drops three ships, and does `at_last` while the third lies broken.
+fn wreck_three(tab: BrowserTab, at_last: fn()) {
+  for turn in 1..=3 {
+    expect tab.texts(css(".job dd")) == ["1", "{turn} of 6", "0 of 8", "{turn - 1} of 3"]
+    tab.key_down("s")
+    expect becomes_true(10s, () => tab.is_visible("Legs broken"))
+    tab.key_up("s")
+    if turn == 3 { at_last() }
+    expect becomes_true(3s, () => not tab.is_visible("Legs broken"))
+  }
+}
+
+// Its heading, its figures and its buttons.
+fn on_card(tab: BrowserTab) -> List<Text> { tab.texts(css("dialog :is(hgroup p, h2, dd, button)")) }
+
+const fired_for_wrecks: List<Text> = [
+  "Shift 1 · Ship 3 of 6", "You're fired", "Three ships were wrecked.", "0 of 8", "3 of 3", "0",
+  "Try again", "Free play",
+]
+
+test "a third wreck brings the card at once, which no flying key presses, and Enter does" {
+  set_time_limit(12m)
+  tab = open_job()
+  wreck_three(tab, () => tab.key_down("space"))
+  expect on_card(tab) == fired_for_wrecks and tab.count(css(".toast")) == 0
+  expect tab.texts(css("dialog li")) == ["Zib's scooter", "Yara's runabout", "Plim's scooter"].map(
+    name => "☆☆☆ {name} is wrecked, and has to be towed."
+  )
+
+  tab.key_repeat("space")
+  tab.key_up("space")
+  for button in ["Try again", "Free play"] {
+    for key in ["space", "up", "down", "left", "right", "w", "a", "s", "d", "escape", "escape"] {
+      tab.press_in(button, key)
+      wait(100ms)
+      expect on_card(tab) == fired_for_wrecks
+    }
+  }
+
+  // A click on the card's words takes the focus from its buttons.
+  tab.click(css("dialog h2"))
+  tab.press("enter")
+  wait(100ms)
+  expect_start_of_job(tab)
+}
+
+test "a finger that was already down presses no button of a card, and a new one does" {
+  set_time_limit(12m)
+  tab = open_job()
+  wreck_three(tab, () => {})
+  button = tab.bounding_box("Try again")
+  tab.tap("Try again")
+  wait(100ms)
+  expect_start_of_job(tab)
+
+  wreck_three(tab, () => tab.finger_down(css("canvas"), button.x + 20, button.y + 20))
+  tab.finger_up()
+  wait(100ms)
+  expect on_card(tab) == fired_for_wrecks
+
+  tab.press("tab")
+  tab.press("enter")
   expect_free_play(tab)
 }

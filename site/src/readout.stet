@@ -1,8 +1,8 @@
 // The words and figures that the page shows over the picture.
 import ./rules/soil { Stress }
-import ./sim/job { Job }
+import ./sim/job { Job, Verdict }
 import ./sim/lot { Lot }
-import ./sim/review
+import ./sim/review { Review }
 import ./sim/ship { Ship, sides }
 import ./sim/visitor { Visitor }
 import ./sim/world { World }
@@ -24,6 +24,27 @@ pub fn Progress.new(job: Job) -> Progress {
     quota: job.shift().quota,
     wrecks: job.wrecks(),
   }
+}
+
+// A review, with the stars that the player got from it.
+pub data Entry { stars: Int, text: Text }
+
+// What's shown when a shift or the job ends. `total` is the whole job's.
+pub data Card { verdict: Verdict, progress: Progress, entries: List<Entry>, total: Int }
+
+// It's none while the shift goes on.
+pub fn card_for(job: Job) -> Card? {
+  Card {
+    verdict: try job.verdict(),
+    progress: Progress(job),
+    entries: job.reviews.map(entry_for),
+    total: job.total(),
+  }
+}
+
+fn entry_for(said: Review) -> Entry {
+  aside = if said.outcome is :parked(_) and not said.is_players { " Not your landing." } else { "" }
+  Entry { stars: said.players_stars(), text: said.sentence() + aside }
 }
 
 // `stress` is the strongest that the exhaust is anywhere on the ground.

@@ -1,5 +1,6 @@
 import shading { vec2 }
 import ./sim/autopilot
+import ./sim/job { earning, job_after }
 import ./sim/ship { Command }
 import ./sim/world { descend_to, struck_roof }
 
@@ -100,4 +101,22 @@ test "a ship is counted as parked, and said to have landed, only while its landi
   }
 
   expect Readout(world).status == "Landed" and Readout(world).standing == 6
+}
+
+test "a card gives each review of its shift with the stars that the player got" {
+  expect card_for(job_after(earning(18) + [:three])) is none
+  card = card_for(job_after(earning(18) + [:three, :two, :wreck, :autopilot, :give_up, :one]))
+  expect card == Card {
+    verdict: :short_of_quota,
+    progress: Progress { shift: 2, turn: 6, stars: 6, quota: 10, wrecks: 1 },
+    entries: [
+      Entry { stars: 3, text: "Zib's scooter parked perfectly." },
+      Entry { stars: 2, text: "Zib's scooter came down hard." },
+      Entry { stars: 0, text: "Zib's scooter is wrecked, and has to be towed." },
+      Entry { stars: 0, text: "Zib's scooter parked perfectly. Not your landing." },
+      Entry { stars: 0, text: "Zib's scooter couldn't find its feet, and has given up." },
+      Entry { stars: 1, text: "Zib's scooter came down hard and sandblasted the neighbors." },
+    ],
+    total: 24,
+  }
 }

@@ -81,11 +81,17 @@ pub fn Review.players_stars(self) -> Int {
   if @is_players { @stars() } else { 0 }
 }
 
+pub fn out_of_three(stars: Int) -> Text { "★".repeat(stars) + "☆".repeat(3 - stars) }
+
 pub fn Review.summary(self) -> Text {
+  if @outcome is :parked(_) { "{out_of_three(@stars())} {@sentence()}" } else { @sentence() }
+}
+
+pub fn Review.sentence(self) -> Text {
   match @outcome {
     :wrecked => "{@name} is wrecked, and has to be towed."
     :gave_up => "{@name} couldn't find its feet, and has given up."
-    :parked(marks) => "{"★".repeat(@stars())}{"☆".repeat(3 - @stars())} {@name} {remark(marks)}."
+    :parked(marks) => "{@name} {remark(marks)}."
   }
 }
 

@@ -1,0 +1,63 @@
+.verdict {
+  --tone: #7fe0ff;
+  width: min(31rem, 100vw - 1.5rem);
+  max-width: none;
+  max-height: calc(100dvh - 1rem);
+  padding: 0;
+  overflow: hidden auto;
+  border: 1px solid color-mix(in srgb, var(--tone) 40%, transparent);
+  border-radius: 1rem;
+  outline: none;
+  color: #ece6ff;
+  background: radial-gradient(120% 9rem at 50% 0, color-mix(in srgb, var(--tone) 18%, transparent), transparent) #140f32;
+  box-shadow: 0 0 3rem color-mix(in srgb, var(--tone) 16%, transparent);
+  font-variant-numeric: tabular-nums;
+  user-select: none;
+}
+.verdict::backdrop { background: rgb(11 10 28 / 0.45); backdrop-filter: none; }
+.short_of_quota, .too_many_wrecks { --tone: #ff8a4d; }
+.valet_of_the_month { --tone: #ffd46b; }
+
+.sheet { display: grid; gap: 0.9rem; padding: 1.25rem; }
+hgroup, p, h2, ol, li, dl, dt, dd { margin: 0; }
+
+hgroup { display: grid; justify-items: center; gap: 0.1rem; text-align: center; }
+.emblem { color: var(--tone); font-size: 2rem; line-height: 1; }
+.emblem :global(svg) { width: 1em; height: 1em; }
+.when { color: #bdb2e6; font-size: 0.75rem; }
+h2 { color: var(--tone); font-size: 1.6rem; line-height: 1.2; }
+.reason { color: inherit; font-size: 0.9rem; }
+
+ol { padding: 0; list-style: none; font-size: 0.85rem; line-height: 1.3; }
+li { display: flex; align-items: baseline; gap: 0.7rem; padding: 0.35rem 0; }
+li + li { border-top: 1px solid rgb(200 185 255 / 0.12); }
+.earned { flex: none; color: #ffd46b; font-size: 1rem; line-height: 1; }
+.earned.none { color: #8d83b8; }
+
+dl { display: grid; grid-template-columns: repeat(3, 1fr); gap: 0.4rem; text-align: center; }
+dl div { padding: 0.4rem 0; border-radius: 0.6rem; background: rgb(255 255 255 / 0.06); }
+dt { color: #bdb2e6; font-size: 0.75rem; font-weight: 400; }
+dd { font-size: 1.15rem; font-weight: 700; white-space: nowrap; }
+.total dd { color: #ffd46b; }
+.short_of_quota .quota dd, .too_many_wrecks .wrecks dd { color: var(--tone); }
+
+.choices { display: grid; grid-template-columns: 1fr 1fr; gap: 0.5rem; }
+button { min-height: 2.75rem; background: rgb(255 255 255 / 0.08); font-weight: 600; white-space: nowrap; }
+.first { color: #140f2e; background: var(--tone); }
+button:hover { filter: brightness(1.15); }
+
+@media (max-width: 370px), (max-height: 660px) {
+  .sheet { gap: 0.55rem; padding: 0.8rem; }
+  .emblem { font-size: 1.5rem; }
+  h2 { font-size: 1.3rem; }
+  ol { font-size: 0.78rem; line-height: 1.25; }
+  li { gap: 0.5rem; padding: 0.25rem 0; }
+  dd { font-size: 1rem; }
+}
+
+/* A phone that's held sideways has the reviews beside the rest. */
+@media (max-height: 560px) and (min-width: 540px) {
+  .verdict { width: min(46rem, 100vw - 1.5rem); }
+  .sheet { grid-template-columns: 13.5rem 1fr; column-gap: 1.1rem; }
+  ol { grid-area: 1 / 2 / 4; align-self: center; }
+}
