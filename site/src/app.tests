@@ -1,5 +1,6 @@
 import shading { Camera2d, Vec2, vec2 }
 import test_tabs { BrowserTab, TestColor, becomes_true, css, open_blank_tab, open_tab, wait }
+import ./game { Style, keys_to_hold }
 import ./readout { Ledger }
 import ./rules/ground
 import ./rules/soil { Soil }
@@ -517,7 +518,7 @@ test "a browser with no GPU is told so" {
 
 // ## The job
 
-// Presses a button that starts a job, and waits for its first frame, which takes three steps.
+// Presses a button that starts a job, and lets it take six steps. Each frame then takes three.
 fn start_job(tab: BrowserTab, button: Str) {
   tab.set_frame_rate(20)
   wait(100ms)
@@ -631,4 +632,120 @@ test "a finger that was already down presses no button of a card, and a new one 
   tab.press("tab")
   tab.press("enter")
   expect_free_play(tab)
+}
+
+// The twin of a job that `start_job` has just started.
+fn job_twin() -> Game {
+  var twin = Game.for_job()
+  run(edit twin, :idle, 0.1)
+  twin
+}
+
+fn keys_for(input: Input) -> List<Text> {
+  :keys(command) = input else return []
+  var names = List<Text>()
+  if command.thrust > 0 { names.push("up") }
+  if command.steer != 0 {
+    names.push(if command.steer > 0 { "right" } else { "left" })
+  }
+
+  if names.is_empty() { ["down"] } else { names }
+}
+
+// Flies this many ships with the page's keys, which it chooses by watching the twin. Each wait is
+// slow, so the twin runs ahead until the keys have to change.
+fn fly(tab: BrowserTab, edit twin: Game, style: Style, ships: Int) {
+  last = twin.world.reviewed + ships
+  var held = List<Text>()
+  while twin.world.reviewed < last {
+    input = keys_to_hold(twin.world, style)
+    wanted = keys_for(input)
+    for key in held.filter(key => not wanted.has(key)) { tab.key_up(key) }
+    for key in wanted.filter(key => not held.has(key)) { tab.key_down(key) }
+    held = wanted
+    var frames = 0
+    while twin.world.reviewed < last and keys_to_hold(twin.world, style) == input {
+      run(edit twin, input, 0.05)
+      frames += 1
+    }
+
+    wait(50ms * frames)
+  }
+}
+
+fn grains_shown(tab: BrowserTab) -> List<Text> { tab.texts(css(".ledger b")) }
+
+test "five shifts on one lot, which stands still behind each card, make the valet of the month" {
+  set_time_limit(25m)
+  tab = open_job()
+  var twin = job_twin()
+  for (shift, stars, quota, total, next_quota) in [
+    (1, 14, 8, 14, 10),
+    (2, 16, 10, 30, 12),
+    (3, 15, 12, 45, 13),
+    (4, 14, 13, 59, 14),
+  ] {
+    fly(tab, edit twin, :neat, 6)
+    expect on_card(tab) == [
+      "Shift {shift} · Ship 6 of 6", "Shift done", "You met the quota.", "{stars} of {quota}",
+      "0 of 3", "{total}", "Next shift", "Quit",
+    ]
+
+    // Had the lot moved meanwhile, the twin's keys wouldn't land the next ships as they do.
+    grains = grains_shown(tab)
+    wait(5s)
+    tab.press("enter")
+    expect grains_shown(tab) == grains and tab.is_focused(css("canvas"))
+    wait(50ms)
+    twin.start_next_shift()
+    run(edit twin, :idle, 0.05)
+    expect tab.texts(css(".job dd")) == ["{shift + 1}", "1 of 6", "0 of {next_quota}", "0 of 3"]
+    expect tab.texts(css(".stars")) == ["★ {total}"] and tab.is_visible("Waiting for you")
+  }
+
+  fly(tab, edit twin, :neat, 6)
+  expect on_card(tab) == [
+    "Shift 5 · Ship 6 of 6", "Valet of the month", "You met all five quotas.", "14 of 14",
+    "0 of 3", "73", "Try again", "Free play",
+  ]
+
+  expect grains_shown(tab)[0] == twin.world.lot.soil.loosened.with_commas()
+  tab.click("Free play")
+  expect_free_play(tab)
+}
+
+test "a missed quota's card has six long reviews, and fits a phone either way up" {
+  set_time_limit(20m)
+  tab = open_job()
+  var twin = job_twin()
+  fly(tab, edit twin, :sloppy, 6)
+  expect on_card(tab) == [
+    "Shift 1 · Ship 6 of 6", "You're fired", "You missed the quota.", "5 of 8", "0 of 3", "5",
+    "Try again", "Free play",
+  ]
+
+  expect tab.texts(css("dialog li"))[..2] == [
+    "★☆☆ Zib's scooter came down hard and parked in the wrong bay.",
+    "☆☆☆ Yara's runabout came down hard, sandblasted the neighbors and parked in the wrong bay.",
+  ]
+
+  for (width, height) in [(390, 800), (800, 360), (320, 640), (640, 360)] {
+    tab.resize(width, height)
+    wait(500ms)
+    parts = tab.bounding_boxes(css("dialog :is(hgroup, li, dl, button)"))
+    for index, part in parts {
+      expect 0 <= part.x and part.x + part.width <= F64(width)
+      expect 0 <= part.y and part.y + part.height <= F64(height)
+      expect not parts[..index].any(other => other.overlaps(part))
+    }
+
+    // There would be room even if every review were as long as the longest.
+    rows = tab.bounding_boxes(css("dialog li")).map(row => row.height)
+    growth = rows.sum(row => (rows.max() else 0) - row)
+    expect tab.bounding_box(css(".sheet")).height + growth <= F64(height - 16)
+    for button in ["Try again", "Free play"] { tab.point_at(button, 20, 20) }
+  }
+
+  start_job(tab, "Try again")
+  expect_start_of_job(tab)
 }

@@ -1,4 +1,4 @@
-import ./sim/bays
+import ./sim/bays { Bay }
 import ./sim/job { Turn, Verdict, earning }
 import ./sim/ship { Command }
 import ./sim/world { arrange, break_one }
@@ -74,21 +74,44 @@ test "free play never stops" {
 
 // ## A player who has only the keys
 
-// Crosses high up to the marked bay, falls, and brakes late.
-pub fn keys_to_hold(world: World) -> Input {
-  guest = world.arriving()
-  ship = guest.ship
+// `braking` is the share of the engine's spare power that it counts on, and `cut` is the height at
+// which it lets go.
+pub table Style | braking: F32 | cut: F32 | is_in_marked_bay: Bool {
+  neat          | 0.85         | 0.2      | true
+  sloppy        | 0.05         | 1.6      | false
+}
+
+// Crosses high up to a bay, falls, and brakes.
+pub fn keys_to_hold(world: World, style: Style) -> Input {
+  ship = world.arriving().ship
   clearance = ship.clearance(world.lot)
-  if clearance < 0.2 { return :idle }
-  way = bays.middle_of(guest.bay) - ship.at.x
+  if clearance < style.cut { return :idle }
+  bay = if style.is_in_marked_bay { world.arriving().bay } else { other_free_bay(world) }
+  way = bays.middle_of(bay) - ship.at.x
   lacking = (way * 0.7).clamp(-6, 6) - ship.velocity.x
-  braking = (ship.model.power - 2) * 1.7
+  braking = 2 * (ship.model.power - 2) * style.braking
   room = if way.abs() > 1.5 { ship.at.y - 14 } else { clearance }
   is_too_fast = room < 0 or -ship.velocity.y > (1 + braking * room).sqrt()
-  :keys(Command {
+  command = Command {
     thrust: if is_too_fast { 1 } else { 0 },
     steer: if clearance < 1 or lacking.abs() < 0.25 { 0 } else if lacking > 0 { 1 } else { -1 },
-  })
+  }
+
+  if command == Command {} and world.arriving().is_flown_by_player() {
+    :idle
+  } else {
+    :keys(command)
+  }
+}
+
+fn other_free_bay(world: World) -> Bay {
+  for bay in 0..bays.bay_count {
+    is_taken =
+      world.visitors.any(guest => guest.phase == :parked and bays.nearest(guest.ship.at.x) == bay)
+    if bay != world.arriving().bay and not is_taken { return bay }
+  }
+
+  panic("no other bay is free")
 }
 
 test "a job can be won in about five minutes, changing keys 15 times a second" {
@@ -97,7 +120,7 @@ test "a job can be won in about five minutes, changing keys 15 times a second" {
   for _ in 0..5 {
     game.start_next_shift()
     while not game.is_stopped() {
-      held = keys_to_hold(game.world)
+      held = keys_to_hold(game.world, :neat)
       for _ in 0..4 { game.step(held) }
     }
   }
