@@ -3,6 +3,7 @@ import browser
 import gpu
 import graphics
 import widgets/toasts
+import ./best
 import ./card { CardDialog }
 import ./controls { Controls }
 import ./game { Game }
@@ -19,6 +20,7 @@ var is_on_job = false
 var jobs_taken = 0
 var shown: Readout? = none
 var card: Card? = none
+var is_new_best = false
 var controls = Controls()
 
 // A browser may take its GPU away, as after a long sleep, and then have none for a while.
@@ -74,8 +76,11 @@ fn step(edit game: Game) {
   admitted = game.world.admitted
   game.step(@controls.input(game.frame()))
   if game.world.admitted > admitted and game.world.latest_review is some(review) {
-    if game.job is some(job) { @card = card_for(job) }
-    if @card is none { announce(review) }
+    if game.job is some(job) and job.verdict() is not none {
+      (@card, @is_new_best) = (card_for(job), best.submit(job))
+    } else {
+      announce(review)
+    }
 
     // Whatever is still held was meant for the last ship, and could wreck the next.
     @controls = Controls()
@@ -126,12 +131,13 @@ view Page() {
     if @has_gpu == false {
       <p class="no-gpu">"This page needs WebGPU."</p>
     } else if @shown is some(readout) {
-      <Hud readout={readout} on.new_lot={open_new_lot()} on.take_job={take_job()}/>
+      <Hud readout={readout} best={best.best} on.new_lot={open_new_lot()} on.take_job={take_job()}/>
     }
     // A toast would lie over the card, which has its review anyway.
     if @card is some(card) {
       <CardDialog
         card={card}
+        is_new_best={@is_new_best}
         on.next_shift={return_to_lot()}
         on.try_again={take_job()}
         on.leave={open_new_lot()}

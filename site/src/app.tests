@@ -485,9 +485,11 @@ test "the picture is never wider than the camera is tested for" {
 test "on any phone, the panels fit across the window and stay clear of each other" {
   set_time_limit(12m)
   tab = open_undrawn()
+  tab.store(:local, "moon-dust-best/90", "90")
+  expect best_shown(tab) == ["Best 90"]
   for width in [320, 360, 390, 430, 510, 700] {
     tab.resize(width, 640)
-    for box in tab.bounding_boxes(css("h1, .stars, button, .ship, .soil, .ledger")) {
+    for box in tab.bounding_boxes(css("h1, .stars, .best, button, .ship, .soil, .ledger")) {
       expect 0 <= box.x and box.x + box.width <= F64(width)
     }
 
@@ -499,6 +501,7 @@ test "on any phone, the panels fit across the window and stay clear of each othe
 test "on any phone, the job's panel fits too, and is clear of the others" {
   set_time_limit(12m)
   tab = open_undrawn()
+  tab.store(:local, "moon-dust-best/90", "90")
   start_job(tab, "Take the job")
   for (width, height) in [(320, 640), (390, 800), (570, 320), (630, 360), (800, 360)] {
     tab.resize(width, height)
@@ -572,7 +575,7 @@ fn open_job() -> BrowserTab {
 // Drops three ships, and does `at_last` while the third lies broken.
 fn wreck_three(tab: BrowserTab, at_last: fn()) {
   for turn in 1..=3 {
-    expect tab.texts(css(".job dd")) == ["1", "{turn} of 6", "0 of 8", "{turn - 1} of 3"]
+    expect tab.texts(css(".job dd"))[3] == "{turn - 1} of 3"
     tab.key_down("s")
     expect becomes_true(10s, () => tab.is_visible("Legs broken"))
     tab.key_up("s")
@@ -594,6 +597,7 @@ test "a third wreck brings the card at once, which no flying key presses, and En
   tab = open_job()
   wreck_three(tab, () => tab.key_down("space"))
   expect on_card(tab) == fired_for_wrecks and tab.count(css(".toast")) == 0
+  expect best_shown(tab) == [] and tab.stored_keys(:local) == []
   expect tab.texts(css("dialog li")) == ["Zib's scooter", "Yara's runabout", "Plim's scooter"].map(
     name => "☆☆☆ {name} is wrecked, and has to be towed."
   )
@@ -687,8 +691,15 @@ test "five shifts on one lot, which stands still behind each card, make the vale
   ] {
     fly(tab, edit twin, :neat, 6)
     expect on_card(tab) == [
-      "Shift {shift} · Ship 6 of 6", "Shift done", "You met the quota.", "{stars} of {quota}",
-      "0 of 3", "{total}", "Next shift", "Quit",
+      "Shift {shift} · Ship 6 of 6",
+      "Shift done",
+      "You met the quota.",
+      "New best!",
+      "{stars} of {quota}",
+      "0 of 3",
+      "{total}",
+      "Next shift",
+      "Quit",
     ]
 
     // Had the lot moved meanwhile, the twin's keys wouldn't land the next ships as they do.
@@ -705,13 +716,24 @@ test "five shifts on one lot, which stands still behind each card, make the vale
 
   fly(tab, edit twin, :neat, 6)
   expect on_card(tab) == [
-    "Shift 5 · Ship 6 of 6", "Valet of the month", "You met all five quotas.", "14 of 14",
-    "0 of 3", "73", "Try again", "Free play",
+    "Shift 5 · Ship 6 of 6",
+    "Valet of the month",
+    "You met all five quotas.",
+    "New best!",
+    "14 of 14",
+    "0 of 3",
+    "73",
+    "Try again",
+    "Free play",
   ]
 
   expect grains_shown(tab)[0] == twin.world.lot.soil.loosened.with_commas()
   tab.click("Free play")
   expect_free_play(tab)
+  tab.reload()
+  wait(200ms)
+  expect_free_play(tab)
+  expect best_shown(tab) == ["Best 73"]
 }
 
 test "a missed quota's card has six long reviews, and fits a phone either way up" {
@@ -720,8 +742,15 @@ test "a missed quota's card has six long reviews, and fits a phone either way up
   var twin = job_twin()
   fly(tab, edit twin, :sloppy, 6)
   expect on_card(tab) == [
-    "Shift 1 · Ship 6 of 6", "You're fired", "You missed the quota.", "5 of 8", "0 of 3", "5",
-    "Try again", "Free play",
+    "Shift 1 · Ship 6 of 6",
+    "You're fired",
+    "You missed the quota.",
+    "New best!",
+    "5 of 8",
+    "0 of 3",
+    "5",
+    "Try again",
+    "Free play",
   ]
 
   expect tab.texts(css("dialog li"))[..2] == [
@@ -748,4 +777,73 @@ test "a missed quota's card has six long reviews, and fits a phone either way up
 
   start_job(tab, "Try again")
   expect_start_of_job(tab)
+  expect best_shown(tab) == ["Best 5"]
+}
+
+// ## The best
+
+fn best_shown(tab: BrowserTab) -> List<Text> { tab.texts(css(".best")) }
+
+// Takes a job, lands one ship for two stars, and is then fired. Returns whether that's a new best.
+fn finish_with_two(tab: BrowserTab, button: Str) -> Bool {
+  start_job(tab, button)
+  var twin = job_twin()
+  fly(tab, edit twin, :neat, 1)
+  wreck_three(tab, () => {})
+  expect tab.texts(css("dialog dd")) == ["2 of 8", "3 of 3", "2"]
+  on_card(tab).has("New best!")
+}
+
+test "stars that no card has shown are no best, and a lower total in another tab doesn't lower it" {
+  set_time_limit(20m)
+  first = open_job()
+  second = open_blank_tab()
+  second.resize(window_width, window_height)
+  second.visit("/")
+  second.set_gpu_drawing(false)
+  second.hide()
+
+  var twin = job_twin()
+  fly(first, edit twin, :neat, 6)
+  first.click("Next shift")
+  twin.start_next_shift()
+  fly(first, edit twin, :neat, 1)
+  expect first.texts(css(".stars")) == ["★ 16"]
+  first.click("Quit")
+  first.hide()
+
+  second.show()
+  expect not finish_with_two(second, "Take the job") and best_shown(second) == ["Best 14"]
+  for tab in [first, second] {
+    tab.show()
+    tab.reload()
+    tab.set_gpu_drawing(false)
+    wait(200ms)
+    expect best_shown(tab) == ["Best 14"]
+  }
+}
+
+test "a stored best that no job could have scored is none, and a tie isn't a new one" {
+  set_time_limit(20m)
+  tab = open_undrawn()
+  for (stored, shown) in [("90", 1), ("nonsense", 0), ("91", 0)] {
+    tab.store(:local, "moon-dust-best/90", stored)
+    tab.reload()
+    tab.set_gpu_drawing(false)
+    wait(200ms)
+    expect_free_play(tab)
+    expect best_shown(tab).size == shown
+  }
+
+  expect finish_with_two(tab, "Take the job") and best_shown(tab) == ["Best 2"]
+  expect tab.stored_keys(:local) == ["moon-dust-best/2"]
+  expect not finish_with_two(tab, "Try again")
+}
+
+test "a job plays as usual when its best can't be stored" {
+  set_time_limit(12m)
+  tab = open_undrawn()
+  tab.set_storage_full(true)
+  expect finish_with_two(tab, "Take the job") and best_shown(tab) == ["Best 2"]
+  expect tab.stored_keys(:local) == []
 }

@@ -27,6 +27,7 @@ hgroup { display: grid; justify-items: center; gap: 0.1rem; text-align: center; 
 .when { color: #bdb2e6; font-size: 0.75rem; }
 h2 { color: var(--tone); font-size: 1.6rem; line-height: 1.2; }
 .reason { color: inherit; font-size: 0.9rem; }
+.new-best { margin-top: 0.3rem; padding: 0.05rem 0.8rem; border-radius: 1rem; color: #140f2e; background: #ffd46b; font-size: 0.85rem; font-weight: 700; }
 
 ol { padding: 0; list-style: none; font-size: 0.85rem; line-height: 1.3; }
 li { display: flex; align-items: baseline; gap: 0.7rem; padding: 0.35rem 0; }

@@ -17,6 +17,7 @@ kbd { margin-right: 0.2rem; color: inherit; background: rgb(255 255 255 / 0.1); 
 
 .score { grid-area: score; justify-self: end; display: flex; align-items: center; gap: 1rem; white-space: nowrap; }
 .stars { color: #ffd46b; font-size: 1.15rem; font-weight: 700; }
+.best { color: #ffd46b; }
 .actions { grid-area: actions; justify-self: end; display: flex; gap: 0.4rem; }
 button { pointer-events: auto; background: rgb(255 255 255 / 0.08); white-space: nowrap; }
 .take-job { color: #ffd46b; border-color: rgb(255 212 107 / 0.5); background: rgb(255 212 107 / 0.12); }

@@ -5,13 +5,14 @@ import ./rules/soil { Soil, Stress }
 import ./sim/job { wreck_limit }
 import ./sim/shifts { ships_per_shift }
 
-pub view Hud(readout: Readout, on.new_lot, on.take_job) {
+pub view Hud(readout: Readout, best: Int?, on.new_lot, on.take_job) {
   <div class="top">
     <header>
       <h1>"Parking on Moon Dust"</h1>
       <div class="score">
         <span class="standing">"{readout.standing} parked"</span>
         <span class="stars" title="Your stars">"★ {readout.stars}"</span>
+        if best is some(total) { <span class="best">"Best {total}"</span> }
       </div>
       <p class="hint">
         "Press and hold to lead the ship, and let go to cut its engine."
