@@ -7,8 +7,8 @@ import ./best
 import ./card { CardDialog }
 import ./controls { Controls }
 import ./game { Game }
-import ./hud { Hud }
-import ./readout { Card, Readout, card_for }
+import ./hud { BayArrow, Hud }
+import ./readout { Arrow, Card, Readout, arrow_for, card_for }
 import ./sim/lot { tick }
 import ./sim/review { Review }
 import ./sim/world { first_seed }
@@ -19,6 +19,7 @@ var lot_seed = first_seed
 var is_on_job = false
 var jobs_taken = 0
 var shown: Readout? = none
+var arrow: Arrow? = none
 var card: Card? = none
 var is_new_best = false
 var controls = Controls()
@@ -61,6 +62,7 @@ task play {
 
     game.draw(canvas)
     @shown = Readout(game.world, job: game.job)
+    @arrow = if game.job is none { none } else { arrow_for(game.world, game.frame()) }
   }
 }
 
@@ -132,6 +134,7 @@ view Page() {
       <p class="no-gpu">"This page needs WebGPU."</p>
     } else if @shown is some(readout) {
       <Hud readout={readout} best={best.best} on.new_lot={open_new_lot()} on.take_job={take_job()}/>
+      if @arrow is some(arrow) { <BayArrow arrow={arrow}/> }
     }
     // A toast would lie over the card, which has its review anyway.
     if @card is some(card) {

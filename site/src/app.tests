@@ -1,5 +1,5 @@
 import shading { Camera2d, Vec2, vec2 }
-import test_tabs { BrowserTab, TestColor, becomes_true, css, open_blank_tab, open_tab, wait }
+import test_tabs { BrowserTab, TestColor, becomes_true, css, open_blank_tab, open_tab, role, wait }
 import ./game { Style, keys_to_hold }
 import ./readout { Ledger }
 import ./rules/ground
@@ -846,4 +846,46 @@ test "a job plays as usual when its best can't be stored" {
   tab.set_storage_full(true)
   expect finish_with_two(tab, "Take the job") and best_shown(tab) == ["Best 2"]
   expect tab.stored_keys(:local) == []
+}
+
+// ## The arrow
+
+// Leads the ship to a place with a finger, in a window of 390 by 800.
+fn lead_to(tab: BrowserTab, edit twin: Game, place: Vec2) {
+  twin.aspect = 390.0 / 800
+  for _ in 0..20 {
+    seen = (place - twin.frame().top_left) / twin.frame().size
+    finger = vec2(seen.x.clamp(0.02, 0.98), seen.y)
+    tab.finger_move(css("canvas"), F64(finger.x) * 390, F64(finger.y) * 800)
+    wait(500ms)
+    for _ in 0..30 {
+      twin.step(:toward(twin.frame().top_left + twin.frame().size * finger))
+    }
+  }
+}
+
+test "on the job, an arrow points back to the marked bay until that's in the picture" {
+  set_time_limit(12m)
+  tab = open_undrawn()
+  tab.resize(390, 800)
+  start_job(tab, "Take the job")
+  var twin = job_twin()
+  bay = twin.world.arriving().bay
+  expect tab.count(css(".arrow")) == 0
+
+  tab.finger_down(css("canvas"), 195, 400)
+  lead_to(tab, edit twin, vec2(bays.middle_of(bay + 3), 11))
+  box = tab.bounding_box(role(:img, "The marked bay is to the left"))
+  expect 0 <= box.x < 10 and 400 < box.y < 600
+  lead_to(tab, edit twin, vec2(bays.middle_of(bay + 1), 11))
+  expect tab.count(css(".arrow")) == 0
+
+  // Free play has none, however far the ship goes.
+  tab.finger_up()
+  tab.click("Quit")
+  wait(200ms)
+  tab.key_down("up")
+  tab.key_down("right")
+  wait(7s)
+  expect tab.count(css(".arrow")) == 0
 }

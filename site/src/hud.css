@@ -45,6 +45,20 @@ dt { color: #bdb2e6; font-weight: 400; }
 .met dd { color: #ffd46b; }
 .at-risk dd { color: #ff8a4d; }
 
+/* It has the beacon's color, and keeps to the picture's edge in a window that has margins. */
+.arrow {
+  --margin: calc(max(0px, 50vw - 130vh) + 0.4rem);
+  position: fixed;
+  display: flex;
+  translate: 0 -50%;
+  color: #7cffb2;
+  filter: drop-shadow(0 0 2px #0b0a1c) drop-shadow(0 0 8px rgb(124 255 178 / 0.7));
+  pointer-events: none;
+}
+.arrow.left { left: var(--margin); }
+.arrow.right { right: var(--margin); }
+.arrow :global(svg) { width: 2.5rem; height: 2.5rem; fill: currentColor; }
+
 footer {
   inset: auto 0 0;
   display: flex;

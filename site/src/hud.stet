@@ -1,6 +1,6 @@
 // The panels that lie over the picture.
 import icons { Icon }
-import ./readout { Gauge, Ledger, Progress, Readout }
+import ./readout { Arrow, Gauge, Ledger, Progress, Readout }
 import ./rules/soil { Soil, Stress }
 import ./sim/job { wreck_limit }
 import ./sim/shifts { ships_per_shift }
@@ -43,6 +43,17 @@ pub view Hud(readout: Readout, best: Int?, on.new_lot, on.take_job) {
     <Soils stress={readout.stress}/>
     <Grains ledger={readout.ledger}/>
   </footer>
+}
+
+pub view BayArrow(arrow: Arrow) {
+  <div
+    class="arrow {arrow.edge.name}"
+    role="img"
+    aria-label="The marked bay is to the {arrow.edge.name}"
+    style.top="{arrow.top * 100}%"
+  >
+    <Icon name={if arrow.edge == :left { icons.arrow_big_left } else { icons.arrow_big_right }}/>
+  </div>
 }
 
 view JobPanel(progress: Progress) {

@@ -1,9 +1,12 @@
 // The words and figures that the page shows over the picture.
+import shading { Camera2d, vec2 }
 import ./rules/soil { Stress }
+import ./sim/bays
 import ./sim/job { Job, Verdict }
 import ./sim/lot { Lot }
 import ./sim/review { Review }
 import ./sim/ship { Ship, sides }
+import ./sim/terrain { ground_level }
 import ./sim/visitor { Visitor }
 import ./sim/world { World }
 
@@ -45,6 +48,18 @@ pub fn card_for(job: Job) -> Card? {
 fn entry_for(said: Review) -> Entry {
   aside = if said.outcome is :parked(_) and not said.is_players { " Not your landing." } else { "" }
   Entry { stars: said.players_stars(), text: said.sentence() + aside }
+}
+
+// An arrow at an edge of the picture. `top` runs from 0 at the picture's top to 1 at its bottom.
+pub data Arrow { edge: Edge, top: F32 }
+pub type Edge = left | right
+
+// It points to the marked bay, and is none while that bay's middle is in the picture.
+pub fn arrow_for(world: World, frame: Camera2d) -> Arrow? {
+  beacon = vec2(bays.middle_of(world.arriving().bay), ground_level + 2)
+  place = (beacon - frame.top_left) / frame.size
+  if 0 <= place.x <= 1 { return none }
+  Arrow { edge: if place.x < 0 { :left } else { :right }, top: place.y }
 }
 
 // `stress` is the strongest that the exhaust is anywhere on the ground.

@@ -1,4 +1,3 @@
-import shading { vec2 }
 import ./sim/autopilot
 import ./sim/job { earning, job_after }
 import ./sim/ship { Command }
@@ -119,4 +118,17 @@ test "a card gives each review of its shift with the stars that the player got" 
     ],
     total: 24,
   }
+}
+
+// The first job's marked bay has its middle at x = 14.5, and the ground is at y = 6.5.
+test "the arrow is at the edge that the marked bay is beyond, just above the ground" {
+  (left, arrow) = each<(F32, Arrow?)>(
+    (15, Arrow { edge: :left, top: 0.5 }),
+    (14, none),
+    (5, none),
+    (4, Arrow { edge: :right, top: 0.5 }),
+  )
+
+  frame = Camera2d { top_left: vec2(left, 18.5), size: vec2(10, -20) }
+  expect arrow_for(World.for_job(), frame) == arrow
 }
