@@ -20,7 +20,7 @@ canvas {
 .no-gpu { position: fixed; inset: 45% 0 auto; text-align: center; }
 
 /* Behind a card, the arriving ship's turn hasn't come, and may never. */
-main:has(dialog) .ship { visibility: hidden; }
+main:has(dialog) :is(.ship, .arrow) { visibility: hidden; }
 
 /* Reviews appear in the sky, clear of the lot and of the panels. */
 .toasts { --toasts-inset: 4rem 1.25rem auto auto; }

@@ -702,6 +702,8 @@ test "five shifts on one lot, which stands still behind each card, make the vale
       "Quit",
     ]
 
+    expect tab.count(css(".confetti")) == 0
+
     // Had the lot moved meanwhile, the twin's keys wouldn't land the next ships as they do.
     grains = grains_shown(tab)
     wait(5s)
@@ -727,6 +729,7 @@ test "five shifts on one lot, which stands still behind each card, make the vale
     "Free play",
   ]
 
+  expect tab.count(css(".confetti")) == 1
   expect grains_shown(tab)[0] == twin.world.lot.soil.loosened.with_commas()
   tab.click("Free play")
   expect_free_play(tab)

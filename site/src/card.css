@@ -2,7 +2,7 @@
   --tone: #7fe0ff;
   width: min(31rem, 100vw - 1.5rem);
   max-width: none;
-  max-height: calc(100dvh - 1rem);
+  max-height: calc(100dvh - 0.5rem);
   padding: 0;
   overflow: hidden auto;
   border: 1px solid color-mix(in srgb, var(--tone) 40%, transparent);
@@ -18,10 +18,11 @@
 .short_of_quota, .too_many_wrecks { --tone: #ff8a4d; }
 .valet_of_the_month { --tone: #ffd46b; }
 
-.sheet { display: grid; gap: 0.9rem; padding: 1.25rem; }
+/* If there's too little room, it's the reviews that scroll. */
+.sheet { display: grid; grid-template-rows: auto 1fr auto auto; gap: 0.9rem; max-height: calc(100dvh - 1rem); padding: 1.25rem; }
 hgroup, p, h2, ol, li, dl, dt, dd { margin: 0; }
 
-hgroup { display: grid; justify-items: center; gap: 0.1rem; text-align: center; }
+hgroup { display: grid; justify-items: center; gap: 0.15rem; text-align: center; }
 .emblem { color: var(--tone); font-size: 2rem; line-height: 1; }
 .emblem :global(svg) { width: 1em; height: 1em; }
 .when { color: #bdb2e6; font-size: 0.75rem; }
@@ -29,7 +30,7 @@ h2 { color: var(--tone); font-size: 1.6rem; line-height: 1.2; }
 .reason { color: inherit; font-size: 0.9rem; }
 .new-best { margin-top: 0.3rem; padding: 0.05rem 0.8rem; border-radius: 1rem; color: #140f2e; background: #ffd46b; font-size: 0.85rem; font-weight: 700; }
 
-ol { padding: 0; list-style: none; font-size: 0.85rem; line-height: 1.3; }
+ol { padding: 0; overflow-y: auto; list-style: none; font-size: 0.85rem; line-height: 1.3; }
 li { display: flex; align-items: baseline; gap: 0.7rem; padding: 0.35rem 0; }
 li + li { border-top: 1px solid rgb(200 185 255 / 0.12); }
 .earned { flex: none; color: #ffd46b; font-size: 1rem; line-height: 1; }
@@ -47,6 +48,28 @@ button { min-height: 2.75rem; background: rgb(255 255 255 / 0.08); font-weight: 
 .first { color: #140f2e; background: var(--tone); }
 button:hover { filter: brightness(1.15); }
 
+/* The valet of the month gets a shining trophy, and confetti in the soils' colors. */
+.valet_of_the_month .emblem { filter: drop-shadow(0 0 0.6rem var(--tone)); }
+.confetti { position: fixed; inset: 0; overflow: hidden; pointer-events: none; }
+.confetti span { position: absolute; top: -1rem; width: 0.45rem; height: 0.7rem; border-radius: 2px; background: #ffd46b; }
+.confetti span:nth-child(4n) { background: #f07562; }
+.confetti span:nth-child(4n + 1) { background: #4fd2d2; }
+.confetti span:nth-child(6n + 2) { background: #b388ee; }
+.confetti span:nth-child(3n) { --drift: -4rem; }
+
+@media (prefers-reduced-motion: no-preference) {
+  .confetti span { animation: flutter 3s linear; }
+  .valet_of_the_month .emblem { animation: cheer 0.6s ease-in-out 6 alternate; }
+}
+
+@keyframes flutter {
+  to { transform: translate(var(--drift, 3rem), calc(100vh + 2rem)) rotate3d(1, 2, 1, 3turn); }
+}
+
+@keyframes cheer {
+  to { transform: scale(1.3) rotate(-8deg); }
+}
+
 @media (max-width: 370px), (max-height: 660px) {
   .sheet { gap: 0.55rem; padding: 0.8rem; }
   .emblem { font-size: 1.5rem; }
@@ -59,6 +82,7 @@ button:hover { filter: brightness(1.15); }
 /* A phone that's held sideways has the reviews beside the rest. */
 @media (max-height: 560px) and (min-width: 540px) {
   .verdict { width: min(46rem, 100vw - 1.5rem); }
-  .sheet { grid-template-columns: 13.5rem 1fr; column-gap: 1.1rem; }
-  ol { grid-area: 1 / 2 / 4; align-self: center; }
+  .sheet { grid-template: 1fr auto auto / 13.5rem 1fr; column-gap: 1.1rem; }
+  hgroup { align-self: center; }
+  ol { grid-area: 1 / 2 / 4; display: grid; align-content: safe center; }
 }

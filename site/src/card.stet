@@ -41,6 +41,7 @@ pub view CardDialog(card: Card, is_new_best: Bool, on.next_shift, on.try_again, 
     on.keydown={if event.code == "Space" { event.prevent_default() }}
     on.keyup={if event.code == "Space" { event.prevent_default() }}
   >
+    if card.verdict == :valet_of_the_month { <Confetti/> }
     <div class="sheet">
       <hgroup>
         <span class="emblem"><Icon name={icon_for(card.verdict)}/></span>
@@ -79,6 +80,19 @@ pub view CardDialog(card: Card, is_new_best: Bool, on.next_shift, on.try_again, 
       </div>
     </div>
   </dialog.AlertDialog>
+}
+
+// The steps are chosen so that the pieces look scattered.
+view Confetti() {
+  <div class="confetti" aria-hidden="true">
+    for piece in 0..60 {
+      <span
+        style.left="{piece * 37 % 100}%"
+        style.animation-delay="{piece * 43 % 60 * 40}ms"
+        style.animation-duration="{2400 + piece * 7 % 11 * 160}ms"
+      ></span>
+    }
+  </div>
 }
 
 // A phone may click whatever a finger lifts from, though it came down before that was there. So a
