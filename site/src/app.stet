@@ -13,6 +13,9 @@ import ./sim/lot { tick }
 import ./sim/review { Review }
 import ./sim/world { first_seed }
 
+// Nothing is stored but the best total.
+claim never uses Storage.set except [best.beat]
+
 var screen: HTMLCanvasElement? = none
 var has_gpu: Bool? = none
 var lot_seed = first_seed

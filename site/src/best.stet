@@ -26,6 +26,10 @@ fn stored_entries() -> List<Entry> {
 fn total_under(name: Str) -> Best? { Best.of(try (try Storage.get(:local, name)).to_int()) }
 
 fn highest(known: Best?, entries: [Entry]) -> Best? {
+  claim (result else 0) >= (known else 0)
+  claim every entry in entries { (result else 0) >= (entry.total else 0) }
+  claim result == known or any entry in entries { result == entry.total }
+
   var top = known
   for entry in entries {
     if entry.total is some(total) and total > (top else 0) { top = total }
@@ -45,6 +49,26 @@ pub fn submit(job: Job) -> Bool {
 
 // Another tab may have changed the storage since `seen` was read from it.
 fn beat(edit known: Best?, total: Int, seen: [Entry]) -> Bool {
+  spec beats_all = every entry in seen { total > (entry.total else 0) }
+  claim result == (1 <= total <= 90 and total > (old known else 0) and beats_all)
+
+  // The best never goes down, and rises only to this total or to one that was stored.
+  claim (known else 0) >= (old known else 0) and if result { known == total }
+  claim result or known == old known or any entry in seen { known == entry.total }
+
+  // A total is written only under its own key, so it can't replace a higher one. Nothing is removed
+  // until a higher total has been stored.
+  spec own_key = "{prefix}{total}"
+  claim before Storage.set(_, changed, value) {
+    if value is some(text) {
+      changed == own_key and text == "{total}"
+    } else {
+      changed != own_key
+        and Storage.set(_, own_key, _) returned true
+        and any entry in seen { entry.name == changed and (entry.total else 0) < total }
+    }
+  }
+
   known = highest(known, seen)
   reached = Best.of(total) else return false
   if reached <= (known else 0) { return false }

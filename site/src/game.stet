@@ -18,6 +18,10 @@ pub type Game {
   camera: Camera,
   scene: Scene,
 }
+  // A job's total is the stars of the player's own landings on its lot.
+  claim if @job is some(job) { job.earned() == @world.player_stars }
+  // Each arrival that has ended has used one turn.
+  claim if @job is some(job) { 6 * job.earlier.size + job.reviews.size == @world.reviewed }
 
 pub fn Game.new(seed: u32) -> Game {
   var world = World(seed)
@@ -37,6 +41,8 @@ pub fn Game.frame(self) -> Camera2d { @camera.frame(@aspect) }
 pub fn Game.is_stopped(self) -> Bool { @job is some(job) and job.verdict() is not none }
 
 pub fn Game.step(edit self, input: Input) {
+  claim if (old @job) is some(job) and job.verdict() is not none { identical(self, old self) }
+
   if @is_stopped() { return }
   reviewed = @world.reviewed
   @world.step(input)
@@ -48,6 +54,8 @@ pub fn Game.step(edit self, input: Input) {
 
 // It does nothing unless a shift has just been done.
 pub fn Game.start_next_shift(edit self) {
+  claim identical(@world, old @world)
+
   if edit @job is some(job) { job.start_next_shift() }
 }
 

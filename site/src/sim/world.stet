@@ -80,6 +80,15 @@ pub fn World.step(edit self, input: Input) {
     }
   }
 
+  // They're those of this step's review, if it has one and the landing was the player's.
+  claim if @reviewed == old @reviewed {
+    @player_stars == old @player_stars
+  } else {
+    @reviewed == old @reviewed + 1
+      and @latest_review is some(said)
+      and @player_stars == old @player_stars + if said.is_players { said.stars() } else { 0 }
+  }
+
   // An arrival is marked just when it strikes a parked ship at more than 1 m/s. It keeps the mark
   // until it's reviewed, and then can't have all three stars.
   spec arrival = (old self).arriving()
@@ -150,6 +159,14 @@ fn World.direct_traffic(edit self, input: Input) {
     any guest in @visitors {
       is_landed_by_player(guest, (old self).arriving().number, @lot)
     }
+  }
+
+  claim if @reviewed == old @reviewed {
+    @player_stars == old @player_stars
+  } else {
+    @reviewed == old @reviewed + 1
+      and @latest_review is some(said)
+      and @player_stars == old @player_stars + if said.is_players { said.stars() } else { 0 }
   }
 
   spec arrival = (old self).arriving()
