@@ -28,7 +28,7 @@ main:has(.job) .toasts { --toasts-inset: 9.25rem 1.25rem auto auto; }
 .toast { background: rgb(24 18 56 / 0.88); border-color: rgb(200 185 255 / 0.2); }
 
 @media (max-height: 520px) {
-  main:has(.job) .toasts { --toasts-inset: 7.75rem 1rem auto auto; }
+  main:has(.job) .toasts { --toasts-inset: 8.5rem 1rem auto auto; }
 }
 
 @media (max-width: 700px) {
