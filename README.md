@@ -65,8 +65,12 @@ These are proved, for every input:
 - **Only such a landing parks a ship, or earns stars.** A ship that a step parks has its feet on the surface as that same step leaves it. Your stars never go down on a lot, and go up by three at most, only for such a landing of a ship that you're flying and have had with both feet more than 1 m up. The five ships that are there when the lot opens are placed, and don't land.
 - **A bump costs a star.** An arrival is marked just when it strikes a parked ship at more than 1 m/s. It keeps that mark until it's reviewed, and can then earn only the stars for its legs and its bay.
 - **You can always take over.** A newcomer starts on autopilot. Any input hands it to you, and no step without input does. Its pilot never gives up in a step that has your input, or with a landing that counts, or with broken legs.
+- **A job's total is exactly your stars.** It's the sum of the stars in the job's reviews of your own landings, which is also the lot's count of your stars. Each arrival that ends uses one turn.
+- **No shift begins unless every earlier one met its quota,** with the stars of its own six ships, and none begins after a third wreck. A shift ends just at its sixth review or the job's third wreck, and only a fifth quota that's met makes the valet of the month.
+- **A card moves no grain.** While a shift or the job has ended, a step changes nothing, and starting the next shift leaves the world just as it was.
+- **A tab's best never goes down.** A card raises it only to that card's total, or to one that it found stored. A total is stored only under its own key, and a key is removed only after a higher total than the tab read there has been stored. That the highest then survives tabs that race, that it's read back rightly, and that the page passes on each card's total, are only tested.
 
-The compiler also refuses any use of the browser's storage.
+The compiler also refuses any use of the browser's storage outside best.stet.
 
 The proofs stop at five things, which they take as given and which are only tested: the stress that the gas puts on each column, the velocity of a loose grain, where a ship's unloaded legs end, the height of a boulder's top, and whether two hulls touch and how fast. The rules about a step belong on `World.step`, which is the only way to change a world, so a second way would need them too. Those about the 45 steps, and about taking over, are proved of `Visitor.step` and `traffic.admit`.
 
@@ -81,6 +85,10 @@ The proofs don't say that anything has to happen. That soil does blow away, that
 - A blow strains the ship as the ground would, and the review and the gauge tell of a bump.
 - The ceiling brakes each model smoothly, with no bounce, strain or spray.
 - An arrival is charged with its own spray, and not with another ship's.
+- A job opens on the first lot, its ships come in the table's order and wait for you, and the third star needs the marked bay. Which arrivals are wrecks is tested too.
+- A job can be won. A test plays all five shifts on the page with the arrow keys, in under five minutes, and reads each card.
+- What a card says, which keys and fingers press it, and that six long reviews fit a phone either way up. In a window with too little room, the reviews scroll.
+- The arrow, and the best: after a reload, in two tabs, and with a storage that's full, refused or holds nonsense.
 - The gauges and the controls. Tests on the page use every key, the mouse, two fingers, an interrupted touch and a lost focus.
 - The panels fit a phone, and no climb takes the arriving ship out of the top of the picture. In a window that's more than 2.6 times as wide as it's high, the picture has a margin at each side.
 - The picture. Tests open the page with a GPU, and look for each soil, the boulders, ships and their pilots, flame, gas, spray, a crater, scuffs, the beacon and the tow beam. That GPU is drawn in software, so the frame rate on a real one hasn't been measured.
@@ -92,8 +100,8 @@ Some of what's drawn is only for show. A flying grain is drawn as three specks a
 It's all in site/src.
 
 - **rules/** has the ground, its boulders and the judging of a landing. Start with ground.stet.
-- **sim/** moves things, on the CPU. world.stet takes a step, gas.stet is the exhaust's grid, and erosion.stet and spray.stet carry the grains.
+- **sim/** moves things, on the CPU. world.stet takes a step, gas.stet is the exhaust's grid, and erosion.stet and spray.stet carry the grains. shifts.stet has a job's table, and job.stet keeps its tally.
 - **draw/** has the shaders, and scene.stet puts them in order. There are no images or meshes.
-- **app.stet** is the page, with controls.stet for its input and hud.stet for its panels.
+- **app.stet** is the page, with controls.stet for its input, hud.stet for its panels, card.stet for its cards and best.stet for what it stores. game.stet joins a world to its job.
 
-The page uses Stet's look, icons and toasts. It leaves out widgets/shortcuts, which runs a command for a key press, since flying needs to know how long a key is held.
+The page uses Stet's look, icons, dialog and toasts. It leaves out widgets/shortcuts, which runs a command for a key press, since flying needs to know how long a key is held. It also leaves out storage.slot, since two tabs that save one at the same moment can lose the higher best.
