@@ -54,6 +54,7 @@ task play {
     graphics.resize_to_display(canvas, most_pixels: 3_000_000)
     game.aspect = F32(max(canvas.width, 1)) / F32(max(canvas.height, 1))
 
+    // "Next shift" only takes the card away, since the game is this task's own.
     if @card is none { game.start_next_shift() }
 
     // Steps are all the same length. A hidden tab gets no frames, so the gap is limited.
