@@ -26,11 +26,11 @@ A ship that leaves never pushes a parked one. It slips past, or is towed if it's
 
 ## Skipping the wait
 
-While a ship that you're flying has both feet on the ground, a "Park it" button shows, in free play and on the job. Pressing it, or Enter, cuts the engine and skips the wait. Within half a second the ship is parked and reviewed, and the next one comes in, or the card comes up.
+While a ship that you're flying is down on the lot, a "Park it" button shows, in free play and on the job. It's there from touching down, so before the panel says "Landed". Pressing it, or Enter, cuts the engine and skips the wait. Within half a second the ship is parked and reviewed, and the next one comes in, or the card comes up.
 
 It only saves time. The lot goes through all that it would have while you waited, so spray that's still in the air is charged as usual, and a ship that you took over too low still earns you no stars. One press parks one ship at most, which uses one turn of a job.
 
-- **There's no button** while the ship is in the air or the autopilot has it. Nor is there for a wreck or a ship with a foot up, since waiting wouldn't park those. Enter then does nothing, takes no ship over, and isn't remembered.
+- **There's no button** while the ship is in the air or the autopilot has it. Nor is there for a wreck, or for a ship with a foot more than 10 cm up, since neither can be parked as it stands. Enter then does nothing, takes no ship over, and isn't remembered.
 - **It can't make a landing count.** If the ship tips off its feet and isn't reviewed within eight seconds of the lot's time, the skip ends there, and it's still yours to fly.
 - **Only a fresh press counts.** No flying key presses it, and nor does a finger or an Enter that was already down. If you've tabbed to another button, Enter presses only that one. A finger presses it as it comes down, even while another is leading the ship.
 - **A press does nothing more,** however long it's held, so it doesn't answer the card. For half a second after a tap or a click, another in the button's place neither takes the next ship over nor answers the card.

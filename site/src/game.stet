@@ -4,11 +4,16 @@ import shading { Camera2d }
 import ./draw/camera { Camera }
 import ./draw/scene { Scene }
 import ./sim/job { Job }
+import ./sim/ship { Command }
 import ./sim/visitor { Input }
 import ./sim/world { World }
 
 // The world takes this many steps before it's shown, so that the first frame has an engine burning.
 const head_start = 60
+
+// "Park it" skips at most this many steps, which is twice the usual wait. A ship that has tipped
+// off its feet may never be parked.
+const longest_skip = 8 * 60
 
 // `job` is none in free play, and `aspect` is the window's width over its height.
 pub type Game {
@@ -50,6 +55,25 @@ pub fn Game.step(edit self, input: Input) {
   if @world.reviewed > reviewed and @world.latest_review is some(review) {
     if edit @job is some(job) { job.record(review) }
   }
+}
+
+// Whether the player has a ship down on the lot, with only the wait between it and its review.
+pub fn Game.can_park(self) -> Bool {
+  @world.arriving().is_flown_by_player() and @world.arriving().ship.is_down(@world.lot)
+}
+
+// Cuts the engine, and takes the wait's steps all at once. Leaving them out would spare the
+// neighbors the spray that's still in the air, and so win stars that waiting doesn't.
+pub fn Game.park(edit self) {
+  if not @can_park() { return }
+  (reviewed, camera) = (@world.reviewed, @camera)
+  for _ in 0..longest_skip {
+    @step(:keys(Command {}))
+    if @world.reviewed > reviewed { break }
+  }
+
+  // The camera goes on from where it was, so that the picture doesn't jump.
+  @camera = camera
 }
 
 // It does nothing unless a shift has just been done.

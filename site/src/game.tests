@@ -1,7 +1,8 @@
+import ./readout { Readout }
 import ./sim/bays { Bay }
 import ./sim/job { Turn, Verdict, earning }
-import ./sim/ship { Command }
-import ./sim/world { arrange, break_one }
+import ./sim/review
+import ./sim/world { arrange, break_one, descend_to }
 
 fn job_of(game: Game) -> read Job { game.job else panic("it's free play") }
 
@@ -127,4 +128,134 @@ test "a job can be won in about five minutes, changing keys 15 times a second" {
 
   expect job_of(game).verdict() == :valet_of_the_month and 240 < game.world.seconds() < 360
   expect job_of(game).total() == game.world.player_stars
+}
+
+// ## Skipping the wait
+
+// Flies the arriving ship with the keys, until it's down or its arrival is over.
+fn touch_down(edit game: Game, style: Style) {
+  reviewed = game.world.reviewed
+  while not game.can_park() and game.world.reviewed == reviewed {
+    game.step(keys_to_hold(game.world, style))
+  }
+}
+
+// Presses nothing until the next review.
+fn waited_out(take game: Game) -> Game {
+  reviewed = game.world.reviewed
+  while game.world.reviewed == reviewed { game.step(:idle) }
+  game
+}
+
+// Parks the ship, and expects just what waiting would have brought.
+fn expect_only_time_saved(edit game: Game) {
+  (waited, frame) = (waited_out(game), game.frame())
+  game.park()
+  expect is_unmoved(Game { ..waited, camera: game.camera }, game) and game.frame() == frame
+  expect game.world.latest_review == waited.world.latest_review and game.job == waited.job
+  expect game.world.player_stars == waited.world.player_stars
+  expect game.world.arriving().pilot.is_waiting() and not game.can_park()
+}
+
+test "whenever each of six ships is parked, the lot and the review are those that waiting gives" {
+  set_time_limit(6m)
+  (is_job, delay) = (each(true, false), each(0, 70, 190))
+  var game = if is_job { Game.for_job() } else { Game(2) }
+  for turn in 1..=6 {
+    touch_down(edit game, :neat)
+    for _ in 0..delay { game.step(:idle) }
+    while not game.can_park() { game.step(:idle) }
+    expect_only_time_saved(edit game)
+    game.park()
+    expect game.world.reviewed == turn
+  }
+
+  expect game.is_stopped() == is_job
+}
+
+test "spray that's still in the air when a ship is parked costs its star" {
+  var game = Game.for_job()
+  touch_down(edit game, :neat)
+  expect game.world.arriving().neighbor_hits < review.forgiven_hits(:scooter)
+  game.park()
+  expect game.world.latest_review?.summary() == "★★☆ Zib's scooter sandblasted the neighbors."
+}
+
+test "parking a landed ship uses one turn, and skips two and a half seconds" {
+  (turn, said) = each(
+    (Turn.three, "★★★ Zib's scooter parked perfectly."),
+    (Turn.two, "★★☆ Zib's scooter came down hard."),
+  )
+
+  var game = Game.for_job()
+  arrange(edit game.world, turn)
+  while not game.world.arriving().landing.counts() { game.step(:idle) }
+  landed = game.world.seconds()
+  expect_only_time_saved(edit game)
+  expect (game.world.seconds() - landed).is_near(2.5, 0.02)
+  expect game.world.latest_review?.summary() == said
+  expect (job_of(game).turn(), job_of(game).shift_stars()) == (2, turn.stars)
+}
+
+test "parking cuts an engine that's still burning, whether or not the landing counts yet" {
+  var game = Game.for_job()
+  arrange(edit game.world, :three)
+  for _ in 0..each(20, 120) { game.step(:idle) }
+  for _ in 0..20 { game.step(:keys(Command { thrust: 0.2 })) }
+  expect game.can_park() and game.world.arriving().ship.throttle > 0.1
+  expect_only_time_saved(edit game)
+}
+
+test "a ship that was taken over too low can be parked, for no stars" {
+  var game = Game(1)
+  descend_to(edit game.world, 0.5)
+  game.step(:keys(Command {}))
+  touch_down(edit game, :neat)
+  expect_only_time_saved(edit game)
+  expect game.world.latest_review?.stars() == 2 and game.world.player_stars == 0
+}
+
+fn expect_no_parking(edit game: Game) {
+  before = copy game
+  expect not game.can_park()
+  game.park()
+  expect is_unmoved(before, game)
+  expect game.world.arriving().player_idle == before.world.arriving().player_idle
+}
+
+test "a ship can't be parked at any step of the autopilot's landing, or of a fall and a wreck" {
+  set_time_limit(6m)
+  (input, outcome) = each((Input.idle, "sandblasted"), (Input.keys(Command {}), "is wrecked"))
+  var game = Game(1)
+  for _ in 0..90 {
+    game.step(if input == :idle { :idle } else { :keys(Command { thrust: 1 }) })
+  }
+
+  while game.world.reviewed == 0 {
+    expect_no_parking(edit game)
+    game.step(input)
+  }
+
+  expect (game.world.latest_review?.summary() else "").contains(outcome)
+}
+
+// This one stands on one foot for five seconds, before it settles on both again.
+test "a ship that tips off a foot isn't parked early, and is still the player's after the skip" {
+  set_time_limit(6m)
+  var game = Game(1)
+  while game.world.reviewed < 3 or not game.can_park() {
+    held = keys_to_hold(game.world, :sloppy)
+    for _ in 0..3 { game.step(held) }
+  }
+
+  var tipped = copy game
+  for _ in 0..120 { tipped.step(:idle) }
+  expect Readout(tipped.world).status == "A foot is up"
+  expect_no_parking(edit tipped)
+
+  pressed = copy game.world
+  game.park()
+  expect game.world.steps == pressed.steps + 480 and game.world.arriving().is_players_landing()
+  expect game.world.reviewed == 3 and game.world.player_stars == pressed.player_stars
+  expect_only_time_saved(edit game)
 }

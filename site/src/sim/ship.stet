@@ -140,6 +140,17 @@ pub fn Ship.is_broken(self) -> Bool { @strain >= 1 }
 
 pub fn Ship.is_overturned(self) -> Bool { @angle.cos() < 0.4 }
 
+// It's whole and upright, with one foot on the ground and the other on it or nearly. That's looser
+// than a landing, since a ship that's settling may lift a foot a little, many times a second.
+pub fn Ship.is_down(self, lot: Lot) -> Bool {
+  // Legs break in the step after their feet have reached the ground.
+  is_crashing = -@velocity.y >= @model.breaking_speed
+  if is_crashing or @is_broken() or @is_overturned() { return false }
+  (left, right) = (@foot(-1, lot), @foot(1, lot))
+  (left_gap, right_gap) = (left.y - lot.surface(left.x), right.y - lot.surface(right.x))
+  min(left_gap, right_gap) <= 0.02 and max(left_gap, right_gap) <= 0.1
+}
+
 pub fn Ship.stance(self, lot: Lot) -> Stance {
   claim result.is_still == @is_at_rest()
 

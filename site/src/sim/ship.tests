@@ -190,3 +190,16 @@ test "a rim that swings down on a roof strikes it as fast as the rim moves" {
   swinging = Ship { model: :runabout, at: vec2(34.1, 9.11), spin: 1 }
   expect swinging.blow_speed(camper).is_near(2.1, 0.001)
 }
+
+test "a ship is down only if it's whole, with one foot on the ground and the other near it" {
+  flat = terraced(4000, 4000)
+  standing = hovering(flat, 0)
+  expect standing.is_down(flat) and hovering(flat, -0.4).is_down(flat)
+  expect not hovering(flat, 0.05).is_down(flat)
+  expect not Ship { ..standing, strain: 1 }.is_down(flat)
+  expect not Ship { ..hovering(flat, -3), angle: 3 }.is_down(flat)
+  expect Ship { ..standing, velocity: vec2(0, -4) }.is_down(flat)
+  expect not Ship { ..standing, velocity: vec2(0, -4.3) }.is_down(flat)
+  expect standing.is_down(terraced(3920, 4000)) and standing.is_down(terraced(4000, 3920))
+  expect not standing.is_down(terraced(3880, 4000)) and not standing.is_down(terraced(4000, 3880))
+}
