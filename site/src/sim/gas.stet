@@ -104,6 +104,9 @@ inline fn Gas.add(edit self, index: Int, mass: F32, momentum: Vec2) {
 // `seconds` can be at most 1/60, for which `top_speed` was chosen.
 pub fn Gas.step(edit self, seconds: F32) {
   @thin_out(seconds)
+
+  // A sweep copies the whole grid, even if there's nothing in it to move.
+  if @mass.all(mass => mass < vacuum) { return }
   @sweep(1, 0, seconds)
   @sweep(0, 1, seconds)
 }
@@ -198,6 +201,8 @@ inline fn blend(field: [F32], place: Vec2) -> F32 {
 pub fn Gas.stress_on(self, surface: Vec2) -> Stress {
   var pascals: F32 = 0
   for offset in [vec2(-0.7, 0.7), vec2(0, 0.5), vec2(0.7, 0.7)] {
+    // Most of the ground has no gas over it, and the mass alone is quicker to read.
+    if blend(@mass, surface + offset) == 0 { continue }
     cell = @at(surface + offset)
     pascals += cell.mass * (cell.velocity().length_squared() * 0.55 + 12)
   }
