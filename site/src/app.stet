@@ -8,7 +8,8 @@ import ./card { CardDialog }
 import ./controls { Controls }
 import ./game { Game }
 import ./hud { BayArrow, Hud }
-import ./readout { Arrow, Card, Readout, arrow_for, card_for }
+import ./park
+import ./readout { Arrow, Card, Edge, Readout, arrow_for, card_for, park_edge_for }
 import ./sim/lot { tick }
 import ./sim/review { Review }
 import ./sim/world { first_seed }
@@ -23,6 +24,8 @@ var is_on_job = false
 var jobs_taken = 0
 var shown: Readout? = none
 var arrow: Arrow? = none
+var park_edge: Edge? = none
+var is_park_pressed = false
 var card: Card? = none
 var is_new_best = false
 var controls = Controls()
@@ -50,23 +53,26 @@ task play {
   loop {
     now = await Window.next_frame()
     gap = F32(now - replace(edit last_frame, now)) / 1000
+    should_park = replace(edit @is_park_pressed, false)
     if @has_gpu != true { continue }
     graphics.resize_to_display(canvas, most_pixels: 3_000_000)
     game.aspect = F32(max(canvas.width, 1)) / F32(max(canvas.height, 1))
 
     // "Next shift" only takes the card away, since the game is this task's own.
     if @card is none { game.start_next_shift() }
+    if should_park { advance(edit game, (edit moved) => moved.park()) }
 
     // Steps are all the same length. A hidden tab gets no frames, so the gap is limited.
     unspent = min(unspent + gap, 4.25 * tick)
     while unspent >= tick {
-      step(edit game)
+      advance(edit game, (edit moved) => moved.step(@controls.input(moved.frame())))
       unspent -= tick
     }
 
     game.draw(canvas)
     @shown = Readout(game.world, job: game.job)
     @arrow = if game.job is none { none } else { arrow_for(game.world, game.frame()) }
+    @park_edge = if game.can_park() { park_edge_for(game.world.arriving().ship) } else { none }
   }
 }
 
@@ -78,9 +84,10 @@ task let_go_on_blur {
   }
 }
 
-fn step(edit game: Game) {
+// Moves the game on, and tells of an arrival that this ends.
+fn advance(edit game: Game, move: fn(edit Game)) {
   admitted = game.world.admitted
-  game.step(@controls.input(game.frame()))
+  move(edit game)
   if game.world.admitted > admitted and game.world.latest_review is some(review) {
     if game.job is some(job) and job.verdict() is not none {
       (@card, @is_new_best) = (card_for(job), best.submit(job))
@@ -100,6 +107,14 @@ fn announce(review: Review) {
   }
 
   toasts.show(review.summary(), kind: kind)
+}
+
+// The next frame does the parking, since the game is its task's own.
+fn press_park() {
+  if @park_edge is none { return }
+  @is_park_pressed = true
+  @controls = Controls()
+  Window.focus("lot")
 }
 
 fn open_new_lot() {
@@ -122,7 +137,12 @@ fn return_to_lot() {
 }
 
 view Page() {
-  <main class="dark" on.keydown={@controls.press(event)} on.keyup={@controls.release(event)}>
+  <main
+    class="dark"
+    on.keydown={@controls.press(event)}
+    on.keydown.enter={if park.is_fresh_enter(event) { press_park() }}
+    on.keyup={@controls.release(event)}
+  >
     <canvas
       id="lot"
       tabindex="-1"
@@ -137,7 +157,14 @@ view Page() {
     if @has_gpu == false {
       <p class="no-gpu">"This page needs WebGPU."</p>
     } else if @shown is some(readout) {
-      <Hud readout={readout} best={best.best} on.new_lot={open_new_lot()} on.take_job={take_job()}/>
+      <Hud
+        readout={readout}
+        best={best.best}
+        park_edge={@park_edge}
+        on.new_lot={open_new_lot()}
+        on.take_job={take_job()}
+        on.park={press_park()}
+      />
       if @arrow is some(arrow) { <BayArrow arrow={arrow}/> }
     }
     // A toast would lie over the card, which has its review anyway.

@@ -1,6 +1,6 @@
 import shading { Camera2d, Vec2, vec2 }
 import test_tabs { BrowserTab, TestColor, becomes_true, css, open_blank_tab, open_tab, role, wait }
-import ./game { Style, keys_to_hold }
+import ./game { Style, keys_to_hold, waited_out }
 import ./readout { Ledger }
 import ./rules/ground
 import ./rules/soil { Soil }
@@ -660,21 +660,27 @@ fn keys_for(input: Input) -> List<Text> {
 // slow, so the twin runs ahead until the keys have to change.
 fn fly(tab: BrowserTab, edit twin: Game, style: Style, ships: Int) {
   last = twin.world.reviewed + ships
+  fly_until(tab, edit twin, style, game => game.world.reviewed >= last)
+}
+
+fn fly_until(tab: BrowserTab, edit twin: Game, style: Style, is_done: fn(Game) -> Bool) {
   var held = List<Text>()
-  while twin.world.reviewed < last {
+  while not is_done(twin) {
     input = keys_to_hold(twin.world, style)
     wanted = keys_for(input)
     for key in held.filter(key => not wanted.has(key)) { tab.key_up(key) }
     for key in wanted.filter(key => not held.has(key)) { tab.key_down(key) }
     held = wanted
     var frames = 0
-    while twin.world.reviewed < last and keys_to_hold(twin.world, style) == input {
+    while not is_done(twin) and keys_to_hold(twin.world, style) == input {
       run(edit twin, input, 0.05)
       frames += 1
     }
 
     wait(50ms * frames)
   }
+
+  for key in held { tab.key_up(key) }
 }
 
 fn grains_shown(tab: BrowserTab) -> List<Text> { tab.texts(css(".ledger b")) }
@@ -891,4 +897,174 @@ test "on the job, an arrow points back to the marked bay until that's in the pic
   tab.key_down("right")
   wait(7s)
   expect tab.count(css(".arrow")) == 0
+}
+
+// ## Skipping the wait
+
+fn status(tab: BrowserTab) -> List<Text> { tab.texts(css("h2 small")) }
+
+fn has_park_button(tab: BrowserTab) -> Bool { tab.count(role(:button, "Park it")) == 1 }
+
+fn fly_until_landed(tab: BrowserTab, edit twin: Game, style: Style) {
+  fly_until(tab, edit twin, style, game => game.world.arriving().landing.counts())
+  expect status(tab) == ["Landed"]
+}
+
+// A job whose first ship has just landed, well enough for three stars.
+fn open_landed() -> BrowserTab {
+  tab = open_job()
+  var twin = job_twin()
+  fly_until_landed(tab, edit twin, :deft)
+  tab
+}
+
+const perfect_review = "★★★ Zib's scooter parked perfectly."
+
+fn expect_second_ship(tab: BrowserTab) {
+  expect tab.is_visible(perfect_review) and not has_park_button(tab)
+  expect tab.texts(css(".job dd")) == ["1", "2 of 6", "3 of 8", "0 of 3"]
+  expect tab.has_text(css("h2"), "Yara's runabout") and status(tab) == ["Waiting for you"]
+}
+
+// The panel has just said "Landed".
+fn expect_full_wait(tab: BrowserTab) {
+  wait(2400ms)
+  expect status(tab) == ["Landed"]
+  wait(150ms)
+  expect status(tab) == ["Waiting for you"]
+}
+
+test "Park it brings the review and the next ship at once, and Space then fires its engine" {
+  set_time_limit(12m)
+  tab = open_landed()
+  tab.resize(1200, 750)
+  expect tab.texts(css(".park-it kbd")) == ["Enter"]
+  tab.click("Park it")
+  wait(100ms)
+  expect_second_ship(tab)
+
+  // With its engine on, the newcomer only sinks toward its ceiling.
+  tab.key_down("space")
+  wait(2s)
+  tab.key_up("space")
+  wait(50ms)
+  expect status(tab) == ["You're flying"] and tab.texts(css(".gauge dd"))[0] == "0.2 m/s"
+  expect tab.texts(css(".job dd"))[1] == "2 of 6"
+}
+
+test "Park it is no use in the air or under the autopilot, and the wait is as long as ever" {
+  set_time_limit(12m)
+  tab = open_job()
+  var twin = job_twin()
+  fly_until(
+    tab,
+    edit twin,
+    :deft,
+    game => game.world.arriving().ship.clearance(game.world.lot) < 10,
+  )
+  expect not has_park_button(tab)
+  tab.key_down("enter")
+  fly_until_landed(tab, edit twin, :deft)
+  expect has_park_button(tab)
+
+  // It's still held, and repeats, even with the focus on the button.
+  tab.key_repeat("enter")
+  tab.focus("Park it")
+  tab.key_repeat("enter")
+  tab.key_up("enter")
+  expect_full_wait(tab)
+  expect_second_ship(tab)
+
+  tab.press("enter")
+  twin = waited_out(twin)
+  steps = twin.world.steps
+  while not twin.world.arriving().landing.counts() { twin.step(:idle) }
+  wait(50ms * ((twin.world.steps - steps) / 3 - 10))
+  expect status(tab) == ["On autopilot"]
+  while status(tab) != ["Landed"] { wait(50ms) }
+  expect not has_park_button(tab)
+  tab.press("enter")
+  expect_full_wait(tab)
+  expect tab.texts(css(".job dd")) == ["1", "3 of 6", "3 of 8", "0 of 3"]
+}
+
+test "in free play, Enter presses Park it for a ship that came down hard" {
+  set_time_limit(12m)
+  tab = open_undrawn()
+  wait(100ms)
+  for (key, time) in [("down", 600ms), ("up", 300ms)] {
+    tab.key_down(key)
+    wait(time)
+    tab.key_up(key)
+  }
+
+  expect becomes_true(5s, () => status(tab) == ["Landed"])
+  expect tab.texts(css(".gauge dd:not(.bar)"))[1] == "70%"
+  tab.press("enter")
+  wait(100ms)
+  expect tab.is_visible("★★☆ Zib's runabout came down hard.")
+  expect tab.texts(css(".stars")) == ["★ 2"] and status(tab) == ["Waiting for you"]
+}
+
+test "a ship that was taken over 50 cm up has Park it, and earns no stars" {
+  set_time_limit(12m)
+  tab = open_undrawn()
+  var twin = opened_twin()
+  steps = twin.world.steps
+  while twin.world.arriving().ship.clearance(twin.world.lot) > 0.5 { twin.step(:idle) }
+  wait(1s * (twin.world.steps - steps) / 60)
+  tab.key_down("down")
+  wait(50ms)
+  expect status(tab) == ["Too low for stars"]
+  expect becomes_true(5s, () => status(tab) == ["Landed"])
+  tab.click("Park it")
+  wait(100ms)
+  expect tab.is_visible("★★☆ Zib's runabout sandblasted the neighbors.")
+  expect tab.texts(css(".stars")) == ["★ 0"] and status(tab) == ["Waiting for you"]
+}
+
+test "no flying key presses Park it, even when it has the focus, and Enter then does" {
+  set_time_limit(12m)
+  tab = open_landed()
+  for key in ["space", "up", "down", "left", "right", "w", "a", "s", "d"] {
+    tab.press_in("Park it", key)
+    wait(50ms)
+    expect status(tab) == ["Landed"]
+  }
+
+  tab.press_in("Park it", "enter")
+  wait(100ms)
+  expect_second_ship(tab)
+  expect tab.is_focused(css("canvas"))
+}
+
+test "Enter presses the button that has been tabbed to, and not Park it" {
+  set_time_limit(12m)
+  tab = open_landed()
+  toasts_before = tab.count(css(".toast"))
+  tab.press_in("Quit", "enter")
+  expect_free_play(tab)
+  expect tab.count(css(".toast")) == toasts_before
+}
+
+test "a finger that was already down doesn't press Park it, and a second finger does" {
+  set_time_limit(12m)
+  tab = open_job()
+  var twin = job_twin()
+  fly_until(tab, edit twin, :deft, game => game.can_park())
+  expect has_park_button(tab) and status(tab) != ["Landed"]
+  button = tab.bounding_box("Park it")
+
+  // The finger is below the ground, so it asks for no thrust.
+  tab.finger_down(css("canvas"), 320, 390)
+  expect becomes_true(2s, () => status(tab) == ["Landed"])
+  tab.finger_move(css("canvas"), button.x + 20, button.y + 20)
+  tab.finger_up()
+  wait(100ms)
+  expect status(tab) == ["Landed"]
+
+  tab.finger_down(css("canvas"), 320, 390)
+  tab.finger_down("Park it", 20, 20, finger: 2)
+  wait(100ms)
+  expect_second_ship(tab)
 }

@@ -79,6 +79,7 @@ test "free play never stops" {
 // which it lets go.
 pub table Style | braking: F32 | cut: F32 | is_in_marked_bay: Bool {
   neat          | 0.85         | 0.2      | true
+  deft          | 0.85         | 0.6      | true
   sloppy        | 0.05         | 1.6      | false
 }
 
@@ -141,7 +142,7 @@ fn touch_down(edit game: Game, style: Style) {
 }
 
 // Presses nothing until the next review.
-fn waited_out(take game: Game) -> Game {
+pub fn waited_out(take game: Game) -> Game {
   reviewed = game.world.reviewed
   while game.world.reviewed == reviewed { game.step(:idle) }
   game

@@ -1,11 +1,13 @@
 // The panels that lie over the picture.
 import icons { Icon }
-import ./readout { Arrow, Gauge, Ledger, Progress, Readout }
+import ./park { ParkButton }
+import ./readout { Arrow, Edge, Gauge, Ledger, Progress, Readout }
 import ./rules/soil { Soil, Stress }
 import ./sim/job { wreck_limit }
 import ./sim/shifts { ships_per_shift }
 
-pub view Hud(readout: Readout, best: Int?, on.new_lot, on.take_job) {
+// `park_edge` is where "Park it" goes, and is none while there's no ship to park.
+pub view Hud(readout: Readout, best: Int?, park_edge: Edge?, on.new_lot, on.take_job, on.park) {
   <div class="top">
     <header>
       <h1>"Parking on Moon Dust"</h1>
@@ -42,6 +44,7 @@ pub view Hud(readout: Readout, best: Int?, on.new_lot, on.take_job) {
   <footer>
     <Soils stress={readout.stress}/>
     <Grains ledger={readout.ledger}/>
+    if park_edge is some(edge) { <ParkButton edge={edge} on.park={on.park()}/> }
   </footer>
 }
 

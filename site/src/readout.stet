@@ -62,6 +62,12 @@ pub fn arrow_for(world: World, frame: Camera2d) -> Arrow? {
   Arrow { edge: if place.x < 0 { :left } else { :right }, top: place.y }
 }
 
+// The side of the window for "Park it". The camera stops at the map's side, so a ship in the last
+// two bays may be seen in the right-hand corner.
+pub fn park_edge_for(ship: Ship) -> Edge {
+  if bays.nearest(ship.at.x) >= bays.bay_count - 2 { :left } else { :right }
+}
+
 // `stress` is the strongest that the exhaust is anywhere on the ground.
 pub data Readout {
   ship_name: Text,

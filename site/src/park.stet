@@ -1,0 +1,31 @@
+// The "Park it" button, and the presses that count for it.
+import icons { Icon }
+import ./readout { Edge }
+
+// Whether an Enter that the page hears is for "Park it", and not for a button that has the focus.
+pub fn is_fresh_enter(event: KeyEvent) -> Bool {
+  is_elsewhere = Window.find("button:not(.park-it)", "").any(((_, has_focus)) => has_focus)
+  not event.repeat and not is_elsewhere
+}
+
+// A pointer presses it as it comes down, since a phone makes no click while another finger is
+// leading the ship. So the only click that counts is a key's, which has a count of 0.
+pub view ParkButton(edge: Edge, on.park) {
+  <button
+    type="button"
+    class="park-it {edge.name}"
+    aria-label="Park it"
+    aria-keyshortcuts="Enter"
+    on.pointerdown={if event.button == 0 { on.park() }}
+    on.mousedown.prevent={}
+    on.click={if event.click_count == 0 { on.park() }}
+    on.keydown={
+      if event.code == "Space" or (event.key == "Enter" and event.repeat) {
+        event.prevent_default()
+      }
+    }
+    on.keyup={if event.code == "Space" { event.prevent_default() }}
+  >
+    <Icon name={icons.square_parking}/>"Park it"<kbd class="wide-only">"Enter"</kbd>
+  </button>
+}
