@@ -149,7 +149,7 @@ view Page() {
       role="img"
       aria-label="Saucers parking on a dusty moon, which is cut away to show its colored layers of soil."
       on.mount={@screen = element}
-      on.pointerdown={@controls.grab(event)}
+      on.pointerdown={if not park.is_second_tap(event) { @controls.grab(event) }}
       on.pointermove={@controls.drag(event)}
       on.pointerup={@controls.let_go(event)}
       on.pointercancel={@controls.let_go(event)}

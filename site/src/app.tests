@@ -1,11 +1,13 @@
 import shading { Camera2d, Vec2, vec2 }
-import test_tabs { BrowserTab, TestColor, becomes_true, css, open_blank_tab, open_tab, role, wait }
+import test_tabs {
+  BoundingBox, BrowserTab, TestColor, becomes_true, css, open_blank_tab, open_tab, role, wait,
+}
 import ./game { Style, keys_to_hold, waited_out }
 import ./readout { Ledger }
 import ./rules/ground
 import ./rules/soil { Soil }
 import ./sim/bays
-import ./sim/ship { Command }
+import ./sim/ship { Command, Ship }
 import ./sim/visitor { Input }
 import ./sim/world { World }
 
@@ -1067,4 +1069,114 @@ test "a finger that was already down doesn't press Park it, and a second finger 
   tab.finger_down("Park it", 20, 20, finger: 2)
   wait(100ms)
   expect_second_ship(tab)
+}
+
+// A box round all that's drawn of a ship, in a window of this size.
+fn box_round(ship: Ship, frame: Camera2d, width: Int, height: Int) -> BoundingBox {
+  reach = vec2(ship.model.radius, ship.model.stature())
+  corner = (ship.at + vec2(-reach.x, reach.y) - frame.top_left) / frame.size
+  size = reach * 2 / frame.size
+  BoundingBox {
+    x: F64(corner.x) * F64(width),
+    y: F64(corner.y) * F64(height),
+    width: F64(size.x) * F64(width),
+    height: F64(-size.y) * F64(height),
+  }
+}
+
+const panels = "header, .ship, .job, footer"
+
+test "on a phone either way up, Park it is in reach and in the clear, and two taps use one turn" {
+  set_time_limit(12m)
+  (width, height) = each((390, 800), (800, 360))
+  tab = open_undrawn()
+  tab.resize(width, height)
+  start_job(tab, "Take the job")
+  var twin = job_twin()
+  twin.aspect = F32(width) / F32(height)
+  others = tab.bounding_boxes(css("canvas, header, .ship, .job, .actions button"))
+  fly_until_landed(tab, edit twin, :deft)
+  expect tab.bounding_boxes(css("canvas, header, .ship, .job, .actions button")) == others
+
+  button = tab.bounding_box("Park it")
+  expect 0 <= button.x and button.x + button.width <= F64(width) and button.height >= 44
+  expect button.y > F64(height) * 0.6 and button.y + button.height <= F64(height)
+  expect not tab.bounding_boxes(css(panels)).any(panel => panel.overlaps(button))
+  expect not box_round(twin.world.arriving().ship, twin.frame(), width, height).overlaps(button)
+
+  // The second tap finds the picture where the button was.
+  for (target, x, y) in [("Park it", 5.0, 5.0), (css("canvas"), button.x + 5, button.y + 5)] {
+    tab.finger_down(target, x, y)
+    wait(100ms)
+    tab.finger_up()
+    wait(100ms)
+  }
+
+  expect_second_ship(tab)
+
+  // A later press there is meant for the ship.
+  wait(150ms)
+  tab.finger_down(css("canvas"), button.x + 5, button.y + 5)
+  wait(100ms)
+  expect status(tab) == ["You're flying"]
+}
+
+type Press = held_enter | double_tap
+
+test "the press of Park it that ends a shift doesn't answer its card, and a fresh one does" {
+  set_time_limit(20m)
+  (tab, press) = (open_undrawn(), each(Press.held_enter, Press.double_tap))
+  tab.resize(320, 640)
+  start_job(tab, "Take the job")
+  var twin = job_twin()
+  for _ in 0..5 {
+    fly_until(tab, edit twin, :neat, game => game.can_park())
+    expect tab.count(css(".park-it.left")) == Int(twin.world.arriving().bay >= 6)
+    tab.press("enter")
+    wait(50ms)
+    twin.park()
+    run(edit twin, :idle, 0.05)
+  }
+
+  fly_until_landed(tab, edit twin, :neat)
+  if press == :held_enter { hold_enter_on_card(tab) } else { tap_twice_on_card(tab) }
+  twin.park()
+  stars = twin.world.player_stars
+  expect on_card(tab)[..2] == ["Shift 1 · Ship 6 of 6", "Shift done"]
+  expect tab.texts(css("dialog dd")) == ["{stars} of 8", "0 of 3", "{stars}"]
+  expect tab.count(css("dialog li")) == 6 and not has_park_button(tab)
+
+  if press == :held_enter { tab.press("enter") } else { tab.tap("Next shift") }
+  wait(100ms)
+  expect tab.texts(css(".job dd")) == ["2", "1 of 6", "0 of 10", "0 of 3"]
+  expect status(tab) == ["Waiting for you"]
+}
+
+// It's held for three seconds, the last with Shift too, and with the focus on the second button.
+fn hold_enter_on_card(tab: BrowserTab) {
+  tab.key_down("enter")
+  for repeat in 0..12 {
+    wait(250ms)
+    if repeat == 8 { tab.key_down("shift") }
+    if repeat == 10 { tab.focus(css("dialog button", text: "Quit")) }
+    tab.key_repeat("enter")
+  }
+
+  tab.key_up("enter")
+  tab.key_up("shift")
+  tab.focus("Next shift")
+}
+
+fn tap_twice_on_card(tab: BrowserTab) {
+  button = tab.bounding_box("Park it")
+  tab.tap("Park it")
+  wait(200ms)
+
+  // In this window, the card's second button comes up where "Park it" was.
+  quit = tab.bounding_box(css("dialog button", text: "Quit"))
+  expect quit.overlaps(button)
+  (x, y) = (max(button.x - quit.x, 0) + 2, max(button.y - quit.y, 0) + 2)
+  tab.finger_down(css("dialog button", text: "Quit"), x, y)
+  tab.finger_up()
+  wait(400ms)
 }

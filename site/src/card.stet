@@ -1,6 +1,7 @@
 // The card that the lot stands still behind, when a shift or the job ends.
 import icons { Icon }
 import widgets/dialog
+import ./park
 import ./readout { Card }
 import ./sim/job { Verdict, wreck_limit }
 import ./sim/review { out_of_three }
@@ -96,13 +97,15 @@ view Confetti() {
 }
 
 // A phone may click whatever a finger lifts from, though it came down before that was there. So a
-// click has to begin on the button, unless it's a key's, which has a count of 0.
+// click has to begin on the button, unless it's a key's, which has a count of 0. An Enter that
+// repeats is still the press of "Park it".
 view Choice(on.choose, children: view(), ...button) {
   var was_pressed = false
 
   <button
     type="button"
-    on.pointerdown={@was_pressed = true}
+    on.pointerdown={@was_pressed = not park.is_second_tap(event)}
+    on.keydown={if event.key == "Enter" and event.repeat { event.prevent_default() }}
     on.click={if @was_pressed or event.click_count == 0 { on.choose() }}
     ...
   >

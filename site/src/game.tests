@@ -198,6 +198,16 @@ test "parking a landed ship uses one turn, and skips two and a half seconds" {
   expect (job_of(game).turn(), job_of(game).shift_stars()) == (2, turn.stars)
 }
 
+test "parking a shift's sixth ship for 3 stars, on top of 9, stops the lot with 12" {
+  var game = Game.for_job()
+  take_turns(edit game, [:three, :two, :two, :one, :one])
+  arrange(edit game.world, :three)
+  while not game.world.arriving().landing.counts() { game.step(:idle) }
+  expect_only_time_saved(edit game)
+  expect (job_of(game).verdict(), job_of(game).shift_stars()) == (Verdict.shift_done, 12)
+  expect_no_parking(edit game)
+}
+
 test "parking cuts an engine that's still burning, whether or not the landing counts yet" {
   var game = Game.for_job()
   arrange(edit game.world, :three)

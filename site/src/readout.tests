@@ -1,3 +1,4 @@
+import ./draw/camera
 import ./sim/autopilot
 import ./sim/job { earning, job_after }
 import ./sim/ship { Command }
@@ -131,4 +132,14 @@ test "the arrow is at the edge that the marked bay is beyond, just above the gro
 
   frame = Camera2d { top_left: vec2(left, 18.5), size: vec2(10, -20) }
   expect arrow_for(World.for_job(), frame) == arrow
+}
+
+// On a sideways phone the button is level with the ground, and takes the outer fifth of the width.
+test "wherever a ship is down, it's clear of the side that Park it takes" {
+  ship = Ship { model: :hauler, at: vec2(F32(each(3..62)), 7) }
+  frame = camera.watching(ship.at.x, each(F32(17), 25, 36)).frame(800.0 / 360)
+  for rim in [ship.at.x - 2.9, ship.at.x + 2.9] {
+    seen = (rim - frame.top_left.x) / frame.size.x
+    expect if park_edge_for(ship) == :left { seen > 0.2 } else { seen < 0.8 }
+  }
 }

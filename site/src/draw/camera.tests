@@ -108,3 +108,5 @@ test "however any ship is flown, it never leaves by the top of any window" (
     }
   }
 }
+
+pub fn watching(x: F32, height: F32) -> Camera { Camera { x, height } }
