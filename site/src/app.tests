@@ -1042,11 +1042,21 @@ test "no flying key presses Park it, even when it has the focus, and Enter then 
 
 test "Enter presses the button that has been tabbed to, and not Park it" {
   set_time_limit(12m)
-  tab = open_landed()
-  toasts_before = tab.count(css(".toast"))
+  tab = open_job()
+  var twin = job_twin()
+  fly(tab, edit twin, :deft, 1)
+
+  // A toast stays while it has the focus, and its button is the only one that keeps the lot.
+  tab.focus(css(".toast button"))
+  fly_until_landed(tab, edit twin, :neat)
+  expect tab.is_visible(perfect_review) and has_park_button(tab)
+  tab.press("enter")
+  wait(500ms)
+  expect not tab.is_visible(perfect_review) and status(tab) == ["Landed"]
+
   tab.press_in("Quit", "enter")
   expect_free_play(tab)
-  expect tab.count(css(".toast")) == toasts_before
+  expect tab.count(css(".toast")) == 0
 }
 
 test "a finger that was already down doesn't press Park it, and a second finger does" {

@@ -65,9 +65,24 @@ pub fn Game.can_park(self) -> Bool {
 // Cuts the engine, and takes the wait's steps all at once. Leaving them out would spare the
 // neighbors the spray that's still in the air, and so win stars that waiting doesn't.
 pub fn Game.park(edit self) {
+  // One press ends one arrival at most, which the type's claim makes one turn of a job.
+  claim 0 <= @world.reviewed - (old @world).reviewed <= 1
+
+  // It changes nothing if the ship is the autopilot's, in the air or a wreck.
+  spec guest = (old @world).arriving()
+  spec is_in_air = guest.ship.has_feet_above(0.02, (old @world).lot)
+  claim if not guest.is_flown_by_player() or is_in_air or guest.ship.strain >= 1 {
+    identical(self, old self)
+  }
+
+  // The world takes only ordinary steps, with no thrust and no steering.
+  claim before World.step(_, input) { input == :keys(Command { thrust: 0, steer: 0 }) }
+
   if not @can_park() { return }
   (reviewed, camera) = (@world.reviewed, @camera)
   for _ in 0..longest_skip {
+    invariant @world.reviewed == reviewed
+
     @step(:keys(Command {}))
     if @world.reviewed > reviewed { break }
   }
