@@ -20,7 +20,7 @@ A landing earns a star for sparing the legs, one for sparing the neighbors, and 
 
 A blow is the arriving ship's hull meeting a parked ship's, whoever is flying. Its speed is how fast the two are closing where they touch, square on to that surface, and counting any spin. It strains the arriving ship as meeting the ground at that speed would. One of more than 1 m/s costs the star for sparing the neighbors, and fills the bar of the "Neighbors hit" gauge, whose figure counts only grains. Touching a ship that's leaving or being towed is no blow.
 
-A ship is parked, and reviewed, once its landing has counted for two and a half seconds with no thrust. The autopilot takes back a ship that you leave for eight seconds, unless it has landed. A pilot gives up and leaves if it hasn't landed or crashed 50 seconds after it came, or after you last flew it. "New lot" starts over on fresh ground, with no stars. No lot is saved.
+A ship is parked, and reviewed, once its landing has counted for two and a half seconds with no thrust, a wait that you can skip. The autopilot takes back a ship that you leave for eight seconds, unless it has landed. A pilot gives up and leaves if it hasn't landed or crashed 50 seconds after it came, or after you last flew it. "New lot" starts over on fresh ground, with no stars. No lot is saved.
 
 A ship that leaves never pushes a parked one. It slips past, or is towed if it's still touching one after five seconds. Its exhaust does still move the soil and the boulders that its neighbors stand on.
 
@@ -35,7 +35,7 @@ It only saves time. The lot goes through all that it would have while you waited
 - **Only a fresh press counts.** No flying key presses it, and nor does a finger or an Enter that was already down. If you've tabbed to another button, Enter presses only that one. A finger presses it as it comes down, even while another is leading the ship.
 - **A press does nothing more,** however long it's held, so it doesn't answer the card. For half a second after a tap or a click, another in the button's place neither takes the next ship over nor answers the card.
 
-The button is at the bottom right, just above the footer, and a wide window shows "Enter" on it. It's at the left for a ship in the last two bays, which the camera can't bring to the middle.
+The button is at the bottom right, just above the footer, and a wide window shows "Enter" on it. It's at the left for a ship in the last two bays, which a wide picture may show in that corner. Nothing else moves when it appears.
 
 ## The job
 
@@ -81,6 +81,7 @@ These are proved, for every input:
 - **A job's total is exactly your stars.** It's the sum of the stars in the job's reviews of your own landings, which is also the lot's count of your stars. Each arrival that ends uses one turn.
 - **No shift begins unless every earlier one met its quota,** with the stars of its own six ships, and none begins after a third wreck. A shift ends just at its sixth review or the job's third wreck, and only a fifth quota that's met makes the valet of the month.
 - **A card moves no grain.** While a shift or the job has ended, a step changes nothing, and starting the next shift leaves the world just as it was.
+- **One press of "Park it" ends one arrival at most,** and so uses at most one turn. It changes nothing if the ship is the autopilot's, has both feet more than 2 cm up, or has broken legs. Otherwise it only takes ordinary steps of the world with no thrust, so the rules above hold through it. That it does park the ship, and that the page makes one press of one key or tap, are only tested.
 - **A tab's best never goes down.** A card raises it only to that card's total, or to one that it found stored. A total is stored only under its own key, and a key is removed only after a higher total than the tab read there has been stored. That the highest then survives tabs that race, that it's read back rightly, and that the page passes on each card's total, are only tested.
 
 The compiler also refuses any use of the browser's storage outside best.stet.
@@ -101,10 +102,13 @@ The proofs don't say that anything has to happen. That soil does blow away, that
 - A job opens on the first lot, its ships come in the table's order and wait for you, and the third star needs the marked bay. Which arrivals are wrecks is tested too.
 - A job can be won. A test plays all five shifts on the page with the arrow keys, in under five minutes, and reads each card.
 - What a card says, which keys and fingers press it, and that six long reviews fit a phone either way up. In a window with too little room, the reviews scroll.
+- "Park it" gives the same lot and the same review as waiting, whether it's pressed on touching down or later. Page tests cover which keys and fingers press it, a held Enter, a double tap, and its place on a phone either way up.
 - The arrow, and the best: after a reload, in two tabs, and with a storage that's full, refused or holds nonsense.
 - The gauges and the controls. Tests on the page use every key, the mouse, two fingers, an interrupted touch and a lost focus.
 - The panels fit a phone, and no climb takes the arriving ship out of the top of the picture. In a window that's more than 2.6 times as wide as it's high, the picture has a margin at each side.
 - The picture. Tests open the page with a GPU, and look for each soil, the boulders, ships and their pilots, flame, gas, spray, a crater, scuffs, the beacon and the tow beam. That GPU is drawn in software, so the frame rate on a real one hasn't been measured.
+
+A skip does all of the wait's work in one frame, so its half second depends on the device, and was only measured by hand. In Chromium on a slow server, it took about 0.1 s of the processor from "Landed", and 0.2 to 0.45 s from touching down after a long hover. With the GPU drawn in software on the same cores, the dustiest took 0.9 s in all.
 
 Some of what's drawn is only for show. A flying grain is drawn as three specks and a puff, and the scuffs on a hull hold no grains.
 
@@ -115,6 +119,6 @@ It's all in site/src.
 - **rules/** has the ground, its boulders and the judging of a landing. Start with ground.stet.
 - **sim/** moves things, on the CPU. world.stet takes a step, gas.stet is the exhaust's grid, and erosion.stet and spray.stet carry the grains. shifts.stet has a job's table, and job.stet keeps its tally.
 - **draw/** has the shaders, and scene.stet puts them in order. There are no images or meshes.
-- **app.stet** is the page, with controls.stet for its input, hud.stet for its panels, card.stet for its cards and best.stet for what it stores. game.stet joins a world to its job.
+- **app.stet** is the page, with controls.stet for its input, hud.stet for its panels, park.stet for "Park it", card.stet for its cards and best.stet for what it stores. game.stet joins a world to its job, and skips the wait.
 
 The page uses Stet's look, icons, dialog and toasts. It leaves out widgets/shortcuts, which runs a command for a key press, since flying needs to know how long a key is held. It also leaves out storage.slot, since two tabs that save one at the same moment can lose the higher best.
