@@ -69,27 +69,32 @@ Those two endings offer "Try again", which starts a new job, and "Free play", on
 
 ## Its rules
 
-These are proved, for every input:
+The lot moves in steps, 60 to a second. These rules are proved, for every input:
 
 - **Every grain is accounted for.** For each soil, the grains in the ground, in the air and counted as gone add up to what the lot began with. The grains blown loose are always those that have landed, plus those still flying, plus those that have left the map.
-- **A grain lands only when it has come down.** It sets off from the top of its own column, and stays in flight while it's above the soil. Only once it's down can it skip on from there, tumble toward the next column if that's lower, or land on top of the column that it's over. It's counted as gone only if it's past a side of the map, to within a millimeter. That its place is a number at all is checked each time that a flight ends.
+- **A grain lands only when it has come down.** It sets off from the top of its own column, and stays in flight while it's above the soil. Only once it's down can it skip on from there, tumble toward the next column if that's lower, or land on top of the column that it's over. It's counted as gone only if it's past a side of the map, to within a millimeter. A check on every flight keeps a grain whose place was lost from passing for gone.
 - **Ground erodes only where the exhaust exceeds its resistance.** In a step of the world, a column loses nothing unless the stress on it is greater than its top grain's resistance, and then it loses only that grain. Each soil is harder than those that began above it, and no stress moves bedrock.
-- **A landing counts only on the surface as it now stands.** After every step, a ship whose landing counts is unbroken and not overturned, and has both feet within 10 mm of the soil or of a boulder, and sunk in neither. Each leg reaches that surface, and is squeezed by no more than its 55 cm, give or take 12 mm. A landing comes to count after just 45 steps in a row in which the ship is judged to stand like that, with its engine off, and slower than 0.3 m and 0.15 radians a second.
-- **Only such a landing parks a ship, or earns stars.** A ship that a step parks has its feet on the surface as that same step leaves it. Your stars never go down on a lot, and go up by three at most, only for such a landing of a ship that you're flying and have had with both feet more than 1 m up. The five ships that are there when the lot opens are placed, and don't land.
-- **A bump costs a star.** An arrival is marked just when it strikes a parked ship at more than 1 m/s. It keeps that mark until it's reviewed, and can then earn only the stars for its legs and its bay.
-- **You can always take over.** A newcomer starts on autopilot. Any input hands it to you, and no step without input does. Its pilot never gives up in a step that has your input, or with a landing that counts, or with broken legs.
-- **A job's total is exactly your stars.** It's the sum of the stars in the job's reviews of your own landings, which is also the lot's count of your stars. Each arrival that ends uses one turn.
-- **No shift begins unless every earlier one met its quota,** with the stars of its own six ships, and none begins after a third wreck. A shift ends just at its sixth review or the job's third wreck, and only a fifth quota that's met makes the valet of the month.
+- **A landing counts only on the surface as it now stands.** After every step, a ship whose landing counts is unbroken and not overturned, and has both feet within 10 mm of the soil or of a boulder, and sunk in neither. Each leg reaches that surface, and is squeezed by no more than its 55 cm, give or take 12 mm. A landing starts to count once the ship has been judged to stand like that for 45 steps in a row, with its engine off, moving at under 0.3 m/s and turning at under 0.15 radians a second.
+- **Only such a landing parks a ship, or earns stars.** A ship that a step parks has its feet on the surface as that same step leaves it. Your stars never go down on a lot. A landing adds three at most, and only if you're flying the ship and have had it with both feet more than 1 m up. The five ships that are there when the lot opens are placed, and don't land.
+- **A bump costs a star.** A ship has bumped if, and only if, it struck a parked one at more than 1 m/s while arriving. It can then earn only the stars for its legs and its bay.
+- **You can always take over.** A newcomer starts on autopilot. It becomes yours in any step that gets your input, and in no other. A press that's over between two frames reaches no step. A pilot never gives up while you're giving input, while its landing counts, or with broken legs.
+- **A job's total is exactly your stars.** It's the sum of the stars in the job's reviews of your own landings, and equals the lot's count of your stars.
+- **No shift begins unless every earlier one met its quota,** with the stars of its own six ships, and none begins after a third wreck. A shift ends at its sixth turn's review or the job's third wreck, and at no other time. Only meeting the fifth quota makes you the valet of the month.
 - **A card moves no grain.** While a shift or the job has ended, a step changes nothing, and starting the next shift leaves the world just as it was.
-- **One press of "Park it" ends one arrival at most,** and so uses at most one turn. It changes nothing if the ship is the autopilot's, has both feet more than 2 cm up, or has broken legs. Otherwise it only takes ordinary steps of the world with no thrust, so the rules above hold through it. That it does park the ship, and that the page makes one press of one key or tap, are only tested.
-- **A tab's best never goes down.** A card raises it only to that card's total, or to one that it found stored. A total is stored only under its own key, and a key is removed only after a higher total than the tab read there has been stored. That the highest then survives tabs that race, that it's read back rightly, and that the page passes on each card's total, are only tested.
+- **One press of "Park it" uses one turn at most.** It changes nothing if the ship is the autopilot's, has both feet more than 2 cm up, or has broken legs. Otherwise the lot takes the steps that it would if you held ↓, so the rules above hold through it. That isn't always the same as waiting, when the autopilot may take the ship back.
+- **A card never lowers the best.** It raises it only to that card's total, or to a best that it found stored. No total is stored over a different one, and an old best is removed only once a higher one has been stored. That the best stays up when another tab changes the storage isn't proved.
 
 The compiler also refuses any use of the browser's storage outside best.stet.
 
-The proofs stop at five things, which they take as given and which are only tested: the stress that the gas puts on each column, the velocity of a loose grain, where a ship's unloaded legs end, the height of a boulder's top, and whether two hulls touch and how fast. The rules about a step belong on `World.step`, which is the only way to change a world, so a second way would need them too. Those about the 45 steps, and about taking over, are proved of `Visitor.step` and `traffic.admit`.
+The proofs take six things as given, which are only tested: the stress that the gas puts on each column, the velocity of a loose grain, where a ship's unloaded legs end, how high a flying ship's feet are above the ground, the height of a boulder's top, and whether two hulls touch and how fast.
 
-The proofs don't say that anything has to happen. That soil does blow away, that each grain and ship moves once in a step, that a ship whose feet are down is judged to stand, and that it's then parked and given the right stars, are only tested. So is the rest:
+The rules about a step are proved of `World.step`, which is the only way to change a world, so a second way would need them too. Those about the 45 steps, and about taking over, are proved of `Visitor.step` and `traffic.admit`. What the page passes to the rules, and what it shows of their answers, is only tested.
 
+The proofs mostly say what can't happen, and not what has to. So these are only tested:
+
+- Soil does blow away, and each grain and ship moves once in a step.
+- A ship whose feet are down is judged to stand, and is then parked and given the right stars.
+- Every arrival that ends uses a turn of the job, even a wreck or one that gives up.
 - The exhaust goes down, spreads along the ground and stays out of it.
 - Hovering digs a deeper hole, a longer drop strains the legs more, and craters and their blankets stay.
 - The dust all comes down once the engines are clear, and the ground never has a cliff.
@@ -102,8 +107,8 @@ The proofs don't say that anything has to happen. That soil does blow away, that
 - A job opens on the first lot, its ships come in the table's order and wait for you, and the third star needs the marked bay. Which arrivals are wrecks is tested too.
 - A job can be won. A test plays all five shifts on the page with the arrow keys, in under five minutes, and reads each card.
 - What a card says, which keys and fingers press it, and that six long reviews fit a phone either way up. In a window with too little room, the reviews scroll.
-- "Park it" gives the same lot and the same review as waiting, whether it's pressed on touching down or later. Page tests cover which keys and fingers press it, a held Enter, a double tap, and its place on a phone either way up.
-- The arrow, and the best: after a reload, in two tabs, and with a storage that's full, refused or holds nonsense.
+- "Park it" parks the ship, with the same lot and the same review as waiting, whether it's pressed on touching down or later. That's tested on neat landings, and REVIEWS.md has a rough one where it fails. Page tests cover which keys and fingers press it, a held Enter, a double tap, and its place on a phone either way up.
+- The arrow, and the best: after a reload, in tabs that race, and with a storage that's full, refused or holds nonsense.
 - The gauges and the controls. Tests on the page use every key, the mouse, two fingers, an interrupted touch and a lost focus.
 - The panels fit a phone, and no climb takes the arriving ship out of the top of the picture. In a window that's more than 2.6 times as wide as it's high, the picture has a margin at each side.
 - The picture. Tests open the page with a GPU, and look for each soil, the boulders, ships and their pilots, flame, gas, spray, a crater, scuffs, the beacon and the tow beam. That GPU is drawn in software, so the frame rate on a real one hasn't been measured.
