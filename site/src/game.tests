@@ -73,6 +73,24 @@ test "free play never stops" {
   expect game.job is none and not game.is_stopped()
 }
 
+fn hold(edit game: Game, input: Input, seconds: F32) {
+  for _ in 0..(seconds * 60).round().to_int_clamped() { game.step(input) }
+}
+
+test "a ship that's flown over a leaving one comes down when its engine is cut" {
+  var game = Game(1)
+  hold(edit game, :idle, 42.05)
+  hold(edit game, :keys(Command { thrust: 1, steer: -1 }), 4.5)
+  leaving = game.world.visitors.filter(guest => guest.phase == :leaving).map(guest => guest.number)
+  expect not leaving.is_empty()
+
+  hold(edit game, :keys(Command {}), 3)
+  expect Readout(game.world).ship_name == "Gorp's scooter"
+  expect game.world.arriving().ship.velocity.y < -2 and game.world.arriving().ship.strain == 0
+  hold(edit game, :keys(Command {}), 5)
+  expect not game.world.visitors.any(guest => leaving.has(guest.number))
+}
+
 // ## A player who has only the keys
 
 // `braking` is the share of the engine's spare power that it counts on, and `cut` is the height at
