@@ -315,6 +315,40 @@ test "a ship that can slip past a neighbor's rim flies away, and one that can't 
   expect has_touched and world.visitors[0].phase == ending
 }
 
+type Percent = Int where -100 <= it <= 100
+type Flier = autopilot | falling | climbing | ramming
+
+// The leaving ship starts somewhere under the arriving one, and climbs into it. Both are too high
+// to stir the soil.
+test "wherever an arriving ship and a leaving one meet, each flies as it would alone" (
+  models: (Model, Model),
+  across: Percent,
+  is_at_ceiling: Bool,
+  flier: Flier,
+) {
+  set_time_limit(6m)
+  at = vec2(32, if is_at_ceiling { 25 } else { 20 })
+  var alone = arriving_alone(Ship { model: models.0, at })
+  offset = vec2((models.0.radius + models.1.radius) * F32(across) / 100, -2)
+  ship = Ship { model: models.1, at: at + offset, velocity: vec2(0, 3) }
+  var leaver = Visitor { number: 0, ship, bay: 3, pilot: Autopilot(:careful), phase: :leaving }
+  var world = copy alone
+  world.visitors.insert(0, leaver)
+  for _ in 0..120 {
+    input: Input = match flier {
+      :autopilot => :idle
+      :falling => :keys(Command {})
+      :climbing => :keys(Command { thrust: 1 })
+      :ramming => :toward(leaver.ship.at)
+    }
+
+    world.step(input)
+    alone.step(input)
+    leaver.step(:idle, alone.lot)
+    expect world.visitors.map(guest => guest.ship) == [leaver.ship, alone.arriving().ship]
+  }
+}
+
 // ## Blows
 
 // The first lot, just after its runabout has come straight down on the middle of the camper's roof.
