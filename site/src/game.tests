@@ -268,14 +268,13 @@ test "a ship can't be parked at any step of the autopilot's landing, or of a fal
   expect (game.world.latest_review?.summary() else "").contains(outcome)
 }
 
-// This one stands on one foot for five seconds, before it settles on both again.
+// This one stands on one foot for several seconds, before it settles on both again.
 test "a ship that tips off a foot isn't parked early, and is still the player's after the skip" {
-  set_time_limit(6m)
   var game = Game(1)
-  while game.world.reviewed < 3 or not game.can_park() {
-    held = keys_to_hold(game.world, :sloppy)
-    for _ in 0..3 { game.step(held) }
-  }
+  hold(edit game, :idle, 3)
+  hold(edit game, :keys(Command { thrust: 1, steer: 1 }), 0.9)
+  hold(edit game, :keys(Command { steer: 1 }), 1)
+  while not game.can_park() { game.step(:idle) }
 
   var tipped = copy game
   for _ in 0..120 { tipped.step(:idle) }
@@ -285,6 +284,6 @@ test "a ship that tips off a foot isn't parked early, and is still the player's 
   pressed = copy game.world
   game.park()
   expect game.world.steps == pressed.steps + 480 and game.world.arriving().is_players_landing()
-  expect game.world.reviewed == 3 and game.world.player_stars == pressed.player_stars
+  expect game.world.reviewed == 0 and game.world.player_stars == pressed.player_stars
   expect_only_time_saved(edit game)
 }

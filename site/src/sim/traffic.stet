@@ -6,7 +6,7 @@ import ./bays { Bay, bay_count, bay_width }
 import ./lot { Lot }
 import ./ship { Model, Ship }
 import ./terrain { between }
-import ./visitor { Visitor, sky_top }
+import ./visitor { Phase, Visitor, sky_top }
 
 // About how far a ship's weight squeezes its legs.
 const sag: F32 = 0.11
@@ -206,27 +206,30 @@ fn is_pinned(guest: Visitor, visitors: [Visitor]) -> Bool {
     and visitors.any(other => other.phase == :parked and are_touching(guest.ship, other.ship))
 }
 
-// Pushes apart any ships that touch.
+// Pushes apart the ships that touch, so far as they can move each other.
 pub fn bump(edit visitors: [Visitor]) {
   claim are_same_stays(old visitors, visitors)
 
   for first in 0..visitors.size {
     for second in 0..visitors.size {
-      if first == second or visitors[first].phase == :towed or visitors[second].phase == :towed {
-        continue
-      }
-
+      if first == second { continue }
+      (one, other) = (visitors[first].phase, visitors[second].phase)
       for point in visitors[first].ship.outline() {
         way_out = visitors[second].ship.way_out(point) else continue
         closing = visitors[second].ship.velocity - visitors[first].ship.velocity
         force = way_out * 40 + closing * 2
-        if can_move(visitors[second], visitors[first]) { visitors[first].ship.push(point, force) }
-        if can_move(visitors[first], visitors[second]) { visitors[second].ship.push(point, -force) }
+        if can_move(other, one) { visitors[first].ship.push(point, force) }
+        if can_move(one, other) { visitors[second].ship.push(point, -force) }
       }
     }
   }
 }
 
-fn can_move(pusher: Visitor, pushed: Visitor) -> Bool {
-  not (pusher.phase == :leaving and pushed.phase == :parked)
+// A leaving ship and the arriving one slip past each other, so that neither can pin the other.
+table can_move(pusher: Phase, pushed: Phase) -> Bool {
+  :towed    | _                    => false
+  _         | :towed               => false
+  :leaving  | :arriving or :parked => false
+  :arriving | :leaving             => false
+  _         | _                    => true
 }
