@@ -12,6 +12,22 @@ pub fn terraced(left_mm: Int, right_mm: Int) -> Lot {
   Lot { soil, boulders: [], stress: List.filled(640, 0), exhaust: Gas(), rng: random.new(1) }
 }
 
+// Dust that's 6 m deep at x = 32, and falls by `slope` toward the right.
+pub fn sloping(slope: F32) -> Lot {
+  soil = Ground(List.filled_by(640, column => {
+    height = 6 - slope * F32(column - 320) / 10
+    List.filled((height * 50).round().to_int_clamped(), Soil.dust)
+  }))
+
+  Lot { ..terraced(0, 0), soil }
+}
+
+// Adds a boulder whose center is `rise` above the soil at x.
+pub fn with_boulder(lot: Lot, x: F32, radius: F32, rise: F32) -> Lot {
+  at = vec2(x, lot.soil.height(ground.nearest_column(x)) + rise)
+  Lot { ..lot, boulders: lot.boulders + [Boulder { at, radius }] }
+}
+
 // The first lot without its boulders, and with a hollow that reaches 6 m to either side of x = 32.
 pub fn hollowed(slope: F32) -> Lot {
   fresh = Lot(1)

@@ -2,7 +2,7 @@ import shading { vec2 }
 import ./autopilot { Autopilot }
 import ./bays
 import ./job { Turn }
-import ./lot { hollowed }
+import ./lot { hollowed, sloping, with_boulder }
 import ./ship { Command, Model, Ship, sides }
 import ./visitor { Phase }
 
@@ -454,6 +454,43 @@ test "full thrust at the ceiling stirs no dust" {
   world.visitors[5].ship = Ship { model: each(Model.all), at: vec2(28.5, 25) }
   run(edit world, :keys(Command { thrust: 1 }), 15)
   expect world.lot.soil.loosened == 0
+}
+
+// ## Boulders
+
+// The player's runabout has just touched down at x, on ground that slopes gently toward a boulder.
+// That one's side is at x = 33.7, and stands 45 cm above the soil.
+fn near_boulder(x: F32, altitude: F32) -> World {
+  lot = with_boulder(sloping(0.1), 34.255, radius: 0.6, rise: 0.18)
+  leveling = Model.runabout.unevenness_at(32, lot) / 2
+  at = vec2(x, 6 + Model.runabout.stature() + altitude)
+  var world = World { ..arriving_alone(Ship { model: :runabout, at, leveling }), lot }
+  world.step(:keys(Command {}))
+  world
+}
+
+test "a landed foot that creeps against a boulder stays on the soil, and the review is on time" {
+  var world = near_boulder(32.03, altitude: 0)
+  expect (world.lot.surface(33.75) - world.lot.surface(33.65)).is_near(0.45, 0.01)
+  while not world.arriving().landing.counts() { world.step(:idle) }
+  expect world.arriving().ship.foot(1, world.lot).x < 33.69
+  for _ in 0..149 {
+    world.step(:idle)
+    guest = world.arriving()
+    expect guest.landing.counts() and guest.ship.angle.abs() < 0.02
+    expect guest.ship.foot(1, world.lot).y.is_near(5.84, 0.001)
+  }
+
+  expect world.arriving().ship.foot(1, world.lot).x > 33.69
+  run(edit world, :idle, 0.04)
+  expect world.latest_review?.outcome is some(:parked(_))
+}
+
+test "a foot that's lowered over the middle of a boulder rests on its top" {
+  var world = near_boulder(32.61, altitude: 1)
+  while world.reviewed == 0 { world.step(:idle) }
+  guest = numbered(world, 5) else panic("it has gone")
+  expect guest.phase == :parked and guest.ship.foot(1, world.lot).y.is_near(6.56, 0.01)
 }
 
 // ## On the job
