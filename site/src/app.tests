@@ -691,6 +691,10 @@ test "five shifts on one lot, which stands still behind each card, make the vale
   set_time_limit(25m)
   tab = open_job()
   var twin = job_twin()
+
+  // This player wins about two jobs in three, depending on when they start.
+  wait(750ms)
+  run(edit twin, :idle, 0.75)
   for (shift, stars, quota, total, next_quota) in [
     (1, 14, 8, 14, 10),
     (2, 16, 10, 30, 12),

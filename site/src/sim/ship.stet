@@ -1,5 +1,5 @@
 // How a saucer flies, and how it stands on its two sprung legs.
-import shading { Vec2, direction, vec2 }
+import shading { Vec2, direction, sign, vec2 }
 import ../rules/ground
 import ../rules/landing { Foot, Stance }
 import ./gas { Gas }
@@ -25,6 +25,9 @@ const leveling_speed: F32 = 1.5
 const leg_stiffness: F32 = 9
 const hull_stiffness: F32 = 60
 const side_power: F32 = 3.4
+
+// A foot is kept this far from a boulder's side, so that rounding can't leave it inside.
+const rounding_room: F32 = 0.0001
 
 // Under a ceiling, a ship climbs by at most this share of its headroom in a second. Any faster, and
 // it would outrun the camera in a wide window.
@@ -232,6 +235,7 @@ pub spec fn Ship.is_at_rest(self) -> Bool {
 // ## Moving
 
 pub fn Ship.step(edit self, command: Command, lot: Lot, ceiling: F32? = none) {
+  before = copy self
   obeyed = if @is_broken() { Command {} } else { command }
   @ease_throttle(obeyed.thrust)
   @velocity += (direction(@angle).perpendicular() * (@throttle * @model.power) - vec2(0, gravity))
@@ -248,6 +252,7 @@ pub fn Ship.step(edit self, command: Command, lot: Lot, ceiling: F32? = none) {
   @at += @velocity * tick
   @angle += @spin * tick
   @stay_over_map()
+  if not @is_broken() { @stop_at_boulders(before, lot) }
 }
 
 // An engine never stops dead, so it's still there to blame for what its last gas blows loose.
@@ -261,8 +266,15 @@ fn Ship.steer(edit self, steer: F32) {
 
 fn Ship.level_legs(edit self, lot: Lot) {
   range = leveling_range * @model.radius
-  wanted = if @clearance(lot) < 3 { @model.unevenness_at(@at.x, lot) / 2 } else { 0 }
+  unevenness = @level_ground(1, lot) - @level_ground(-1, lot)
+  wanted = if @clearance(lot) < 3 { unevenness / 2 } else { 0 }
   @leveling += (wanted.clamp(-range, range) - @leveling) * (leveling_speed * tick)
+}
+
+// The height that a foot would stand at if the ship were level, unless a boulder is in its way.
+fn Ship.level_ground(self, side: F32, lot: Lot) -> F32 {
+  (foot, x) = (@unloaded_foot(side), @at.x + side * @model.half_stance())
+  lot.surface(if lot.is_walled(foot, x) { foot.x } else { x })
 }
 
 fn Ship.stand_on_leg(edit self, side: F32, lot: Lot) {
@@ -302,6 +314,23 @@ fn Ship.brake_under(edit self, ceiling: F32) {
 fn Ship.stay_over_map(edit self) {
   inside = @at.x.clamp(@model.radius, ground.map_width - @model.radius)
   if inside != @at.x { (@at.x, @velocity.x) = (inside, 0) }
+}
+
+// A foot that this step took into a boulder's side is put back, and the ship with it.
+fn Ship.stop_at_boulders(edit self, before: Ship, lot: Lot) {
+  side = sides.first_where(side => @has_entered_boulder(side, before, lot)) else return
+  overshoot = @unloaded_foot(side).x - before.unloaded_foot(side).x
+  @at.x -= overshoot + sign(overshoot) * rounding_room
+  if @velocity.x * overshoot > 0 { @velocity.x = 0 }
+
+  // With a boulder against each foot, it can't turn either.
+  if sides.any(other => @has_entered_boulder(other, before, lot)) {
+    (@at.x, @angle, @leveling, @spin) = (before.at.x, before.angle, before.leveling, 0)
+  }
+}
+
+fn Ship.has_entered_boulder(self, side: F32, before: Ship, lot: Lot) -> Bool {
+  lot.is_walled(before.unloaded_foot(side), @unloaded_foot(side).x)
 }
 
 // How much gas it blows out in a step.

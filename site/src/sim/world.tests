@@ -19,15 +19,20 @@ test "left alone, ships keep coming and going, and the lot stays crowded" {
   var world = World(1), unsteady = 0
   run(edit world, :idle, 5)
   for _ in 0..60 {
-    run(edit world, :idle, 4)
+    for _ in 0..4 * 60 {
+      world.step(:idle)
+      unsteady += world.visitors.count(
+        guest => guest.phase == :parked and not guest.landing.counts()
+      )
+    }
+
     expect world.visitors.count(guest => guest.phase == :arriving) == 1
     expect 4 <= world.visitors.count(guest => guest.phase == :parked) <= 7
-    unsteady += world.visitors.count(guest => guest.phase == :parked and not guest.landing.counts())
     for column in 0..column_count { expect world.lot.soil.steps_beside(column).0.abs() <= 4 }
   }
 
   // Now and then the soil is blown from under a parked ship, and it has to find its feet again.
-  expect 0 < unsteady < 30
+  expect 0 < unsteady < 30 * 4 * 60
   expect world.admitted >= 18 and numbered(world, 0) is none
   expect world.lot.soil.gone.sum() > 0 and world.player_stars == 0
 }
