@@ -1194,3 +1194,64 @@ fn tap_twice_on_card(tab: BrowserTab) {
   tab.finger_up()
   wait(400ms)
 }
+
+// ## Toasts
+
+// Steps on this target go to whatever is at that place in the window.
+const anywhere = css("body")
+
+fn open_sized(width: Int, height: Int) -> BrowserTab {
+  tab = open_undrawn()
+  tab.resize(width, height)
+  tab.set_frame_rate(20)
+  tab
+}
+
+// A job whose first ship has just been reviewed.
+fn open_reviewed(width: Int, height: Int) -> BrowserTab {
+  tab = open_sized(width, height)
+  start_job(tab, "Take the job")
+  var twin = job_twin()
+  fly(tab, edit twin, :deft, 1)
+  expect_second_ship(tab)
+  tab
+}
+
+fn has_point(box: BoundingBox, x: F64, y: F64) -> Bool {
+  box.x <= x <= box.x + box.width and box.y <= y <= box.y + box.height
+}
+
+fn middle_of(box: BoundingBox) -> (F64, F64) { (box.x + box.width / 2, box.y + box.height / 2) }
+
+fn hold_finger(tab: BrowserTab, at: (F64, F64), time: Duration) {
+  tab.finger_down(anywhere, at.0, at.1)
+  wait(time)
+  tab.finger_up()
+}
+
+test "a finger on a toast brakes the falling ship" {
+  set_time_limit(12m)
+  tab = open_reviewed(800, 360)
+  wait(1s)
+  hold_finger(tab, (620, 100), 500ms)
+  wait(1s)
+  expect has_point(tab.bounding_box(css(".toast")), 620, 170)
+  tab.finger_down(anywhere, 620, 170)
+  wait(2s)
+  gauges = tab.texts(css(".gauge dd:not(.bar)"))
+  expect tab.has_text(css("h2"), "Yara's runabout") and gauges[1] == "0%"
+  expect gauges[0].cut(' ').0.to_float() is some(descent) and descent < 2
+}
+
+test "the mouse on a toast takes the waiting ship over, and the toast goes on time" {
+  set_time_limit(12m)
+  tab = open_reviewed(1200, 700)
+  wait(500ms)
+  (x, y) = middle_of(tab.bounding_box(css(".toast")))
+  tab.point_at(anywhere, x, y)
+  tab.pointer_down()
+  wait(4400ms)
+  expect status(tab) == ["You're flying"] and tab.is_visible(perfect_review)
+  wait(200ms)
+  expect not tab.is_visible(perfect_review)
+}
