@@ -1217,8 +1217,8 @@ fn open_reviewed(width: Int, height: Int) -> BrowserTab {
   tab
 }
 
-fn has_point(box: BoundingBox, x: F64, y: F64) -> Bool {
-  box.x <= x <= box.x + box.width and box.y <= y <= box.y + box.height
+fn has_point(box: BoundingBox, x: F64, y: F64, margin: F64 = 0) -> Bool {
+  -margin <= x - box.x <= box.width + margin and -margin <= y - box.y <= box.height + margin
 }
 
 fn middle_of(box: BoundingBox) -> (F64, F64) { (box.x + box.width / 2, box.y + box.height / 2) }
@@ -1254,4 +1254,25 @@ test "the mouse on a toast takes the waiting ship over, and the toast goes on ti
   expect status(tab) == ["You're flying"] and tab.is_visible(perfect_review)
   wait(200ms)
   expect not tab.is_visible(perfect_review)
+}
+
+// `point_at` fails if anything but its target would get a press there.
+test "with a toast up, a press anywhere reaches the picture, unless it's on a button of the game" {
+  set_time_limit(12m)
+  tab = open_reviewed(800, 360)
+  for (width, height) in [(800, 360), (390, 664), (1200, 700)] {
+    tab.resize(width, height)
+    wait(300ms)
+    expect tab.is_visible(perfect_review)
+    buttons = tab.bounding_boxes(css(".actions button"))
+    for column in 0..6 {
+      for row in 0..height / 36 {
+        (x, y) = (F64((2 * column + 1) * width / 12), F64(row * 36 + 18))
+        if buttons.any(button => has_point(button, x, y, margin: 1)) { continue }
+        tab.point_at(css("canvas"), x, y)
+      }
+    }
+
+    expect tab.texts(css("button")) == ["Quit"]
+  }
 }
