@@ -27,6 +27,10 @@ main:has(dialog) :is(.ship, .arrow) { visibility: hidden; }
 main:has(.job) .toasts { --toasts-inset: 9.25rem 1.25rem auto auto; }
 .toast { background: rgb(24 18 56 / 0.88); border-color: rgb(200 185 255 / 0.2); }
 
+/* Presses pass through a toast to the picture, so it has no use for its ×. */
+.toasts, .toasts * { pointer-events: none; }
+.toast button { display: none; }
+
 @media (max-height: 520px) {
   main:has(.job) .toasts { --toasts-inset: 8.5rem 1rem auto auto; }
 }

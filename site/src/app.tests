@@ -537,12 +537,12 @@ fn expect_start_of_job(tab: BrowserTab) {
   expect tab.has_text(css(".ship h2"), "Zib's scooter") and tab.is_visible("Waiting for you")
   expect tab.is_visible("5 parked") and tab.texts(css(".stars")) == ["★ 0"]
   expect tab.texts(css(".ledger b")) == ["0", "0", "0", "0"]
-  expect tab.texts(css("button:not(.toast *)")) == ["Quit"] and tab.is_focused(css("canvas"))
+  expect tab.texts(css("button")) == ["Quit"] and tab.is_focused(css("canvas"))
 }
 
 fn expect_free_play(tab: BrowserTab) {
   expect becomes_true(1s, () => tab.count(css(".job")) == 0)
-  expect tab.texts(css("button:not(.toast *)")) == ["Take the job", "New lot"]
+  expect tab.texts(css("button")) == ["Take the job", "New lot"]
   expect tab.is_visible("On autopilot") and tab.texts(css(".stars")) == ["★ 0"]
 }
 
@@ -1046,18 +1046,8 @@ test "no flying key presses Park it, even when it has the focus, and Enter then 
 
 test "Enter presses the button that has been tabbed to, and not Park it" {
   set_time_limit(12m)
-  tab = open_job()
-  var twin = job_twin()
-  fly(tab, edit twin, :deft, 1)
-
-  // A toast stays while it has the focus, and its button is the only one that keeps the lot.
-  tab.focus(css(".toast button"))
-  fly_until_landed(tab, edit twin, :neat)
-  expect tab.is_visible(perfect_review) and has_park_button(tab)
-  tab.press("enter")
-  wait(500ms)
-  expect not tab.is_visible(perfect_review) and status(tab) == ["Landed"]
-
+  tab = open_landed()
+  expect has_park_button(tab)
   tab.press_in("Quit", "enter")
   expect_free_play(tab)
   expect tab.count(css(".toast")) == 0
