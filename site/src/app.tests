@@ -1125,6 +1125,18 @@ test "on a phone either way up, Park it is in reach and in the clear, and two ta
   expect status(tab) == ["You're flying"]
 }
 
+// Flies this many ships down, and skips the wait for each.
+fn park_quickly(tab: BrowserTab, edit twin: Game, ships: Int) {
+  for _ in 0..ships {
+    fly_until(tab, edit twin, :neat, game => game.can_park())
+    expect tab.count(css(".park-it.left")) == Int(twin.world.arriving().bay >= 6)
+    tab.press("enter")
+    wait(50ms)
+    twin.park()
+    run(edit twin, :idle, 0.05)
+  }
+}
+
 type Press = held_enter | double_tap
 
 test "the press of Park it that ends a shift doesn't answer its card, and a fresh one does" {
@@ -1133,15 +1145,7 @@ test "the press of Park it that ends a shift doesn't answer its card, and a fres
   tab.resize(320, 640)
   start_job(tab, "Take the job")
   var twin = job_twin()
-  for _ in 0..5 {
-    fly_until(tab, edit twin, :neat, game => game.can_park())
-    expect tab.count(css(".park-it.left")) == Int(twin.world.arriving().bay >= 6)
-    tab.press("enter")
-    wait(50ms)
-    twin.park()
-    run(edit twin, :idle, 0.05)
-  }
-
+  park_quickly(tab, edit twin, 5)
   fly_until_landed(tab, edit twin, :neat)
   if press == :held_enter { hold_enter_on_card(tab) } else { tap_twice_on_card(tab) }
   twin.park()
@@ -1187,9 +1191,6 @@ fn tap_twice_on_card(tab: BrowserTab) {
 
 // ## Toasts
 
-// Steps on this target go to whatever is at that place in the window.
-const anywhere = css("body")
-
 fn open_sized(width: Int, height: Int) -> BrowserTab {
   tab = open_undrawn()
   tab.resize(width, height)
@@ -1213,20 +1214,34 @@ fn has_point(box: BoundingBox, x: F64, y: F64, margin: F64 = 0) -> Bool {
 
 fn middle_of(box: BoundingBox) -> (F64, F64) { (box.x + box.width / 2, box.y + box.height / 2) }
 
-fn hold_finger(tab: BrowserTab, at: (F64, F64), time: Duration) {
-  tab.finger_down(anywhere, at.0, at.1)
+type Hand = mouse | finger
+
+// Presses whatever is at this place in the window.
+fn hold_at(tab: BrowserTab, hand: Hand, at: (F64, F64)) {
+  target = if tab.count(css("dialog")) > 0 { css("dialog") } else { css("body") }
+  box = tab.bounding_box(target)
+  if hand == :mouse {
+    tab.point_at(target, at.0 - box.x, at.1 - box.y)
+    tab.pointer_down()
+  } else {
+    tab.finger_down(target, at.0 - box.x, at.1 - box.y)
+  }
+}
+
+fn press_at(tab: BrowserTab, hand: Hand, at: (F64, F64), time: Duration) {
+  hold_at(tab, hand, at)
   wait(time)
-  tab.finger_up()
+  if hand == :mouse { tab.pointer_up() } else { tab.finger_up() }
 }
 
 test "a finger on a toast brakes the falling ship" {
   set_time_limit(12m)
   tab = open_reviewed(800, 360)
   wait(1s)
-  hold_finger(tab, (620, 100), 500ms)
+  press_at(tab, :finger, (620, 100), 500ms)
   wait(1s)
   expect has_point(tab.bounding_box(css(".toast")), 620, 170)
-  tab.finger_down(anywhere, 620, 170)
+  hold_at(tab, :finger, (620, 170))
   wait(2s)
   gauges = tab.texts(css(".gauge dd:not(.bar)"))
   expect tab.has_text(css("h2"), "Yara's runabout") and gauges[1] == "0%"
@@ -1237,9 +1252,7 @@ test "the mouse on a toast takes the waiting ship over, and the toast goes on ti
   set_time_limit(12m)
   tab = open_reviewed(1200, 700)
   wait(500ms)
-  (x, y) = middle_of(tab.bounding_box(css(".toast")))
-  tab.point_at(anywhere, x, y)
-  tab.pointer_down()
+  hold_at(tab, :mouse, middle_of(tab.bounding_box(css(".toast"))))
   wait(4400ms)
   expect status(tab) == ["You're flying"] and tab.is_visible(perfect_review)
   wait(200ms)
@@ -1265,4 +1278,66 @@ test "with a toast up, a press anywhere reaches the picture, unless it's on a bu
 
     expect tab.texts(css("button")) == ["Quit"]
   }
+}
+
+// ## Second presses
+
+// How long two presses are held, and the gap between them.
+data Rhythm { first: Duration = 100ms, gap: Duration = 100ms, second: Duration = 100ms }
+
+// Returns the place that it pressed.
+fn press_twice(tab: BrowserTab, hand: Hand, button: Str, rhythm: Rhythm = Rhythm {}) -> (F64, F64) {
+  at = middle_of(tab.bounding_box(button))
+  press_at(tab, hand, at, rhythm.first)
+  wait(rhythm.gap)
+  press_at(tab, hand, at, rhythm.second)
+  at
+}
+
+fn expect_unflown(tab: BrowserTab, turn: Int) {
+  figures = tab.texts(css(".job dd"))
+  expect status(tab) == ["Waiting for you"]
+    and (figures[1], figures[3]) == ("{turn} of 6", "0 of 3")
+}
+
+test "a double click on Take the job or Next shift leaves the ship waiting" {
+  set_time_limit(20m)
+  tab = open_sized(1200, 700)
+  _ = press_twice(tab, :mouse, "Take the job")
+  wait(5s)
+  expect_unflown(tab, 1)
+
+  tab.click("Quit")
+  wait(500ms)
+  start_job(tab, "Take the job")
+  var twin = job_twin()
+  park_quickly(tab, edit twin, 6)
+  wait(500ms)
+  _ = press_twice(tab, :mouse, "Next shift")
+  wait(5s)
+  expect_unflown(tab, 1)
+}
+
+test "a double tap on Try again leaves the ship waiting, and a later tap there takes it over" {
+  set_time_limit(12m)
+  tab = open_sized(390, 800)
+  start_job(tab, "Take the job")
+  wreck_three(tab, () => {})
+  at = press_twice(tab, :finger, "Try again")
+  wait(700ms)
+  expect_unflown(tab, 1)
+  press_at(tab, :finger, at, 100ms)
+  expect status(tab) == ["You're flying"]
+}
+
+test "a tap that's just too late for Park it leaves the next ship waiting" {
+  set_time_limit(12m)
+  tab = open_landed()
+  at = middle_of(tab.bounding_box("Park it"))
+  wait(2400ms)
+  while has_park_button(tab) { wait(50ms) }
+  wait(100ms)
+  press_at(tab, :finger, at, 100ms)
+  wait(5s)
+  expect_unflown(tab, 2)
 }
