@@ -1341,3 +1341,50 @@ test "a tap that's just too late for Park it leaves the next ship waiting" {
   wait(5s)
   expect_unflown(tab, 2)
 }
+
+// The last has the second press come just inside its half second, and outlast that.
+const rhythms = [Rhythm {}, Rhythm { first: 700ms }, Rhythm { first: 50ms, gap: 450ms, second: 2s }]
+
+// The focus shows that no button was touched, which Enter would then press.
+fn expect_one_press(tab: BrowserTab, is_on_job: Bool) {
+  expect status(tab) == [if is_on_job { "Waiting for you" } else { "On autopilot" }]
+  expect tab.is_focused(css("canvas")) and tab.count(css(".job")) == Int(is_on_job)
+}
+
+test "in any rhythm, a second press on any button of the panels does nothing" {
+  set_time_limit(12m)
+  (hand, width, height) = each((Hand.mouse, 1200, 700), (Hand.finger, 390, 800))
+  tab = open_sized(width, height)
+  for rhythm in rhythms {
+    for button in ["Take the job", "Quit", "New lot"] {
+      _ = press_twice(tab, hand, button, rhythm)
+      wait(100ms)
+      expect_one_press(tab, is_on_job: button == "Take the job")
+
+      // Another new lot would have had no time to lose a grain.
+      if button != "Take the job" and rhythm.second > 1s { expect grains_shown(tab)[0] != "0" }
+      wait(500ms)
+    }
+  }
+}
+
+test "in any rhythm, a second press on a card's button or on Park it does nothing" {
+  set_time_limit(20m)
+  (hand, rhythm) = each((Hand.mouse, rhythms[1]), (Hand.finger, rhythms[2]))
+  tab = open_landed()
+  _ = press_twice(tab, hand, "Park it", rhythm)
+  expect_one_press(tab, is_on_job: true)
+  for button in ["Try again", "Free play"] {
+    wreck_three(tab, () => {})
+    _ = press_twice(tab, hand, button, rhythm)
+    expect_one_press(tab, is_on_job: button == "Try again")
+  }
+}
+
+test "just after a click on a button, a press elsewhere or a key takes the ship over" {
+  set_time_limit(12m)
+  (tab, hold) = (open_job(), each(Hold.key, Hold.mouse, Hold.finger))
+  take_hold(tab, hold)
+  wait(100ms)
+  expect status(tab) == ["You're flying"]
+}
