@@ -9,6 +9,7 @@ import ./controls { Controls }
 import ./game { Game }
 import ./hud { BayArrow, Hud }
 import ./park
+import ./presses
 import ./readout { Arrow, Card, Edge, Readout, arrow_for, card_for, park_edge_for }
 import ./sim/lot { tick }
 import ./sim/review { Review }
@@ -97,6 +98,7 @@ fn advance(edit game: Game, move: fn(edit Game)) {
 
     // Whatever is still held was meant for the last ship, and could wreck the next.
     @controls = Controls()
+    park.shield_place()
   }
 }
 
@@ -142,6 +144,7 @@ view Page() {
     on.keydown={@controls.press(event)}
     on.keydown.enter={if park.is_fresh_enter(event) { press_park() }}
     on.keyup={@controls.release(event)}
+    on.pointerup={park.let_go(event)}
   >
     <canvas
       id="lot"
@@ -149,7 +152,7 @@ view Page() {
       role="img"
       aria-label="Saucers parking on a dusty moon, which is cut away to show its colored layers of soil."
       on.mount={@screen = element}
-      on.pointerdown={if not park.is_second_tap(event) { @controls.grab(event) }}
+      on.pointerdown={if presses.begin(event) { @controls.grab(event) }}
       on.pointermove={@controls.drag(event)}
       on.pointerup={@controls.let_go(event)}
       on.pointercancel={@controls.let_go(event)}

@@ -1118,8 +1118,8 @@ test "on a phone either way up, Park it is in reach and in the clear, and two ta
 
   expect_second_ship(tab)
 
-  // A later press there is meant for the ship.
-  wait(150ms)
+  // Half a second after the first tap has lifted, a press there is meant for the ship.
+  wait(250ms)
   tab.finger_down(css("canvas"), button.x + 5, button.y + 5)
   wait(100ms)
   expect status(tab) == ["You're flying"]

@@ -1,7 +1,7 @@
 // The card that the lot stands still behind, when a shift or the job ends.
 import icons { Icon }
 import widgets/dialog
-import ./park
+import ./presses { Button }
 import ./readout { Card }
 import ./sim/job { Verdict, wreck_limit }
 import ./sim/review { out_of_three }
@@ -72,12 +72,12 @@ pub view CardDialog(card: Card, is_new_best: Bool, on.next_shift, on.try_again, 
         <div class="total"><dt>"Total"</dt><dd>"{card.total}"</dd></div>
       </dl>
       <div class="choices">
-        <Choice class="first" autofocus on.choose={go_on()}>
+        <Button class="first" autofocus on.choose={go_on()}>
           if card.verdict == :shift_done { "Next shift" } else { "Try again" }
-        </Choice>
-        <Choice on.keydown.enter={event.stop_propagation()} on.choose={on.leave()}>
+        </Button>
+        <Button on.keydown.enter={event.stop_propagation()} on.choose={on.leave()}>
           if card.verdict == :shift_done { "Quit" } else { "Free play" }
-        </Choice>
+        </Button>
       </div>
     </div>
   </dialog.AlertDialog>
@@ -94,21 +94,4 @@ view Confetti() {
       ></span>
     }
   </div>
-}
-
-// A phone may click whatever a finger lifts from, though it came down before that was there. So a
-// click has to begin on the button, unless it's a key's, which has a count of 0. An Enter that
-// repeats is still the press of "Park it".
-view Choice(on.choose, children: view(), ...button) {
-  var was_pressed = false
-
-  <button
-    type="button"
-    on.pointerdown={@was_pressed = not park.is_second_tap(event)}
-    on.keydown={if event.key == "Enter" and event.repeat { event.prevent_default() }}
-    on.click={if @was_pressed or event.click_count == 0 { on.choose() }}
-    ...
-  >
-    children()
-  </button>
 }

@@ -1,6 +1,7 @@
 // The panels that lie over the picture.
 import icons { Icon }
 import ./park { ParkButton }
+import ./presses { Button }
 import ./readout { Arrow, Edge, Gauge, Ledger, Progress, Readout }
 import ./rules/soil { Soil, Stress }
 import ./sim/job { wreck_limit }
@@ -22,14 +23,14 @@ pub view Hud(readout: Readout, best: Int?, park_edge: Edge?, on.new_lot, on.take
       </p>
       <div class="actions">
         if readout.progress is none {
-          <button class="small take-job" on.click={on.take_job()}>
+          <Button class="small take-job" on.choose={on.take_job()}>
             <Icon name={icons.key_round}/>"Take the job"
-          </button>
-          <button class="small" on.click={on.new_lot()}>
+          </Button>
+          <Button class="small" on.choose={on.new_lot()}>
             <Icon name={icons.refresh_cw}/>"New lot"
-          </button>
+          </Button>
         } else {
-          <button class="small" on.click={on.new_lot()}><Icon name={icons.log_out}/>"Quit"</button>
+          <Button class="small" on.choose={on.new_lot()}><Icon name={icons.log_out}/>"Quit"</Button>
         }
       </div>
     </header>

@@ -1,34 +1,25 @@
 // The "Park it" button, and the presses that count for it.
+import browser
 import icons { Icon }
+import page { Rect }
+import ./presses
 import ./readout { Edge }
 
-const double_tap_ms = 500.0
+// The pointer that pressed the button and is still down, and where the button was.
+var held: (Int, Rect)? = none
 
-// A thumb's second tap may miss the button by this many pixels.
-const thumb_slack = 12.0
-
-// The middle and the size of the button when a pointer pressed it, in the window's pixels.
-data Tap { x: F64, y: F64, width: F64, height: F64, time_stamp: F64 }
-
-var last_tap: Tap? = none
-
-fn note_tap(event: PointerEvent) {
-  @last_tap = Tap {
-    x: event.client_x - event.x + event.width / 2,
-    y: event.client_y - event.y + event.height / 2,
-    width: event.width,
-    height: event.height,
-    time_stamp: event.time_stamp,
-  }
+// Call this as a review comes, while the button may still be drawn. A press may be on its way to
+// it.
+pub fn shield_place() {
+  if page.rect(".park-it") is some(place) { presses.shield(place, window.performance.now()) }
 }
 
-// The button is gone before a second tap comes. That one would take the next ship over and drop
-// it, or answer the card.
-pub fn is_second_tap(event: PointerEvent) -> Bool {
-  first = @last_tap else return false
-  event.time_stamp - first.time_stamp < double_tap_ms
-    and (event.client_x - first.x).abs() <= first.width / 2 + thumb_slack
-    and (event.client_y - first.y).abs() <= first.height / 2 + thumb_slack
+// A tap isn't over until it lifts, by when the button has gone and can't hear that.
+pub fn let_go(event: PointerEvent) {
+  if @held is some((id, place)) and id == event.id {
+    presses.shield(place, event.time_stamp)
+    @held = none
+  }
 }
 
 // Whether an Enter that the page hears is for "Park it", and not for a button that has the focus.
@@ -46,8 +37,8 @@ pub view ParkButton(edge: Edge, on.park) {
     aria-label="Park it"
     aria-keyshortcuts="Enter"
     on.pointerdown={
-      if event.button != 0 or is_second_tap(event) { return }
-      note_tap(event)
+      if not presses.begin(event) { return }
+      @held = (event.id, presses.box_of(event))
       on.park()
     }
     on.mousedown.prevent={}
