@@ -1388,3 +1388,78 @@ test "just after a click on a button, a press elsewhere or a key takes the ship 
   wait(100ms)
   expect status(tab) == ["You're flying"]
 }
+
+// ## Flying, and not pressing a button
+
+// Where a point of the twin's arriving ship is in the window.
+fn on_screen(tab: BrowserTab, edit twin: Game, point: Vec2) -> (F64, F64) {
+  canvas = tab.bounding_box(css("canvas"))
+  twin.aspect = F32(canvas.width / canvas.height)
+  seen = (twin.world.arriving().ship.place_of(point) - twin.frame().top_left) / twin.frame().size
+  (canvas.x + F64(seen.x) * canvas.width, canvas.y + F64(seen.y) * canvas.height)
+}
+
+fn is_on_a_button(tab: BrowserTab, at: (F64, F64)) -> Bool {
+  tab.bounding_boxes(css("button")).any(button => has_point(button, at.0, at.1))
+}
+
+// Holds a press, and has the twin's ship led to the same place.
+fn lead_at(tab: BrowserTab, edit twin: Game, hand: Hand, at: (F64, F64), frames: Int) {
+  canvas = tab.bounding_box(css("canvas"))
+  place = vec2(F32((at.0 - canvas.x) / canvas.width), F32((at.1 - canvas.y) / canvas.height))
+  press_at(tab, hand, at, 50ms * frames)
+  for _ in 0..3 * frames {
+    twin.step(:toward(twin.frame().top_left + place * twin.frame().size))
+  }
+}
+
+test "a press on a ship that waits under Quit takes it over, and one beside it quits" {
+  set_time_limit(20m)
+  tab = open_sized(667, 320)
+  start_job(tab, "Take the job")
+  var twin = job_twin()
+  park_quickly(tab, edit twin, 6)
+  tab.press("enter")
+  twin.start_next_shift()
+  park_quickly(tab, edit twin, 2)
+  wait(3s)
+  run(edit twin, :idle, 3)
+  expect twin.world.arriving().bay == 7 and status(tab) == ["Waiting for you"]
+  expect is_on_a_button(tab, on_screen(tab, edit twin, vec2(2, 0)))
+
+  // These are its right rim, its dome and its left rim.
+  for point in [vec2(2, 0), vec2(0, 1), vec2(-2, 0)] {
+    lead_at(tab, edit twin, :finger, on_screen(tab, edit twin, point), frames: 6)
+    expect status(tab) == ["You're flying"] and tab.count(css(".job")) == 1
+    expect tab.texts(css(".stars")) == ["★ {twin.world.player_stars}"]
+  }
+
+  press_at(tab, :finger, (640, 24), 300ms)
+  expect_free_play(tab)
+}
+
+// Free play in 800 by 360, where the third ship waits partly under "Take the job".
+fn open_under_button() -> (BrowserTab, Game) {
+  tab = open_sized(800, 360)
+  var twin = opened_twin()
+  wait(13500ms)
+  run(edit twin, :idle, 13.5)
+  park_quickly(tab, edit twin, 1)
+  wait(3s)
+  run(edit twin, :idle, 3)
+  expect status(tab) == ["Waiting for you"]
+  (tab, twin)
+}
+
+test "a press on a ship that waits under Take the job starts no job, and one beside it does" {
+  set_time_limit(12m)
+  (tab, opened) = open_under_button()
+  var twin = opened
+  dome = on_screen(tab, edit twin, vec2(0, 0.8))
+  expect has_point(tab.bounding_box("Take the job"), dome.0, dome.1)
+  is_on_ship = each(true, false)
+  press_at(tab, :mouse, if is_on_ship { dome } else { (dome.0 - 30, dome.1) }, 300ms)
+  wait(200ms)
+  expect status(tab) == [if is_on_ship { "You're flying" } else { "Waiting for you" }]
+  expect tab.count(css(".job")) == Int(not is_on_ship)
+}
