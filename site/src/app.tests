@@ -1463,3 +1463,56 @@ test "a press on a ship that waits under Take the job starts no job, and one bes
   expect status(tab) == [if is_on_ship { "You're flying" } else { "Waiting for you" }]
   expect tab.count(css(".job")) == Int(not is_on_ship)
 }
+
+// A scooter's dome, its rims and its feet.
+const scooter_parts = [
+  vec2(0, 1.15), vec2(-0.6, 0.9), vec2(-1.55, 0), vec2(1.55, 0), vec2(-1.5, -1.3), vec2(1.5, -1.3),
+]
+
+// The last window has margins. Only the first press finds the ship waiting, so the rest are like a
+// double tap's second.
+test "in any window, a press on any part of the ship leads it, whichever button is there" {
+  set_time_limit(12m)
+  hand = each(Hand.mouse, Hand.finger)
+  (tab, opened) = open_under_button()
+  var twin = opened
+  for (width, height) in [(568, 320), (667, 320), (800, 360), (900, 330)] {
+    tab.resize(width, height)
+    wait(50ms)
+    run(edit twin, :idle, 0.05)
+    var covered = 0
+    for part in scooter_parts {
+      at = on_screen(tab, edit twin, part)
+      if not is_on_a_button(tab, at) { continue }
+      covered += 1
+      lead_at(tab, edit twin, hand, at, frames: 4)
+      expect status(tab) == ["You're flying"] and tab.count(css("button:focus")) == 0
+      expect tab.texts(css(".gauge dd:not(.bar)"))
+        == Readout(twin.world).gauges.map(gauge => gauge.value)
+    }
+
+    expect covered > 0
+  }
+
+  // The ship has been let go.
+  wait(2s)
+  expect tab.texts(css(".gauge.over dt")) == ["Descent"]
+}
+
+// A hauler is the widest ship, and may wait anywhere across the map.
+test "on a sideways phone, a waiting ship always leaves some of each button clear" {
+  set_time_limit(12m)
+  tab = open_undrawn()
+  tab.store(:local, "moon-dust-best/90", "90")
+  if each(false, true) { start_job(tab, "Take the job") }
+  for (width, height) in [(568, 320), (625, 320), (640, 360), (667, 320), (844, 390), (932, 430)] {
+    tab.resize(width, height)
+    hauler = 5.8 / 64 * F64(width)
+    for button in tab.bounding_boxes(css("button")) { expect button.width - hauler >= 2 * 18 }
+    boxes = tab.bounding_boxes(css("h1, .score, button"))
+    for index, box in boxes {
+      expect box.x + box.width <= F64(width - 15)
+      expect not boxes[..index].any(other => other.overlaps(box))
+    }
+  }
+}
