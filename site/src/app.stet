@@ -2,10 +2,12 @@
 import browser
 import gpu
 import graphics
+import page
+import shading { Camera2d }
 import widgets/toasts
 import ./best
 import ./card { CardDialog }
-import ./controls { Controls }
+import ./controls { Controls, is_on_ship }
 import ./game { Game }
 import ./hud { BayArrow, Hud }
 import ./park
@@ -13,6 +15,7 @@ import ./presses
 import ./readout { Arrow, Card, Edge, Readout, arrow_for, card_for, park_edge_for }
 import ./sim/lot { tick }
 import ./sim/review { Review }
+import ./sim/ship { Ship }
 import ./sim/world { first_seed }
 
 // Nothing is stored but the best total.
@@ -24,6 +27,7 @@ var lot_seed = first_seed
 var is_on_job = false
 var jobs_taken = 0
 var shown: Readout? = none
+var drawn: (Ship, Camera2d)? = none
 var arrow: Arrow? = none
 var park_edge: Edge? = none
 var is_park_pressed = false
@@ -71,6 +75,7 @@ task play {
     }
 
     game.draw(canvas)
+    @drawn = (game.world.arriving().ship, game.frame())
     @shown = Readout(game.world, job: game.job)
     @arrow = if game.job is none { none } else { arrow_for(game.world, game.frame()) }
     @park_edge = if game.can_park() { park_edge_for(game.world.arriving().ship) } else { none }
@@ -109,6 +114,18 @@ fn announce(review: Review) {
   }
 
   toasts.show(review.summary(), kind: kind)
+}
+
+// A ship can wait under a button, and a press on it is then the ship's. That goes on once it has
+// been taken over, or a double tap on it would end the job.
+fn press_through_button(event: PointerEvent) {
+  (some(canvas), some(box), some((ship, frame))) = (@screen, page.rect("#lot"), @drawn) else return
+  (x, y) = (event.client_x - box.x, event.client_y - box.y)
+  on_canvas = PointerEvent { ..event, x, y, width: box.width, height: box.height }
+  if is_on_ship(on_canvas, ship, frame) and presses.begin(event) {
+    canvas.set_pointer_capture(event.id)
+    @controls.grab(on_canvas)
+  }
 }
 
 // The next frame does the parking, since the game is its task's own.
@@ -164,6 +181,7 @@ view Page() {
         readout={readout}
         best={best.best}
         park_edge={@park_edge}
+        on.press={press_through_button(value)}
         on.new_lot={open_new_lot()}
         on.take_job={take_job()}
         on.park={press_park()}

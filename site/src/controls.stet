@@ -1,6 +1,6 @@
 // Turns the keys and the pointer into what the player wants of the ship.
 import shading { Camera2d, Vec2, vec2 }
-import ./sim/ship { Command }
+import ./sim/ship { Command, Ship }
 import ./sim/visitor { Input }
 
 type Control = thrust | left | right | cut
@@ -43,6 +43,12 @@ pub fn Controls.let_go(edit self, event: PointerEvent) {
 
 fn place_of(event: PointerEvent) -> Vec2 {
   vec2(F32(event.x / max(event.width, 1.0)), F32(event.y / max(event.height, 1.0)))
+}
+
+// The ship may reach past the side of the picture, where there's nothing of it to press.
+pub fn is_on_ship(event: PointerEvent, ship: Ship, frame: Camera2d) -> Bool {
+  at = place_of(event)
+  0 <= at.x <= 1 and ship.covers(frame.top_left + at * frame.size)
 }
 
 // `frame` is the part of the world that the window shows. The earliest finger leads.

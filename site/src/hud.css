@@ -19,7 +19,7 @@ kbd { margin-right: 0.2rem; color: inherit; background: rgb(255 255 255 / 0.1); 
 .stars { color: #ffd46b; font-size: 1.15rem; font-weight: 700; }
 .best { color: #ffd46b; }
 .actions { grid-area: actions; justify-self: end; display: flex; gap: 0.4rem; }
-button { pointer-events: auto; background: rgb(255 255 255 / 0.08); white-space: nowrap; }
+button { pointer-events: auto; touch-action: none; background: rgb(255 255 255 / 0.08); white-space: nowrap; }
 .take-job { color: #ffd46b; border-color: rgb(255 212 107 / 0.5); background: rgb(255 212 107 / 0.12); }
 
 .ship, .job {
@@ -94,9 +94,11 @@ b { color: white; font-weight: 600; }
   footer { padding-inline: 1rem; }
 }
 
-/* In a low window, the hint is just where each of a job's ships waits. */
+/* In a low window, the hint is just where each of a job's ships waits. So are the buttons, which
+   have to be wider than a hauler's 9vw, since a press on a ship isn't theirs. */
 @media (max-height: 520px) {
   .top:has(.job) .hint { visibility: hidden; }
+  button { min-width: calc(9vw + 2.5rem); }
 }
 
 @media (max-width: 620px) {

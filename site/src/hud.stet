@@ -8,7 +8,16 @@ import ./sim/job { wreck_limit }
 import ./sim/shifts { ships_per_shift }
 
 // `park_edge` is where "Park it" goes, and is none while there's no ship to park.
-pub view Hud(readout: Readout, best: Int?, park_edge: Edge?, on.new_lot, on.take_job, on.park) {
+// `on.press` hears a pointer come down on a button at the top, just after the button has.
+pub view Hud(
+  readout: Readout,
+  best: Int?,
+  park_edge: Edge?,
+  on.press: PointerEvent,
+  on.new_lot,
+  on.take_job,
+  on.park,
+) {
   <div class="top">
     <header>
       <h1>"Parking on Moon Dust"</h1>
@@ -21,7 +30,7 @@ pub view Hud(readout: Readout, best: Int?, park_edge: Edge?, on.new_lot, on.take
         "Press and hold to lead the ship, and let go to cut its engine."
         <span class="wide-only">" Or fly with " <kbd>"←"</kbd> <kbd>"↑"</kbd> <kbd>"→"</kbd></span>
       </p>
-      <div class="actions">
+      <div class="actions" on.pointerdown={on.press(event)}>
         if readout.progress is none {
           <Button class="small take-job" on.choose={on.take_job()}>
             <Icon name={icons.key_round}/>"Take the job"

@@ -21,7 +21,8 @@ pub fn shield(place: Rect, since: F64) {
   @shields.push(Shield { place, since })
 }
 
-// Call this as a pointer comes down on anything. Returns false if the press is to do nothing.
+// Call this to claim a press as it comes down, which takes it from any `Button` that it's on.
+// Returns false if the press is to do nothing.
 pub fn begin(event: PointerEvent) -> Bool {
   @is_on_button = false
   event.button == 0 and not @shields.any(other => other.stops(event))

@@ -109,6 +109,12 @@ pub fn Ship.outline(self) -> [Vec2; 6] {
   ]
 }
 
+// Whether a point is on the ship as it's drawn, from its dome to its feet, or just beside it.
+pub fn Ship.covers(self, point: Vec2) -> Bool {
+  local = (point - @at).rotate(direction(-@angle)) / (vec2(@model.radius, @model.stature()) + 0.3)
+  if local.y > 0 { local.length() <= 1 } else { local.x.abs() <= 1 and local.y >= -1 }
+}
+
 // The way out of the hull from a point inside it, which is longer the deeper the point is.
 pub fn Ship.way_out(self, point: Vec2) -> Vec2? {
   if (point - @at).length_squared() > @model.radius * @model.radius { return none }
