@@ -1516,3 +1516,28 @@ test "on a sideways phone, a waiting ship always leaves some of each button clea
     }
   }
 }
+
+test "after a press that slides off Quit, Space only fires the engine, and Enter quits" {
+  set_time_limit(12m)
+  tab = open_job()
+  tab.point_at("Quit", 20, 10)
+  tab.pointer_down()
+  tab.point_at(css("canvas"), 320, 200)
+  tab.pointer_up()
+  expect tab.is_focused("Quit")
+
+  var twin = job_twin()
+  wait(2s)
+  run(edit twin, :idle, 2)
+  tab.key_down("space")
+  wait(200ms)
+  run(edit twin, keys(1, 0), 0.2)
+  expect_input(tab, edit twin, _ => keys(1, 0))
+  tab.key_up("space")
+  wait(200ms)
+  expect status(tab) == ["You're flying"] and tab.count(css(".job")) == 1
+
+  expect tab.is_focused("Quit")
+  tab.press("enter")
+  expect_free_play(tab)
+}
