@@ -1541,3 +1541,21 @@ test "after a press that slides off Quit, Space only fires the engine, and Enter
   tab.press("enter")
   expect_free_play(tab)
 }
+
+// Each of these buttons gives up the focus when it's pressed. "Park it" and a card's buttons have
+// tests of their own.
+test "every flying key flies the ship, and presses no button of the panels that has the focus" {
+  set_time_limit(12m)
+  tab = if each(true, false) { open_job() } else { open_sized(window_width, window_height) }
+  buttons = tab.texts(css("button"))
+  for button in buttons {
+    for key in ["space", "up", "down", "left", "right", "w", "a", "s", "d"] {
+      tab.focus(button)
+      tab.key_down(key)
+      wait(50ms)
+      tab.key_repeat(key)
+      tab.key_up(key)
+      expect tab.is_focused(button) and status(tab) == ["You're flying"]
+    }
+  }
+}
