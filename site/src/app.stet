@@ -149,7 +149,7 @@ fn take_job() {
   return_to_lot()
 }
 
-// The button gives up the focus, or the next press of Space for thrust would press it again.
+// The button gives up the focus, or the next Enter for "Park it" would press it again.
 fn return_to_lot() {
   @card = none
   Window.focus("lot")

@@ -33,14 +33,12 @@ pub view CardDialog(card: Card, is_new_best: Bool, on.next_shift, on.try_again, 
 
   progress = card.progress
 
-  // The card needs an answer, so Escape does nothing. Space is thrust, and mustn't press a button.
+  // The card needs an answer, so Escape does nothing.
   <dialog.AlertDialog
     class="verdict {card.verdict.name}"
     aria-labelledby="verdict"
     on.close={}
     on.keydown.enter.prevent={if not event.repeat { go_on() }}
-    on.keydown={if event.code == "Space" { event.prevent_default() }}
-    on.keyup={if event.code == "Space" { event.prevent_default() }}
   >
     if card.verdict == :valet_of_the_month { <Confetti/> }
     <div class="sheet">

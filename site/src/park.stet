@@ -43,12 +43,8 @@ pub view ParkButton(edge: Edge, on.park) {
     }
     on.mousedown.prevent={}
     on.click={if event.click_count == 0 { on.park() }}
-    on.keydown={
-      if event.code == "Space" or (event.key == "Enter" and event.repeat) {
-        event.prevent_default()
-      }
-    }
-    on.keyup={if event.code == "Space" { event.prevent_default() }}
+    on.keydown={presses.allow_only_fresh_enter(event)}
+    on.keyup={presses.allow_only_fresh_enter(event)}
   >
     <Icon name={icons.square_parking}/>"Park it"<kbd class="wide-only">"Enter"</kbd>
   </button>

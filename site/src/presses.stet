@@ -1,4 +1,4 @@
-// Which clicks and taps count. A button is often gone before a double click's second press comes,
+// Which clicks, taps and keys count. A button is often gone before a double click's second press,
 // and that one would take the next ship over and drop it, or press whichever button is there now.
 import page { Rect }
 
@@ -40,16 +40,22 @@ pub fn box_of(event: PointerEvent) -> Rect {
   Rect { x, y, width: event.width, height: event.height }
 }
 
+// Call this as a key goes down or up on a button. Space is thrust, and an Enter that repeats has
+// pressed something already.
+pub fn allow_only_fresh_enter(event: KeyEvent) {
+  if event.code == "Space" or (event.key == "Enter" and event.repeat) { event.prevent_default() }
+}
+
 // A phone may click whatever a finger lifts from, though it came down before that was there. So a
 // click has to begin on the button, unless it's a key's, which has a count of 0. A press that isn't
-// the button's mustn't give it the focus either, or the next Enter would press it. An Enter that
-// repeats is still the press of "Park it".
+// the button's mustn't give it the focus either, or the next Enter would press it.
 pub view Button(on.choose, children: view(), ...button) {
   <button
     type="button"
     on.pointerdown={@is_on_button = begin(event)}
     on.mousedown={if not @is_on_button { event.prevent_default() }}
-    on.keydown={if event.key == "Enter" and event.repeat { event.prevent_default() }}
+    on.keydown={allow_only_fresh_enter(event)}
+    on.keyup={allow_only_fresh_enter(event)}
     on.click={
       if event.click_count > 0 {
         if not replace(edit @is_on_button, false) { return }
