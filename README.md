@@ -18,22 +18,33 @@ The arriving ship has a ceiling at 25 m, half a meter above where it waits for y
 
 A landing earns a star for sparing the legs, one for sparing the neighbors, and one for standing level with both feet in a bay. Hovering digs and sprays, and dropping breaks legs, so the trick is to fall and then brake late. A grain that hits a neighbor is charged to the engine that bore on it most when it came loose. The stars are yours only if you had the ship while its feet were more than 1 m above the ground under them. Until then, the panel says "Too low for stars" in place of "You're flying". A wreck is towed away. You can also just dig, through dust, grit, rust, ice and clay, and roll the boulders into the hole. Exhaust and spray pass through boulders, so the soil behind a bare one is blown away too, which lets it sink.
 
-A blow is the arriving ship's hull meeting a parked ship's, whoever is flying. Its speed is how fast the two are closing where they touch, square on to that surface, and counting any spin. It strains the arriving ship as meeting the ground at that speed would. One of more than 1 m/s costs the star for sparing the neighbors, and fills the bar of the "Neighbors hit" gauge, whose figure counts only grains. Touching a ship that's leaving or being towed is no blow.
+A boulder's side stops a foot that slides or flies against it, with no strain. The foot still rides up a lip of 8 cm or less, as it does on the soil. A foot that comes down on a boulder stands there, and a boulder that rolls onto a foot may lift it.
+
+A blow is the arriving ship's hull meeting a parked ship's, whoever is flying. Its speed is how fast the two are closing where they touch, square on to that surface, and counting any spin. It strains the arriving ship as meeting the ground at that speed would. One of more than 1 m/s costs the star for sparing the neighbors, and fills the bar of the "Neighbors hit" gauge, whose figure counts only grains. Touching a ship that's leaving or being towed is no blow. An arriving ship can shove or lift a parked one, even on autopilot.
 
 A ship is parked, and reviewed, once its landing has counted for two and a half seconds with no thrust, a wait that you can skip. The autopilot takes back a ship that you leave for eight seconds, unless it has landed. A pilot gives up and leaves if it hasn't landed or crashed 50 seconds after it came, or after you last flew it. "New lot" starts over on fresh ground, with no stars. No lot is saved.
 
-A ship that leaves never pushes a parked one. It slips past, or is towed if it's still touching one after five seconds. Its exhaust does still move the soil and the boulders that its neighbors stand on.
+A ship that leaves never pushes a parked one. It slips past, or is towed if it's still touching one after five seconds. It and the arriving ship pass through each other, whoever is flying, so it never carries that one up, holds it up or harms it. Its exhaust does still move the soil and the boulders that its neighbors stand on.
+
+## Presses and buttons
+
+- **Presses pass through the panels and the toasts.** A review's toast has no ×, and goes after five seconds, wherever the pointer is.
+- **A press on the arriving ship is the ship's,** even where "Quit", "New lot" or "Take the job" lies over it. That's any part of it, or up to 30 cm beside it, whether it's waiting or being flown. The rest of the button works as usual, and in a low window each is wider than any ship.
+- **A second press does nothing.** For half a second after a click or a tap on any button has lifted, another that begins in its place, or within 12 pixels, does nothing, however long it's held. The same goes for the place of "Park it", for half a second after a review takes it away. Presses elsewhere and the keys work as usual.
+- **No flying key presses any button.** Enter presses the one that has the focus.
+
+A sideways window smaller than 568 by 320 may have overlapping panels, or a card with no room for its reviews.
 
 ## Skipping the wait
 
 While a ship that you're flying is down on the lot, a "Park it" button shows, in free play and on the job. It's there from touching down, so before the panel says "Landed". Pressing it, or Enter, cuts the engine and skips the wait. Within half a second the ship is parked and reviewed, and the next one comes in, or the card comes up.
 
-It only saves time. The lot goes through all that it would have while you waited, so spray that's still in the air is charged as usual, and a ship that you took over too low still earns you no stars. One press parks one ship at most, which uses one turn of a job.
+Pressing it counts as flying, like holding ↓. So it keeps a ship that the autopilot would have taken back, and the review can then differ from waiting. Otherwise it only saves time. The lot goes through all that it would have while you waited, so spray that's still in the air is charged as usual, and a ship that you took over too low still earns you no stars. One press parks one ship at most, which uses one turn of a job.
 
 - **There's no button** while the ship is in the air or the autopilot has it. Nor is there for a wreck, or for a ship with a foot more than 10 cm up, since neither can be parked as it stands. Enter then does nothing, takes no ship over, and isn't remembered.
-- **It can't make a landing count.** If the ship tips off its feet and isn't reviewed within eight seconds of the lot's time, the skip ends there, and it's still yours to fly.
+- **It can't make a landing count.** The button may show for a ship with a foot slightly up, and a press may then park nothing. If the ship tips off its feet and isn't reviewed within eight seconds of the lot's time, the skip ends there, and it's still yours to fly.
 - **Only a fresh press counts.** No flying key presses it, and nor does a finger or an Enter that was already down. If you've tabbed to another button, Enter presses only that one. A finger presses it as it comes down, even while another is leading the ship.
-- **A press does nothing more,** however long it's held, so it doesn't answer the card. For half a second after a tap or a click, another in the button's place neither takes the next ship over nor answers the card.
+- **A press does nothing more,** however long it's held, so it doesn't answer the card.
 
 The button is at the bottom right, just above the footer, and a wide window shows "Enter" on it. It's at the left for a ship in the last two bays, which a wide picture may show in that corner. Nothing else moves when it appears.
 
@@ -101,15 +112,18 @@ The proofs mostly say what can't happen, and not what has to. So these are only 
 - Ships keep arriving, and can still stand on the lot after ten minutes of craters.
 - A newcomer's bay is left clear for it, and it gives way to ships that are taking off. The handover, giving up and towing each come on time.
 - A ship that leaves doesn't lift a neighbor by more than 1 m, or knock it over, on generated pairs of ships in a hollow.
+- An arriving ship and a leaving one each fly just as they would alone, on generated meetings in the air.
+- No foot jumps up a boulder's side, and a landed ship keeps its landing beside one, on generated boulders, slopes and flights.
 - A blow strains the ship as the ground would, and the review and the gauge tell of a bump.
 - The ceiling brakes each model smoothly, with no bounce, strain or spray.
 - An arrival is charged with its own spray, and not with another ship's.
 - A job opens on the first lot, its ships come in the table's order and wait for you, and the third star needs the marked bay. Which arrivals are wrecks is tested too.
 - A job can be won. A test plays all five shifts on the page with the arrow keys, in under five minutes, and reads each card.
 - What a card says, which keys and fingers press it, and that six long reviews fit a phone either way up. In a window with too little room, the reviews scroll.
-- "Park it" parks the ship, with the same lot and the same review as waiting, whether it's pressed on touching down or later. That's tested on neat landings, and REVIEWS.md has a rough one where it fails. Page tests cover which keys and fingers press it, a held Enter, a double tap, and its place on a phone either way up.
+- "Park it" parks the ship, with the same lot and the same review as waiting, whether it's pressed on touching down or later. That's tested on neat landings, which the autopilot has no time to take back. Page tests cover which keys and fingers press it, a held Enter, a double tap, and its place on a phone either way up.
 - The arrow, and the best: after a reload, in tabs that race, and with a storage that's full, refused or holds nonsense.
 - The gauges and the controls. Tests on the page use every key, the mouse, two fingers, an interrupted touch and a lost focus.
+- Which presses count: on a toast, on a ship that's under a button, twice in one place, and with a flying key on each button.
 - The panels fit a phone, and no climb takes the arriving ship out of the top of the picture. In a window that's more than 2.6 times as wide as it's high, the picture has a margin at each side.
 - The picture. Tests open the page with a GPU, and look for each soil, the boulders, ships and their pilots, flame, gas, spray, a crater, scuffs, the beacon and the tow beam. That GPU is drawn in software, so the frame rate on a real one hasn't been measured.
 
@@ -124,6 +138,6 @@ It's all in site/src.
 - **rules/** has the ground, its boulders and the judging of a landing. Start with ground.stet.
 - **sim/** moves things, on the CPU. world.stet takes a step, gas.stet is the exhaust's grid, and erosion.stet and spray.stet carry the grains. shifts.stet has a job's table, and job.stet keeps its tally.
 - **draw/** has the shaders, and scene.stet puts them in order. There are no images or meshes.
-- **app.stet** is the page, with controls.stet for its input, hud.stet for its panels, park.stet for "Park it", card.stet for its cards and best.stet for what it stores. game.stet joins a world to its job, and skips the wait.
+- **app.stet** is the page, with controls.stet for its input, presses.stet for its buttons and which presses count, hud.stet for its panels, park.stet for "Park it", card.stet for its cards and best.stet for what it stores. game.stet joins a world to its job, and skips the wait.
 
 The page uses Stet's look, icons, dialog and toasts. It leaves out widgets/shortcuts, which runs a command for a key press, since flying needs to know how long a key is held. It also leaves out storage.slot, since two tabs that save one at the same moment can lose the higher best.
