@@ -559,6 +559,9 @@ test "a job starts afresh after a minute of free play, whatever is held, until i
 
   tab.click("Quit")
   expect_free_play(tab)
+
+  // Any sooner, and this would be a second click on "Take the job".
+  wait(500ms)
   start_job(tab, "Take the job")
   expect_start_of_job(tab)
   tab.reload()
