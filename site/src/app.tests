@@ -2,7 +2,7 @@ import shading { Camera2d, Vec2, vec2 }
 import test_tabs {
   BoundingBox, BrowserTab, TestColor, becomes_true, css, open_blank_tab, open_tab, role, wait,
 }
-import ./game { Style, keys_to_hold, waited_out }
+import ./game { Style, keys_to_hold, run, waited_out }
 import ./readout { Ledger }
 import ./rules/ground
 import ./rules/soil { Soil }
@@ -39,10 +39,6 @@ fn opened_twin() -> Game {
   var twin = Game(1)
   run(edit twin, :idle, 0.05)
   twin
-}
-
-fn run(edit twin: Game, input: Input, seconds: F32) {
-  for _ in 0..(seconds * 60).round().to_int_clamped() { twin.step(input) }
 }
 
 // The color that's drawn for a place in the world.

@@ -1,8 +1,13 @@
 import ./readout { Readout }
 import ./sim/bays { Bay }
 import ./sim/job { Turn, Verdict, earning }
+import ./sim/lot { steps_in }
 import ./sim/review
 import ./sim/world { arrange, break_one, descend_to }
+
+pub fn run(edit game: Game, input: Input, seconds: F32) {
+  for _ in 0..steps_in(seconds) { game.step(input) }
+}
 
 fn job_of(game: Game) -> read Job { game.job else panic("it's free play") }
 
@@ -73,21 +78,17 @@ test "free play never stops" {
   expect game.job is none and not game.is_stopped()
 }
 
-fn hold(edit game: Game, input: Input, seconds: F32) {
-  for _ in 0..(seconds * 60).round().to_int_clamped() { game.step(input) }
-}
-
 test "a ship that's flown over a leaving one comes down when its engine is cut" {
   var game = Game(1)
-  hold(edit game, :idle, 42.05)
-  hold(edit game, :keys(Command { thrust: 1, steer: -1 }), 4.5)
+  run(edit game, :idle, 42.05)
+  run(edit game, :keys(Command { thrust: 1, steer: -1 }), 4.5)
   leaving = game.world.visitors.filter(guest => guest.phase == :leaving).map(guest => guest.number)
   expect not leaving.is_empty()
 
-  hold(edit game, :keys(Command {}), 3)
+  run(edit game, :keys(Command {}), 3)
   expect Readout(game.world).ship_name == "Gorp's scooter"
   expect game.world.arriving().ship.velocity.y < -2 and game.world.arriving().ship.strain == 0
-  hold(edit game, :keys(Command {}), 5)
+  run(edit game, :keys(Command {}), 5)
   expect not game.world.visitors.any(guest => leaving.has(guest.number))
 }
 
@@ -271,9 +272,9 @@ test "a ship can't be parked at any step of the autopilot's landing, or of a fal
 // This one stands on one foot for several seconds, before it settles on both again.
 test "a ship that tips off a foot isn't parked early, and is still the player's after the skip" {
   var game = Game(1)
-  hold(edit game, :idle, 3)
-  hold(edit game, :keys(Command { thrust: 1, steer: 1 }), 0.9)
-  hold(edit game, :keys(Command { steer: 1 }), 1)
+  run(edit game, :idle, 3)
+  run(edit game, :keys(Command { thrust: 1, steer: 1 }), 0.9)
+  run(edit game, :keys(Command { steer: 1 }), 1)
   while not game.can_park() { game.step(:idle) }
 
   var tipped = copy game

@@ -1,6 +1,13 @@
 import shading { vec2 }
 import ../rules/soil { Soil }
 
+pub fn steps_in(seconds: F32) -> Int { (seconds * 60).round().to_int_clamped() }
+
+// No column is more than four grains above or below the next.
+pub fn expect_no_cliffs(lot: Lot) {
+  for column in 0..column_count { expect lot.soil.steps_beside(column).0.abs() <= 4 }
+}
+
 // A lot of dust with no boulders, whose surface is at these heights to either side of x = 32.
 pub fn terraced(left_mm: Int, right_mm: Int) -> Lot {
   soil = Ground(
@@ -91,7 +98,7 @@ test "a crater stays, with a blanket of its own soil on both sides and no cliffs
     expect debris.size > 200 and debris.has(:grit)
   }
 
-  for column in 0..640 { expect lot.soil.steps_beside(column).0.abs() <= 4 }
+  expect_no_cliffs(lot)
 }
 
 test "grains that are blown over the edge are counted" {

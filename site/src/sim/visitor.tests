@@ -1,4 +1,4 @@
-import ./lot { terraced }
+import ./lot { steps_in, terraced }
 import ./ship { Model }
 
 const flat = terraced(4000, 4000)
@@ -11,10 +11,10 @@ fn arriving(ship: Ship) -> Visitor {
   Visitor { number: 0, ship, bay: 3, pilot: Autopilot(:careful) }
 }
 
-// Lets time pass while the ship is held where it is, so that only the visitor's clocks move on.
-fn hold(edit guest: Visitor, input: Input, seconds: F32) {
+// Lets time pass while the ship is pinned where it is, so that only the visitor's clocks move on.
+fn run_pinned(edit guest: Visitor, input: Input, seconds: F32) {
   held = copy guest.ship
-  for _ in 0..(seconds * 60).round().to_int_clamped() {
+  for _ in 0..steps_in(seconds) {
     guest.step(input, flat)
     guest.ship = held
   }
@@ -28,10 +28,10 @@ fn would_thrust(take guest: Visitor, input: Input) -> Bool {
 
 test "the autopilot takes back a ship that's left for eight seconds, and not before" {
   var guest = arriving(Ship { ..aloft, velocity: vec2(0, -5) })
-  hold(edit guest, cut, 1)
-  hold(edit guest, :idle, 7.9)
+  run_pinned(edit guest, cut, 1)
+  run_pinned(edit guest, :idle, 7.9)
   expect guest.is_flown_by_player() and not would_thrust(guest, :idle)
-  hold(edit guest, :idle, 0.2)
+  run_pinned(edit guest, :idle, 0.2)
   expect not guest.is_flown_by_player() and would_thrust(guest, :idle)
 }
 
@@ -39,80 +39,80 @@ test "any input takes the ship over, and starts the eight seconds again" {
   input = each(cut, Input.toward(vec2(28.5, 12)))
   var guest = arriving(aloft)
   for _ in 0..3 {
-    hold(edit guest, input, 0.02)
-    hold(edit guest, :idle, 7.9)
+    run_pinned(edit guest, input, 0.02)
+    run_pinned(edit guest, :idle, 7.9)
     expect guest.is_flown_by_player()
   }
 }
 
 test "a ship that lands just before the eight seconds are up is still the player's" {
   var guest = arriving(aloft)
-  hold(edit guest, cut, 1)
-  hold(edit guest, :idle, 7)
+  run_pinned(edit guest, cut, 1)
+  run_pinned(edit guest, :idle, 7)
   guest.ship = standing
-  hold(edit guest, :idle, 4)
+  run_pinned(edit guest, :idle, 4)
   expect guest.phase == :parked and guest.is_flown_by_player()
 }
 
 test "a pilot who can't land gives up after 50 seconds, and not before" {
   var guest = arriving(aloft)
-  hold(edit guest, :idle, 49.9)
+  run_pinned(edit guest, :idle, 49.9)
   expect guest.phase == :arriving
-  hold(edit guest, :idle, 0.2)
+  run_pinned(edit guest, :idle, 0.2)
   expect guest.phase == :leaving
 }
 
 test "the player has as long as they like, and the pilot's 50 seconds start when they let go" {
   var guest = arriving(aloft)
-  hold(edit guest, cut, 120)
-  hold(edit guest, :idle, 49.9)
+  run_pinned(edit guest, cut, 120)
+  run_pinned(edit guest, :idle, 49.9)
   expect guest.phase == :arriving
-  hold(edit guest, :idle, 0.2)
+  run_pinned(edit guest, :idle, 0.2)
   expect guest.phase == :leaving
 }
 
 test "the player can take over a ship that the autopilot has landed, and keep it" {
   var guest = Visitor { ..arriving(standing), pilot: Autopilot(:reckless) }
-  hold(edit guest, :idle, 2)
+  run_pinned(edit guest, :idle, 2)
   expect guest.landing.counts()
-  hold(edit guest, :keys(Command { thrust: 0.2 }), 60)
+  run_pinned(edit guest, :keys(Command { thrust: 0.2 }), 60)
   expect guest.phase == :arriving and guest.is_flown_by_player()
-  hold(edit guest, :idle, 2.6)
+  run_pinned(edit guest, :idle, 2.6)
   expect guest.phase == :parked and not guest.is_players_landing()
 }
 
 test "a ship that lands or is wrecked as its 50 seconds run out doesn't give up" {
   (ship, ending) = each((standing, Phase.parked), (Ship { ..standing, strain: 1 }, Phase.towed))
   var guest = Visitor { ..arriving(ship), pilot: Autopilot(:reckless), waited: 49 }
-  while guest.phase == :arriving { hold(edit guest, :idle, 0.02) }
+  while guest.phase == :arriving { run_pinned(edit guest, :idle, 0.02) }
   expect guest.phase == ending
 }
 
 test "a ship is parked once its landing has counted for two and a half seconds" {
   var guest = arriving(standing)
-  hold(edit guest, cut, 0.7)
+  run_pinned(edit guest, cut, 0.7)
   expect not guest.landing.counts()
-  hold(edit guest, cut, 0.05)
+  run_pinned(edit guest, cut, 0.05)
   expect guest.landing.counts()
-  hold(edit guest, cut, 2.4)
+  run_pinned(edit guest, cut, 2.4)
   expect guest.phase == :arriving
-  hold(edit guest, cut, 0.2)
+  run_pinned(edit guest, cut, 0.2)
   expect guest.phase == :parked
 }
 
 test "thrust, or a foot that lifts, starts the two and a half seconds again" {
   var guest = arriving(standing)
-  hold(edit guest, cut, 3)
-  hold(edit guest, :keys(Command { thrust: 1 }), 0.02)
-  hold(edit guest, cut, 2.4)
+  run_pinned(edit guest, cut, 3)
+  run_pinned(edit guest, :keys(Command { thrust: 1 }), 0.02)
+  run_pinned(edit guest, cut, 2.4)
   expect guest.phase == :arriving and guest.landing.counts()
 
   guest.ship = aloft
-  hold(edit guest, cut, 0.02)
+  run_pinned(edit guest, cut, 0.02)
   guest.ship = standing
-  hold(edit guest, cut, 3.15)
+  run_pinned(edit guest, cut, 3.15)
   expect guest.phase == :arriving
-  hold(edit guest, cut, 0.2)
+  run_pinned(edit guest, cut, 0.2)
   expect guest.phase == :parked
 }
 
@@ -124,23 +124,23 @@ test "a wreck is towed after two seconds, whatever the player does" {
     phase: each(Phase.arriving, Phase.parked),
   }
 
-  hold(edit guest, cut, 1.9)
+  run_pinned(edit guest, cut, 1.9)
   expect guest.phase != :towed
-  hold(edit guest, cut, 0.2)
+  run_pinned(edit guest, cut, 0.2)
   expect guest.phase == :towed
 }
 
 test "a ship that's tumbling through the air isn't a wreck yet" {
   var guest = arriving(Ship { ..aloft, angle: 2, velocity: vec2(0, -1) })
-  hold(edit guest, cut, 5)
+  run_pinned(edit guest, cut, 5)
   expect guest.phase == :arriving
 }
 
 test "a ship that can't get away is towed after 20 seconds" {
   var guest = Visitor { ..arriving(standing), phase: :leaving }
-  hold(edit guest, :idle, 19.9)
+  run_pinned(edit guest, :idle, 19.9)
   expect guest.phase == :leaving and not guest.is_gone()
-  hold(edit guest, :idle, 0.2)
+  run_pinned(edit guest, :idle, 0.2)
   expect guest.phase == :towed
 }
 

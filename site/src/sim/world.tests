@@ -2,12 +2,12 @@ import shading { vec2 }
 import ./autopilot { Autopilot }
 import ./bays
 import ./job { Turn }
-import ./lot { hollowed, sloping, with_boulder }
+import ./lot { expect_no_cliffs, hollowed, sloping, steps_in, with_boulder }
 import ./ship { Command, Model, Ship, sides }
 import ./visitor { Phase }
 
 fn run(edit world: World, input: Input, seconds: F32) {
-  for _ in 0..(seconds * 60).round().to_int_clamped() { world.step(input) }
+  for _ in 0..steps_in(seconds) { world.step(input) }
 }
 
 fn numbered(world: World, number: Int) -> Visitor? {
@@ -28,7 +28,7 @@ test "left alone, ships keep coming and going, and the lot stays crowded" {
 
     expect world.visitors.count(guest => guest.phase == :arriving) == 1
     expect 4 <= world.visitors.count(guest => guest.phase == :parked) <= 7
-    for column in 0..column_count { expect world.lot.soil.steps_beside(column).0.abs() <= 4 }
+    expect_no_cliffs(world.lot)
   }
 
   // Now and then the soil is blown from under a parked ship, and it has to find its feet again.
@@ -48,7 +48,7 @@ test "ships can still stand on the lot after ten minutes of craters" {
       late_reviews.push(review)
     }
 
-    for column in 0..column_count { expect world.lot.soil.steps_beside(column).0.abs() <= 4 }
+    expect_no_cliffs(world.lot)
     for guest in world.visitors {
       if guest.ship.is_overturned() and not guest.ship.is_broken() { _ = toppled.add(guest.number) }
     }
@@ -211,7 +211,7 @@ test "however wildly the player flies, every ship stays in reach and the dust co
     run(edit world, wild_input(edit rng), F32(rng.between(1, 4)))
     expect world.arriving().phase == :arriving
     expect world.visitors.all(guest => 0 < guest.ship.at.x < 64 and 1 < guest.ship.at.y < 100)
-    for column in 0..column_count { expect world.lot.soil.steps_beside(column).0.abs() <= 4 }
+    expect_no_cliffs(world.lot)
   }
 
   run(edit world, :toward(vec2(32, 28)), 45)
