@@ -2,7 +2,7 @@ import ./draw/camera
 import ./sim/autopilot
 import ./sim/job { earning, job_after }
 import ./sim/ship { Command }
-import ./sim/world { descend_to, struck_roof }
+import ./sim/world { descend_to, finish_arrival, struck_roof }
 
 fn gauge_values(world: World) -> List<Text> { Readout(world).gauges.map(gauge => gauge.value) }
 
@@ -50,11 +50,11 @@ test "the player is told why a ship that's down hasn't landed" {
 test "a player who taps a key 15 cm up is told that it's too low, on each of five ships" {
   set_time_limit(6m)
   var world = World(1)
-  for number in 5..10 {
+  for _ in 0..5 {
     descend_to(edit world, 0.15)
     world.step(:keys(Command {}))
     expect Readout(world).status == "Too low for stars"
-    while world.arriving().number == number { world.step(:idle) }
+    finish_arrival(edit world, :idle)
   }
 }
 
@@ -64,7 +64,7 @@ fn land_by_hand(edit world: World) {
     world.step(:keys(autopilot.match_velocity(world.arriving().ship, vec2(0, -0.8))))
   }
 
-  while world.admitted == 6 { world.step(:keys(Command {})) }
+  finish_arrival(edit world, :keys(Command {}))
 }
 
 test "a ship that's taken over at 50 cm becomes the player's as it climbs past 1 m" {

@@ -1,3 +1,4 @@
+import ../sim/lot { hollowed }
 import ../sim/ship { Command, Model, Ship, sides }
 import ../sim/visitor { Input }
 import ../sim/world { arriving_alone }
@@ -88,18 +89,19 @@ table input_for(move: Move) -> Input {
   :coast          => :keys(Command {})
 }
 
-// Each move lasts a second.
+// Each move lasts a second. The lot has a hollow down to the bedrock, under the ship.
 test "however any ship is flown, it never leaves by the top of any window" (
   model: Model,
   altitude: Altitude,
   moves: Moves,
 ) {
   set_time_limit(6m)
-  var world = arriving_alone(Ship { model, at: vec2(32, F32(altitude)) }), camera = Camera(world)
+  var world = arriving_alone(Ship { model, at: vec2(32, F32(altitude)) }, hollowed(0.7))
+  var camera = Camera(world)
   for move in moves + List.filled(8, Move.climb) {
     for _ in 0..60 {
       world.step(input_for(move))
-      if world.arriving().number != 5 { return }
+      if world.reviewed > 0 { return }
       camera.follow(world)
       for aspect in [F32(0.45), 1, 1.6, 2, 2.3, 2.6] {
         top = camera.frame(aspect).top_left.y

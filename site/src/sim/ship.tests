@@ -1,6 +1,13 @@
 import ../rules/landing { Landing }
 import ./lot { sloping, terraced, with_boulder }
 
+// A ship that's upright and still at x, with its legs set for the slope and its feet `gap` above it.
+pub fn standing(model: Model, x: F32, lot: Lot, gap: F32 = 0) -> Ship {
+  floor = sides.sum(side => lot.surface(x + side * model.half_stance())) / 2
+  leveling = model.unevenness_at(x, lot) / 2
+  Ship { model, at: vec2(x, floor + model.stature() + gap), leveling }
+}
+
 // A runabout whose feet are this far above the middle of the lot.
 fn hovering(lot: Lot, altitude: F32) -> Ship {
   Ship { model: :runabout, at: vec2(32, lot.surface(32) + Model.runabout.stature() + altitude) }

@@ -3,15 +3,46 @@ import ./autopilot { Autopilot }
 import ./bays
 import ./job { Turn }
 import ./lot { expect_no_cliffs, hollowed, sloping, steps_in, with_boulder }
-import ./ship { Command, Model, Ship, sides }
+import ./ship { Command, Model, Ship, standing }
 import ./visitor { Phase }
+
+// The first lot's ships, by number. Until one has gone, that's also its index in `visitors`. The
+// camper and the runabout are parked to the left and the right of the bay that Zib arrives in.
+const earliest = 0
+pub const camper = 2
+const hauler = 3
+const runabout = 4
+pub const zib = 5
 
 fn run(edit world: World, input: Input, seconds: F32) {
   for _ in 0..steps_in(seconds) { world.step(input) }
 }
 
+// Steps until the arriving ship has been reviewed.
+pub fn finish_arrival(edit world: World, input: Input) {
+  reviewed = world.reviewed
+  while world.reviewed == reviewed { world.step(input) }
+}
+
 fn numbered(world: World, number: Int) -> Visitor? {
   world.visitors.first_where(guest => guest.number == number)
+}
+
+// Takes the arriving ship over, and puts it `gap` above the ground, `offset` from the middle of its
+// marked bay. Its legs keep their strain.
+fn set_down(edit world: World, offset: F32 = 0, gap: F32 = 0.02) {
+  world.step(:keys(Command {}))
+  edit guest = world.visitors[world.visitors.size - 1]
+  placed = standing(guest.ship.model, bays.middle_of(guest.bay) + offset, world.lot, gap: gap)
+  guest.ship = Ship { ..placed, strain: guest.ship.strain }
+}
+
+// A world with this lot, and no ship but Zib's arriving one.
+pub fn arriving_alone(ship: Ship, lot: Lot) -> World {
+  var world = World { ..World(1), lot }
+  world.visitors[zib].ship = ship
+  world.visitors.remove_range(0, zib)
+  world
 }
 
 test "left alone, ships keep coming and going, and the lot stays crowded" {
@@ -33,7 +64,7 @@ test "left alone, ships keep coming and going, and the lot stays crowded" {
 
   // Now and then the soil is blown from under a parked ship, and it has to find its feet again.
   expect 0 < unsteady < 30 * 4 * 60
-  expect world.admitted >= 18 and numbered(world, 0) is none
+  expect world.reviewed >= 12 and numbered(world, earliest) is none
   expect world.lot.soil.gone.sum() > 0 and world.player_stars == 0
 }
 
@@ -42,9 +73,9 @@ test "ships can still stand on the lot after ten minutes of craters" {
   set_time_limit(6m)
   var world = World(1), toppled = Set<Int>(), late_reviews = List<Review>()
   for second in 0..600 {
-    admitted = world.admitted
+    reviewed = world.reviewed
     run(edit world, :idle, 1)
-    if second >= 420 and world.admitted > admitted and world.latest_review is some(review) {
+    if second >= 420 and world.reviewed > reviewed and world.latest_review is some(review) {
       late_reviews.push(review)
     }
 
@@ -54,15 +85,18 @@ test "ships can still stand on the lot after ten minutes of craters" {
     }
   }
 
-  expect world.admitted > 40 and toppled.size <= 5
+  expect world.reviewed > 34 and toppled.size <= 5
   expect 3 * late_reviews.count(review => review.outcome is :parked(_)) >= 2 * late_reviews.size > 0
 }
 
 test "the spray scuffs the neighbors on the sides that face it, and sets off their alarms" {
   var world = World(1)
   run(edit world, :idle, 6)
-  (left, right, far) =
-    (world.visitors[2].pelting, world.visitors[4].pelting, world.visitors[3].pelting)
+  (left, right, far) = (
+    world.visitors[camper].pelting,
+    world.visitors[runabout].pelting,
+    world.visitors[hauler].pelting,
+  )
   expect left.on_right > 3 * left.on_left and right.on_left > 3 * right.on_right
   expect left.is_alarm_ringing() and right.is_alarm_ringing() and not far.is_alarm_ringing()
   expect world.arriving().neighbor_hits == world.visitors.sum(guest => guest.pelting.scuffs.sum())
@@ -73,17 +107,17 @@ test "the spray scuffs the neighbors on the sides that face it, and sets off the
 
 test "an arrival isn't blamed for the spray of a ship that's taking off" {
   var world = World(1)
-  while world.admitted == 6 { world.step(:idle) }
-  scuffs = world.visitors[4].pelting.scuffs.sum()
+  finish_arrival(edit world, :idle)
+  scuffs = world.visitors[runabout].pelting.scuffs.sum()
   run(edit world, :toward(vec2(world.arriving().ship.at.x, 26)), 10)
-  expect (numbered(world, 4)?.pelting.scuffs.sum() else 0) > scuffs + 100
+  expect (numbered(world, runabout)?.pelting.scuffs.sum() else 0) > scuffs + 100
   expect world.arriving().neighbor_hits == 0
 }
 
 test "a ship that waits in the sky isn't blamed for the last arrival's spray" {
   var world = World(1)
   run(edit world, :toward(vec2(28.5, 6)), 4)
-  while world.admitted == 6 { world.step(:idle) }
+  finish_arrival(edit world, :idle)
   run(edit world, :idle, 6)
   expect world.arriving().pilot.is_waiting() and world.arriving().neighbor_hits == 0
 }
@@ -91,8 +125,8 @@ test "a ship that waits in the sky isn't blamed for the last arrival's spray" {
 test "wherever it hovers high up, an arrival is blamed for none of a takeoff's spray" {
   above = vec2(F32(each(4, 20, 28, 32, 35, 38, 42, 60)), 28)
   var world = World(1)
-  world.visitors[4].begin(:leaving)
-  world.visitors[5].ship.at = above
+  world.visitors[runabout].begin(:leaving)
+  world.visitors[zib].ship.at = above
   run(edit world, :toward(above), 3)
   expect world.visitors.sum(guest => guest.pelting.scuffs.sum()) > 50
   expect world.arriving().neighbor_hits == 0
@@ -100,8 +134,8 @@ test "wherever it hovers high up, an arrival is blamed for none of a takeoff's s
 
 test "an arrival is blamed for all of its own spray, wherever another ship is climbing away" {
   var world = World(1)
-  world.visitors[0].begin(:leaving)
-  world.visitors[0].ship.at = vec2(F32(each(4, 20, 26, 28, 30, 35, 60)), 28)
+  world.visitors[earliest].begin(:leaving)
+  world.visitors[earliest].ship.at = vec2(F32(each(4, 20, 26, 28, 30, 35, 60)), 28)
   run(edit world, :idle, 4)
   scuffs = world.visitors.sum(guest => guest.pelting.scuffs.sum())
   expect scuffs > 50 and world.arriving().neighbor_hits == scuffs
@@ -110,9 +144,9 @@ test "an arrival is blamed for all of its own spray, wherever another ship is cl
 test "a newcomer isn't blamed for what a towed ship's last gas blows loose" {
   var world = World(1)
   run(edit world, :idle, F32(each(2, 4, 6)))
-  (world.visitors[5].ship.strain, world.visitors[5].stranded) = (1, 2)
+  (world.visitors[zib].ship.strain, world.visitors[zib].stranded) = (1, 2)
   run(edit world, :idle, 2)
-  expect world.arriving().number == 6 and world.arriving().neighbor_hits == 0
+  expect world.arriving().number == zib + 1 and world.arriving().neighbor_hits == 0
 }
 
 test "the player can lead a ship to another bay and park it there" {
@@ -122,9 +156,9 @@ test "the player can lead a ship to another bay and park it there" {
   run(edit world, :toward(vec2(x, 15)), 6)
   run(edit world, :toward(vec2(x, 6.1)), 4)
   run(edit world, :idle, 7)
-  parked = numbered(world, 5) else panic("it has gone")
+  parked = numbered(world, zib) else panic("it has gone")
   expect parked.phase == :parked and parked.is_flown_by_player()
-  expect (parked.ship.at.x - x).abs() < 0.5 and world.arriving().number == 6
+  expect (parked.ship.at.x - x).abs() < 0.5 and world.arriving().number == zib + 1
   expect world.player_stars == 2
 
   // The next ship waits up in the sky for the player, and then comes down by itself.
@@ -136,7 +170,7 @@ test "the player can lead a ship to another bay and park it there" {
 
 test "falling and then braking late earns all three stars, with nothing but the thrust key" {
   var world = World(1)
-  while world.admitted == 6 and world.steps < 1200 {
+  while world.reviewed == 0 and world.steps < 1200 {
     ship = copy world.arriving().ship
     clearance = ship.clearance(world.lot)
     is_too_fast = clearance > 0.05 and -ship.velocity.y > (1.7 + 4 * clearance).sqrt()
@@ -150,10 +184,9 @@ test "falling and then braking late earns all three stars, with nothing but the 
 test "a landing's stars are added to those that the player has, once" {
   var world = World(1)
   world.player_stars = 4
-  world.step(:keys(Command {}))
-  world.visitors[5].ship.at.y -= 4.3
+  set_down(edit world, gap: 0.2)
   run(edit world, :keys(Command {}), 7)
-  expect world.admitted == 7 and world.player_stars == 7
+  expect world.reviewed == 1 and world.player_stars == 7
 }
 
 test "touching a key after the autopilot has landed earns nothing" {
@@ -177,10 +210,10 @@ test "a ship that's dropped from high up is wrecked and towed away" {
   run(edit world, :idle, 7)
   expect world.arriving().ship.is_broken()
   run(edit world, :idle, 2)
-  expect numbered(world, 5)?.phase == :towed
+  expect numbered(world, zib)?.phase == :towed
   expect world.latest_review?.outcome == :wrecked and world.player_stars == 0
   run(edit world, :idle, 8)
-  expect numbered(world, 5) is none
+  expect numbered(world, zib) is none
 }
 
 test "a ship that's set down on a neighbor doesn't pass through it, or count as landed" {
@@ -190,7 +223,7 @@ test "a ship that's set down on a neighbor doesn't pass through it, or count as 
   run(edit world, :toward(vec2(x, 13)), 5)
   run(edit world, :toward(vec2(x, 8)), 3)
   run(edit world, :idle, 2)
-  below = numbered(world, 2) else panic("it has gone")
+  below = numbered(world, camper) else panic("it has gone")
   expect (world.arriving().ship.at - below.ship.at).length() > 1.4
   expect not world.arriving().landing.counts()
 }
@@ -220,19 +253,18 @@ test "however wildly the player flies, every ship stays in reach and the dust co
 
 test "a ship that's knocked off its feet in the step that would park it isn't parked" {
   var world = World(1)
-  world.step(:keys(Command {}))
-  world.visitors[5].ship.at.y -= 4.3
+  set_down(edit world, gap: 0.2)
   var before = copy world
-  while world.admitted == 6 {
+  while world.reviewed == 0 {
     before = copy world
     world.step(:keys(Command {}))
   }
 
   expect world.player_stars == 3
 
-  before.visitors[5].ship.at.y += 0.5
+  before.visitors[zib].ship.at.y += 0.5
   before.step(:keys(Command {}))
-  expect before.arriving().number == 5 and not before.arriving().landing.counts()
+  expect before.arriving().number == zib and not before.arriving().landing.counts()
   expect before.player_stars == 0 and before.latest_review is none
 }
 
@@ -244,14 +276,9 @@ const aside: Input = :toward(vec2(5, 22))
 // A hollow with ships parked in it, which are numbered from 0 and have had time to settle. One
 // that has no room is set down on the other.
 fn parked_in_hollow(slope: F32, spots: [(Model, F32)]) -> World {
-  var world = World(1)
-  world.lot = hollowed(slope)
-  world.visitors.remove_range(0, 5)
-  world.visitors[0].ship.at = vec2(5, 23)
+  var world = arriving_alone(Ship { model: :runabout, at: vec2(5, 23) }, hollowed(slope))
   for number, (model, x) in spots {
-    floor = sides.sum(side => world.lot.surface(x + side * 0.78 * model.radius)) / 2
-    leveling = model.unevenness_at(x, world.lot) / 2
-    var ship = Ship { model, at: vec2(x, floor + model.stature()), leveling }
+    var ship = standing(model, x, world.lot)
     while world.visitors.any(other => traffic.are_touching(other.ship, ship)) { ship.at.y += 0.02 }
     pilot = Autopilot(:careful)
     world.visitors.insert(number, Visitor { number, ship, bay: 3, pilot, phase: :parked })
@@ -282,8 +309,8 @@ test "a scooter that leaves from under a hauler's rim doesn't take the hauler al
   apart = world.visitors[1].ship.at - world.visitors[0].ship.at
   expect apart.x.is_near(2.9, 0.05) and apart.y.is_near(0.9, 0.05)
   expect_harmless_departure(edit world)
-  hauler = numbered(world, 1) else panic("it has gone")
-  expect hauler.landing.counts() and hauler.ship.angle.abs() < 0.3
+  stayed = numbered(world, 1) else panic("it has gone")
+  expect stayed.landing.counts() and stayed.ship.angle.abs() < 0.3
 }
 
 // How far apart two ships are, as a percentage of the distance at which their rims would just meet.
@@ -333,7 +360,7 @@ test "wherever an arriving ship and a leaving one meet, each flies as it would a
 ) {
   set_time_limit(6m)
   at = vec2(32, if is_at_ceiling { 25 } else { 20 })
-  var alone = arriving_alone(Ship { model: models.0, at })
+  var alone = arriving_alone(Ship { model: models.0, at }, hollowed(0.7))
   offset = vec2((models.0.radius + models.1.radius) * F32(across) / 100, -2)
   ship = Ship { model: models.1, at: at + offset, velocity: vec2(0, 3) }
   var leaver = Visitor { number: 0, ship, bay: 3, pilot: Autopilot(:careful), phase: :leaving }
@@ -359,8 +386,8 @@ test "wherever an arriving ship and a leaving one meet, each flies as it would a
 // The first lot, just after its runabout has come straight down on the middle of the camper's roof.
 pub fn struck_roof(speed: F32) -> World {
   var world = World(1)
-  roof = world.visitors[2].ship.at + vec2(0, 1.5)
-  world.visitors[5].ship = Ship {
+  roof = world.visitors[camper].ship.at + vec2(0, 1.5)
+  world.visitors[zib].ship = Ship {
     model: :runabout,
     at: roof + vec2(0, 0.585),
     velocity: vec2(0, -speed),
@@ -372,10 +399,8 @@ pub fn struck_roof(speed: F32) -> World {
 
 // Sets the arriving ship down gently in its own bay, and returns what's said of it.
 fn park_gently(edit world: World) -> Text? {
-  edit ship = world.visitors[5].ship
-  at = vec2(28.5, world.lot.surface(28.5) + ship.model.stature() + 0.02)
-  ship = Ship { model: ship.model, at, strain: ship.strain }
-  while world.admitted == 6 { world.step(:keys(Command {})) }
+  set_down(edit world)
+  finish_arrival(edit world, :keys(Command {}))
   world.latest_review?.summary()
 }
 
@@ -388,7 +413,7 @@ test "a touch on a neighbor's roof strains the legs a little, and costs no star"
 test "a bump on a neighbor's roof costs the star for sparing the neighbors" {
   (hits, fault) = each((0, "bumped"), (1561, "bumped and sandblasted"))
   var world = struck_roof(1.5)
-  world.visitors[5].neighbor_hits = hits
+  world.visitors[zib].neighbor_hits = hits
   expect world.arriving().ship.strain.is_near(0.36, 0.01)
   expect park_gently(edit world) == "★★☆ Zib's runabout {fault} the neighbors."
   expect world.player_stars == 2
@@ -398,7 +423,7 @@ test "a fall onto a neighbor's roof breaks the legs" {
   var world = struck_roof(8)
   expect world.arriving().ship.is_broken()
   run(edit world, :idle, 2)
-  expect numbered(world, 5)?.phase == :towed
+  expect numbered(world, zib)?.phase == :towed
   expect world.latest_review?.outcome == :wrecked and world.player_stars == 0
 }
 
@@ -406,9 +431,9 @@ test "a blow counts from either side and whoever is flying, but only against a p
   (side, speed) = (each(F32(-1), 1), each(F32(1), 1.01, 3))
   phase = each(Phase.parked, Phase.leaving, Phase.towed)
   var world = World(1)
-  world.visitors[2].begin(phase)
-  at = world.visitors[2].ship.at + vec2(side * 4.59, 0)
-  world.visitors[5].ship = Ship { model: :runabout, at, velocity: vec2(-side * speed, 0) }
+  world.visitors[camper].begin(phase)
+  at = world.visitors[camper].ship.at + vec2(side * 4.59, 0)
+  world.visitors[zib].ship = Ship { model: :runabout, at, velocity: vec2(-side * speed, 0) }
   world.step(each(Input.idle, aside))
   expect world.arriving().has_bumped == (phase == :parked and speed > 1)
   expect world.arriving().ship.strain.is_near(if phase == :parked { speed / 4.2 } else { 0 }, 0.01)
@@ -418,7 +443,7 @@ test "a player who rams the camper and then parks is told so, and the next ship 
   var world = World(1)
   run(edit world, :toward(vec2(28.5, 7)), 3)
   run(edit world, :toward(vec2(20, 7)), 2)
-  world.visitors[5].neighbor_hits = 0
+  world.visitors[zib].neighbor_hits = 0
   expect (park_gently(edit world) else "").contains("bumped the neighbors")
   expect not world.arriving().has_bumped
 }
@@ -435,9 +460,8 @@ test "a tap 15 cm up earns nothing from five landings, though each next ship wai
   var world = World(1), landings = 0
   while landings < 5 {
     descend_to(edit world, 0.15)
-    admitted = world.admitted
     world.step(:keys(Command {}))
-    while world.admitted == admitted { world.step(:idle) }
+    finish_arrival(edit world, :idle)
     expect world.player_stars == 0 and world.arriving().pilot.is_waiting()
     if world.latest_review?.outcome is some(:parked(_)) { landings += 1 }
   }
@@ -445,37 +469,27 @@ test "a tap 15 cm up earns nothing from five landings, though each next ship wai
 
 // ## The ceiling
 
-// A lot with a hollow down to the bedrock at x = 32, and no ship but this arriving one.
-pub fn arriving_alone(ship: Ship) -> World {
-  var world = World(1)
-  world.lot = hollowed(0.7)
-  world.visitors.remove_range(0, 5)
-  world.visitors[0].ship = ship
-  world
-}
-
 test "full thrust at the ceiling stirs no dust" {
   var world = World(1)
-  world.visitors[5].ship = Ship { model: each(Model.all), at: vec2(28.5, 25) }
+  world.visitors[zib].ship = Ship { model: each(Model.all), at: vec2(28.5, 25) }
   run(edit world, :keys(Command { thrust: 1 }), 15)
   expect world.lot.soil.loosened == 0
 }
 
 // ## Boulders
 
-// The player's runabout has just touched down at x, on ground that slopes gently toward a boulder.
-// That one's side is at x = 33.7, and stands 45 cm above the soil.
-fn near_boulder(x: F32, altitude: F32) -> World {
-  lot = with_boulder(sloping(0.1), 34.255, radius: 0.6, rise: 0.18)
-  leveling = Model.runabout.unevenness_at(32, lot) / 2
-  at = vec2(x, 6 + Model.runabout.stature() + altitude)
-  var world = World { ..arriving_alone(Ship { model: :runabout, at, leveling }), lot }
+// The player's runabout is `gap` above ground that slopes gently toward a boulder. That one's
+// side is at x = 33.7, and stands 45 cm above the soil.
+fn near_boulder(x: F32, gap: F32) -> World {
+  bare = sloping(0.1)
+  lot = with_boulder(bare, 34.255, radius: 0.6, rise: 0.18)
+  var world = arriving_alone(standing(:runabout, x, bare, gap: gap), lot)
   world.step(:keys(Command {}))
   world
 }
 
 test "a landed foot that creeps against a boulder stays on the soil, and the review is on time" {
-  var world = near_boulder(32.03, altitude: 0)
+  var world = near_boulder(32.03, gap: 0)
   expect (world.lot.surface(33.75) - world.lot.surface(33.65)).is_near(0.45, 0.01)
   while not world.arriving().landing.counts() { world.step(:idle) }
   expect world.arriving().ship.foot(1, world.lot).x < 33.69
@@ -492,9 +506,9 @@ test "a landed foot that creeps against a boulder stays on the soil, and the rev
 }
 
 test "a foot that's lowered over the middle of a boulder rests on its top" {
-  var world = near_boulder(32.61, altitude: 1)
-  while world.reviewed == 0 { world.step(:idle) }
-  guest = numbered(world, 5) else panic("it has gone")
+  var world = near_boulder(32.61, gap: 1)
+  finish_arrival(edit world, :idle)
+  guest = numbered(world, zib) else panic("it has gone")
   expect guest.phase == :parked and guest.ship.foot(1, world.lot).y.is_near(6.56, 0.01)
 }
 
@@ -521,20 +535,10 @@ test "on a job each ship waits, though nobody flew the last, and then its autopi
     expect guest.ship.model == model and guest.ship.at.y > 28
     run(edit world, :idle, 9)
     expect world.arriving().pilot.is_waiting() and world.arriving().ship.at.y > 23
-    while world.arriving().number == guest.number { world.step(:idle) }
+    finish_arrival(edit world, :idle)
   }
 
   expect world.reviewed == 7 and world.player_stars == 0
-}
-
-// Takes the arriving ship over, and puts it just above the ground, this far from its marked bay.
-fn set_down(edit world: World, offset: F32) {
-  world.step(:keys(Command {}))
-  edit guest = world.visitors[world.visitors.size - 1]
-  (model, x) = (guest.ship.model, bays.middle_of(guest.bay) + offset)
-  floor = sides.sum(side => world.lot.surface(x + side * 0.78 * model.radius)) / 2
-  leveling = model.unevenness_at(x, world.lot) / 2
-  guest.ship = Ship { model, at: vec2(x, floor + model.stature() + 0.02), leveling }
 }
 
 test "a neat landing in another bay loses a star on the job, and none in free play" {
@@ -547,16 +551,16 @@ test "a neat landing in another bay loses a star on the job, and none in free pl
 
   // The camper is in the next bay to the marked one.
   var world = World { ..World.for_job(), is_job }
-  world.visitors[5].bay = 1
-  world.visitors.remove(2)
-  set_down(edit world, x - 14.5)
-  while world.reviewed == 0 { world.step(:idle) }
+  world.visitors[zib].bay = 1
+  world.visitors.remove(camper)
+  set_down(edit world, offset: x - 14.5)
+  finish_arrival(edit world, :idle)
   expect world.latest_review?.summary() == said
 }
 
 // Leaves the arriving ship so that, with no more input, its turn goes this way.
 pub fn arrange(edit world: World, turn: Turn) {
-  if turn is :three | :two | :one | :zero | :wreck { set_down(edit world, 0) }
+  if turn is :three | :two | :one | :zero | :wreck { set_down(edit world) }
   edit guest = world.visitors[world.visitors.size - 1]
   if turn is :two | :one | :zero { guest.ship.strain = 0.9 }
   if turn is :one | :zero { guest.neighbor_hits = 9000 }
