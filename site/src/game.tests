@@ -9,6 +9,9 @@ pub fn run(edit game: Game, input: Input, seconds: F32) {
   for _ in 0..steps_in(seconds) { game.step(input) }
 }
 
+// What the game would show in a window of this width over height.
+pub fn frame_in(game: Game, aspect: F32) -> Camera2d { game.camera.frame(aspect) }
+
 fn job_of(game: Game) -> read Job { game.job else panic("it's free play") }
 
 fn take_turns(edit game: Game, turns: [Turn]) {

@@ -1,7 +1,8 @@
 import ../rules/landing { Landing }
 import ./lot { sloping, terraced, with_boulder }
 
-// A ship that's upright and still at x, with its legs set for the slope and its feet `gap` above it.
+// A ship that's upright and still at x, with its legs set for the slope and its feet `gap` above
+// it.
 pub fn standing(model: Model, x: F32, lot: Lot, gap: F32 = 0) -> Ship {
   floor = sides.sum(side => lot.surface(x + side * model.half_stance())) / 2
   leveling = model.unevenness_at(x, lot) / 2
