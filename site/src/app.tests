@@ -22,14 +22,6 @@ fn open_with_gpu() -> BrowserTab {
   tab
 }
 
-// Lets time pass without drawing, which is slow in a test, and then draws again.
-fn skip(tab: BrowserTab, time: Duration) {
-  tab.set_gpu_drawing(false)
-  wait(time - 50ms)
-  tab.set_gpu_drawing(true)
-  wait(50ms)
-}
-
 // A test keeps a twin of the page's game, which says where to look. Given the same input, the two
 // take the same steps.
 fn opened_twin() -> Game {
@@ -63,189 +55,7 @@ fn toward(frame: Camera2d, x: F32, y: F32) -> Input {
   :toward(frame.top_left + vec2(x / window_width, y / window_height) * frame.size)
 }
 
-test "every key reaches the ship" {
-  set_time_limit(12m)
-  tab = open_undrawn()
-  var twin = opened_twin()
-  for (first, second, input) in [
-    ("s", "down", keys(0, 0)),
-    ("w", "left", keys(1, -1)),
-    ("space", "d", keys(1, 1)),
-    ("w", "down", keys(0, 0)),
-    ("up", "a", keys(1, -1)),
-    ("up", "s", keys(0, 0)),
-    ("w", "right", keys(1, 1)),
-  ] {
-    tab.key_down(first)
-    tab.key_down(second)
-    expect_input(tab, edit twin, _ => input)
-    tab.key_up(first)
-    tab.key_up(second)
-  }
-
-  expect_input(tab, edit twin, _ => :idle)
-}
-
-test "a finger leads the ship until it lifts or is interrupted, whatever a second one does" {
-  set_time_limit(12m)
-  tab = open_undrawn()
-  var twin = opened_twin()
-  tab.finger_down(css("canvas"), 240, 200)
-  expect_input(tab, edit twin, frame => toward(frame, 240, 200))
-  tab.finger_move(css("canvas"), 400, 250)
-  expect_input(tab, edit twin, frame => toward(frame, 400, 250))
-
-  tab.finger_down(css("canvas"), 240, 300, finger: 2)
-  expect_input(tab, edit twin, frame => toward(frame, 400, 250))
-  tab.finger_up(finger: 2)
-  expect_input(tab, edit twin, frame => toward(frame, 400, 250))
-  tab.finger_up()
-  expect_input(tab, edit twin, _ => :idle)
-
-  tab.finger_down(css("canvas"), 240, 200)
-  expect_input(tab, edit twin, frame => toward(frame, 240, 200))
-  tab.cancel_touch()
-  expect_input(tab, edit twin, _ => :idle)
-}
-
-test "a key or a pointer that's held is let go each time that the window loses the focus" {
-  set_time_limit(12m)
-  tab = open_undrawn()
-  var twin = opened_twin()
-  tab.key_down("w")
-  expect_input(tab, edit twin, _ => keys(1, 0))
-  tab.hide()
-  tab.show()
-  expect_input(tab, edit twin, _ => :idle)
-
-  tab.point_at(css("canvas"), 240, 200)
-  tab.pointer_down()
-  expect_input(tab, edit twin, frame => toward(frame, 240, 200))
-  tab.hide()
-  tab.show()
-  expect_input(tab, edit twin, _ => :idle)
-}
-
-test "the panels tell how the first landing goes, and a new lot starts afresh" {
-  set_time_limit(12m)
-  tab = open_with_gpu()
-  var twin = opened_twin()
-  skip(tab, 3s)
-  run(edit twin, :idle, 3)
-  expect tab.texts(css("h2 small")) == ["On autopilot"]
-    and tab.has_text(css("h2"), "Zib's runabout")
-  expect tab.texts(css(".gauge dt")) == ["Descent", "Leg strain", "Neighbors hit", "Hole below"]
-  expect tab.texts(css(".gauge dd:not(.bar)"))
-    == Readout(twin.world).gauges.map(gauge => gauge.value)
-  expect tab.texts(css(".stress b")) == ["{twin.world.lot.stress.max() else 0} Pa"]
-  expect tab.count(css(".soil-grit.yielding")) == 1
-
-  skip(tab, 11s)
-  run(edit twin, :idle, 11)
-  dirt = twin.world.lot.soil
-  figures = [dirt.loosened, dirt.landed, dirt.airborne.size, dirt.gone.sum()]
-  expect tab.texts(css(".ledger b")) == figures.map(figure => figure.with_commas())
-  expect tab.is_visible("★★☆ Zib's runabout sandblasted the neighbors.")
-  expect tab.is_visible("5 parked") and tab.is_visible("★ 0")
-
-  tab.click("New lot")
-  wait(50ms)
-  expect tab.texts(css(".ledger"))
-    == ["Grains blown loose: 0 = 0 landed + 0 flying + 0 off the map"]
-  expect tab.count(css(".soil-clay.yielding")) == 0 and tab.is_focused(css("canvas"))
-}
-
-test "a landing that the player makes earns stars until a new lot, and the next ship waits" {
-  set_time_limit(12m)
-  tab = open_with_gpu()
-  tab.point_at(css("canvas"), 320, 315)
-  tab.pointer_down()
-  skip(tab, 3s)
-  tab.pointer_up()
-  skip(tab, 6s)
-
-  // The exhaust has dug away the ground under the pointer, so the ship had some way to drop.
-  expect tab.is_visible("★★☆ Zib's runabout came down hard.")
-  expect tab.texts(css(".stars")) == ["★ 2"] and tab.is_visible("Waiting for you")
-
-  tab.click("New lot")
-  wait(50ms)
-  expect tab.texts(css(".stars")) == ["★ 0"]
-}
-
-test "the gauge warns when the ship is steered into the camper" {
-  set_time_limit(12m)
-  tab = open_undrawn()
-  tab.key_down("left")
-  tab.key_down("up")
-  wait(500ms)
-  tab.key_up("up")
-  expect not tab.texts(css(".gauge.over dt")).has("Neighbors hit")
-  wait(1200ms)
-  expect tab.texts(css(".gauge.over dt")).has("Neighbors hit")
-  expect tab.bounding_boxes(css(".bar span"))[2].width == tab.bounding_boxes(css(".bar"))[2].width
-}
-
-test "the panel says that a ship is too low for stars, until it's flown back up" {
-  set_time_limit(12m)
-  tab = open_undrawn()
-  var twin = opened_twin()
-  while twin.world.arriving().ship.clearance(twin.world.lot) > 0.6 {
-    wait(250ms)
-    run(edit twin, :idle, 0.25)
-  }
-
-  tab.key_down("up")
-  wait(100ms)
-  expect tab.texts(css("h2 small")) == ["Too low for stars"]
-  wait(1500ms)
-  expect tab.texts(css("h2 small")) == ["You're flying"]
-}
-
-// Holds something down until the first ship's arrival is over, and for half a second more.
-fn hold_past_first_ship(tab: BrowserTab) {
-  tab.set_frame_rate(20)
-  expect becomes_true(20s, () => not tab.has_text(css("h2"), "Zib's runabout"))
-  wait(500ms)
-}
-
-test "holding the engine cut until a ship is parked doesn't drop the next one" {
-  set_time_limit(12m)
-  tab = open_undrawn()
-  tab.key_down("down")
-  hold_past_first_ship(tab)
-  tab.key_up("down")
-  wait(3s)
-  expect tab.texts(css("h2 small")) == ["Waiting for you"]
-}
-
 type Hold = key | mouse | finger
-
-test "nothing that's still held flies the next ship, until it's pressed again" {
-  set_time_limit(12m)
-  (tab, hold) = (open_undrawn(), each(Hold.key, Hold.mouse, Hold.finger))
-  take_hold(tab, hold)
-  hold_past_first_ship(tab)
-
-  // A key that's held repeats, and a hand moves.
-  match hold {
-    :key => tab.key_repeat("s")
-    :mouse => tab.point_at(css("canvas"), 322, 390)
-    :finger => tab.finger_move(css("canvas"), 322, 390)
-  }
-
-  wait(200ms)
-  expect tab.texts(css("h2 small")) == ["Waiting for you"]
-  match hold {
-    :key => tab.key_up("s")
-    :mouse => tab.pointer_up()
-    :finger => tab.finger_up()
-  }
-
-  take_hold(tab, hold)
-  wait(200ms)
-  expect tab.texts(css("h2 small")) == ["You're flying"]
-}
 
 // A place that's well under the ground leads the ship down, and then asks for no thrust.
 fn take_hold(tab: BrowserTab, hold: Hold) {

@@ -1,4 +1,50 @@
 // Places in the window, and what a test presses them with.
+import test_tabs { BrowserTab, css }
 
 // In pixels, from the window's top left corner.
 pub type Point = (F64, F64)
+
+// The key is S, wherever it's told to press. That cuts the engine, much as a pointer at
+// `underground` does.
+pub type Hand = mouse | finger | key
+
+// In the usual window, this place leads the ship down, and then asks for no thrust.
+pub const underground: Point = (320, 390)
+
+// A tab's steps name an element that's at the point, and count from its corner.
+fn aim(tab: BrowserTab, at: Point) -> (Text, F64, F64) {
+  target = if tab.count(css("dialog")) > 0 { css("dialog") } else { css("body") }
+  box = tab.bounding_box(target)
+  (target, at.0 - box.x, at.1 - box.y)
+}
+
+// Presses whatever is at this place in the window.
+pub fn hold_at(tab: BrowserTab, hand: Hand, at: Point) {
+  (target, x, y) = aim(tab, at)
+  match hand {
+    :mouse => {
+      tab.point_at(target, x, y)
+      tab.pointer_down()
+    }
+    :finger => tab.finger_down(target, x, y)
+    :key => tab.key_down("s")
+  }
+}
+
+// A hand that's held down moves, and a key repeats.
+pub fn move_to(tab: BrowserTab, hand: Hand, at: Point) {
+  (target, x, y) = aim(tab, at)
+  match hand {
+    :mouse => tab.point_at(target, x, y)
+    :finger => tab.finger_move(target, x, y)
+    :key => tab.key_repeat("s")
+  }
+}
+
+pub fn lift(tab: BrowserTab, hand: Hand) {
+  match hand {
+    :mouse => tab.pointer_up()
+    :finger => tab.finger_up()
+    :key => tab.key_up("s")
+  }
+}

@@ -6,18 +6,11 @@ import ../rules/ground
 import ../rules/soil { Soil }
 import ../sim/bays
 import ../sim/ship { Command }
-import ../sim/visitor { Input }
 import ../sim/world { World, camper, zib }
 import ./tabs { open_page, skip }
-import ./twins { canvas_of, follow, in_window, opened_twin, seconds_in }
+import ./twins { canvas_of, follow, in_window, opened_twin, skip_with }
 
 with test_tabs
-
-// Lets time pass on the page and for its twin, which has the input that the page should have.
-fn skip_with(tab: BrowserTab, edit twin: Game, time: Duration, input: Input = :idle) {
-  skip(tab, time)
-  run(edit twin, input, seconds_in(time))
-}
 
 // The color that's drawn for a place in the world.
 fn seen_at(tab: BrowserTab, twin: Game, place: Vec2) -> TestColor {

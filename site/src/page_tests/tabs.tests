@@ -1,5 +1,5 @@
 // Opens the page in a test's tab, and reads what it shows.
-import test_tabs { BrowserTab, open_blank_tab, wait }
+import test_tabs { BrowserTab, css, open_blank_tab, wait }
 
 // Opens free play, and lets it take three steps. Drawing is slow, so it's off unless it's asked
 // for.
@@ -20,3 +20,27 @@ pub fn skip(tab: BrowserTab, time: Duration) {
   tab.set_gpu_drawing(true)
   wait(50ms)
 }
+
+// ## Reading the panels
+
+// It's none unless just one element shows.
+fn only_text(tab: BrowserTab, selector: Str) -> Text? {
+  [text] = tab.texts(css(selector)) else return none
+  text
+}
+
+pub fn status(tab: BrowserTab) -> Text? { only_text(tab, "h2 small") }
+
+pub fn stars_shown(tab: BrowserTab) -> Text? { only_text(tab, ".stars") }
+
+pub fn gauges(tab: BrowserTab) -> List<Text> { tab.texts(css(".gauge dd:not(.bar)")) }
+
+pub fn gauge_index(tab: BrowserTab, label: Str) -> Int {
+  tab.texts(css(".gauge dt")).find(label) else panic("there's no such gauge")
+}
+
+// The labels of the gauges that warn.
+pub fn warnings(tab: BrowserTab) -> List<Text> { tab.texts(css(".gauge.over dt")) }
+
+// The grains that have been blown loose, and then those that have landed, are flying and are gone.
+pub fn grains_shown(tab: BrowserTab) -> List<Text> { tab.texts(css(".ledger b")) }

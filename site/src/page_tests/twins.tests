@@ -1,10 +1,14 @@
 // A test keeps a twin of the page's game, which says where to look and what to press. Given the
 // same input, the two take the same steps.
 import shading { Camera2d, Vec2, vec2 }
-import test_tabs { BoundingBox, BrowserTab, css }
+import test_tabs { BoundingBox, BrowserTab, css, wait }
 import ../game { Game, frame_in, run }
+import ../readout { Ledger, Readout }
 import ../sim/lot { steps_in }
+import ../sim/ship { Command }
+import ../sim/visitor { Input }
 import ./hands { Point }
+import ./tabs { gauges, grains_shown, skip, status }
 
 // The twin of a page that `open_page` has just opened.
 pub fn opened_twin() -> Game {
@@ -13,7 +17,42 @@ pub fn opened_twin() -> Game {
   twin
 }
 
-pub fn seconds_in(time: Duration) -> F32 { F32(time.ms()) / 1000 }
+fn seconds_in(time: Duration) -> F32 { F32(time.ms()) / 1000 }
+
+pub fn keys(thrust: F32, steer: F32) -> Input { :keys(Command { thrust, steer }) }
+
+// Lets time pass on the page and for its twin, which gets the input that the page should have.
+pub fn wait_with(edit twin: Game, time: Duration, input: Input = :idle) {
+  wait(time)
+  run(edit twin, input, seconds_in(time))
+}
+
+// The same, in a tab that's drawn.
+pub fn skip_with(tab: BrowserTab, edit twin: Game, time: Duration, input: Input = :idle) {
+  skip(tab, time)
+  run(edit twin, input, seconds_in(time))
+}
+
+// ## Comparing the two
+
+pub fn expect_same_gauges(tab: BrowserTab, twin: Game) {
+  expect gauges(tab) == Readout(twin.world).gauges.map(gauge => gauge.value)
+}
+
+// Any other input than the twin's would move the exhaust, and so change the count of grains.
+pub fn expect_same_panels(tab: BrowserTab, twin: Game) {
+  readout = Readout(twin.world)
+  Ledger { loosened, landed, airborne, gone } = readout.ledger
+  expect status(tab) == readout.status
+  expect_same_gauges(tab, twin)
+  expect grains_shown(tab) == [loosened, landed, airborne, gone].map(n => n.with_commas())
+}
+
+// Lets 0.3 s pass, and expects that the page's game had this input.
+pub fn expect_input(tab: BrowserTab, edit twin: Game, input: Input) {
+  wait_with(edit twin, 300ms, input: input)
+  expect_same_panels(tab, twin)
+}
 
 // ## The world and the window
 
