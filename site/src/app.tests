@@ -4,7 +4,6 @@ import test_tabs {
 }
 import ./game { Style, keys_to_hold, run, waited_out }
 import ./readout { Ledger }
-import ./sim/bays
 import ./sim/ship { Command, Ship }
 import ./sim/visitor { Input }
 
@@ -69,48 +68,6 @@ fn take_hold(tab: BrowserTab, hold: Hold) {
   }
 }
 
-test "the picture is never wider than the camera is tested for" {
-  tab = open_tab("/")
-  (width, height) = each((844, 330), (1920, 950), (5120, 1300), (1200, 200))
-  tab.resize(width, height)
-  canvas = tab.bounding_box(css("canvas"))
-  expect canvas.height == F64(height)
-    and canvas.width.is_near(min(F64(width), 2.6 * F64(height)), 1)
-}
-
-test "on any phone, the panels fit across the window and stay clear of each other" {
-  set_time_limit(12m)
-  tab = open_undrawn()
-  tab.store(:local, "moon-dust-best/90", "90")
-  expect best_shown(tab) == ["Best 90"]
-  for width in [320, 360, 390, 430, 510, 700] {
-    tab.resize(width, 640)
-    for box in tab.bounding_boxes(css("h1, .stars, .best, button, .ship, .soil, .ledger")) {
-      expect 0 <= box.x and box.x + box.width <= F64(width)
-    }
-
-    hint = tab.bounding_box(css(".hint"))
-    expect hint.y + hint.height <= tab.bounding_box(css(".ship")).y
-  }
-}
-
-test "on any phone, the job's panel fits too, and is clear of the others" {
-  set_time_limit(12m)
-  tab = open_undrawn()
-  tab.store(:local, "moon-dust-best/90", "90")
-  start_job(tab, "Take the job")
-  for (width, height) in [(320, 640), (390, 800), (570, 320), (630, 360), (800, 360)] {
-    tab.resize(width, height)
-    boxes = tab.bounding_boxes(css("h1, .score, button, .ship, .job, .ledger"))
-    for index, box in boxes {
-      expect 0 <= box.x and box.x + box.width <= F64(width)
-      expect not boxes[..index].any(other => other.overlaps(box))
-    }
-
-    expect not tab.overflows_horizontally(css(".job"))
-  }
-}
-
 test "a browser with no GPU is told so" {
   expect open_tab("/").is_visible("This page needs WebGPU.")
 }
@@ -125,42 +82,10 @@ fn start_job(tab: BrowserTab, button: Str) {
   wait(100ms)
 }
 
-fn expect_start_of_job(tab: BrowserTab) {
-  expect tab.texts(css(".job dt")) == ["Shift", "Ship", "Stars", "Wrecks"]
-  expect tab.texts(css(".job dd")) == ["1", "1 of 6", "0 of 8", "0 of 3"]
-  expect tab.has_text(css(".ship h2"), "Zib's scooter") and tab.is_visible("Waiting for you")
-  expect tab.is_visible("5 parked") and tab.texts(css(".stars")) == ["★ 0"]
-  expect tab.texts(css(".ledger b")) == ["0", "0", "0", "0"]
-  expect tab.texts(css("button")) == ["Quit"] and tab.is_focused(css("canvas"))
-}
-
 fn expect_free_play(tab: BrowserTab) {
   expect becomes_true(1s, () => tab.count(css(".job")) == 0)
   expect tab.texts(css("button")) == ["Take the job", "New lot"]
   expect tab.is_visible("On autopilot") and tab.texts(css(".stars")) == ["★ 0"]
-}
-
-test "a job starts afresh after a minute of free play, whatever is held, until it's quit" {
-  set_time_limit(12m)
-  tab = open_undrawn()
-  tab.set_frame_rate(15)
-  expect_free_play(tab)
-  wait(1m)
-  expect tab.texts(css(".ledger b"))[0] != "0"
-  tab.key_down("left")
-  start_job(tab, "Take the job")
-  expect_start_of_job(tab)
-
-  tab.click("Quit")
-  expect_free_play(tab)
-
-  // Any sooner, and this would be a second click on "Take the job".
-  wait(500ms)
-  start_job(tab, "Take the job")
-  expect_start_of_job(tab)
-  tab.reload()
-  wait(200ms)
-  expect_free_play(tab)
 }
 
 // ## The card
@@ -185,57 +110,6 @@ fn wreck_three(tab: BrowserTab, at_last: fn()) {
 
 // Its heading, its figures and its buttons.
 fn on_card(tab: BrowserTab) -> List<Text> { tab.texts(css("dialog :is(hgroup p, h2, dd, button)")) }
-
-const fired_for_wrecks: List<Text> = [
-  "Shift 1 · Ship 3 of 6", "You're fired", "Three ships were wrecked.", "0 of 8", "3 of 3", "0",
-  "Try again", "Free play",
-]
-
-test "a third wreck brings the card at once, which no flying key presses, and Enter does" {
-  set_time_limit(12m)
-  tab = open_job()
-  wreck_three(tab, () => tab.key_down("space"))
-  expect on_card(tab) == fired_for_wrecks and tab.count(css(".toast")) == 0
-  expect best_shown(tab) == [] and tab.stored_keys(:local) == []
-  expect tab.texts(css("dialog li")) == ["Zib's scooter", "Yara's runabout", "Plim's scooter"].map(
-    name => "☆☆☆ {name} is wrecked, and has to be towed."
-  )
-
-  tab.key_repeat("space")
-  tab.key_up("space")
-  for button in ["Try again", "Free play"] {
-    for key in ["space", "up", "down", "left", "right", "w", "a", "s", "d", "escape", "escape"] {
-      tab.press_in(button, key)
-      wait(100ms)
-      expect on_card(tab) == fired_for_wrecks
-    }
-  }
-
-  // A click on the card's words takes the focus from its buttons.
-  tab.click(css("dialog h2"))
-  tab.press("enter")
-  wait(100ms)
-  expect_start_of_job(tab)
-}
-
-test "a finger that was already down presses no button of a card, and a new one does" {
-  set_time_limit(12m)
-  tab = open_job()
-  wreck_three(tab, () => {})
-  button = tab.bounding_box("Try again")
-  tab.tap("Try again")
-  wait(100ms)
-  expect_start_of_job(tab)
-
-  wreck_three(tab, () => tab.finger_down(css("canvas"), button.x + 20, button.y + 20))
-  tab.finger_up()
-  wait(100ms)
-  expect on_card(tab) == fired_for_wrecks
-
-  tab.press("tab")
-  tab.press("enter")
-  expect_free_play(tab)
-}
 
 // The twin of a job that `start_job` has just started.
 fn job_twin() -> Game {
@@ -283,224 +157,6 @@ fn fly_until(tab: BrowserTab, edit twin: Game, style: Style, is_done: fn(Game) -
 }
 
 fn grains_shown(tab: BrowserTab) -> List<Text> { tab.texts(css(".ledger b")) }
-
-test "five shifts on one lot, which stands still behind each card, make the valet of the month" {
-  set_time_limit(25m)
-  tab = open_job()
-  var twin = job_twin()
-
-  // This player wins about two jobs in three, depending on when they start.
-  wait(750ms)
-  run(edit twin, :idle, 0.75)
-  for (shift, stars, quota, total, next_quota) in [
-    (1, 14, 8, 14, 10),
-    (2, 16, 10, 30, 12),
-    (3, 15, 12, 45, 13),
-    (4, 14, 13, 59, 14),
-  ] {
-    fly(tab, edit twin, :neat, 6)
-    expect on_card(tab) == [
-      "Shift {shift} · Ship 6 of 6",
-      "Shift done",
-      "You met the quota.",
-      "New best!",
-      "{stars} of {quota}",
-      "0 of 3",
-      "{total}",
-      "Next shift",
-      "Quit",
-    ]
-
-    expect tab.count(css(".confetti")) == 0
-
-    // Had the lot moved meanwhile, the twin's keys wouldn't land the next ships as they do.
-    grains = grains_shown(tab)
-    wait(5s)
-    tab.press("enter")
-    expect grains_shown(tab) == grains and tab.is_focused(css("canvas"))
-    wait(50ms)
-    twin.start_next_shift()
-    run(edit twin, :idle, 0.05)
-    expect tab.texts(css(".job dd")) == ["{shift + 1}", "1 of 6", "0 of {next_quota}", "0 of 3"]
-    expect tab.texts(css(".stars")) == ["★ {total}"] and tab.is_visible("Waiting for you")
-  }
-
-  fly(tab, edit twin, :neat, 6)
-  expect on_card(tab) == [
-    "Shift 5 · Ship 6 of 6",
-    "Valet of the month",
-    "You met all five quotas.",
-    "New best!",
-    "14 of 14",
-    "0 of 3",
-    "73",
-    "Try again",
-    "Free play",
-  ]
-
-  expect tab.count(css(".confetti")) == 1
-  expect grains_shown(tab)[0] == twin.world.lot.soil.loosened.with_commas()
-  tab.click("Free play")
-  expect_free_play(tab)
-  tab.reload()
-  wait(200ms)
-  expect_free_play(tab)
-  expect best_shown(tab) == ["Best 73"]
-}
-
-test "a missed quota's card has six long reviews, and fits a phone either way up" {
-  set_time_limit(20m)
-  tab = open_job()
-  var twin = job_twin()
-  fly(tab, edit twin, :sloppy, 6)
-  expect on_card(tab) == [
-    "Shift 1 · Ship 6 of 6",
-    "You're fired",
-    "You missed the quota.",
-    "New best!",
-    "5 of 8",
-    "0 of 3",
-    "5",
-    "Try again",
-    "Free play",
-  ]
-
-  expect tab.texts(css("dialog li"))[..2] == [
-    "★☆☆ Zib's scooter came down hard and parked in the wrong bay.",
-    "☆☆☆ Yara's runabout came down hard, sandblasted the neighbors and parked in the wrong bay.",
-  ]
-
-  for (width, height) in [(390, 800), (800, 360), (320, 640), (640, 360)] {
-    tab.resize(width, height)
-    wait(500ms)
-    parts = tab.bounding_boxes(css("dialog :is(hgroup, li, dl, button)"))
-    for index, part in parts {
-      expect 0 <= part.x and part.x + part.width <= F64(width)
-      expect 0 <= part.y and part.y + part.height <= F64(height)
-      expect not parts[..index].any(other => other.overlaps(part))
-    }
-
-    // There would be room even if every review were as long as the longest.
-    rows = tab.bounding_boxes(css("dialog li")).map(row => row.height)
-    growth = rows.sum(row => (rows.max() else 0) - row)
-    expect tab.bounding_box(css(".sheet")).height + growth <= F64(height - 16)
-    for button in ["Try again", "Free play"] { tab.point_at(button, 20, 20) }
-  }
-
-  start_job(tab, "Try again")
-  expect_start_of_job(tab)
-  expect best_shown(tab) == ["Best 5"]
-}
-
-// ## The best
-
-fn best_shown(tab: BrowserTab) -> List<Text> { tab.texts(css(".best")) }
-
-// Takes a job, lands one ship for two stars, and is then fired. Returns whether that's a new best.
-fn finish_with_two(tab: BrowserTab, button: Str) -> Bool {
-  start_job(tab, button)
-  var twin = job_twin()
-  fly(tab, edit twin, :neat, 1)
-  wreck_three(tab, () => {})
-  expect tab.texts(css("dialog dd")) == ["2 of 8", "3 of 3", "2"]
-  on_card(tab).has("New best!")
-}
-
-test "stars that no card has shown are no best, and a lower total in another tab doesn't lower it" {
-  set_time_limit(20m)
-  first = open_job()
-  second = open_blank_tab()
-  second.resize(window_width, window_height)
-  second.visit("/")
-  second.set_gpu_drawing(false)
-  second.hide()
-
-  var twin = job_twin()
-  fly(first, edit twin, :neat, 6)
-  first.click("Next shift")
-  twin.start_next_shift()
-  fly(first, edit twin, :neat, 1)
-  expect first.texts(css(".stars")) == ["★ 16"]
-  first.click("Quit")
-  first.hide()
-
-  second.show()
-  expect not finish_with_two(second, "Take the job") and best_shown(second) == ["Best 14"]
-  for tab in [first, second] {
-    tab.show()
-    tab.reload()
-    tab.set_gpu_drawing(false)
-    wait(200ms)
-    expect best_shown(tab) == ["Best 14"]
-  }
-}
-
-test "a stored best that no job could have scored is none, and a tie isn't a new one" {
-  set_time_limit(20m)
-  tab = open_undrawn()
-  for (stored, shown) in [("90", 1), ("nonsense", 0), ("91", 0)] {
-    tab.store(:local, "moon-dust-best/90", stored)
-    tab.reload()
-    tab.set_gpu_drawing(false)
-    wait(200ms)
-    expect_free_play(tab)
-    expect best_shown(tab).size == shown
-  }
-
-  expect finish_with_two(tab, "Take the job") and best_shown(tab) == ["Best 2"]
-  expect tab.stored_keys(:local) == ["moon-dust-best/2"]
-  expect not finish_with_two(tab, "Try again")
-}
-
-test "a job plays as usual when its best can't be stored" {
-  set_time_limit(12m)
-  tab = open_undrawn()
-  tab.set_storage_full(true)
-  expect finish_with_two(tab, "Take the job") and best_shown(tab) == ["Best 2"]
-  expect tab.stored_keys(:local) == []
-}
-
-// ## The arrow
-
-// Leads the ship to a place with a finger, in a window of 390 by 800.
-fn lead_to(tab: BrowserTab, edit twin: Game, place: Vec2) {
-  twin.aspect = 390.0 / 800
-  for _ in 0..20 {
-    seen = (place - twin.frame().top_left) / twin.frame().size
-    finger = vec2(seen.x.clamp(0.02, 0.98), seen.y)
-    tab.finger_move(css("canvas"), F64(finger.x) * 390, F64(finger.y) * 800)
-    wait(500ms)
-    for _ in 0..30 {
-      twin.step(:toward(twin.frame().top_left + twin.frame().size * finger))
-    }
-  }
-}
-
-test "on the job, an arrow points back to the marked bay until that's in the picture" {
-  set_time_limit(12m)
-  tab = open_undrawn()
-  tab.resize(390, 800)
-  start_job(tab, "Take the job")
-  var twin = job_twin()
-  bay = twin.world.arriving().bay
-  expect tab.count(css(".arrow")) == 0
-
-  tab.finger_down(css("canvas"), 195, 400)
-  lead_to(tab, edit twin, vec2(bays.middle_of(bay + 3), 11))
-  box = tab.bounding_box(role(:img, "The marked bay is to the left"))
-  expect 0 <= box.x < 10 and 400 < box.y < 600
-  lead_to(tab, edit twin, vec2(bays.middle_of(bay + 1), 11))
-  expect tab.count(css(".arrow")) == 0
-
-  // Free play has none, however far the ship goes.
-  tab.finger_up()
-  tab.click("Quit")
-  wait(200ms)
-  tab.key_down("up")
-  tab.key_down("right")
-  wait(7s)
-  expect tab.count(css(".arrow")) == 0
-}
 
 // ## Skipping the wait
 
@@ -1094,24 +750,6 @@ test "in any window, a press on any part of the ship leads it, whichever button 
   // The ship has been let go.
   wait(2s)
   expect tab.texts(css(".gauge.over dt")) == ["Descent"]
-}
-
-// A hauler is the widest ship, and may wait anywhere across the map.
-test "on a sideways phone, a waiting ship always leaves some of each button clear" {
-  set_time_limit(12m)
-  tab = open_undrawn()
-  tab.store(:local, "moon-dust-best/90", "90")
-  if each(false, true) { start_job(tab, "Take the job") }
-  for (width, height) in [(568, 320), (625, 320), (640, 360), (667, 320), (844, 390), (932, 430)] {
-    tab.resize(width, height)
-    hauler = 5.8 / 64 * F64(width)
-    for button in tab.bounding_boxes(css("button")) { expect button.width - hauler >= 2 * 18 }
-    boxes = tab.bounding_boxes(css("h1, .score, button"))
-    for index, box in boxes {
-      expect box.x + box.width <= F64(width - 15)
-      expect not boxes[..index].any(other => other.overlaps(box))
-    }
-  }
 }
 
 test "after a press that slides off Quit, Space only fires the engine, and Enter quits" {

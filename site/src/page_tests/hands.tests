@@ -1,8 +1,16 @@
 // Places in the window, and what a test presses them with.
-import test_tabs { BrowserTab, css }
+import test_tabs { BoundingBox, BrowserTab, css }
 
 // In pixels, from the window's top left corner.
 pub type Point = (F64, F64)
+
+pub fn expect_apart(boxes: [BoundingBox]) {
+  for index, box in boxes { expect not boxes[..index].any(other => other.overlaps(box)) }
+}
+
+// ## Pressing
+
+pub const flying_keys: List<Text> = ["space", "up", "down", "left", "right", "w", "a", "s", "d"]
 
 // The key is S, wherever it's told to press. That cuts the engine, much as a pointer at
 // `underground` does.

@@ -2,7 +2,7 @@
 // same input, the two take the same steps.
 import shading { Camera2d, Vec2, vec2 }
 import test_tabs { BoundingBox, BrowserTab, css, wait }
-import ../game { Game, frame_in, run }
+import ../game { Game, Style, frame_in, keys_to_hold, run }
 import ../readout { Ledger, Readout }
 import ../sim/lot { steps_in }
 import ../sim/ship { Command }
@@ -14,6 +14,13 @@ import ./tabs { gauges, grains_shown, skip, status }
 pub fn opened_twin() -> Game {
   var twin = Game(1)
   run(edit twin, :idle, 0.05)
+  twin
+}
+
+// The twin of a job that `start_job` has just started.
+pub fn job_twin() -> Game {
+  var twin = Game.for_job()
+  run(edit twin, :idle, 0.1)
   twin
 }
 
@@ -78,4 +85,44 @@ fn in_world(point: Point, canvas: BoundingBox, twin: Game) -> Vec2 {
 pub fn follow(tab: BrowserTab, edit twin: Game, point: Point, time: Duration) {
   canvas = canvas_of(tab)
   for _ in 0..steps_in(seconds_in(time)) { twin.step(:toward(in_world(point, canvas, twin))) }
+}
+
+// ## Flying by the twin
+
+fn keys_for(input: Input) -> List<Text> {
+  :keys(command) = input else return []
+  var names = List<Text>()
+  if command.thrust > 0 { names.push("up") }
+  if command.steer != 0 {
+    names.push(if command.steer > 0 { "right" } else { "left" })
+  }
+
+  if names.is_empty() { ["down"] } else { names }
+}
+
+pub fn fly(tab: BrowserTab, edit twin: Game, style: Style, ships: Int) {
+  last = twin.world.reviewed + ships
+  fly_until(tab, edit twin, style, game => game.world.reviewed >= last)
+}
+
+// Flies with the page's keys, which it chooses by watching the twin. Each wait is slow, so the twin
+// runs ahead until the keys have to change.
+pub fn fly_until(tab: BrowserTab, edit twin: Game, style: Style, is_done: fn(Game) -> Bool) {
+  var held = List<Text>()
+  while not is_done(twin) {
+    input = keys_to_hold(twin.world, style)
+    wanted = keys_for(input)
+    for key in held.filter(key => not wanted.has(key)) { tab.key_up(key) }
+    for key in wanted.filter(key => not held.has(key)) { tab.key_down(key) }
+    held = wanted
+    var frames = 0
+    while not is_done(twin) and keys_to_hold(twin.world, style) == input {
+      run(edit twin, input, 0.05)
+      frames += 1
+    }
+
+    wait(50ms * frames)
+  }
+
+  for key in held { tab.key_up(key) }
 }
