@@ -108,9 +108,6 @@ fn wreck_three(tab: BrowserTab, at_last: fn()) {
   }
 }
 
-// Its heading, its figures and its buttons.
-fn on_card(tab: BrowserTab) -> List<Text> { tab.texts(css("dialog :is(hgroup p, h2, dd, button)")) }
-
 // The twin of a job that `start_job` has just started.
 fn job_twin() -> Game {
   var twin = Game.for_job()
@@ -185,199 +182,6 @@ fn expect_second_ship(tab: BrowserTab) {
   expect tab.has_text(css("h2"), "Yara's runabout") and status(tab) == ["Waiting for you"]
 }
 
-// The panel has just said "Landed".
-fn expect_full_wait(tab: BrowserTab) {
-  wait(2400ms)
-  expect status(tab) == ["Landed"]
-  wait(150ms)
-  expect status(tab) == ["Waiting for you"]
-}
-
-test "Park it brings the review and the next ship at once, and Space then fires its engine" {
-  set_time_limit(12m)
-  tab = open_landed()
-  tab.resize(1200, 750)
-  expect tab.texts(css(".park-it kbd")) == ["Enter"]
-  tab.click("Park it")
-  wait(100ms)
-  expect_second_ship(tab)
-
-  // With its engine on, the newcomer only sinks toward its ceiling.
-  tab.key_down("space")
-  wait(2s)
-  tab.key_up("space")
-  wait(50ms)
-  expect status(tab) == ["You're flying"] and tab.texts(css(".gauge dd"))[0] == "0.2 m/s"
-  expect tab.texts(css(".job dd"))[1] == "2 of 6"
-}
-
-test "Park it is no use in the air or under the autopilot, and the wait is as long as ever" {
-  set_time_limit(12m)
-  tab = open_job()
-  var twin = job_twin()
-  fly_until(
-    tab,
-    edit twin,
-    :deft,
-    game => game.world.arriving().ship.clearance(game.world.lot) < 10,
-  )
-  expect not has_park_button(tab)
-  tab.key_down("enter")
-  fly_until_landed(tab, edit twin, :deft)
-  expect has_park_button(tab)
-
-  // It's still held, and repeats, even with the focus on the button.
-  tab.key_repeat("enter")
-  tab.focus("Park it")
-  tab.key_repeat("enter")
-  tab.key_up("enter")
-  expect_full_wait(tab)
-  expect_second_ship(tab)
-
-  tab.press("enter")
-  twin = waited_out(twin)
-  steps = twin.world.steps
-  while not twin.world.arriving().landing.counts() { twin.step(:idle) }
-  wait(50ms * ((twin.world.steps - steps) / 3 - 10))
-  expect status(tab) == ["On autopilot"]
-  while status(tab) != ["Landed"] { wait(50ms) }
-  expect not has_park_button(tab)
-  tab.press("enter")
-  expect_full_wait(tab)
-  expect tab.texts(css(".job dd")) == ["1", "3 of 6", "3 of 8", "0 of 3"]
-}
-
-test "in free play, Enter presses Park it for a ship that came down hard" {
-  set_time_limit(12m)
-  tab = open_undrawn()
-  wait(100ms)
-  for (key, time) in [("down", 600ms), ("up", 300ms)] {
-    tab.key_down(key)
-    wait(time)
-    tab.key_up(key)
-  }
-
-  expect becomes_true(5s, () => status(tab) == ["Landed"])
-  expect tab.texts(css(".gauge dd:not(.bar)"))[1] == "70%"
-  tab.press("enter")
-  wait(100ms)
-  expect tab.is_visible("★★☆ Zib's runabout came down hard.")
-  expect tab.texts(css(".stars")) == ["★ 2"] and status(tab) == ["Waiting for you"]
-}
-
-test "a ship that was taken over 50 cm up has Park it, and earns no stars" {
-  set_time_limit(12m)
-  tab = open_undrawn()
-  var twin = opened_twin()
-  steps = twin.world.steps
-  while twin.world.arriving().ship.clearance(twin.world.lot) > 0.5 { twin.step(:idle) }
-  wait(1s * (twin.world.steps - steps) / 60)
-  tab.key_down("down")
-  wait(50ms)
-  expect status(tab) == ["Too low for stars"]
-  expect becomes_true(5s, () => status(tab) == ["Landed"])
-  tab.click("Park it")
-  wait(100ms)
-  expect tab.is_visible("★★☆ Zib's runabout sandblasted the neighbors.")
-  expect tab.texts(css(".stars")) == ["★ 0"] and status(tab) == ["Waiting for you"]
-}
-
-test "no flying key presses Park it, even when it has the focus, and Enter then does" {
-  set_time_limit(12m)
-  tab = open_landed()
-  for key in ["space", "up", "down", "left", "right", "w", "a", "s", "d"] {
-    tab.press_in("Park it", key)
-    wait(50ms)
-    expect status(tab) == ["Landed"]
-  }
-
-  tab.press_in("Park it", "enter")
-  wait(100ms)
-  expect_second_ship(tab)
-  expect tab.is_focused(css("canvas"))
-}
-
-test "Enter presses the button that has been tabbed to, and not Park it" {
-  set_time_limit(12m)
-  tab = open_landed()
-  expect has_park_button(tab)
-  tab.press_in("Quit", "enter")
-  expect_free_play(tab)
-  expect tab.count(css(".toast")) == 0
-}
-
-test "a finger that was already down doesn't press Park it, and a second finger does" {
-  set_time_limit(12m)
-  tab = open_job()
-  var twin = job_twin()
-  fly_until(tab, edit twin, :deft, game => game.can_park())
-  expect has_park_button(tab) and status(tab) != ["Landed"]
-  button = tab.bounding_box("Park it")
-
-  // The finger is below the ground, so it asks for no thrust.
-  tab.finger_down(css("canvas"), 320, 390)
-  expect becomes_true(2s, () => status(tab) == ["Landed"])
-  tab.finger_move(css("canvas"), button.x + 20, button.y + 20)
-  tab.finger_up()
-  wait(100ms)
-  expect status(tab) == ["Landed"]
-
-  tab.finger_down(css("canvas"), 320, 390)
-  tab.finger_down("Park it", 20, 20, finger: 2)
-  wait(100ms)
-  expect_second_ship(tab)
-}
-
-// A box round all that's drawn of a ship, in a window of this size.
-fn box_round(ship: Ship, frame: Camera2d, width: Int, height: Int) -> BoundingBox {
-  reach = vec2(ship.model.radius, ship.model.stature())
-  corner = (ship.at + vec2(-reach.x, reach.y) - frame.top_left) / frame.size
-  size = reach * 2 / frame.size
-  BoundingBox {
-    x: F64(corner.x) * F64(width),
-    y: F64(corner.y) * F64(height),
-    width: F64(size.x) * F64(width),
-    height: F64(-size.y) * F64(height),
-  }
-}
-
-const panels = "header, .ship, .job, footer"
-
-test "on a phone either way up, Park it is in reach and in the clear, and two taps use one turn" {
-  set_time_limit(12m)
-  (width, height) = each((390, 800), (800, 360))
-  tab = open_undrawn()
-  tab.resize(width, height)
-  start_job(tab, "Take the job")
-  var twin = job_twin()
-  twin.aspect = F32(width) / F32(height)
-  others = tab.bounding_boxes(css("canvas, header, .ship, .job, .actions button"))
-  fly_until_landed(tab, edit twin, :deft)
-  expect tab.bounding_boxes(css("canvas, header, .ship, .job, .actions button")) == others
-
-  button = tab.bounding_box("Park it")
-  expect 0 <= button.x and button.x + button.width <= F64(width) and button.height >= 44
-  expect button.y > F64(height) * 0.6 and button.y + button.height <= F64(height)
-  expect not tab.bounding_boxes(css(panels)).any(panel => panel.overlaps(button))
-  expect not box_round(twin.world.arriving().ship, twin.frame(), width, height).overlaps(button)
-
-  // The second tap finds the picture where the button was.
-  for (target, x, y) in [("Park it", 5.0, 5.0), (css("canvas"), button.x + 5, button.y + 5)] {
-    tab.finger_down(target, x, y)
-    wait(100ms)
-    tab.finger_up()
-    wait(100ms)
-  }
-
-  expect_second_ship(tab)
-
-  // Half a second after the first tap has lifted, a press there is meant for the ship.
-  wait(250ms)
-  tab.finger_down(css("canvas"), button.x + 5, button.y + 5)
-  wait(100ms)
-  expect status(tab) == ["You're flying"]
-}
-
 // Flies this many ships down, and skips the wait for each.
 fn park_quickly(tab: BrowserTab, edit twin: Game, ships: Int) {
   for _ in 0..ships {
@@ -388,58 +192,6 @@ fn park_quickly(tab: BrowserTab, edit twin: Game, ships: Int) {
     twin.park()
     run(edit twin, :idle, 0.05)
   }
-}
-
-type Press = held_enter | double_tap
-
-test "the press of Park it that ends a shift doesn't answer its card, and a fresh one does" {
-  set_time_limit(20m)
-  (tab, press) = (open_undrawn(), each(Press.held_enter, Press.double_tap))
-  tab.resize(320, 640)
-  start_job(tab, "Take the job")
-  var twin = job_twin()
-  park_quickly(tab, edit twin, 5)
-  fly_until_landed(tab, edit twin, :neat)
-  if press == :held_enter { hold_enter_on_card(tab) } else { tap_twice_on_card(tab) }
-  twin.park()
-  stars = twin.world.player_stars
-  expect on_card(tab)[..2] == ["Shift 1 · Ship 6 of 6", "Shift done"]
-  expect tab.texts(css("dialog dd")) == ["{stars} of 8", "0 of 3", "{stars}"]
-  expect tab.count(css("dialog li")) == 6 and not has_park_button(tab)
-
-  if press == :held_enter { tab.press("enter") } else { tab.tap("Next shift") }
-  wait(100ms)
-  expect tab.texts(css(".job dd")) == ["2", "1 of 6", "0 of 10", "0 of 3"]
-  expect status(tab) == ["Waiting for you"]
-}
-
-// It's held for three seconds, the last with Shift too, and with the focus on the second button.
-fn hold_enter_on_card(tab: BrowserTab) {
-  tab.key_down("enter")
-  for repeat in 0..12 {
-    wait(250ms)
-    if repeat == 8 { tab.key_down("shift") }
-    if repeat == 10 { tab.focus(css("dialog button", text: "Quit")) }
-    tab.key_repeat("enter")
-  }
-
-  tab.key_up("enter")
-  tab.key_up("shift")
-  tab.focus("Next shift")
-}
-
-fn tap_twice_on_card(tab: BrowserTab) {
-  button = tab.bounding_box("Park it")
-  tab.tap("Park it")
-  wait(200ms)
-
-  // In this window, the card's second button comes up where "Park it" was.
-  quit = tab.bounding_box(css("dialog button", text: "Quit"))
-  expect quit.overlaps(button)
-  (x, y) = (max(button.x - quit.x, 0) + 2, max(button.y - quit.y, 0) + 2)
-  tab.finger_down(css("dialog button", text: "Quit"), x, y)
-  tab.finger_up()
-  wait(400ms)
 }
 
 // ## Toasts

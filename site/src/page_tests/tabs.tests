@@ -1,5 +1,5 @@
 // Opens the page in a test's tab, and reads what it shows.
-import test_tabs { BrowserTab, becomes_true, css, open_blank_tab, wait }
+import test_tabs { BrowserTab, becomes_true, css, open_blank_tab, role, wait }
 
 // Opens free play, and lets it take three steps. Drawing is slow, so it's off unless it's asked
 // for.
@@ -61,6 +61,8 @@ pub fn gauge_index(tab: BrowserTab, label: Str) -> Int {
   tab.texts(css(".gauge dt")).find(label) else panic("there's no such gauge")
 }
 
+pub fn gauge(tab: BrowserTab, label: Str) -> Text { gauges(tab)[gauge_index(tab, label)] }
+
 // The labels of the gauges that warn.
 pub fn warnings(tab: BrowserTab) -> List<Text> { tab.texts(css(".gauge.over dt")) }
 
@@ -68,6 +70,10 @@ pub fn warnings(tab: BrowserTab) -> List<Text> { tab.texts(css(".gauge.over dt")
 pub fn grains_shown(tab: BrowserTab) -> List<Text> { tab.texts(css(".ledger b")) }
 
 pub fn loosened_shown(tab: BrowserTab) -> Text? { only_text(tab, ".ledger b:first-child") }
+
+pub fn has_park_button(tab: BrowserTab) -> Bool { tab.count(role(:button, "Park it")) == 1 }
+
+pub fn is_on_job(tab: BrowserTab) -> Bool { tab.count(css(".job")) == 1 }
 
 // The shift, the ship, the stars and the wrecks.
 pub fn job_figures(tab: BrowserTab) -> List<Text> { tab.texts(css(".job dd")) }
@@ -96,4 +102,12 @@ pub fn expect_free_play(tab: BrowserTab) {
   expect becomes_true(1s, () => tab.count(css(".job")) == 0)
   expect tab.texts(css("button")) == ["Take the job", "New lot"]
   expect tab.is_visible("On autopilot") and stars_shown(tab) == "★ 0"
+}
+
+pub const perfect_review = "★★★ Zib's scooter parked perfectly."
+
+pub fn expect_second_ship(tab: BrowserTab) {
+  expect tab.is_visible(perfect_review) and not has_park_button(tab)
+  expect job_figures(tab) == ["1", "2 of 6", "3 of 8", "0 of 3"]
+  expect tab.has_text(css("h2"), "Yara's runabout") and status(tab) == "Waiting for you"
 }

@@ -8,7 +8,7 @@ import ../sim/lot { steps_in }
 import ../sim/ship { Command }
 import ../sim/visitor { Input }
 import ./hands { Point }
-import ./tabs { gauges, grains_shown, skip, status }
+import ./tabs { gauges, grains_shown, skip, start_job, status }
 
 // The twin of a page that `open_page` has just opened.
 pub fn opened_twin() -> Game {
@@ -125,4 +125,28 @@ pub fn fly_until(tab: BrowserTab, edit twin: Game, style: Style, is_done: fn(Gam
   }
 
   for key in held { tab.key_up(key) }
+}
+
+pub fn fly_until_landed(tab: BrowserTab, edit twin: Game, style: Style) {
+  fly_until(tab, edit twin, style, game => game.world.arriving().landing.counts())
+  expect status(tab) == "Landed"
+}
+
+// Takes the job and lands its first ship, well enough for three stars.
+pub fn land_first_ship(tab: BrowserTab) {
+  start_job(tab)
+  var twin = job_twin()
+  fly_until_landed(tab, edit twin, :deft)
+}
+
+// Flies this many ships down, and skips the wait for each.
+pub fn park_quickly(tab: BrowserTab, edit twin: Game, ships: Int) {
+  for _ in 0..ships {
+    fly_until(tab, edit twin, :neat, game => game.can_park())
+    expect tab.count(css(".park-it.left")) == Int(twin.world.arriving().bay >= 6)
+    tab.press("enter")
+    wait(50ms)
+    twin.park()
+    run(edit twin, :idle, 0.05)
+  }
 }
