@@ -1,8 +1,14 @@
 // Places in the window, and what a test presses them with.
-import test_tabs { BoundingBox, BrowserTab, css }
+import test_tabs { BoundingBox, BrowserTab, css, wait }
 
 // In pixels, from the window's top left corner.
 pub type Point = (F64, F64)
+
+pub fn middle_of(box: BoundingBox) -> Point { (box.x + box.width / 2, box.y + box.height / 2) }
+
+pub fn has_point(box: BoundingBox, at: Point, margin: F64 = 0) -> Bool {
+  -margin <= at.0 - box.x <= box.width + margin and -margin <= at.1 - box.y <= box.height + margin
+}
 
 pub fn expect_apart(boxes: [BoundingBox]) {
   for index, box in boxes { expect not boxes[..index].any(other => other.overlaps(box)) }
@@ -55,4 +61,10 @@ pub fn lift(tab: BrowserTab, hand: Hand) {
     :finger => tab.finger_up()
     :key => tab.key_up("s")
   }
+}
+
+pub fn press_at(tab: BrowserTab, hand: Hand, at: Point, time: Duration) {
+  hold_at(tab, hand, at)
+  wait(time)
+  lift(tab, hand)
 }
