@@ -4,8 +4,8 @@ import test_tabs { BrowserTab, css, wait }
 import ../game { Game }
 import ./hands { Hand, Point, flying_keys, has_point, hold_at, middle_of, press_at, underground }
 import ./tabs {
-  expect_free_play, expect_second_ship, gauge, has_park_button, is_on_job, job_figure,
-  loosened_shown, open_page, perfect_review, stars_shown, start_job, status, warnings, wreck_three,
+  expect_free_play, expect_second_ship, gauge, has_park_button, is_on_job, job_figure, open_page,
+  perfect_review, stars_shown, start_job, status, warnings, wreck_three,
 }
 import ./twins {
   canvas_of, expect_input, expect_same_gauges, fly, follow, in_window, job_twin, keys,
@@ -77,11 +77,19 @@ test "with a toast up, a press anywhere reaches the picture, unless it's on a bu
 // How long two presses are held, and the gap between them.
 data Rhythm { first: Duration = 100ms, gap: Duration = 100ms, second: Duration = 100ms }
 
-// Returns the place that it pressed.
-fn press_twice(tab: BrowserTab, hand: Hand, button: Str, rhythm: Rhythm = Rhythm {}) -> Point {
+// Any `key` is held between the presses. Returns the place that it pressed.
+fn press_twice(
+  tab: BrowserTab,
+  hand: Hand,
+  button: Str,
+  rhythm: Rhythm = Rhythm {},
+  key: Str? = none,
+) -> Point {
   at = middle_of(tab.bounding_box(button))
   press_at(tab, hand, at, rhythm.first)
+  if key is some(name) { tab.key_down(name) }
   wait(rhythm.gap)
+  if key is some(name) { tab.key_up(name) }
   press_at(tab, hand, at, rhythm.second)
   at
 }
@@ -138,11 +146,18 @@ test "a tap that's just too late for Park it leaves the next ship waiting" {
 // The last has the second press come just inside its half second, and outlast that.
 const rhythms = [Rhythm {}, Rhythm { first: 700ms }, Rhythm { first: 50ms, gap: 450ms, second: 2s }]
 
-// The focus shows that no button was touched, which Enter would then press.
-fn expect_one_press(tab: BrowserTab, has_job: Bool) {
-  expect status(tab) == if has_job { "Waiting for you" } else { "On autopilot" }
-  expect tab.is_focused(css("canvas")) and is_on_job(tab) == has_job
-}
+// Each row has a button, any key that's held between its two presses, and the status afterward. A
+// key keeps Stet's own guard from dropping the second press before the game can judge it. One fresh
+// lot looks like another, so ↑ takes the ship over, which a second new lot would undo. Q does
+// nothing.
+const double_presses: [(Str, Str?, Str); 6] = [
+  ("Take the job", none, "Waiting for you"),
+  ("Quit", "up", "You're flying"),
+  ("New lot", "q", "On autopilot"),
+  ("New lot", "up", "You're flying"),
+  ("Take the job", "q", "Waiting for you"),
+  ("Quit", "q", "On autopilot"),
+]
 
 test "in any rhythm, a second press on any button of the panels does nothing" {
   set_time_limit(12m)
@@ -150,16 +165,20 @@ test "in any rhythm, a second press on any button of the panels does nothing" {
   tab = open_page(width: width, height: height)
   tab.set_frame_rate(20)
   for rhythm in rhythms {
-    for button in ["Take the job", "Quit", "New lot"] {
-      _ = press_twice(tab, hand, button, rhythm)
+    for (button, key, said) in double_presses {
+      _ = press_twice(tab, hand, button, rhythm: rhythm, key: key)
       wait(100ms)
-      expect_one_press(tab, has_job: button == "Take the job")
-
-      // Another new lot would have had no time to lose a grain.
-      if button != "Take the job" and rhythm.second > 1s { expect loosened_shown(tab) != "0" }
+      expect status(tab) == said
+      expect tab.is_focused(css("canvas")) and is_on_job(tab) == (button == "Take the job")
       wait(500ms)
     }
   }
+}
+
+// The focus shows that no button was touched, which Enter would then press.
+fn expect_one_press(tab: BrowserTab, has_job: Bool) {
+  expect status(tab) == if has_job { "Waiting for you" } else { "On autopilot" }
+  expect tab.is_focused(css("canvas")) and is_on_job(tab) == has_job
 }
 
 test "in any rhythm, a second press on a card's button or on Park it does nothing" {
