@@ -1,9 +1,10 @@
+import ./draw/camera { is_in_view }
 import ./readout { Readout }
 import ./sim/bays { Bay }
 import ./sim/job { Turn, Verdict, earning }
 import ./sim/lot { steps_in }
 import ./sim/review
-import ./sim/world { arrange, break_one, descend_to }
+import ./sim/world { arrange, break_one, descend_to, zib }
 
 pub fn run(edit game: Game, input: Input, seconds: F32) {
   for _ in 0..steps_in(seconds) { game.step(input) }
@@ -93,6 +94,34 @@ test "a ship that's flown over a leaving one comes down when its engine is cut" 
   expect game.world.arriving().ship.velocity.y < -2 and game.world.arriving().ship.strain == 0
   run(edit game, :keys(Command {}), 5)
   expect not game.world.visitors.any(guest => leaving.has(guest.number))
+}
+
+// The first ship has been thrown up and left to fall, and its wreck has just been reviewed.
+fn just_wrecked() -> Game {
+  var game = Game(1)
+  game.aspect = 1200.0 / 700
+  run(edit game, :keys(Command { thrust: 1 }), 1.5)
+  game = waited_out(game)
+  expect game.world.latest_review?.outcome == :wrecked
+  game
+}
+
+fn is_newcomer_in_view(game: Game) -> Bool { is_in_view(game.world.arriving().ship, game.frame()) }
+
+test "the camera stays on a wreck for a while, and then finds the next ship" {
+  var game = just_wrecked()
+  run(edit game, :idle, 2)
+  expect is_in_view(game.world.visitors[zib].ship, game.frame())
+  newcomer = game.world.arriving().ship
+  expect newcomer.at.y - newcomer.model.stature() > game.frame().top_left.y
+  run(edit game, :idle, 1.5)
+  expect is_newcomer_in_view(game)
+}
+
+test "the camera leaves a wreck at once for a ship that the player is flying" {
+  var game = just_wrecked()
+  run(edit game, :keys(Command { thrust: 1 }), 1.5)
+  expect is_newcomer_in_view(game)
 }
 
 // ## A player who has only the keys

@@ -53,7 +53,7 @@ fn extremes_of(ship: Ship) -> List<Vec2> {
   ])
 }
 
-fn is_in_view(ship: Ship, frame: Camera2d) -> Bool {
+pub fn is_in_view(ship: Ship, frame: Camera2d) -> Bool {
   extremes_of(ship).all(point => {
     seen = (point - frame.top_left) / frame.size
     0 <= seen.x <= 1 and 0 <= seen.y <= 1

@@ -3,7 +3,7 @@ import test_tabs { BrowserTab, css, open_blank_tab, wait }
 import ./tabs {
   best_shown, expect_free_play, on_card, open_page, stars_shown, start_job, wreck_three,
 }
-import ./twins { fly, job_twin }
+import ./twins { fly, job_twin, park_quickly }
 
 with test_tabs
 
@@ -15,6 +15,18 @@ fn finish_with_two(tab: BrowserTab, button: Str) -> Bool {
   wreck_three(tab, () => {})
   expect tab.texts(css("dialog dd")) == ["2 of 8", "3 of 3", "2"]
   on_card(tab).has("New best!")
+}
+
+test "quitting at the first card keeps its total as the best" {
+  set_time_limit(12m)
+  tab = open_page(width: 1200, height: 700)
+  start_job(tab)
+  var twin = job_twin()
+  park_quickly(tab, edit twin, 6)
+  expect on_card(tab).has("Shift done") and on_card(tab).has("13 of 8")
+  tab.click(css("dialog button", text: "Quit"))
+  expect_free_play(tab)
+  expect on_card(tab) == [] and best_shown(tab) == ["Best 13"]
 }
 
 test "stars that no card has shown are no best, and a lower total in another tab doesn't lower it" {

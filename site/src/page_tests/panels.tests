@@ -1,7 +1,10 @@
 // What the panels and the toasts say.
-import test_tabs { css, wait }
-import ./tabs { gauge_index, grains_shown, open_page, skip, stars_shown, status, warnings }
-import ./twins { expect_same_gauges, opened_twin, skip_with, wait_with }
+import test_tabs { BrowserTab, becomes_true, css, wait }
+import ./tabs {
+  gauge_index, grains_shown, open_page, job_figure, skip, stars_shown, start_job, status, warnings,
+  wreck_one,
+}
+import ./twins { expect_same_gauges, job_twin, opened_twin, park_quickly, skip_with, wait_with }
 
 with test_tabs
 
@@ -74,4 +77,45 @@ test "the panel says that a ship is too low for stars, until it's flown back up"
   expect status(tab) == "Too low for stars"
   wait(1500ms)
   expect status(tab) == "You're flying"
+}
+
+// The style sheet makes a figure gold if it's `met`, and orange if it's `at-risk`.
+test "the job's stars turn gold at the quota" {
+  set_time_limit(12m)
+  tab = open_page(width: 1200, height: 700)
+  start_job(tab)
+  var twin = job_twin()
+  park_quickly(tab, edit twin, 3)
+  expect job_figure(tab, "Stars") == "6 of 8" and tab.texts(css(".met dd")) == []
+  park_quickly(tab, edit twin, 1)
+  expect tab.texts(css(".met dd")) == ["8 of 8"]
+}
+
+test "the job's wrecks turn orange when one more would end it" {
+  set_time_limit(12m)
+  tab = open_page(width: 1200, height: 700)
+  start_job(tab)
+  wreck_one(tab, () => {})
+  expect job_figure(tab, "Wrecks") == "1 of 3" and tab.texts(css(".at-risk dd")) == []
+  wreck_one(tab, () => {})
+  expect tab.texts(css(".at-risk dd")) == ["2 of 3"]
+}
+
+fn expect_toast(tab: BrowserTab, review: Str, kind: Str) {
+  expect becomes_true(15s, () => tab.is_visible(review))
+  expect tab.attribute(css(".toast", showing: review), "data-kind") == kind
+}
+
+test "a toast's kind tells the autopilot's landing, the player's and a wreck apart" {
+  set_time_limit(12m)
+  tab = open_page(width: 1200, height: 700)
+  tab.set_frame_rate(20)
+  var twin = opened_twin()
+  wait_with(edit twin, 13500ms)
+  expect_toast(tab, "★★☆ Zib's runabout sandblasted the neighbors.", "info")
+  park_quickly(tab, edit twin, 1)
+  expect stars_shown(tab) != "★ 0"
+  expect_toast(tab, twin.world.latest_review?.summary() else "", "success")
+  wreck_one(tab, () => {})
+  expect_toast(tab, "Plim's scooter is wrecked, and has to be towed.", "warning")
 }

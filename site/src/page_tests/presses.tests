@@ -1,6 +1,6 @@
 // Which presses count, and for what.
 import shading { Vec2, vec2 }
-import test_tabs { BrowserTab, css, wait }
+import test_tabs { BrowserTab, becomes_true, css, wait }
 import ../game { Game }
 import ./hands { Hand, Point, flying_keys, has_point, hold_at, middle_of, press_at, underground }
 import ./tabs {
@@ -202,6 +202,36 @@ test "just after a click on a button, a press elsewhere or a key takes the ship 
   hold_at(tab, each(Hand.all), underground)
   wait(100ms)
   expect status(tab) == "You're flying"
+}
+
+test "a button's place reaches 12 pixels past its edge" {
+  set_time_limit(12m)
+  (below, said) = each((10.0, "Waiting for you"), (14.0, "You're flying"))
+  tab = open_page(width: 1200, height: 700)
+  button = tab.bounding_box("Take the job")
+  start_job(tab)
+  wait(100ms)
+  hold_at(tab, :mouse, (middle_of(button).0, button.y + button.height + below))
+  wait(1s)
+  expect status(tab) == said
+}
+
+// ## The right button
+
+test "a right click presses neither Park it nor New lot" {
+  set_time_limit(12m)
+  tab = open_page(width: 1200, height: 700)
+  tab.key_down("down")
+  expect becomes_true(6s, () => status(tab) == "Landed")
+  for button in ["Park it", "New lot"] {
+    tab.right_click(button)
+    wait(100ms)
+    expect status(tab) == "Landed" and tab.count(css(".toast")) == 0
+  }
+
+  tab.click("Park it")
+  wait(100ms)
+  expect tab.is_visible("★★☆ Zib's runabout came down hard.") and status(tab) == "Waiting for you"
 }
 
 // ## A ship under a button

@@ -29,15 +29,20 @@ pub fn start_job(tab: BrowserTab, button: Str = "Take the job") {
   wait(100ms)
 }
 
+// Drops the arriving ship from high up, and does `meanwhile` as it lies broken.
+pub fn wreck_one(tab: BrowserTab, meanwhile: fn()) {
+  tab.key_down("s")
+  expect becomes_true(10s, () => tab.is_visible("Legs broken"))
+  tab.key_up("s")
+  meanwhile()
+  expect becomes_true(3s, () => not tab.is_visible("Legs broken"))
+}
+
 // Drops three ships, and does `at_last` while the third lies broken.
 pub fn wreck_three(tab: BrowserTab, at_last: fn()) {
   for turn in 1..=3 {
     expect job_figure(tab, "Wrecks") == "{turn - 1} of 3"
-    tab.key_down("s")
-    expect becomes_true(10s, () => tab.is_visible("Legs broken"))
-    tab.key_up("s")
-    if turn == 3 { at_last() }
-    expect becomes_true(3s, () => not tab.is_visible("Legs broken"))
+    wreck_one(tab, () => if turn == 3 { at_last() })
   }
 }
 

@@ -235,6 +235,29 @@ test "however it leans, a ship covers all that's drawn of it, and nothing half a
 
 // ## Boulders
 
+// A runabout stands at x = 32, and then slides to the right at 3 m/s. Returns it before and after.
+fn slide(lot: Lot) -> (Ship, Ship) {
+  var ship = standing(:runabout, 32, lot)
+  for _ in 0..300 { ship.step(Command {}, lot) }
+  before = copy ship
+  ship.velocity.x = 3
+  for _ in 0..300 { ship.step(Command {}, lot) }
+  (before, ship)
+}
+
+test "a sliding foot rides over a boulder that sticks out by 6 cm" {
+  lot = with_boulder(sloping(0), 34.5, radius: 0.5, rise: 0.06 - 0.5)
+  (_, after) = slide(lot)
+  expect after.foot(1, lot).x > 35
+}
+
+test "a sliding foot stops at a taller boulder's side, with no strain" {
+  lot = with_boulder(sloping(0), 34.5, radius: 0.6, rise: 0.18)
+  (before, after) = slide(lot)
+  foot = after.foot(1, lot)
+  expect 33.85 < foot.x < 33.9 and foot.y == 6 and after.strain == before.strain
+}
+
 // `radius` is in centimeters, and `rise` is how far its center is above the soil, as a percentage
 // of that. `gap` is how many centimeters its side is from a foot.
 data Rock { radius: Int, rise: Int, gap: Int }
