@@ -2,20 +2,15 @@
 import browser
 import gpu
 import graphics
-import page
-import shading { Camera2d }
 import widgets/toasts
 import ./best
 import ./card { CardDialog }
-import ./controls { Controls, is_on_ship }
 import ./game { Game }
 import ./hud { BayArrow, Hud }
-import ./park
-import ./presses
+import ./presses { Picture }
 import ./readout { Arrow, Card, Edge, Readout, arrow_for, card_for, park_edge_for }
 import ./sim/lot { tick }
 import ./sim/review { Review }
-import ./sim/ship { Ship }
 import ./sim/world { first_seed }
 
 // Nothing is stored but the best total.
@@ -27,13 +22,10 @@ var lot_seed = first_seed
 var is_on_job = false
 var jobs_taken = 0
 var shown: Readout? = none
-var drawn: (Ship, Camera2d)? = none
 var arrow: Arrow? = none
 var park_edge: Edge? = none
-var is_park_pressed = false
 var card: Card? = none
 var is_new_best = false
-var controls = Controls()
 
 // A browser may take its GPU away, as after a long sleep, and then have none for a while.
 task find_gpu {
@@ -58,7 +50,7 @@ task play {
   loop {
     now = await Window.next_frame()
     gap = F32(now - replace(edit last_frame, now)) / 1000
-    should_park = replace(edit @is_park_pressed, false)
+    should_park = presses.take_park_request()
     if @has_gpu != true { continue }
     graphics.resize_to_display(canvas, most_pixels: 3_000_000)
     game.aspect = F32(max(canvas.width, 1)) / F32(max(canvas.height, 1))
@@ -70,23 +62,15 @@ task play {
     // Steps are all the same length. A hidden tab gets no frames, so the gap is limited.
     unspent = min(unspent + gap, 4.25 * tick)
     while unspent >= tick {
-      advance(edit game, (edit moved) => moved.step(@controls.input(moved.frame())))
+      advance(edit game, (edit moved) => moved.step(presses.controls.input(moved.frame())))
       unspent -= tick
     }
 
     game.draw(canvas)
-    @drawn = (game.world.arriving().ship, game.frame())
+    presses.aim_at(canvas, game)
     @shown = Readout(game.world, job: game.job)
     @arrow = if game.job is none { none } else { arrow_for(game.world, game.frame()) }
     @park_edge = if game.can_park() { park_edge_for(game.world.arriving().ship) } else { none }
-  }
-}
-
-// A key that's let go in another window is never reported.
-task let_go_on_blur {
-  loop {
-    await Window.wait_for(["blur"])
-    @controls = Controls()
   }
 }
 
@@ -101,9 +85,7 @@ fn advance(edit game: Game, move: fn(edit Game)) {
       announce(review)
     }
 
-    // Whatever is still held was meant for the last ship, and could wreck the next.
-    @controls = Controls()
-    park.shield_place()
+    presses.end_arrival()
   }
 }
 
@@ -116,26 +98,6 @@ fn announce(review: Review) {
   toasts.show(review.summary(), kind: kind)
 }
 
-// A ship can wait under a button, and a press on it is then the ship's. That goes on once it has
-// been taken over, or a double tap on it would end the job.
-fn press_through_button(event: PointerEvent) {
-  (some(canvas), some(box), some((ship, frame))) = (@screen, page.rect("#lot"), @drawn) else return
-  (x, y) = (event.client_x - box.x, event.client_y - box.y)
-  on_canvas = PointerEvent { ..event, x, y, width: box.width, height: box.height }
-  if is_on_ship(on_canvas, ship, frame) and presses.begin(event) {
-    canvas.set_pointer_capture(event.id)
-    @controls.grab(on_canvas)
-  }
-}
-
-// The next frame does the parking, since the game is its task's own.
-fn press_park() {
-  if @park_edge is none { return }
-  @is_park_pressed = true
-  @controls = Controls()
-  Window.focus("lot")
-}
-
 fn open_new_lot() {
   @lot_seed = @lot_seed +% u32(1 + Random.below(1_000_000))
   @is_on_job = false
@@ -145,35 +107,28 @@ fn open_new_lot() {
 fn take_job() {
   @is_on_job = true
   @jobs_taken += 1
-  @controls = Controls()
+  presses.let_go_of_ship()
   return_to_lot()
 }
 
-// The button gives up the focus, or the next Enter for "Park it" would press it again.
 fn return_to_lot() {
   @card = none
-  Window.focus("lot")
+  presses.focus_picture()
 }
 
 view Page() {
   <main
     class="dark"
-    on.keydown={@controls.press(event)}
-    on.keydown.enter={if park.is_fresh_enter(event) { press_park() }}
-    on.keyup={@controls.release(event)}
-    on.pointerup={park.let_go(event)}
+    on.keydown={presses.key_down(event)}
+    on.keydown.enter={presses.enter_down(event, () => presses.request_park())}
+    on.keyup={presses.key_up(event)}
+    on.pointerup={presses.pointer_up(event)}
   >
-    <canvas
-      id="lot"
-      tabindex="-1"
+    <Picture
       role="img"
       aria-label="Saucers parking on a dusty moon, which is cut away to show its colored layers of soil."
       on.mount={@screen = element}
-      on.pointerdown={if presses.begin(event) { @controls.grab(event) }}
-      on.pointermove={@controls.drag(event)}
-      on.pointerup={@controls.let_go(event)}
-      on.pointercancel={@controls.let_go(event)}
-    ></canvas>
+    />
     if @has_gpu == false {
       <p class="no-gpu">"This page needs WebGPU."</p>
     } else if @shown is some(readout) {
@@ -181,10 +136,10 @@ view Page() {
         readout={readout}
         best={best.best}
         park_edge={@park_edge}
-        on.press={press_through_button(value)}
-        on.new_lot={open_new_lot()}
         on.take_job={take_job()}
-        on.park={press_park()}
+        on.new_lot={open_new_lot()}
+        on.quit={open_new_lot()}
+        on.park={presses.request_park()}
       />
       if @arrow is some(arrow) { <BayArrow arrow={arrow}/> }
     }

@@ -38,7 +38,7 @@ pub view CardDialog(card: Card, is_new_best: Bool, on.next_shift, on.try_again, 
     class="verdict {card.verdict.name}"
     aria-labelledby="verdict"
     on.close={}
-    on.keydown.enter.prevent={if not event.repeat { go_on() }}
+    on.keydown.enter={presses.enter_down(event, () => go_on())}
   >
     if card.verdict == :valet_of_the_month { <Confetti/> }
     <div class="sheet">
@@ -70,10 +70,10 @@ pub view CardDialog(card: Card, is_new_best: Bool, on.next_shift, on.try_again, 
         <div class="total"><dt>"Total"</dt><dd>"{card.total}"</dd></div>
       </dl>
       <div class="choices">
-        <Button class="first" autofocus on.choose={go_on()}>
+        <Button kind={:card_button} class="first" autofocus on.choose={go_on()}>
           if card.verdict == :shift_done { "Next shift" } else { "Try again" }
         </Button>
-        <Button on.keydown.enter={event.stop_propagation()} on.choose={on.leave()}>
+        <Button kind={:card_button} on.choose={on.leave()}>
           if card.verdict == :shift_done { "Quit" } else { "Free play" }
         </Button>
       </div>

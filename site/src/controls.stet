@@ -1,6 +1,7 @@
-// Turns the keys and the pointer into what the player wants of the ship.
+// Turns the keys and the pointers that are held into what the player wants of the ship.
+// presses.stet decides which of them get here.
 import shading { Camera2d, Vec2, vec2 }
-import ./sim/ship { Command, Ship }
+import ./sim/ship { Command }
 import ./sim/visitor { Input }
 
 type Control = thrust | left | right | cut
@@ -21,34 +22,28 @@ pub type Controls { keys: Set<Text> = Set(), pointers: Map<Int, Vec2> = Map() }
 pub fn Controls.new() -> Controls { Controls {} }
 
 // A repeat isn't a press, or a key that's still held would come back after the page has let go.
-pub fn Controls.press(edit self, event: KeyEvent) {
+pub fn Controls.key_down(edit self, event: KeyEvent) {
   is_shortcut = event.ctrl or event.meta or event.alt
   if control_for(event.code) is none or is_shortcut or event.repeat { return }
   _ = @keys.add(event.code)
 }
 
-pub fn Controls.release(edit self, event: KeyEvent) { _ = @keys.swap_remove(event.code) }
+pub fn Controls.key_up(edit self, event: KeyEvent) { _ = @keys.swap_remove(event.code) }
 
-pub fn Controls.grab(edit self, event: PointerEvent) {
+pub fn Controls.pointer_down(edit self, event: PointerEvent) {
   if event.button == 0 { @pointers[event.id] = place_of(event) }
 }
 
-pub fn Controls.drag(edit self, event: PointerEvent) {
+pub fn Controls.pointer_move(edit self, event: PointerEvent) {
   if @pointers.has(event.id) { @pointers[event.id] = place_of(event) }
 }
 
-pub fn Controls.let_go(edit self, event: PointerEvent) {
+pub fn Controls.pointer_up(edit self, event: PointerEvent) {
   @pointers.retain((id, _) => id != event.id)
 }
 
-fn place_of(event: PointerEvent) -> Vec2 {
+pub fn place_of(event: PointerEvent) -> Vec2 {
   vec2(F32(event.x / max(event.width, 1.0)), F32(event.y / max(event.height, 1.0)))
-}
-
-// The ship may reach past the side of the picture, where there's nothing of it to press.
-pub fn is_on_ship(event: PointerEvent, ship: Ship, frame: Camera2d) -> Bool {
-  at = place_of(event)
-  0 <= at.x <= 1 and ship.covers(frame.top_left + at * frame.size)
 }
 
 // `frame` is the part of the world that the window shows. The earliest finger leads.

@@ -9,9 +9,9 @@ fn keys(thrust: F32, steer: F32) -> Input { :keys(Command { thrust, steer }) }
 
 fn input_with(codes: [Str]) -> Input {
   var controls = Controls()
-  for code in codes { controls.press(KeyEvent { code }) }
+  for code in codes { controls.key_down(KeyEvent { code }) }
   held = controls.input(frame)
-  for code in codes { controls.release(KeyEvent { code }) }
+  for code in codes { controls.key_up(KeyEvent { code }) }
   expect controls.input(frame) == :idle
   held
 }
@@ -32,10 +32,10 @@ test "keys combine, and two for the same thing do no more than one" {
 
 test "thrust lasts until the last of its keys is let go, however they repeat" {
   var controls = Controls()
-  for code in ["Space", "KeyW", "KeyW"] { controls.press(KeyEvent { code }) }
-  controls.release(KeyEvent { code: "KeyW" })
+  for code in ["Space", "KeyW", "KeyW"] { controls.key_down(KeyEvent { code }) }
+  controls.key_up(KeyEvent { code: "KeyW" })
   expect controls.input(frame) == keys(1, 0)
-  controls.release(KeyEvent { code: "Space", ctrl: true })
+  controls.key_up(KeyEvent { code: "Space", ctrl: true })
   expect controls.input(frame) == :idle
 }
 
@@ -44,48 +44,48 @@ test "down cuts the engine, whatever else is held" {
   expect input_with(["KeyS", "Space", "KeyA"]) == keys(0, -1)
 
   var controls = Controls()
-  controls.grab(pointer(100, 50))
-  controls.press(KeyEvent { code: "KeyS" })
+  controls.pointer_down(pointer(100, 50))
+  controls.key_down(KeyEvent { code: "KeyS" })
   expect controls.input(frame) == keys(0, 0)
-  controls.release(KeyEvent { code: "KeyS" })
+  controls.key_up(KeyEvent { code: "KeyS" })
   expect controls.input(frame) == :toward(vec2(20, 17))
 }
 
 test "the browser's own shortcuts don't fly the ship" {
   var controls = Controls()
-  controls.press(KeyEvent { code: "KeyS", ctrl: true })
-  controls.press(KeyEvent { code: "KeyW", meta: true })
-  controls.press(KeyEvent { code: "ArrowLeft", alt: true })
+  controls.key_down(KeyEvent { code: "KeyS", ctrl: true })
+  controls.key_down(KeyEvent { code: "KeyW", meta: true })
+  controls.key_down(KeyEvent { code: "ArrowLeft", alt: true })
   expect controls.input(frame) == :idle
 }
 
 test "the pointer leads only while its main button is down, and then outranks the keys" {
   var controls = Controls()
-  controls.drag(pointer(100, 50))
-  controls.grab(PointerEvent { ..pointer(100, 50), button: 2 })
+  controls.pointer_move(pointer(100, 50))
+  controls.pointer_down(PointerEvent { ..pointer(100, 50), button: 2 })
   expect controls.input(frame) == :idle
 
-  controls.press(KeyEvent { code: "KeyW" })
-  controls.grab(pointer(100, 50))
+  controls.key_down(KeyEvent { code: "KeyW" })
+  controls.pointer_down(pointer(100, 50))
   expect controls.input(frame) == :toward(vec2(20, 17))
-  controls.drag(pointer(300, 150))
+  controls.pointer_move(pointer(300, 150))
   expect controls.input(frame) == :toward(vec2(40, 7))
-  controls.let_go(pointer(300, 150))
+  controls.pointer_up(pointer(300, 150))
   expect controls.input(frame) == keys(1, 0)
 }
 
 test "the earliest finger leads, and the engine is cut only when the last one lifts" {
   var controls = Controls()
-  controls.grab(pointer(100, 50, id: 7))
-  controls.grab(pointer(200, 100, id: 3))
-  controls.grab(pointer(0, 0, id: 5))
-  controls.drag(pointer(300, 150, id: 3))
+  controls.pointer_down(pointer(100, 50, id: 7))
+  controls.pointer_down(pointer(200, 100, id: 3))
+  controls.pointer_down(pointer(0, 0, id: 5))
+  controls.pointer_move(pointer(300, 150, id: 3))
   expect controls.input(frame) == :toward(vec2(20, 17))
 
-  controls.let_go(pointer(100, 50, id: 7))
+  controls.pointer_up(pointer(100, 50, id: 7))
   expect controls.input(frame) == :toward(vec2(40, 7))
-  controls.let_go(pointer(0, 0, id: 5))
+  controls.pointer_up(pointer(0, 0, id: 5))
   expect controls.input(frame) == :toward(vec2(40, 7))
-  controls.let_go(pointer(300, 150, id: 3))
+  controls.pointer_up(pointer(300, 150, id: 3))
   expect controls.input(frame) == :idle
 }

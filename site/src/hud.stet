@@ -8,14 +8,13 @@ import ./sim/job { wreck_limit }
 import ./sim/shifts { ships_per_shift }
 
 // `park_edge` is where "Park it" goes, and is none while there's no ship to park.
-// `on.press` hears a pointer come down on a button at the top, just after the button has.
 pub view Hud(
   readout: Readout,
   best: Int?,
   park_edge: Edge?,
-  on.press: PointerEvent,
-  on.new_lot,
   on.take_job,
+  on.new_lot,
+  on.quit,
   on.park,
 ) {
   <div class="top">
@@ -30,16 +29,18 @@ pub view Hud(
         "Press and hold to lead the ship, and let go to cut its engine."
         <span class="wide-only">" Or fly with " <kbd>"←"</kbd> <kbd>"↑"</kbd> <kbd>"→"</kbd></span>
       </p>
-      <div class="actions" on.pointerdown={on.press(event)}>
+      <div class="actions">
         if readout.progress is none {
-          <Button class="small take-job" on.choose={on.take_job()}>
+          <Button kind={:panel_button} class="small take-job" on.choose={on.take_job()}>
             <Icon name={icons.key_round}/>"Take the job"
           </Button>
-          <Button class="small" on.choose={on.new_lot()}>
+          <Button kind={:panel_button} class="small" on.choose={on.new_lot()}>
             <Icon name={icons.refresh_cw}/>"New lot"
           </Button>
         } else {
-          <Button class="small" on.choose={on.new_lot()}><Icon name={icons.log_out}/>"Quit"</Button>
+          <Button kind={:panel_button} class="small" on.choose={on.quit()}>
+            <Icon name={icons.log_out}/>"Quit"
+          </Button>
         }
       </div>
     </header>
