@@ -76,17 +76,16 @@ task play {
 
 // Moves the game on, and tells of an arrival that this ends.
 fn advance(edit game: Game, move: fn(edit Game)) {
-  admitted = game.world.admitted
+  reviewed = game.world.reviewed
   move(edit game)
-  if game.world.admitted > admitted and game.world.latest_review is some(review) {
-    if game.job is some(job) and job.verdict() is not none {
-      (@card, @is_new_best) = (card_for(job), best.submit(job))
-    } else {
-      announce(review)
-    }
-
-    presses.end_arrival()
+  review = game.world.review_since(reviewed) else return
+  if game.is_stopped() and game.job is some(job) {
+    (@card, @is_new_best) = (card_for(job), best.submit(job))
+  } else {
+    announce(review)
   }
+
+  presses.end_arrival()
 }
 
 fn announce(review: Review) {

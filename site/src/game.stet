@@ -52,9 +52,8 @@ pub fn Game.step(edit self, input: Input) {
   reviewed = @world.reviewed
   @world.step(input)
   @camera.follow(@world)
-  if @world.reviewed > reviewed and @world.latest_review is some(review) {
-    if edit @job is some(job) { job.record(review) }
-  }
+  review = @world.review_since(reviewed) else return
+  if edit @job is some(job) { job.record(review) }
 }
 
 // Whether the player has a ship down on the lot, with only the wait between it and its review.

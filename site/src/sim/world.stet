@@ -12,13 +12,11 @@ import ./visitor { Input, Visitor }
 // The page opens on this lot, and every job is on a fresh copy of it.
 pub const first_seed: u32 = 1
 
-// `visitors` are in the order that they came, and `admitted` counts all that ever have. `reviewed`
-// counts the arrivals that have ended.
+// `visitors` are in the order that they came, and `reviewed` counts the arrivals that have ended.
 pub type World {
   pub readonly lot: Lot,
   pub readonly visitors: List<Visitor>,
   pub readonly steps: Int = 0,
-  pub readonly admitted: Int,
   pub readonly reviewed: Int = 0,
   pub readonly latest_review: Review? = none,
   pub readonly player_stars: Int = 0,
@@ -30,19 +28,14 @@ pub type World {
 
 pub fn World.new(seed: u32) -> World {
   lot = Lot(seed)
-  visitors = traffic.opening_crowd(lot)
-  World { lot, admitted: visitors.size, visitors, rng: random.stream(seed, 1) }
+  World { lot, visitors: traffic.opening_crowd(lot), rng: random.stream(seed, 1) }
 }
 
-// On a job, the shifts choose the ships, and each waits for the player and needs its marked bay.
 pub fn World.for_job() -> World {
   lot = Lot(first_seed)
   var visitors = traffic.settled_crowd(lot), rng = random.stream(first_seed, 1)
-  number = visitors.size
-  var newcomer = traffic.admit(edit visitors, number, edit rng, booked: shifts.model_after(0))
-  newcomer.pilot.wait_for_player()
-  visitors.push(newcomer)
-  World { lot, admitted: visitors.size, visitors, is_job: true, rng }
+  admit_next(edit visitors, edit rng, reviewed: 0, is_job: true)
+  World { lot, visitors, is_job: true, rng }
 }
 
 pub fn World.seconds(self) -> F32 { F32(@steps) * tick }
@@ -50,6 +43,11 @@ pub fn World.seconds(self) -> F32 { F32(@steps) * tick }
 // The ship that the player can fly.
 pub fn World.arriving(self) -> read Visitor {
   @visitors.last() else panic("a ship is always arriving")
+}
+
+// The latest review, if there has been one since the count of them was `reviewed`.
+pub fn World.review_since(self, reviewed: Int) -> Review? {
+  if @reviewed > reviewed { @latest_review } else { none }
 }
 
 pub fn World.step(edit self, input: Input) {
@@ -93,8 +91,8 @@ pub fn World.step(edit self, input: Input) {
   // until it's reviewed, and then can't have all three stars.
   spec arrival = (old self).arriving()
   spec has_bumped = arrival.has_bumped or traffic.is_bumping(arrival.ship, old @visitors)
-  claim if @admitted == old @admitted { @arriving().has_bumped == has_bumped }
-  claim if @admitted != old @admitted and has_bumped {
+  claim if @reviewed == old @reviewed { @arriving().has_bumped == has_bumped }
+  claim if @reviewed != old @reviewed and has_bumped {
     @latest_review is some(review)
       and review.stars() <= 2
       and @player_stars - old @player_stars <= 2
@@ -113,7 +111,30 @@ pub fn World.step(edit self, input: Input) {
   @pelt_neighbors()
   traffic.tow_the_pinned(edit @visitors)
   traffic.bump(edit @visitors)
-  @direct_traffic(input)
+  prove @arriving().is_players_landing() == arrival.is_players_landing()
+  prove @arriving().ship.has_feet_above(1, @lot) == arrival.ship.has_feet_above(1, @lot)
+  prove every guest in @visitors {
+    guest.phase != :parked
+      or any other in old @visitors { other.number == guest.number and other.phase == :parked }
+  }
+
+  for edit guest in @visitors { guest.step(input, @lot) }
+  prove every guest in @visitors { guest.is_fairly_judged(@lot) }
+  prove every guest in @visitors { is_fairly_parked(guest, old @visitors, @lot) }
+
+  // An arrival that has just ended is reviewed, and the next begins.
+  latest = @visitors[@visitors.size - 1]
+  if latest.phase != :arriving {
+    review = Review(latest, needs_marked_bay: @is_job)
+    @reviewed += 1
+    @player_stars += review.players_stars()
+    @latest_review = review
+    admit_next(edit @visitors, edit @rng, reviewed: @reviewed, is_job: @is_job)
+    prove every guest in @visitors { guest.is_fairly_judged(@lot) }
+    prove every guest in @visitors { is_fairly_parked(guest, old @visitors, @lot) }
+  }
+
+  @visitors.retain(guest => not guest.is_gone())
 }
 
 // If it's parked, then it either was among the `earlier` visitors already, or has just landed.
@@ -148,52 +169,13 @@ fn World.pelt_neighbors(edit self) {
   arrival.neighbor_hits += all_hits.count(hit => hit.thrower == arrival.number)
 }
 
-// Moves every ship, and if that ends the arrival, reviews it and lets in the next.
-fn World.direct_traffic(edit self, input: Input) {
-  // `step` gets its claims about ships from these.
-  claim identical(@lot, old @lot)
-  claim every guest in @visitors { guest.is_fairly_judged(@lot) }
-  claim every guest in @visitors { is_fairly_parked(guest, old @visitors, @lot) }
-  claim 0 <= @player_stars - old @player_stars <= 3
-  claim if @player_stars > old @player_stars {
-    any guest in @visitors {
-      is_landed_by_player(guest, (old self).arriving().number, @lot)
-    }
-  }
-
-  claim if @reviewed == old @reviewed {
-    @player_stars == old @player_stars
-  } else {
-    @reviewed == old @reviewed + 1
-      and @latest_review is some(said)
-      and @player_stars == old @player_stars + if said.is_players { said.stars() } else { 0 }
-  }
-
-  spec arrival = (old self).arriving()
-  claim if @admitted == old @admitted { @arriving().has_bumped == arrival.has_bumped }
-  claim if @admitted != old @admitted and arrival.has_bumped {
-    @latest_review is some(verdict)
-      and verdict.stars() <= 2
-      and @player_stars - old @player_stars <= 2
-  }
-
-  claim if @arriving().is_players_landing() or @player_stars > old @player_stars {
-    arrival.is_players_landing() or arrival.ship.has_feet_above(1, @lot)
-  }
-
-  for edit guest in @visitors { guest.step(input, @lot) }
-  latest = @visitors[@visitors.size - 1]
-  if latest.phase != :arriving {
-    review = Review(latest, needs_marked_bay: @is_job)
-    @reviewed += 1
-    booked = if @is_job { shifts.model_after(@reviewed) } else { none }
-    var newcomer = traffic.admit(edit @visitors, @admitted, edit @rng, booked: booked)
-    @player_stars += review.players_stars()
-    if @is_job or latest.is_flown_by_player() { newcomer.pilot.wait_for_player() }
-    @latest_review = review
-    @visitors.push(newcomer)
-    @admitted += 1
-  }
-
-  @visitors.retain(guest => not guest.is_gone())
+// Lets in the ship that follows the last of the `visitors`. It waits for the player if they flew
+// that one. On a job it always does, and the shifts choose its model.
+fn admit_next(edit visitors: List<Visitor>, edit rng: Rng, reviewed: Int, is_job: Bool) {
+  last = visitors[visitors.size - 1]
+  (number, should_wait) = (last.number + 1, is_job or last.is_flown_by_player())
+  booked = if is_job { shifts.model_after(reviewed) } else { none }
+  var newcomer = traffic.admit(edit visitors, number, edit rng, booked: booked)
+  if should_wait { newcomer.pilot.wait_for_player() }
+  visitors.push(newcomer)
 }
