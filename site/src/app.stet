@@ -16,16 +16,17 @@ import ./sim/world { first_seed }
 // Nothing is stored but the best total.
 claim never uses Storage.set except [best.beat]
 
+// What's being played. Any change starts a new game, so `jobs_taken` tells one job from the next.
+data Outing { lot_seed: u32 = first_seed, is_on_job: Bool = false, jobs_taken: Int = 0 }
+
+// What the latest frame shows over its picture. "Park it" is at `park_edge`, while it shows.
+data Overlay { readout: Readout, arrow: Arrow?, can_park: Bool, park_edge: Edge }
+
 var screen: HTMLCanvasElement? = none
 var has_gpu: Bool? = none
-var lot_seed = first_seed
-var is_on_job = false
-var jobs_taken = 0
-var shown: Readout? = none
-var arrow: Arrow? = none
-var park_edge: Edge? = none
+var outing = Outing {}
+var overlay: Overlay? = none
 var card: Card? = none
-var is_new_best = false
 
 // A browser may take its GPU away, as after a long sleep, and then have none for a while.
 task find_gpu {
@@ -43,9 +44,9 @@ task find_gpu {
 // The game only pauses while there's no GPU, so the craters are still there when it's back.
 task play {
   run while @screen is some(canvas)
-  restart on @lot_seed, @jobs_taken
+  restart on @outing
 
-  var game = if @is_on_job { Game.for_job() } else { Game(@lot_seed) }
+  var game = if @outing.is_on_job { Game.for_job() } else { Game(@outing.lot_seed) }
   var last_frame = await Window.next_frame(), unspent = tick / 4
   loop {
     now = await Window.next_frame()
@@ -68,9 +69,16 @@ task play {
 
     game.draw(canvas)
     presses.aim_at(canvas, game)
-    @shown = Readout(game.world, job: game.job)
-    @arrow = if game.job is none { none } else { arrow_for(game.world, game.frame()) }
-    @park_edge = if game.can_park() { park_edge_for(game.world.arriving().ship) } else { none }
+    @overlay = overlay_for(game)
+  }
+}
+
+fn overlay_for(game: Game) -> Overlay {
+  Overlay {
+    readout: Readout(game.world, job: game.job),
+    arrow: if game.job is none { none } else { arrow_for(game.world, game.frame()) },
+    can_park: game.can_park(),
+    park_edge: park_edge_for(game.world.arriving().ship),
   }
 }
 
@@ -80,7 +88,7 @@ fn advance(edit game: Game, move: fn(edit Game)) {
   move(edit game)
   review = game.world.review_since(reviewed) else return
   if game.is_stopped() and game.job is some(job) {
-    (@card, @is_new_best) = (card_for(job), best.submit(job))
+    @card = card_for(job, is_new_best: best.submit(job))
   } else {
     announce(review)
   }
@@ -98,14 +106,14 @@ fn announce(review: Review) {
 }
 
 fn open_new_lot() {
-  @lot_seed = @lot_seed +% u32(1 + Random.below(1_000_000))
-  @is_on_job = false
+  @outing.lot_seed = @outing.lot_seed +% u32(1 + Random.below(1_000_000))
+  @outing.is_on_job = false
   return_to_lot()
 }
 
 fn take_job() {
-  @is_on_job = true
-  @jobs_taken += 1
+  @outing.is_on_job = true
+  @outing.jobs_taken += 1
   presses.let_go_of_ship()
   return_to_lot()
 }
@@ -130,23 +138,23 @@ view Page() {
     />
     if @has_gpu == false {
       <p class="no-gpu">"This page needs WebGPU."</p>
-    } else if @shown is some(readout) {
+    } else if @overlay is some(overlay) {
       <Hud
-        readout={readout}
+        readout={overlay.readout}
         best={best.best}
-        park_edge={@park_edge}
+        can_park={overlay.can_park}
+        park_edge={overlay.park_edge}
         on.take_job={take_job()}
         on.new_lot={open_new_lot()}
         on.quit={open_new_lot()}
         on.park={presses.request_park()}
       />
-      if @arrow is some(arrow) { <BayArrow arrow={arrow}/> }
+      if overlay.arrow is some(arrow) { <BayArrow arrow={arrow}/> }
     }
     // A toast would lie over the card, which has its review anyway.
     if @card is some(card) {
       <CardDialog
         card={card}
-        is_new_best={@is_new_best}
         on.next_shift={return_to_lot()}
         on.try_again={take_job()}
         on.leave={open_new_lot()}

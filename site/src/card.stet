@@ -26,7 +26,7 @@ table icon_for(verdict: Verdict) -> icons.Drawing {
   :valet_of_the_month                 => icons.trophy
 }
 
-pub view CardDialog(card: Card, is_new_best: Bool, on.next_shift, on.try_again, on.leave) {
+pub view CardDialog(card: Card, on.next_shift, on.try_again, on.leave) {
   fn go_on() {
     if card.verdict == :shift_done { on.next_shift() } else { on.try_again() }
   }
@@ -47,7 +47,7 @@ pub view CardDialog(card: Card, is_new_best: Bool, on.next_shift, on.try_again, 
         <p class="when">"Shift {progress.shift} · Ship {progress.turn} of {ships_per_shift}"</p>
         <h2 id="verdict">{title_for(card.verdict)}</h2>
         <p class="reason">{reason_for(card.verdict)}</p>
-        if is_new_best { <p class="new-best">"New best!"</p> }
+        if card.is_new_best { <p class="new-best">"New best!"</p> }
       </hgroup>
       <ol>
         for turn, entry in card.entries key turn {

@@ -7,11 +7,11 @@ import ./rules/soil { Soil, Stress }
 import ./sim/job { wreck_limit }
 import ./sim/shifts { ships_per_shift }
 
-// `park_edge` is where "Park it" goes, and is none while there's no ship to park.
 pub view Hud(
   readout: Readout,
   best: Int?,
-  park_edge: Edge?,
+  can_park: Bool,
+  park_edge: Edge,
   on.take_job,
   on.new_lot,
   on.quit,
@@ -55,7 +55,7 @@ pub view Hud(
   <footer>
     <Soils stress={readout.stress}/>
     <Grains ledger={readout.ledger}/>
-    if park_edge is some(edge) { <ParkButton edge={edge} on.park={on.park()}/> }
+    if can_park { <ParkButton edge={park_edge} on.park={on.park()}/> }
   </footer>
 }
 

@@ -33,15 +33,22 @@ pub fn Progress.new(job: Job) -> Progress {
 pub data Entry { stars: Int, text: Text }
 
 // What's shown when a shift or the job ends. `total` is the whole job's.
-pub data Card { verdict: Verdict, progress: Progress, entries: List<Entry>, total: Int }
+pub data Card {
+  verdict: Verdict,
+  progress: Progress,
+  entries: List<Entry>,
+  total: Int,
+  is_new_best: Bool,
+}
 
 // It's none while the shift goes on.
-pub fn card_for(job: Job) -> Card? {
+pub fn card_for(job: Job, is_new_best: Bool = false) -> Card? {
   Card {
     verdict: try job.verdict(),
     progress: Progress(job),
     entries: job.reviews.map(entry_for),
     total: job.total(),
+    is_new_best,
   }
 }
 

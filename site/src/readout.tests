@@ -118,6 +118,7 @@ test "a card gives each review of its shift with the stars that the player got" 
       Entry { stars: 1, text: "Zib's scooter came down hard and sandblasted the neighbors." },
     ],
     total: 24,
+    is_new_best: false,
   }
 }
 
