@@ -6,7 +6,7 @@
 // those for Enter.
 import browser
 import page { Rect }
-import shading { Camera2d }
+import shading { Camera2d, Vec2, direction, vec2 }
 import ./controls { Controls, place_of }
 import ./game { Game }
 import ./sim/ship { Ship }
@@ -118,7 +118,14 @@ pub fn pointer_up(event: PointerEvent) {
 fn is_on_ship(event: PointerEvent) -> Bool {
   (some(seen), some(moved)) = (@drawn, on_picture(event)) else return false
   at = place_of(moved)
-  0 <= at.x <= 1 and seen.ship.covers(seen.frame.top_left + at * seen.frame.size)
+  0 <= at.x <= 1 and covers(seen.ship, seen.frame.top_left + at * seen.frame.size)
+}
+
+// Whether a point is on the ship as it's drawn, from its dome to its feet, or just beside it.
+fn covers(ship: Ship, point: Vec2) -> Bool {
+  local = (point - ship.at).rotate(direction(-ship.angle))
+    / (vec2(ship.model.radius, ship.model.stature()) + 0.3)
+  if local.y > 0 { local.length() <= 1 } else { local.x.abs() <= 1 and local.y >= -1 }
 }
 
 // Hands a pointer that came down on a button to the picture, which then hears it move and lift.

@@ -1,6 +1,5 @@
 // The lot without its ships: the ground, its boulders, and the exhaust that works on them.
 import random { Rng }
-import shading { Vec2 }
 import ../rules/boulder { Boulder }
 import ../rules/ground { Column, Ground, column_count }
 import ../rules/landing
@@ -14,9 +13,6 @@ import ./terrain
 
 // The length of every step, in seconds.
 pub const tick: F32 = 1.0 / 60
-
-// The soil has steps of up to 8 cm, so a foot rides up that much of a boulder too.
-const highest_step: F32 = 0.0805
 
 // `stress` is what the exhaust did to each column in the latest step.
 pub type Lot {
@@ -37,15 +33,6 @@ pub fn Lot.new(seed: u32) -> Lot {
 // The height of whatever a foot would stand on at x, in meters.
 pub fn Lot.surface(self, x: F32) -> F32 {
   F32(landing.surface_mm(@soil, @boulders, ground.nearest_column(x))) / 1000
-}
-
-// Whether a foot that's at `from` would meet a boulder's side, if it moved across to x.
-pub fn Lot.is_walled(self, from: Vec2, x: F32) -> Bool {
-  column = ground.nearest_column(x)
-  if column == ground.nearest_column(from.x) { return false }
-  top = @surface(x)
-  is_boulder = top > @soil.height(column) + 0.001
-  is_boulder and top > max(from.y, @surface(from.x)) + highest_step
 }
 
 // How far the ground at x is below where it first was. It's negative under a blanket of debris.
