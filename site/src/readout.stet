@@ -118,8 +118,8 @@ fn status_of(guest: Visitor, lot: Lot) -> Str {
 
 // Tells the player why a ship that's down hasn't landed.
 fn advice_for(ship: Ship, lot: Lot) -> Str? {
-  feet_down = sides.count(side => ship.foot(side, lot).y <= lot.surface(ship.foot(side, lot).x))
-  if feet_down > 0 and ship.throttle > 0.1 { return "Cut the engine" }
+  feet_down = sides.count(side => ship.foot_gap(side, lot) <= 0)
+  if feet_down > 0 and ship.is_engine_on() { return "Cut the engine" }
   if feet_down < 2 and ship.stance(lot).is_still and ship.clearance(lot) < 1 {
     return "A foot is up"
   }

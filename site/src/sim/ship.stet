@@ -20,6 +20,11 @@ pub table Model | title: Str | radius: F32 | exhaust: F32 | power: F32 | breakin
 const hull_stiffness: F32 = 60
 const side_power: F32 = 3.4
 
+// A throttle dies away slowly. The engine is on above the first of these, and quiet enough for a
+// landing below the second.
+const burning_throttle: F32 = 0.1
+const quiet_throttle: F32 = 0.02
+
 // Under a ceiling, a ship climbs by at most this share of its headroom in a second. Any faster, and
 // it would outrun the camera in a wide window.
 const headroom_rate: F32 = 0.45
@@ -50,6 +55,8 @@ pub fn Ship.nozzle(self) -> Vec2 { @place_of(vec2(0, -0.36 * @model.radius)) }
 
 fn Ship.velocity_at(self, point: Vec2) -> Vec2 { @velocity + (point - @at).perpendicular() * @spin }
 
+pub fn Ship.is_engine_on(self) -> Bool { @throttle > burning_throttle }
+
 pub fn Ship.is_broken(self) -> Bool { @strain >= 1 }
 
 pub fn Ship.is_overturned(self) -> Bool { @angle.cos() < 0.4 }
@@ -62,7 +69,7 @@ pub fn Ship.step(edit self, command: Command, lot: Lot, ceiling: F32? = none) {
   @ease_throttle(obeyed.thrust)
   @velocity += (direction(@angle).perpendicular() * (@throttle * @model.power) - vec2(0, gravity))
     * tick
-  is_flying = @clearance(lot) > 0.02 or @throttle > 0.1
+  is_flying = @clearance(lot) > touching_gap or @is_engine_on()
   if is_flying and not @is_broken() { @steer(obeyed.steer) }
   @level_legs(lot)
   for side in sides { @stand_on_leg(side, lot) }

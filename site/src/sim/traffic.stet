@@ -4,7 +4,7 @@ import shading { vec2 }
 import ./autopilot { Autopilot, Temper }
 import ./bays { Bay, bay_count, bay_width }
 import ./lot { Lot }
-import ./ship { Model, Ship }
+import ./ship { Contact, Model, Ship }
 import ./terrain { between }
 import ./visitor { Phase, Visitor, sky_top }
 
@@ -182,11 +182,6 @@ pub fn hardest_blow(ship: Ship, visitors: [Visitor]) -> F32 {
   hardest
 }
 
-pub fn are_touching(first: Ship, second: Ship) -> Bool {
-  first.outline().any(point => second.way_out(point) is not none)
-    or second.outline().any(point => first.way_out(point) is not none)
-}
-
 // A ship that's leaving can't move a parked one, so it's towed if it can't slip out from under it.
 pub fn tow_the_pinned(edit visitors: [Visitor]) {
   claim every index, guest in old visitors {
@@ -203,7 +198,7 @@ pub fn tow_the_pinned(edit visitors: [Visitor]) {
 fn is_pinned(guest: Visitor, visitors: [Visitor]) -> Bool {
   guest.phase == :leaving
     and guest.waited > clearing_seconds
-    and visitors.any(other => other.phase == :parked and are_touching(guest.ship, other.ship))
+    and visitors.any(other => other.phase == :parked and guest.ship.touches(other.ship))
 }
 
 // Pushes apart the ships that touch, so far as they can move each other.
@@ -214,8 +209,7 @@ pub fn bump(edit visitors: [Visitor]) {
     for second in 0..visitors.size {
       if first == second { continue }
       (one, other) = (visitors[first].phase, visitors[second].phase)
-      for point in visitors[first].ship.outline() {
-        way_out = visitors[second].ship.way_out(point) else continue
+      for Contact { point, way_out } in visitors[first].ship.contacts_in(visitors[second].ship) {
         closing = visitors[second].ship.velocity - visitors[first].ship.velocity
         force = way_out * 40 + closing * 2
         if can_move(other, one) { visitors[first].ship.push(point, force) }

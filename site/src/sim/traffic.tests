@@ -37,7 +37,7 @@ fn meets_a_departure(take newcomer: Visitor, crowd: [Visitor]) -> Bool {
   for _ in 0..600 {
     newcomer.step(:idle, flat)
     for edit guest in leaving { guest.step(:idle, flat) }
-    if leaving.any(guest => are_touching(guest.ship, newcomer.ship)) { return true }
+    if leaving.any(guest => guest.ship.touches(newcomer.ship)) { return true }
   }
 
   false

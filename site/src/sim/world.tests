@@ -279,7 +279,7 @@ fn parked_in_hollow(slope: F32, spots: [(Model, F32)]) -> World {
   var world = arriving_alone(Ship { model: :runabout, at: vec2(5, 23) }, hollowed(slope))
   for number, (model, x) in spots {
     var ship = standing(model, x, world.lot)
-    while world.visitors.any(other => traffic.are_touching(other.ship, ship)) { ship.at.y += 0.02 }
+    while world.visitors.any(other => other.ship.touches(ship)) { ship.at.y += 0.02 }
     pilot = Autopilot(:careful)
     world.visitors.insert(number, Visitor { number, ship, bay: 3, pilot, phase: :parked })
   }
@@ -340,7 +340,7 @@ test "a ship that can slip past a neighbor's rim flies away, and one that can't 
   while world.visitors[0].waited < 4.9 {
     world.step(aside)
     expect world.visitors[0].phase == :leaving
-    if traffic.are_touching(world.visitors[0].ship, world.visitors[1].ship) { has_touched = true }
+    if world.visitors[0].ship.touches(world.visitors[1].ship) { has_touched = true }
   }
 
   run(edit world, aside, 0.2)

@@ -2,7 +2,7 @@
 part of ship
 
 // The points that stand for the hull when it hits something: its rim, its belly and its dome.
-pub fn Ship.outline(self) -> [Vec2; 6] {
+fn Ship.outline(self) -> [Vec2; 6] {
   radius = @model.radius
   [
     @place_of(vec2(-radius, 0)),
@@ -25,14 +25,25 @@ pub fn Ship.way_out(self, point: Vec2) -> Vec2? {
   normal.rotate(direction(@angle)) * (depth * half_size.y)
 }
 
+// A point of one hull that's inside another, and its way out.
+pub data Contact { point: Vec2, way_out: Vec2 }
+
+// This ship's points that are inside the other. Two hulls may touch by the points of either.
+pub fn Ship.contacts_in(self, other: Ship) -> List<Contact> {
+  @outline().filter_map(point => Contact { point, way_out: try other.way_out(point) })
+}
+
+pub fn Ship.touches(self, other: Ship) -> Bool {
+  not (@contacts_in(other).is_empty() and other.contacts_in(self).is_empty())
+}
+
 // How fast two hulls are closing, square on to the surface where they touch. It's 0 if they're
 // apart, or parting.
 pub fn Ship.blow_speed(self, other: Ship) -> F32 { max(@speed_into(other), other.speed_into(self)) }
 
 fn Ship.speed_into(self, other: Ship) -> F32 {
   var fastest: F32 = 0
-  for point in @outline() {
-    way_out = other.way_out(point) else continue
+  for Contact { point, way_out } in @contacts_in(other) {
     closing = other.velocity_at(point) - @velocity_at(point)
     fastest = max(fastest, closing.dot(way_out.normalize_or_zero()))
   }

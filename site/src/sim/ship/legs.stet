@@ -10,6 +10,10 @@ const leveling_speed: F32 = 1.5
 
 const leg_stiffness: F32 = 9
 
+// A foot is on the ground while it's within `touching_gap` of it, and nearly so within `near_gap`.
+const touching_gap: F32 = 0.02
+const near_gap: F32 = 0.1
+
 // How far the hull's center is above its feet, when there's no weight on them.
 pub fn Model.stature(self) -> F32 { 0.3 * @radius + 0.85 }
 
@@ -35,13 +39,17 @@ pub fn Ship.foot(self, side: F32, lot: Lot) -> Vec2 {
   vec2(free.x, min(max(lot.surface(free.x), free.y), free.y + leg_travel))
 }
 
-// How far the nearer foot is from the surface.
-pub fn Ship.clearance(self, lot: Lot) -> F32 {
-  (left, right) = (@foot(-1, lot), @foot(1, lot))
-  max(min(left.y - lot.surface(left.x), right.y - lot.surface(right.x)), 0)
+// How far a foot is above the surface. It's negative if the leg has been squeezed past its travel.
+pub fn Ship.foot_gap(self, side: F32, lot: Lot) -> F32 {
+  foot = @foot(side, lot)
+  foot.y - lot.surface(foot.x)
 }
 
-// Each foot is more than this far above whatever is under it.
+// How far the nearer foot is from the surface.
+pub fn Ship.clearance(self, lot: Lot) -> F32 { max(min(@foot_gap(-1, lot), @foot_gap(1, lot)), 0) }
+
+// Each foot is more than this far above whatever is under it. Claims use this, so it has its own
+// sums.
 pub spec fn Ship.has_feet_above(self, height: F32, lot: Lot) -> Bool {
   (left, right) = (@foot(-1, lot), @foot(1, lot))
   left.y - lot.surface(left.x) > height and right.y - lot.surface(right.x) > height
@@ -53,9 +61,8 @@ pub fn Ship.is_down(self, lot: Lot) -> Bool {
   // Legs break in the step after their feet have reached the ground.
   is_crashing = -@velocity.y >= @model.breaking_speed
   if is_crashing or @is_broken() or @is_overturned() { return false }
-  (left, right) = (@foot(-1, lot), @foot(1, lot))
-  (left_gap, right_gap) = (left.y - lot.surface(left.x), right.y - lot.surface(right.x))
-  min(left_gap, right_gap) <= 0.02 and max(left_gap, right_gap) <= 0.1
+  (left, right) = (@foot_gap(-1, lot), @foot_gap(1, lot))
+  min(left, right) <= touching_gap and max(left, right) <= near_gap
 }
 
 fn Ship.level_legs(edit self, lot: Lot) {

@@ -10,7 +10,7 @@ pub fn Ship.stance(self, lot: Lot) -> Stance {
   Stance {
     left: @footing(-1, lot),
     right: @footing(1, lot),
-    is_still: @throttle < 0.02 and @velocity.length() < 0.3 and @spin.abs() < 0.15,
+    is_still: @throttle < quiet_throttle and @velocity.length() < 0.3 and @spin.abs() < 0.15,
   }
 }
 
