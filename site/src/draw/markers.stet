@@ -1,4 +1,4 @@
-// The stakes between the bays, the beacon over the arriving ship's bay, and the tow beam.
+// The stakes between the bays, the beacon over the marked bay, and the tow beam.
 import gpu
 import graphics { RenderPass }
 import shading { Quad, Rgb, Rgba, Vec2, exp, fract, rgb, sin, smoothstep, step, transparent, vec2 }
@@ -15,13 +15,13 @@ data Stake { foot: Vec2, lamp: Rgb }
 
 // Stakes ride up and down with the ground, so none is ever buried or left hanging.
 pub fn draw_stakes(edit pass: RenderPass, world: World, stage: Stage) {
-  open_bay = world.arriving().bay
+  marked_bay = world.arriving().bay
   stakes = List.filled_by(bay_count + 1, k => {
     x = bays.middle_of(0) + (F32(k) - 0.5) * bay_width
-    is_beside_open_bay = k == open_bay or k == open_bay + 1
+    is_beside_marked_bay = k == marked_bay or k == marked_bay + 1
     Stake {
       foot: vec2(x, world.lot.surface(x)),
-      lamp: if is_beside_open_bay { beacon_color * 4 } else { lamp_color * 1.5 },
+      lamp: if is_beside_marked_bay { beacon_color * 4 } else { lamp_color * 1.5 },
     }
   })
 
@@ -41,7 +41,7 @@ fn Stake.color_at(self, at: Vec2, stage: Stage) -> Rgba {
   color
 }
 
-// Arrows of light fall toward the open bay, and fade as the ship gets there.
+// Arrows of light fall toward the marked bay, and fade as the ship gets there.
 pub fn draw_beacon(edit pass: RenderPass, world: World, stage: Stage) {
   guest = world.arriving()
   x = bays.middle_of(guest.bay)

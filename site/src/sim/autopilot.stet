@@ -1,8 +1,7 @@
 // Flies a ship whenever the player isn't. It has only the controls that the player has.
 import shading { Vec2, sign, vec2 }
-import ./lot { Lot, tick }
+import ./lot { Lot, gravity, tick }
 import ./ship { Command, Ship }
-import ./spray { gravity }
 import ./terrain { ground_level }
 
 // A ship at this height passes over the tallest of the parked ones.

@@ -4,8 +4,8 @@ import random { Rng }
 import shading { Vec2, sqrt, vec2 }
 import ../rules/ground { Column, Ground, column_count }
 import ../rules/soil { Soil, Stress }
+import ./chance { between }
 import ./gas { Gas }
-import ./terrain { between }
 
 // A column that's this many grains below a neighbor is out of the wind, so craters have no cliffs.
 const sheltering_step = 4

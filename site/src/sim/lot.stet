@@ -14,6 +14,9 @@ import ./terrain
 // The length of every step, in seconds.
 pub const tick: F32 = 1.0 / 60
 
+// It pulls on ships and grains alike, in meters a second each second.
+pub const gravity: F32 = 2
+
 // `stress` is what the exhaust did to each column in the latest step.
 pub type Lot {
   pub readonly soil: Ground,

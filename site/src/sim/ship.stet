@@ -3,8 +3,7 @@ import shading { Vec2, direction, sign, vec2 }
 import ../rules/ground
 import ../rules/landing { Foot, Stance }
 import ./gas { Gas }
-import ./lot { Lot, tick }
-import ./spray { gravity }
+import ./lot { Lot, gravity, tick }
 
 part ship/legs, ship/hull, ship/boulders, ship/stance
 

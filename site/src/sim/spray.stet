@@ -6,10 +6,9 @@ import ../rules/ground { Column, Grain, Ground, column_count }
 import ../rules/soil { Soil, Stress }
 import ./erosion
 import ./gas { Gas }
+import ./lot { gravity }
 import ./pelting { Hit }
 import ./ship { Ship }
-
-pub const gravity: F32 = 2
 
 // A grain rolls off a column that's this many grains above a neighbor.
 const rolling_step = 2

@@ -4,6 +4,7 @@ import shading { noise, vec2 }
 import ../rules/boulder { Boulder }
 import ../rules/ground { Ground }
 import ../rules/soil { Soil }
+import ./chance { between }
 
 // The height that the surface rolls around, in meters.
 pub const ground_level: F32 = 6.5
@@ -58,5 +59,3 @@ pub fn buried_boulders(soil: Ground, edit rng: Rng) -> List<Boulder> {
 
   boulders
 }
-
-pub fn between(edit rng: Rng, low: F32, high: F32) -> F32 { low + (high - low) * F32(rng.float()) }

@@ -3,9 +3,9 @@ import random { Rng }
 import shading { vec2 }
 import ./autopilot { Autopilot, Temper }
 import ./bays { Bay, bay_count, bay_width }
+import ./chance { between }
 import ./lot { Lot }
 import ./ship { Contact, Model, Ship }
-import ./terrain { between }
 import ./visitor { Phase, Visitor, sky_top }
 
 // About how far a ship's weight squeezes its legs.
@@ -202,7 +202,7 @@ fn is_pinned(guest: Visitor, visitors: [Visitor]) -> Bool {
 }
 
 // Pushes apart the ships that touch, so far as they can move each other.
-pub fn bump(edit visitors: [Visitor]) {
+pub fn push_apart(edit visitors: [Visitor]) {
   claim are_same_stays(old visitors, visitors)
 
   for first in 0..visitors.size {

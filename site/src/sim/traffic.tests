@@ -71,10 +71,10 @@ test "however the others stand, a newcomer meets none that's leaving, even if it
 
 test "ships that touch push each other apart, unless one is being towed" {
   var pair = [parked_at(30), parked_at(33.5)]
-  bump(edit pair)
+  push_apart(edit pair)
   expect pair[0].ship.velocity.x < 0 and pair[1].ship.velocity.x == -pair[0].ship.velocity.x
 
   pair = [parked_at(30), Visitor { ..parked_at(33.5), phase: :towed }]
-  bump(edit pair)
+  push_apart(edit pair)
   expect pair.all(guest => guest.ship.velocity == vec2(0, 0))
 }

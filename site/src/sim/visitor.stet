@@ -26,6 +26,12 @@ const patience_seconds: F32 = 50
 
 const towing_delay: F32 = 2
 
+// A ship that's leaving is kept for long enough to climb out of even a tall window's picture.
+const shortest_departure: F32 = 11
+
+// One that's still here after this many seconds is towed, whatever has held it up.
+const longest_departure: F32 = 20
+
 // A ship whose feet are more than this far up has a landing still to make.
 const aloft_clearance: F32 = 1
 
@@ -77,9 +83,9 @@ pub fn Visitor.engine(self) -> Engine {
   Engine { number: @number, nozzle: @ship.nozzle(), outflow: @ship.outflow() }
 }
 
-// A ship that's leaving is kept until it has climbed out of even a tall window's picture.
 pub fn Visitor.is_gone(self) -> Bool {
-  @ship.at.y > sky_top + 8 and (@phase == :towed or (@phase == :leaving and @waited > 11))
+  @ship.at.y > sky_top + 8
+    and (@phase == :towed or (@phase == :leaving and @waited > shortest_departure))
 }
 
 // If its landing counts, its feet are on the surface of this lot.
@@ -146,9 +152,9 @@ fn Visitor.is_wrecked(self) -> Bool {
 }
 
 fn Visitor.arrive(edit self, input: Input, lot: Lot) {
-  is_earned = @is_players_landing() or @ship.clearance(lot) > aloft_clearance
+  has_been_aloft = @is_players_landing() or @ship.clearance(lot) > aloft_clearance
   @notice_player(input)
-  @was_flown_aloft = is_earned and @is_flown_by_player()
+  @was_flown_aloft = has_been_aloft and @is_flown_by_player()
   command = match input {
     :keys(held) => held
     :toward(goal) => autopilot.fly_to(@ship, goal + vec2(0, @ship.model.stature()))
@@ -177,8 +183,8 @@ fn Visitor.notice_player(edit self, input: Input) {
   }
 }
 
-// A ship that's pinned under another is towed in the end.
+// It climbs straight up, faster and faster.
 fn Visitor.leave(edit self, lot: Lot) {
   @ship.step(autopilot.match_velocity(@ship, vec2(0, min(1.2 + @waited * 1.5, 7))), lot)
-  if @waited > 20 { @begin(:towed) }
+  if @waited > longest_departure { @begin(:towed) }
 }

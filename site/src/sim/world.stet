@@ -110,7 +110,7 @@ pub fn World.step(edit self, input: Input) {
   @visitors[@visitors.size - 1].take_blow(blow)
   @pelt_neighbors()
   traffic.tow_the_pinned(edit @visitors)
-  traffic.bump(edit @visitors)
+  traffic.push_apart(edit @visitors)
   prove @arriving().is_players_landing() == arrival.is_players_landing()
   prove @arriving().ship.has_feet_above(1, @lot) == arrival.ship.has_feet_above(1, @lot)
   prove every guest in @visitors {

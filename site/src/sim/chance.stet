@@ -1,0 +1,4 @@
+// Random numbers that a lot's seed repeats.
+import random { Rng }
+
+pub fn between(edit rng: Rng, low: F32, high: F32) -> F32 { low + (high - low) * F32(rng.float()) }
