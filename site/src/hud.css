@@ -1,10 +1,10 @@
 /* Presses pass through the panels to the picture. */
 .top, footer {
   position: fixed;
-  color: #ece6ff;
+  color: var(--words);
   font-size: 0.85rem;
   font-variant-numeric: tabular-nums;
-  text-shadow: 0 1px 4px #0b0a1c;
+  text-shadow: 0 1px 4px var(--night);
   pointer-events: none;
   user-select: none;
 }
@@ -12,47 +12,47 @@
 .top { inset: 1rem 1.25rem auto; display: flex; flex-wrap: wrap; justify-content: space-between; align-items: start; gap: 0.8rem; }
 header { display: grid; grid-template: "title score actions" "hint hint hint" / 1fr auto auto; align-items: center; gap: 0 1rem; width: 100%; }
 h1 { margin: 0; font-size: 1.45rem; letter-spacing: 0.01em; }
-.hint { grid-area: hint; margin: 0.15rem 0 0; color: #bdb2e6; }
+.hint { grid-area: hint; margin: 0.15rem 0 0; color: var(--dim-words); }
 kbd { margin-right: 0.2rem; color: inherit; background: rgb(255 255 255 / 0.1); }
 
 .score { grid-area: score; justify-self: end; display: flex; align-items: center; gap: 1rem; white-space: nowrap; }
-.stars { color: #ffd46b; font-size: 1.15rem; font-weight: 700; }
-.best { color: #ffd46b; }
+.stars { color: var(--gold); font-size: 1.15rem; font-weight: 700; }
+.best { color: var(--gold); }
 .actions { grid-area: actions; justify-self: end; display: flex; gap: 0.4rem; }
 button { pointer-events: auto; touch-action: none; background: rgb(255 255 255 / 0.08); white-space: nowrap; }
-.take-job { color: #ffd46b; border-color: rgb(255 212 107 / 0.5); background: rgb(255 212 107 / 0.12); }
+.take-job { color: var(--gold); border-color: rgb(var(--gold-rgb) / 0.5); background: rgb(var(--gold-rgb) / 0.12); }
 
 .ship, .job {
   width: 15.5rem;
   padding: 0.7rem 0.9rem 0.85rem;
-  border: 1px solid rgb(200 185 255 / 0.14);
+  border: 1px solid rgb(var(--line-rgb) / 0.14);
   border-radius: 0.75rem;
   background: rgb(14 11 36 / 0.55);
 }
 h2 { display: flex; justify-content: space-between; align-items: baseline; margin: 0; font-size: 0.9rem; }
-h2 small { color: #7fe0ff; font-size: 0.75rem; font-weight: 400; }
+h2 small { color: var(--calm); font-size: 0.75rem; font-weight: 400; }
 dl { display: grid; grid-template-columns: 1fr; gap: 0.4rem 1rem; margin: 0.5rem 0 0; }
 dt, dd { margin: 0; font-size: 0.78rem; }
-dt { color: #bdb2e6; font-weight: 400; }
+dt { color: var(--dim-words); font-weight: 400; }
 .gauge { --level: #6fd8ff; display: grid; grid-template-columns: 1fr auto; }
-.gauge.over { --level: #ff8a4d; }
+.gauge.over { --level: var(--alarm); }
 .bar { grid-column: 1 / -1; height: 4px; border-radius: 2px; background: rgb(255 255 255 / 0.12); }
 .bar span { display: block; height: 100%; border-radius: inherit; background: var(--level); }
 
 .job { padding-block: 0.5rem; }
 .job dl { display: flex; justify-content: space-between; gap: 0.5rem; margin: 0; text-align: center; }
 .job dd { font-size: 0.9rem; font-weight: 600; white-space: nowrap; }
-.met dd { color: #ffd46b; }
-.at-risk dd { color: #ff8a4d; }
+.met dd { color: var(--gold); }
+.at-risk dd { color: var(--alarm); }
 
 /* It has the beacon's color, and keeps to the picture's edge in a window that has margins. */
 .arrow {
-  --margin: calc(max(0px, 50vw - 130vh) + 0.4rem);
+  --margin: calc(max(0px, 50vw - var(--widest-picture) / 2) + 0.4rem);
   position: fixed;
   display: flex;
   translate: 0 -50%;
-  color: #7cffb2;
-  filter: drop-shadow(0 0 2px #0b0a1c) drop-shadow(0 0 8px rgb(124 255 178 / 0.7));
+  color: var(--beacon);
+  filter: drop-shadow(0 0 2px var(--night)) drop-shadow(0 0 8px rgb(var(--beacon-rgb) / 0.7));
   pointer-events: none;
 }
 .arrow.left { left: var(--margin); }
@@ -67,20 +67,20 @@ footer {
   align-items: center;
   gap: 0.3rem 1.5rem;
   padding: 1.25rem 1.25rem 0.7rem;
-  background: linear-gradient(transparent, rgb(11 10 28 / 0.85) 60%);
+  background: linear-gradient(transparent, rgb(var(--night-rgb) / 0.85) 60%);
 }
-.ledger, .stress { margin: 0; color: #bdb2e6; }
+.ledger, .stress { margin: 0; color: var(--dim-words); }
 b { color: white; font-weight: 600; }
 .soils { display: flex; align-items: center; gap: 0.35rem; white-space: nowrap; }
 .stress { width: 8.4em; }
 .soil { padding: 0 0.6em; border: 1px solid var(--soil); border-radius: 1em; color: var(--soil); transition: 0.2s; }
 .soil small { color: inherit; }
-.soil.yielding { color: #140f2e; background: var(--soil); text-shadow: none; }
-.soil-dust { --soil: #d5cbe8; }
-.soil-grit { --soil: #f2b65c; }
-.soil-rust { --soil: #f07562; }
-.soil-ice { --soil: #4fd2d2; }
-.soil-clay { --soil: #b388ee; }
+.soil.yielding { color: var(--on-bright); background: var(--soil); text-shadow: none; }
+.soil-dust { --soil: var(--dust); }
+.soil-grit { --soil: var(--grit); }
+.soil-rust { --soil: var(--rust); }
+.soil-ice { --soil: var(--ice); }
+.soil-clay { --soil: var(--clay); }
 
 /* A small window has the gauges two abreast. */
 @media (max-width: 700px), (max-height: 520px) {

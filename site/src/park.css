@@ -6,9 +6,9 @@
   padding-inline: 0.8rem;
   border: none;
   border-radius: 0.75rem;
-  color: #140f2e;
-  background: #7cffb2;
-  box-shadow: 0 2px 12px rgb(11 10 28 / 0.6);
+  color: var(--on-bright);
+  background: var(--beacon);
+  box-shadow: 0 2px 12px rgb(var(--night-rgb) / 0.6);
   font-size: 0.95rem;
   font-weight: 700;
   text-shadow: none;
@@ -19,7 +19,7 @@
 .park-it:hover { filter: brightness(1.1); }
 .left { left: 1rem; }
 .right { right: 1rem; }
-kbd { border-color: rgb(20 15 46 / 0.35); color: inherit; background: rgb(20 15 46 / 0.1); font-weight: 400; }
+kbd { border-color: rgb(var(--on-bright-rgb) / 0.35); color: inherit; background: rgb(var(--on-bright-rgb) / 0.1); font-weight: 400; }
 
 @media (max-width: 370px) {
   .park-it :global(svg) { display: none; }
