@@ -111,6 +111,8 @@ pub fn World.step(edit self, input: Input) {
   @pelt_neighbors()
   traffic.tow_the_pinned(edit @visitors)
   traffic.push_apart(edit @visitors)
+
+  // Nothing so far has moved the arrival, changed whose it is, or parked a ship.
   prove @arriving().is_players_landing() == arrival.is_players_landing()
   prove @arriving().ship.has_feet_above(1, @lot) == arrival.ship.has_feet_above(1, @lot)
   prove every guest in @visitors {
@@ -118,6 +120,7 @@ pub fn World.step(edit self, input: Input) {
       or any other in old @visitors { other.number == guest.number and other.phase == :parked }
   }
 
+  // Every ship moves, and its landing is judged.
   for edit guest in @visitors { guest.step(input, @lot) }
   prove every guest in @visitors { guest.is_fairly_judged(@lot) }
   prove every guest in @visitors { is_fairly_parked(guest, old @visitors, @lot) }
@@ -130,6 +133,8 @@ pub fn World.step(edit self, input: Input) {
     @player_stars += review.players_stars()
     @latest_review = review
     admit_next(edit @visitors, edit @rng, reviewed: @reviewed, is_job: @is_job)
+
+    // Making room only sends parked ships away.
     prove every guest in @visitors { guest.is_fairly_judged(@lot) }
     prove every guest in @visitors { is_fairly_parked(guest, old @visitors, @lot) }
   }
