@@ -1,8 +1,8 @@
 # Parking on Moon Dust
 
-This is a game about landing flying saucers on the crowded lot of a diner, on a moon made of loose, colored soil. Each ship's exhaust digs away its own parking spot and sprays it over the neighbors. The craters and the debris stay, so every ship lands on what the earlier ones left.
+In this game you land flying saucers on the crowded lot of a diner, on a moon made of loose, colored soil. Each ship's exhaust digs away its own parking spot and sprays it over the neighbors. The craters and the debris stay, so every ship lands on what the earlier ones left.
 
-Left alone, the aliens park by themselves, some better than others. You can take over any arriving ship and land it for stars, or take a job as the diner's valet. You can also just dig, through dust, grit, rust, ice and clay, and roll the boulders into the hole.
+Left alone, the aliens park by themselves, some better than others. You can land any arriving ship for stars, work as the diner's valet, or just dig through dust, grit, rust, ice and clay, and roll the boulders into the hole.
 
 ## Starting it
 
@@ -19,7 +19,7 @@ The game is written in Stet, and needs a browser that has WebGPU. Run this, and 
 
 The review says "★☆☆ Zib's runabout came down hard and sandblasted the neighbors." Your score is "★ 1", and the next ship is "Waiting for you".
 
-Hovering sprayed the neighbors, and dropping strained the legs. The trick is to fall, and then brake late with ↑. Reload the page to try the same ship again.
+Hovering sprays and dropping strains the legs, so the trick is to fall and then brake late with ↑. Reload to try again.
 
 ## The rules
 
@@ -39,7 +39,7 @@ The arriving ship has a ceiling at 25 m, half a meter above where it waits for y
 
 Each arrival ends in one of three ways. Its review shows in a toast, which has no ×, and goes after five seconds wherever the pointer is.
 
-- The ship is **parked** once its landing has counted for two and a half seconds with no thrust. A landing counts while the panel says "Landed", which takes standing still on both feet.
+- The ship is **parked** once its landing has counted for two and a half seconds with no thrust. The panel says "Landed" while it counts.
 - It's a **wreck** if its legs break or it lies overturned, and is towed away.
 - Its pilot **gives up** and leaves if it hasn't landed or crashed 50 seconds after it came, or after you last flew it.
 
@@ -65,7 +65,7 @@ A boulder's side stops a foot that slides or flies against it, with no strain. T
 
 ### "Park it"
 
-This button skips the wait for a review, in free play and on the job. It shows while a ship that you're flying is down on the lot, which is before the panel says "Landed". It doesn't show for a wreck, or for a ship with a foot more than 10 cm up.
+This button skips the wait for a review. It shows while a ship that you're flying is down on the lot, even before it has "Landed". It doesn't show for a wreck, or for a ship with a foot more than 10 cm up.
 
 Pressing the button or Enter cuts the engine. Within half a second the ship is parked and reviewed, and the next ship or a card comes. While there's no button, Enter takes no ship over and isn't remembered.
 
@@ -73,7 +73,7 @@ The lot goes through all that it would have while you waited, so spray is charge
 
 The button can't make a landing count. If the ship isn't reviewed within eight seconds of the lot's time, the skip ends there, and the ship is still yours to fly.
 
-The button is at the bottom right, just above the footer, and a wide window shows "Enter" on it. It's at the left for a ship in the last two bays, which might be under it otherwise. Nothing else moves when it appears.
+It's just above the footer, at the right, or at the left for a ship in the last two bays. A wide window shows "Enter" on it. Nothing else moves when it appears.
 
 ### Free play and the job
 
@@ -89,7 +89,7 @@ A job is five shifts of six ships. Craters, debris and parked ships carry over f
 | 4 | camper, hauler | 13 |
 | 5 | hauler | 14 |
 
-Every ship of a job waits ten seconds for you before its autopilot goes on. Each uses one turn, however its arrival ends, and only the stars that are yours count. A panel shows the shift, the ship's turn, the shift's stars against its quota, and the wrecks.
+Every ship of a job waits ten seconds for you before its autopilot goes on. Each uses one turn, however its arrival ends, and only the stars that are yours count. A panel shows the shift, the turn, the stars against the quota, and the wrecks.
 
 On the job, the bay's star needs the marked bay, which has green lights. A ship that's level with both feet in another has "parked in the wrong bay". While the middle of the marked bay is out of the picture, an arrow at that edge points to it. Free play has no arrow.
 
@@ -97,7 +97,7 @@ The third arriving ship to be wrecked ends the job as the tow beam takes it, who
 
 ### Cards
 
-When a shift or the job ends, the whole lot stands still behind a card. The card gives each review of that shift with the stars that you got, the shift's stars against its quota, and the job's total. Escape leaves it up.
+When a shift or the job ends, the whole lot stands still behind a card. It gives that shift's reviews with the stars that you got, their sum against the quota, and the job's total. Escape leaves it up.
 
 - With the quota met, it offers "Next shift", which goes on from just where the lot stopped, and "Quit".
 - With the quota missed, or a third wreck, it says "You're fired", and why. If it's both, it blames the wrecks.
@@ -124,12 +124,12 @@ If the storage is refused, or holds what no job could have scored, the page star
 
 - An arriving ship can shove or lift a parked one, even on autopilot, which has been seen to lift one by 4 m.
 - "Park it" may show for a ship that has a foot slightly up, or that then tips. A press may then park nothing, and nothing says why.
-- A skip does all of its work in one frame, so its half second depends on the device, and was only measured by hand. In Chromium on a slow server, it took about 0.1 s of the processor from "Landed", and 0.2 to 0.45 s from touching down after a long hover. With the GPU drawn in software on the same cores, the dustiest took 0.9 s in all.
+- A skip does all of its work in one frame, so its half second depends on the device, and was only measured by hand. In Chromium on a slow server, it took about 0.1 s of the processor from "Landed", and 0.2 to 0.45 s from touching down after a long hover. With a software GPU on the same cores, the dustiest took 0.9 s in all.
 - A press that's over between two frames doesn't reach the ship.
 - In a sideways window that's narrower than 568 pixels or lower than 320, the panels may overlap, "Park it" may cover one, and a card may have no room for its reviews.
 - In a window that's more than 2.6 times as wide as it's high, the picture has a margin at each side.
-- The game has been tried only in Chromium, with a GPU that's drawn in software. It hasn't been tried on a real phone, and its frame rate on a real GPU hasn't been measured.
-- Some of what's drawn is only for show. A flying grain is drawn as three specks and a puff, and the scuffs on a hull hold no grains.
+- The game has been tried only in Chromium with a software GPU, and never on a real phone or GPU.
+- For show, a flying grain is drawn as three specks and a puff, and a hull's scuffs hold no grains.
 
 ## What's proved
 
@@ -147,7 +147,7 @@ The lot moves in steps, 60 to a second. These rules are proved for every input.
 - **A landing starts to count after 45 steps in a row** in which the ship is judged to stand like that, with its engine off, moving at under 0.3 m/s and turning at under 0.15 radians a second.
 - **Only such a landing parks a ship or earns stars.** A ship that a step parks has its feet on the surface as that step leaves it. The five ships that are there when the lot opens are placed, and don't land.
 - **Your stars never go down on a lot.** A landing adds three at most, and only if you're flying the ship and have had it with both feet more than 1 m up.
-- **A bump costs a star.** A ship has bumped if, and only if, it struck a parked one at more than 1 m/s while arriving. It can then earn only the stars for its legs and its bay.
+- **A bump costs its star.** An arrival is marked for every bump and for nothing else, and can then earn only the other two.
 - **You can always take over.** A newcomer starts on autopilot. It becomes yours in any step that gets your input, and in no other. A pilot never gives up while you're giving input, while its landing counts, or with broken legs.
 - **One press of "Park it" parks one ship and uses one turn, at most.** It changes nothing if the ship is the autopilot's, has both feet more than 2 cm up, or has broken legs. Otherwise the lot takes the steps that it would if you held ↓, so the other rules hold through it.
 
@@ -155,14 +155,14 @@ The lot moves in steps, 60 to a second. These rules are proved for every input.
 
 - **A job's total is exactly your stars.** It's the sum from the job's reviews of your own landings, and equals the lot's count.
 - **No shift begins unless every earlier one met its quota** with the stars of its own six ships, and none begins after a third wreck. A shift ends at its sixth review or the job's third wreck, and at no other time. Only meeting the fifth quota makes you the valet of the month.
-- **A card moves no grain.** While a shift or the job has ended, a step changes nothing, and starting the next shift leaves the world just as it was.
+- **A card moves no grain.** No step behind it changes anything, and starting the next shift leaves the world as it was.
 - **A card never lowers the best.** It raises it only to that card's total, or to a best that it found stored. No total is stored over a different one, and an old best is removed only once a higher one has been stored. The compiler refuses any use of the browser's storage outside best.stet.
 
 ### Where the proofs stop
 
 The proofs take six things as given, which are only tested. Those are the stress that the gas puts on each column, the velocity of a loose grain, where a ship's unloaded legs end, how high a flying ship's feet are above the ground, the height of a boulder's top, and whether two hulls touch and how fast.
 
-The rules about a step are proved of `World.step`. That's the only way to change a world, so a second way would need them too. The rules about the 45 steps and about taking over are proved of `Visitor.step` and `traffic.admit`. What the page passes to the rules, and what it shows of their answers, is only tested.
+The rules about a step are proved of `World.step`, the only way to change a world, so a second way would need them too. Those about the 45 steps and taking over are proved of `Visitor.step` and `traffic.admit`. What the page passes to the rules, and what it shows of their answers, is only tested.
 
 ## What's only tested
 
@@ -179,8 +179,8 @@ The proofs mostly say what can't happen, and not what has to. Tests cover the re
 
 - Each ship moves once in a step, and a longer drop strains its legs more.
 - A ship whose feet are down is judged to stand, and is then parked and given the right stars.
-- An arrival is charged with its own spray, and not with another ship's.
-- A blow strains the ship as the ground would, and the review and the gauge tell of a bump.
+- An arrival is charged with just its own spray.
+- A blow strains the ship, and the review and the gauge tell of a bump.
 - No foot jumps up a boulder's side, and a landed ship keeps its landing beside one, on generated boulders, slopes and flights.
 - The ceiling brakes each model smoothly, with no bounce, strain or spray.
 - "Park it" gives the same lot and the same review as waiting, whether it's pressed on touching down or later. That's tested on neat landings, which the autopilot has no time to take back.
@@ -195,17 +195,15 @@ The proofs mostly say what can't happen, and not what has to. Tests cover the re
 
 ### The job and the best
 
-- A job opens on the first lot, its ships come in the table's order and wait for you, and the third star needs the marked bay.
-- Every arrival that ends uses a turn, and only the right ones count as wrecks.
-- A job can be won. A test plays all five shifts on the page with the arrow keys, in under five minutes, and reads each card.
+- A job's lot, ships, waits, turns, wrecks and marked bay follow the rules above.
+- A job can be won on the page with the arrow keys, in under five minutes.
 - The best stays up after a reload and when other tabs race to change it, and a job plays on with a storage that's full, refused or holds nonsense.
 
 ### The page
 
-- The first landing above goes as shown.
-- Every key, the mouse, two fingers, an interrupted touch and a lost focus each do what they should.
-- Each rule under "Which presses count" holds.
-- The gauges, the toasts, the job's panel, the cards and the arrow show what they should.
+- The first landing goes as shown, and the rules under "Which presses count" hold.
+- Every key, the mouse, two fingers, an interrupted touch and a lost focus work.
+- The gauges, toasts, job's panel, cards and arrow show what they should.
 - The panels, "Park it" and a card of six long reviews fit a phone either way up. With less room, the reviews scroll.
 - No climb takes the arriving ship out of the top of the picture. The camera stays on a wreck for a moment, unless you're flying the next ship.
 - The picture shows each soil, the boulders, ships and their pilots, flame, gas, spray, a crater, scuffs, the beacon and the tow beam.
@@ -218,20 +216,17 @@ A change has to pass these two commands, which take about twenty minutes. The pa
 
 The code is all in site/src, and a module's own tests are in the .tests file beside it.
 
-| Where | What's there |
-|-|-|
-| rules/ | The ground, its soils and boulders, and the judging of a landing. Start with ground.stet. |
-| sim/world.stet | One step of everything that moves, on the CPU. |
-| sim/lot.stet | The lot without its ships. terrain.stet makes it, gas.stet is the exhaust's grid, and erosion.stet and spray.stet carry the grains. |
-| sim/ship.stet | How a ship flies. Its parts in sim/ship/ have its legs, its hull, the boulder rule and the stance that's judged. |
-| sim/visitor.stet | One ship's stay. autopilot.stet flies it, traffic.stet keeps it clear of the others, and review.stet gives its stars. |
-| sim/job.stet | A job's tally. shifts.stet has its table. |
-| draw/ | The camera and the shaders, which scene.stet puts in order. There are no images or meshes. |
-| game.stet | A world with its camera and its job, and the skipping of the wait. |
-| app.stet | The page, which steps the game and draws it. |
-| presses.stet | What each press does. controls.stet turns those that are held into flying. |
-| hud.stet, park.stet, card.stet | The panels, "Park it" and the cards. readout.stet works out what they say, and site/style.css names their colors. |
-| best.stet | The best, and its storage. |
-| page_tests/ | The tests that open the page, by subject. They share the helpers in tabs.tests, hands.tests and twins.tests. |
+- **rules/** has the ground, its boulders and the judging of a landing. Start with ground.stet.
+- **sim/** moves things, on the CPU, and world.stet takes a step.
+  - lot.stet is the lot without its ships. gas.stet is the exhaust's grid, and erosion.stet and spray.stet carry the grains.
+  - ship.stet is flight, and ship/ has the legs, the hull, the boulder rule and the stance that's judged.
+  - visitor.stet is one ship's stay, which autopilot.stet flies and review.stet scores. traffic.stet admits ships and keeps them apart.
+  - job.stet keeps a job's tally, and shifts.stet has its table.
+- **draw/** has the camera and the shaders, which scene.stet puts in order. There are no images or meshes.
+- **game.stet** joins a world to its job, and skips the wait. **app.stet** is the page that steps and draws it.
+- **presses.stet** decides what each press does, and controls.stet turns those that are held into flying.
+- **hud.stet, park.stet and card.stet** show the panels, "Park it" and the cards. readout.stet works out what they say, and site/style.css names their colors.
+- **best.stet** stores the best.
+- **page_tests/** has the tests that open the page, by subject. Their helpers are in tabs.tests, hands.tests and twins.tests.
 
 The page uses Stet's look, icons, dialog and toasts. It leaves out widgets/shortcuts, which runs a command for a key press, since flying needs to know how long a key is held. It also leaves out storage.slot, since two tabs that save one at the same moment can lose the higher best.
