@@ -210,7 +210,7 @@ The proofs mostly say what can't happen, and not what has to. Tests cover the re
 
 ## The code
 
-A change has to pass these two commands, which take about twenty minutes. The page's tests need Chromium.
+A change has to pass these two commands, which can take half an hour. The page's tests need Chromium.
 
     stet prove --thorough && stet test --thorough --scripts
 

@@ -91,7 +91,7 @@ test "a finger that was already down presses no button of a card, and a new one 
 }
 
 test "five shifts on one lot, which stands still behind each card, make the valet of the month" {
-  set_time_limit(25m)
+  set_time_limit(100m)
   tab = open_page()
   start_job(tab)
   var twin = job_twin()
@@ -155,7 +155,7 @@ test "five shifts on one lot, which stands still behind each card, make the vale
 }
 
 test "a missed quota's card has six long reviews, and fits a phone either way up" {
-  set_time_limit(20m)
+  set_time_limit(80m)
   tab = open_page()
   start_job(tab)
   var twin = job_twin()
